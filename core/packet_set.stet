@@ -22,7 +22,10 @@ pub fn PacketSet.oldest(self) -> PacketNumber? {
   @first_word * 64 + word.trailing_zeros()
 }
 
-pub fn PacketSet.is_single(self) -> Bool { @words.size == 1 and @words[0].is_power_of_two() }
+// Returns the set's number if it has exactly one.
+pub fn PacketSet.only(self) -> PacketNumber? {
+  if @words.size == 1 and @words[0].is_power_of_two() { @oldest() } else { none }
+}
 
 // Adds the number, or removes it if it's already there.
 pub fn PacketSet.toggle(edit self, number: PacketNumber) {

@@ -22,7 +22,7 @@ test "a set holds the numbers that were toggled an odd number of times" (a: [Pla
   }
 
   expect set.oldest() == members.first()
-  expect set.is_single() == (members.size == 1)
+  expect set.only() == if members.size == 1 { members.first() } else { none }
 }
 
 test "a set that moves along the stream stays small" {
