@@ -1,0 +1,31 @@
+// Helpers for the tests that send a stream.
+
+import ./core/wire { Packet }
+import ./sender { Sender }
+import ./settings { SenderSettings }
+
+pub const stream: u32 = 7
+
+pub fn new_sender(payload_size: Int, span: Int, repair_rate: Int) -> Sender {
+  packet_size = 38 + span.ceil_div(8) + payload_size
+  Sender(SenderSettings { stream, packet_size, span, repair_rate }) catch _ { panic("bad setting") }
+}
+
+pub fn drain(edit sender: Sender) -> List<List<u8>> {
+  var packets = List<List<u8>>()
+  while sender.next_packet() is some(packet) { packets.push(packet) }
+  packets
+}
+
+// Returns all the packets of a stream that holds `bytes`.
+pub fn packets_of(bytes: [u8], payload_size: Int, span: Int, repair_rate: Int) -> List<List<u8>> {
+  var sender = new_sender(payload_size, span, repair_rate)
+  sender.push(bytes) catch _ { panic("the stream is open") }
+  sender.finish()
+  drain(edit sender)
+}
+
+pub fn parsed(packet: [u8]) -> Packet {
+  decoded = wire.decode(wire.intact(packet) else panic("damaged")) else panic("malformed")
+  decoded.packet
+}

@@ -1,0 +1,143 @@
+// Cuts a stream into data packets, and mixes repair packets in among them.
+
+import random
+import ./core/packet_set { PacketNumber }
+import ./core/solver { Boundary, WindowSize }
+import ./core/wire { Data, Repair }
+import ./core/xor { xor_into }
+import ./settings { BadSetting, RepairRate, SenderSettings }
+
+// `finished` means that the stream has already been ended, and `stream_full` that it would need
+// more than 2^32 data packets.
+pub type SendError = finished | stream_full
+
+type PayloadSize = Int where 1 <= it <= wire.max_payload_size
+
+pub type Sender {
+  stream: u32,
+  payload_size: PayloadSize,
+  span: WindowSize,
+  repair_rate: RepairRate,
+  rng: random.Rng,
+  // The bytes that don't fill a packet yet, and how many came before them.
+  partial: List<u8> = [],
+  offset: Size = 0,
+  is_finished: Bool = false,
+  // The data packets that haven't gone out yet, and the last `span` that have.
+  waiting: Deque<List<u8>> = Deque(),
+  recent: Deque<List<u8>> = Deque(),
+  sent: Boundary = 0,
+  // What `sent` was at the last repair.
+  repaired: Boundary = 0,
+  // The repairs that are due, in hundredths.
+  credit: Size = 0,
+}
+
+export fn Sender.new(settings: SenderSettings) -> Sender fails BadSetting {
+  span = WindowSize.of(settings.span) else fail :span
+  repair_rate = RepairRate.of(settings.repair_rate) else fail :repair_rate
+  overhead = wire.overhead(span)
+  if not overhead < settings.packet_size <= wire.max_packet_size { fail :packet_size }
+
+  Sender {
+    stream: settings.stream,
+    payload_size: settings.packet_size - overhead,
+    span,
+    repair_rate,
+    rng: random.new(settings.stream),
+  }
+}
+
+// Adds bytes to the stream. They're kept until `next_packet` has returned them, and those that
+// don't fill a packet wait for more, or for `flush` or `finish`. If this fails, no byte was added.
+export fn Sender.push(edit self, bytes: [u8]) fails SendError {
+  if @is_finished { fail :finished }
+
+  // The last number is kept for the packet that marks the end.
+  needed = (@partial.size + bytes.size).ceil_div(@payload_size)
+  if PacketNumber.of(@next_number() + needed) is none { fail :stream_full }
+
+  var rest = bytes
+  while @partial.size + rest.size >= @payload_size {
+    room = @payload_size - @partial.size
+    @partial.extend(rest[..room])
+    rest = rest[room..]
+    @cut_packet()
+  }
+
+  @partial.extend(rest)
+}
+
+// Makes a short packet of any bytes that are waiting to fill one.
+export fn Sender.flush(edit self) {
+  if not @partial.is_empty() { @cut_packet() }
+}
+
+// Ends the stream. Go on calling `next_packet` until it returns none.
+export fn Sender.finish(edit self) {
+  if @is_finished { return }
+  @flush()
+  @cut_packet()  // An empty packet marks the end, and is repaired like any other.
+  @is_finished = true
+}
+
+// Returns the next packet to transmit, or none if there's nothing to send for now.
+export fn Sender.next_packet(edit self) -> List<u8>? {
+  if @credit >= 100 {
+    @credit -= 100
+    return @extra_repair()
+  }
+
+  packet = try @waiting.pop_front()
+  if @recent.size == @span { @recent.pop_front() }
+  @recent.push_back(packet)
+  @sent += 1
+
+  // No data follows the last packet, so it earns all the repairs that would have covered it.
+  is_last = @is_finished and @waiting.is_empty()
+  @credit += if is_last { (@repair_rate * @span).round_up(100) } else { @repair_rate }
+  packet
+}
+
+// Returns a repair beyond those that the rate calls for, or none if no data has gone out yet. Use
+// it when the link would be idle, so that a recent loss needn't wait for more data to be repaired.
+export fn Sender.extra_repair(edit self) -> List<u8>? {
+  if @recent.is_empty() { return none }
+
+  selected = @select()
+  first = @sent - @recent.size
+  var sum = List<u8>()
+  for number in selected { xor_into(edit sum, @recent[number - first]) }
+  @repaired = @sent
+  wire.encode_repair(@stream, Repair { selected, sum })
+}
+
+// Selects every packet that no repair has covered yet, so that the next repair always makes up for
+// a lone loss. A random half of the older ones make the equations independent. The newest is always
+// in, so that each repair tells the receiver how far the stream has got.
+fn Sender.select(edit self) -> List<PacketNumber> {
+  first = @sent - @recent.size
+  fresh = max(first, min(@repaired, @sent - 1))
+
+  var selected = List<PacketNumber>()
+  selected.reserve(@recent.size)
+  for block in first..fresh by 64 {
+    var coins = @rng.next()
+    while coins != 0 and block + coins.trailing_zeros() < fresh {
+      selected.push(block + coins.trailing_zeros())
+      coins &= coins - 1
+    }
+  }
+
+  for number in fresh..@sent { selected.push(number) }
+  selected
+}
+
+fn Sender.next_number(self) -> Int { @sent + @waiting.size }
+
+fn Sender.cut_packet(edit self) {
+  data = Data { number: @next_number(), offset: @offset, payload: @partial }
+  @waiting.push_back(wire.encode_data(@stream, data))
+  @offset += @partial.size
+  @partial.clear()
+}
