@@ -1,8 +1,10 @@
-// Helpers for the tests that send a stream.
+// Helpers for the tests that send or receive a stream.
 
 import ./core/wire { Packet }
+import ./output { Event }
+import ./receiver { Receiver }
 import ./sender { Sender }
-import ./settings { SenderSettings }
+import ./settings { ReceiverSettings, SenderSettings }
 
 pub const stream: u32 = 7
 
@@ -28,4 +30,14 @@ pub fn packets_of(bytes: [u8], payload_size: Int, span: Int, repair_rate: Int) -
 pub fn parsed(packet: [u8]) -> Packet {
   decoded = wire.decode(wire.intact(packet) else panic("damaged")) else panic("malformed")
   decoded.packet
+}
+
+pub fn new_receiver(window: Int) -> Receiver {
+  Receiver(ReceiverSettings { stream, window }) catch _ { panic("bad setting") }
+}
+
+pub fn events(edit receiver: Receiver) -> List<Event> {
+  var all = List<Event>()
+  while receiver.next_event() is some(event) { all.push(event) }
+  all
 }

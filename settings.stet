@@ -19,5 +19,13 @@ pub data SenderSettings {
   repair_rate: Int,
 }
 
+pub data ReceiverSettings {
+  stream: u32,
+  // How many of the latest data packets are kept for solving, from the sender's `span` to 65,535.
+  // Twice the span is a good choice. More recovers a little more, but holds the stream up for
+  // longer before a gap.
+  window: Int,
+}
+
 // The setting that's out of range.
-pub type BadSetting = packet_size | span | repair_rate
+pub type BadSetting = packet_size | span | repair_rate | window

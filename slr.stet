@@ -3,12 +3,20 @@
 
 pub module
 
+import ./output
+import ./receiver
 import ./sender
 import ./settings
 
-pub type SendError = sender.SendError
-
+pub type SenderSettings = settings.SenderSettings
+pub type ReceiverSettings = settings.ReceiverSettings
 pub type BadSetting = settings.BadSetting
 
 pub type Sender = sender.Sender
-pub type SenderSettings = settings.SenderSettings
+pub type SendError = sender.SendError
+
+pub type Receiver = receiver.Receiver
+pub type Refusal = receiver.Refusal
+pub type Event = output.Event
+pub type Chunk = output.Chunk
+pub type Gap = output.Gap

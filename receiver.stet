@@ -1,0 +1,100 @@
+// Takes whatever packets get through, rebuilds those that it can, and gives back the stream.
+
+import ./core/packet_set { PacketNumber }
+import ./core/solver { Boundary, Solver, WindowSize }
+import ./core/wire { Packet }
+import ./output { Event, Output }
+import ./settings { BadSetting, ReceiverSettings }
+
+// Why a packet wasn't used. The receiver is left as it was, so carry on with the next packet.
+pub type Refusal =
+  // It's cut short, or its checksum is wrong.
+  | damaged
+  // It's intact, but isn't a packet that this library writes.
+  | malformed
+  | other_stream
+  // It's about a packet that has left the window.
+  | too_late
+  // It's a repair that no window of this size could hold, so the two ends' settings disagree.
+  | too_wide
+  // The stream is over. That's usual for the repairs that follow the last data.
+  | ended
+
+pub type Receiver {
+  stream: u32,
+  window: WindowSize,
+  solver: Solver,
+  output: Output = Output(),
+  // The first packet that hasn't been delivered or given up on.
+  awaited: Boundary = 0,
+  // One more than the highest number that any packet has mentioned.
+  heard: Boundary = 0,
+}
+
+export fn Receiver.new(settings: ReceiverSettings) -> Receiver fails BadSetting {
+  window = WindowSize.of(settings.window) else fail :window
+  Receiver { stream: settings.stream, window, solver: Solver(window) }
+}
+
+// Takes one packet from the link. Packets may come in any order, more than once, and with padding
+// after them. Call `next_event` afterward until it returns none, since events pile up otherwise.
+export fn Receiver.push(edit self, bytes: [u8]) fails Refusal {
+  intact = wire.intact(bytes) else fail :damaged
+  decoded = wire.decode(intact) else fail :malformed
+  if decoded.stream != @stream { fail :other_stream }
+  if @output.has_ended { fail :ended }
+
+  match decoded.packet {
+    :data(data) => {
+      @admit(data.number, data.number)
+      @solver.add_packet(data.number, intact)
+    }
+    :repair(repair) => {
+      @admit(repair.selected[0], repair.selected[repair.selected.size - 1])
+      @solver.add_sum(repair.selected, repair.sum)
+    }
+  }
+
+  while @solver.get(@awaited) is not none { @pass_awaited() }
+}
+
+// Returns the next part of the stream, or none if there's no more for now.
+export fn Receiver.next_event(edit self) -> Event? { @output.next() }
+
+// Call this when the pass is over. It gives up on the packets that are still missing, so that
+// `next_event` returns all that's left, and then `end`.
+export fn Receiver.finish(edit self) {
+  @age_out_before(@heard)
+  @output.cut_off(@heard)
+}
+
+// Makes the window include the packets from `oldest` to `newest`, or else changes nothing.
+fn Receiver.admit(edit self, oldest: PacketNumber, newest: PacketNumber) fails Refusal {
+  if newest - oldest >= @window { fail :too_wide }
+  if oldest < @solver.start { fail :too_late }
+
+  @heard = max(@heard, newest + 1)
+  if newest >= @solver.end() { @age_out_before(newest + 1 - @window) }
+}
+
+fn Receiver.age_out_before(edit self, start: Boundary) {
+  // After an outage, most of the packets to give up on were never in the window.
+  while @awaited < min(start, @solver.end()) { @pass_awaited() }
+  @awaited = max(@awaited, start)
+  @solver.slide_to(start)
+}
+
+// Delivers the awaited packet if it's known, and moves on to the next either way.
+fn Receiver.pass_awaited(edit self) {
+  // A rebuilt packet fails these checks if its equations mixed two senders' packets.
+  if @solver.get(@awaited) is some(bytes)
+      and wire.intact(bytes) is some(intact)
+      and wire.decode(intact) is some(decoded)
+      and decoded.stream == @stream
+      and decoded.packet is :data(data)
+      and data.number == @awaited {
+    @output.deliver(data)
+  }
+
+  @awaited += 1
+}

@@ -1,0 +1,121 @@
+import ./core/wire { Data, Repair }
+import ./core/xor { xor_into }
+import ./link { events, new_receiver, stream }
+import ./output { Chunk, Gap }
+
+// The stream is "aabbccdd" and so on, two bytes to a packet.
+fn data(number: PacketNumber) -> List<u8> {
+  letter = u8(97 + number % 26)
+  wire.encode_data(stream, Data { number, offset: 2 * number, payload: [letter, letter] })
+}
+
+fn end_at(number: PacketNumber) -> List<u8> {
+  wire.encode_data(stream, Data { number, offset: 2 * number, payload: "" })
+}
+
+fn repair(selected: [PacketNumber]) -> List<u8> {
+  var sum = List<u8>()
+  for number in selected { xor_into(edit sum, data(number)) }
+  wire.encode_repair(stream, Repair { selected, sum })
+}
+
+// Writes the events that are ready, with each gap's size in brackets.
+fn Receiver.outline(edit self) -> Text {
+  var text = ""
+  for event in events(edit self) {
+    text.add(match event {
+      :chunk(chunk) => chunk.bytes.utf8_lossy()
+      :gap(gap) => if gap.size is some(size) { "[{size}]" } else { "[?]" }
+      :end => "."
+    })
+  }
+
+  text
+}
+
+fn Receiver.hear(edit self, packets: [List<u8>]) -> Text {
+  for packet in packets { @push(packet) }
+  @outline()
+}
+
+test "packets come out once and in order, however they came in" {
+  var receiver = new_receiver(4)
+  expect receiver.hear([data(1), data(1), end_at(3)]) == ""
+  expect receiver.hear([data(0), data(0)]) == "aabb"
+  expect receiver.hear([data(1), data(2) + [1, 2, 3]]) == "cc."
+  receiver.finish()
+  expect receiver.outline() == ""
+}
+
+test "lost packets come out as soon as they're determined" {
+  var receiver = new_receiver(4)
+  expect receiver.hear([data(0), data(3), repair([0, 1, 2])]) == "aa"
+  expect receiver.hear([repair([2, 3])]) == "bbccdd"
+  expect receiver.hear([data(1)]) == ""
+}
+
+test "a packet is waited for until it leaves the window, and is then a gap" {
+  var receiver = new_receiver(3)
+  expect receiver.hear([data(0), data(2), data(3)]) == "aa"
+  receiver.push(data(4))
+  expect receiver.next_event() == :gap(Gap { offset: 2, size: 2, first_packet: 1, packet_count: 1 })
+  expect receiver.next_event() == :chunk(Chunk { offset: 4, bytes: ['c', 'c'] })
+  expect receiver.outline() == "ddee"
+}
+
+test "an outage of any length is one gap" {
+  last = (1 << 32) - 1
+  var receiver = new_receiver(2)
+  expect receiver.hear([data(1), data(last - 1)]) == "[2]bb"
+  expect receiver.hear([end_at(last)]) == "[{2 * (last - 3)}]uu."
+}
+
+test "finishing gives up on missing packets, and says if the end never came" {
+  var whole = new_receiver(8), cut = new_receiver(8), silent = new_receiver(8)
+  expect whole.hear([data(1), end_at(3)]) == ""
+  whole.finish()
+  expect whole.outline() == "[2]bb[2]."
+
+  expect cut.hear([data(0), repair([1, 2])]) == "aa"
+  cut.finish()
+  expect events(edit cut)
+    == [:gap(Gap { offset: 2, size: none, first_packet: 1, packet_count: 2 }), :end]
+  expect cut.push(data(1)) fails :ended
+
+  silent.finish()
+  silent.finish()
+  expect silent.outline() == "[?]."
+}
+
+test "a packet that can't be used is refused with the reason" {
+  var receiver = new_receiver(3)
+  expect receiver.hear([data(0), data(1), data(3)]) == "aabb"
+  expect receiver.push([]) fails :damaged
+  expect receiver.push(data(2)[..22]) fails :damaged
+  expect receiver.push(wire.encode_data(8, Data {
+    number: 2,
+    offset: 4,
+    payload: "x",
+  })) fails :other_stream
+
+  expect receiver.push(each(data(0), repair([0, 2]))) fails :too_late
+  expect receiver.push(repair([97, 100])) fails :too_wide
+  expect receiver.hear([repair([1, 2, 3]), end_at(4)]) == "ccdd."
+  expect receiver.push(repair([3])) fails :ended
+}
+
+test "a packet that's rebuilt from two senders' packets is a gap" {
+  var receiver = new_receiver(4)
+  stray = wire.encode_data(stream, Data { number: 1, offset: 2, payload: "zz" })
+  expect receiver.hear([stray, repair([0, 1])]) == "[2]zz"
+}
+
+test "a second sender can't take the stream back, or on past its end" {
+  var receiver = new_receiver(8)
+  stray = wire.encode_data(stream, Data { number: 1, offset: 1, payload: "zz" })
+  expect receiver.hear([data(4), end_at(3), data(2), stray, data(0)]) == "aa[2]cc."
+}
+
+test "the window is checked" {
+  expect Receiver(ReceiverSettings { stream, window: each(0, 65_536) }) fails :window
+}
