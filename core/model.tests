@@ -1,21 +1,21 @@
 // A slow and plain account of which packets some equations determine. It never forgets an equation,
 // and shares no code with the solver.
 
-pub type Model { equations: List<Set<Int>> = [] }
+// Each equation is kept under its highest number, which is no other's highest.
+pub type Model { equations: Map<Int, Set<Int>> = Map() }
 
 pub fn Model.new() -> Model { Model {} }
 
-// Each equation is kept with a highest number that no other has as its highest.
 pub fn Model.add(edit self, numbers: [Int]) {
   rest = @remainder(Set.of(numbers))
-  if rest.size > 0 { @equations.push(rest) }
+  if rest.keys().max() is some(highest) { @equations[highest] = rest }
 }
 
 // A packet is determined if some of the equations add up to that packet alone.
 pub fn Model.determines(self, number: Int) -> Bool { @remainder(Set.of([number])).size == 0 }
 
 fn Model.remainder(self, take numbers: Set<Int>) -> Set<Int> {
-  while @equations.first_where(known => known.keys().max() == numbers.keys().max()) is some(known) {
+  while numbers.keys().max() is some(highest) and @equations.get(highest) is some(known) {
     numbers = numbers.union(known).difference(numbers.intersection(known))
   }
 

@@ -1,0 +1,208 @@
+// Whole passes, from the sender through a bad link to the receiver.
+
+import random
+import xxh
+import ./core/model { Model }
+import ./link { drain, events, new_receiver, new_sender, packets_of, parsed }
+
+type Fate = arrives | lost | doubled | late | damaged | padded | outage
+type Write = push(List<u8>) | flush | extra_repair
+
+fn transmit(packets: [List<u8>], fates: [Fate], seed: Int) -> List<List<u8>> {
+  var rng = random.new(seed), arrivals = List<(Int, List<u8>)>(), silent_until = 0
+  for time, packet in packets {
+    if time < silent_until { continue }
+    match rng.choice(fates) else :arrives {
+      :arrives => arrivals.push((time, packet))
+      :lost => {}
+      :doubled => arrivals.extend([(time, packet), (time + rng.below(20), packet)])
+      :late => arrivals.push((time + rng.below(20), packet))
+      :padded => arrivals.push((time, packet + rng.bytes(3)))
+      :outage => silent_until = time + rng.below(20)
+      :damaged => {
+        var damaged = copy packet
+        damaged[rng.below(packet.size)] ^= u8(rng.between(1, 255))
+        arrivals.push((time, damaged))
+      }
+    }
+  }
+
+  arrivals.sort_by(arrival => arrival.0)
+  arrivals.map(arrival => arrival.1)
+}
+
+// What the spec says that a receiver knows.
+type Listener { window: Int, equations: Model = Model(), known: Set<Int> = Set(), heard: Int = 0 }
+
+fn Listener.hear(edit self, numbers: [Int]) {
+  @heard = max(@heard, (numbers.max() else 0) + 1)
+  if numbers.all(number => number >= @heard - @window) { @equations.add(numbers) }
+  for number in @heard - @window..@heard {
+    if not @known.has(number) and @equations.determines(number) { @known.add(number) }
+  }
+}
+
+// The known packets that no longer have to wait for an earlier one.
+fn Listener.deliverable(self) -> List<Int> {
+  var until = max(@heard - @window, 0)
+  while @known.has(until) { until += 1 }
+  @known.keys().filter(number => number < until).sorted()
+}
+
+fn mentioned(packet: [u8]) -> List<Int> {
+  match parsed(packet) {
+    :data(data) => [data.number]
+    :repair(repair) => repair.selected.map(number => Int(number))
+  }
+}
+
+// The events for a stream with these payloads, if just the packets in `numbers` got through.
+fn events_for(payloads: [List<u8>], numbers: [Int]) -> List<Event> {
+  var expected = List<Event>(), next = 0
+  for number in numbers {
+    if number > next {
+      expected.push(:gap(Gap {
+        offset: payloads[..next].sum(payload => payload.size),
+        size: payloads[next..number].sum(payload => payload.size),
+        first_packet: next,
+        packet_count: number - next,
+      }))
+    }
+
+    offset = payloads[..number].sum(payload => payload.size)
+    chunk = Chunk { offset, bytes: payloads[number] }
+    expected.push(if number == payloads.size - 1 { :end } else { :chunk(chunk) })
+    next = number + 1
+  }
+
+  expected
+}
+
+fn check_pass(packets: [List<u8>], arrivals: [List<u8>], window: Int) {
+  var payloads = List<List<u8>>()
+  for packet in packets {
+    if parsed(packet) is :data(data) { payloads.push(data.payload) }
+  }
+
+  var receiver = new_receiver(window), listener = Listener { window }, seen = List<Event>()
+  for arrival in arrivals {
+    receiver.push(arrival) catch _ {}
+    if packets.first_where(packet => arrival.starts_with(packet)) is some(packet) {
+      listener.hear(mentioned(packet))
+    }
+
+    seen.append(events(edit receiver))
+    expect seen == events_for(payloads, listener.deliverable())
+  }
+
+  receiver.finish()
+  seen.append(events(edit receiver))
+  known = listener.known.keys().sorted()
+  var expected = events_for(payloads, known)
+  next = (known.last() else -1) + 1
+  if next < payloads.size {
+    offset = payloads[..next].sum(payload => payload.size)
+    gap = Gap { offset, size: none, first_packet: next, packet_count: listener.heard - next }
+    expected.extend([:gap(gap), :end])
+  }
+
+  expect seen == expected
+}
+
+type Span = Int where 1 <= it <= 12
+type Rate = Int where 0 <= it <= 150
+
+test "after each packet, the receiver has given just what's determined" (
+  span: Span,
+  rate: Rate,
+  fates: [Fate],
+  seed: Int,
+) {
+  packets = packets_of(random.new(seed).bytes(100), 3, span, rate)
+  check_pass(packets, transmit(packets, fates + [:arrives], seed), window: span * each(1, 2))
+}
+
+test "the same holds for a long pass that loses about as much as it can repair" {
+  packets = packets_of(random.new(1).bytes(300), 1, span: 70, repair_rate: 35)
+  check_pass(
+    packets,
+    transmit(packets, [:arrives, :arrives, :late, :lost], each(1, 2)),
+    window: 100,
+  )
+}
+
+test "the same holds for every way to lose packets from a short pass" {
+  packets = packets_of("abcd", 1, span: 3, repair_rate: 60)
+  for survivors in 0..1 << packets.size {
+    var arrivals = List<List<u8>>()
+    for at, packet in packets {
+      if (survivors >> at) & 1 == 1 { arrivals.push(packet) }
+    }
+
+    check_pass(packets, arrivals, window: 3)
+  }
+}
+
+test "what's pushed comes out, even if every fifth packet is lost" (writes: [Write]) {
+  var sender = new_sender(5, span: 8, repair_rate: 100)
+  var sent = List<u8>(), packets = List<List<u8>>()
+  for write in writes {
+    match write {
+      :push(bytes) => {
+        sender.push(bytes)
+        sent.extend(bytes)
+      }
+      :flush => sender.flush()
+      :extra_repair => if sender.extra_repair() is some(repair) { packets.push(repair) }
+    }
+
+    packets.append(drain(edit sender))
+  }
+
+  sender.finish()
+  packets.append(drain(edit sender))
+
+  var receiver = new_receiver(8), received = List<u8>()
+  for at, packet in packets {
+    if at % 5 != 0 {
+      receiver.push(packet) catch :ended {}
+    }
+  }
+
+  all = events(edit receiver)
+  for event in all {
+    expect event is not :gap(_)
+    if event is :chunk(chunk) { received.extend(chunk.bytes) }
+  }
+
+  expect received == sent and all.last() == :end
+}
+
+// Damage seldom gets past the checksum, so these packets are given a right one afterward.
+test "forged packets can't crash the receiver or disorder its events" (seed: Int) {
+  var rng = random.new(seed), receiver = new_receiver(8)
+  var packets = packets_of(rng.bytes(60), 2, span: 8, repair_rate: 100)
+  for edit packet in packets {
+    if rng.below(4) == 0 { continue }
+    if rng.below(4) == 0 {
+      packet[rng.between(6, packet.size - 1)] = u8(rng.below(if rng.chance(0.8) { 4 } else { 256 }))
+      packet.store_be32(0, u32.wrap(xxh.xxh64(packet[4..], 0)))
+    }
+
+    receiver.push(packet) catch _ {}
+  }
+
+  receiver.finish()
+  all = events(edit receiver)
+  expect all.find(:end) == all.size - 1
+  var offset = 0
+  for event in all {
+    if event is :chunk(chunk) {
+      expect chunk.offset == offset
+      offset += chunk.bytes.size
+    } else if event is :gap(gap) {
+      expect gap.offset == offset
+      offset += gap.size else 0
+    }
+  }
+}
