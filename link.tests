@@ -32,8 +32,8 @@ pub fn parsed(packet: [u8]) -> Packet {
   decoded.packet
 }
 
-pub fn new_receiver(window: Int) -> Receiver {
-  Receiver(ReceiverSettings { stream, window }) catch _ { panic("bad setting") }
+pub fn new_receiver(window: Int, span: Int = 1) -> Receiver {
+  Receiver(ReceiverSettings { stream, span, window }) catch _ { panic("bad setting") }
 }
 
 pub fn events(edit receiver: Receiver) -> List<Event> {

@@ -1,10 +1,11 @@
 // Takes whatever packets get through, rebuilds those that it can, and gives back the stream.
 
-import ./core/packet_set { PacketNumber }
+import ./core/packet_set { PacketNumber, PacketSet }
 import ./core/solver { Boundary, Solver, WindowSize }
 import ./core/wire { Packet }
+import ./loss_meter { LossMeter }
 import ./output { Event, Output }
-import ./settings { BadSetting, ReceiverSettings }
+import ./settings { BadSetting, ReceiverSettings, RepairRate }
 
 // Why a packet wasn't used. The receiver is left as it was, so carry on with the next packet.
 pub type Refusal =
@@ -29,11 +30,17 @@ pub type Receiver {
   awaited: Boundary = 0,
   // One more than the highest number that any packet has mentioned.
   heard: Boundary = 0,
+  // The data packets in the window that came over the link. The meter is told as they age out, so
+  // one that's only late isn't counted as lost.
+  arrived: PacketSet = PacketSet(),
+  meter: LossMeter,
 }
 
 export fn Receiver.new(settings: ReceiverSettings) -> Receiver fails BadSetting {
+  span = WindowSize.of(settings.span) else fail :span
   window = WindowSize.of(settings.window) else fail :window
-  Receiver { stream: settings.stream, window, solver: Solver(window) }
+  if window < span { fail :window }
+  Receiver { stream: settings.stream, window, solver: Solver(window), meter: LossMeter(span) }
 }
 
 // Takes one packet from the link. Packets may come in any order, more than once, and with padding
@@ -48,6 +55,7 @@ export fn Receiver.push(edit self, bytes: [u8]) fails Refusal {
     :data(data) => {
       @admit(data.number, data.number)
       @solver.add_packet(data.number, intact)
+      if not @arrived.has(data.number) { @arrived.toggle(data.number) }
     }
     :repair(repair) => {
       @admit(repair.selected[0], repair.selected[repair.selected.size - 1])
@@ -56,6 +64,7 @@ export fn Receiver.push(edit self, bytes: [u8]) fails Refusal {
   }
 
   while @solver.get(@awaited) is not none { @pass_awaited() }
+  if @output.has_ended { @finish() }
 }
 
 // Returns the next part of the stream, or none if there's no more for now.
@@ -68,6 +77,10 @@ export fn Receiver.finish(edit self) {
   @output.cut_off(@heard)
 }
 
+// Returns a repair rate for a next pass with the same span and a similar link, or none if there's
+// nothing to judge by. It only counts the latest window's packets once the stream is over.
+export fn Receiver.suggested_repair_rate(self) -> RepairRate? { @meter.suggested_rate() }
+
 // Makes the window include the packets from `oldest` to `newest`, or else changes nothing.
 fn Receiver.admit(edit self, oldest: PacketNumber, newest: PacketNumber) fails Refusal {
   if newest - oldest >= @window { fail :too_wide }
@@ -79,9 +92,22 @@ fn Receiver.admit(edit self, oldest: PacketNumber, newest: PacketNumber) fails R
 
 fn Receiver.age_out_before(edit self, start: Boundary) {
   // After an outage, most of the packets to give up on were never in the window.
-  while @awaited < min(start, @solver.end()) { @pass_awaited() }
+  until = min(start, @solver.end())
+  for number in @solver.start..until { @measure(number) }
+  @meter.record_losses(start - until)
+
+  while @awaited < until { @pass_awaited() }
   @awaited = max(@awaited, start)
   @solver.slide_to(start)
+}
+
+fn Receiver.measure(edit self, number: PacketNumber) {
+  if @arrived.has(number) {
+    @arrived.toggle(number)
+    @meter.record_arrival()
+  } else {
+    @meter.record_losses(1)
+  }
 }
 
 // Delivers the awaited packet if it's known, and moves on to the next either way.

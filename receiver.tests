@@ -116,6 +116,15 @@ test "a second sender can't take the stream back, or on past its end" {
   expect receiver.hear([data(4), end_at(3), data(2), stray, data(0)]) == "aa[2]cc."
 }
 
-test "the window is checked" {
-  expect Receiver(ReceiverSettings { stream, window: each(0, 65_536) }) fails :window
+test "the suggestion counts rebuilt packets as lost, but not late or repeated ones" {
+  var lossy = new_receiver(8, span: 8), jumbled = new_receiver(8, span: 8)
+  expect lossy.suggested_repair_rate() is none
+  expect lossy.hear([data(0), data(2), repair([1, 2]), end_at(3)]) == "aabbcc."
+  expect jumbled.hear([data(0), data(2), data(2), repair([1, 2]), data(1), end_at(3)]) == "aabbcc."
+  expect lossy.suggested_repair_rate() == 67 and jumbled.suggested_repair_rate() == 25
+}
+
+test "settings are checked" {
+  expect Receiver(ReceiverSettings { stream, span: 8, window: each(0, 7, 65_536) }) fails :window
+  expect Receiver(ReceiverSettings { stream, span: each(0, 65_536), window: 8 }) fails :span
 }

@@ -20,8 +20,10 @@ pub data SenderSettings {
 }
 
 pub data ReceiverSettings {
+  // These two are the same as the sender's.
   stream: u32,
-  // How many of the latest data packets are kept for solving, from the sender's `span` to 65,535.
+  span: Int,
+  // How many of the latest data packets are kept for solving, from `span` to 65,535.
   // Twice the span is a good choice. More recovers a little more, but holds the stream up for
   // longer before a gap.
   window: Int,

@@ -8,6 +8,8 @@ import ./receiver
 import ./sender
 import ./settings
 
+pub type RepairRate = settings.RepairRate
+
 pub type SenderSettings = settings.SenderSettings
 pub type ReceiverSettings = settings.ReceiverSettings
 pub type BadSetting = settings.BadSetting

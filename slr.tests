@@ -178,6 +178,32 @@ test "what's pushed comes out, even if every fifth packet is lost" (writes: [Wri
   expect received == sent and all.last() == :end
 }
 
+// Sends 5,000 packets over a link that loses `burst` at a time, `percent` of them in all. Returns
+// how many packets were gaps, and the suggested rate.
+fn lossy_pass(repair_rate: Int, percent: Int, burst: Int, seed: Int) -> (Int, Int?) {
+  var rng = random.new(seed), receiver = new_receiver(128, span: 64), left_to_lose = 0
+  for packet in packets_of(rng.bytes(5000), 1, span: 64, repair_rate) {
+    if rng.below(100 * burst) < percent { left_to_lose = burst }
+    if left_to_lose > 0 {
+      left_to_lose -= 1
+    } else {
+      receiver.push(packet) catch :ended {}
+    }
+  }
+
+  receiver.finish()
+  lost = events(edit receiver).sum(event => if event is :gap(gap) { gap.packet_count } else { 0 })
+  (lost, receiver.suggested_repair_rate())
+}
+
+test "the suggested rate carries the next pass, without drowning it in repairs" {
+  (percent, burst, highest_rate) = each((1, 1, 12), (10, 1, 30), (30, 1, 80), (5, 10, 60))
+  (lost_before, suggestion) = lossy_pass(0, percent, burst, seed: 1)
+  rate = try suggestion
+  expect lost_before > 25 and rate <= highest_rate
+  expect lossy_pass(rate, percent, burst, seed: 2).0 <= 5
+}
+
 // Damage seldom gets past the checksum, so these packets are given a right one afterward.
 test "forged packets can't crash the receiver or disorder its events" (seed: Int) {
   var rng = random.new(seed), receiver = new_receiver(8)

@@ -35,6 +35,11 @@ sed -n 's/^gap: \([0-9]*\) bytes at /\1 /p' log | while read -r size offset; do
 done
 cmp expected copy
 
+echo "The rate that that pass suggests is enough for the next."
+rate=$(sed -n 's/^suggested repair rate: //p' log)
+./pass send 2 "$rate" < data | ./pass lose 10 | exits 0 ./pass receive 2 > copy
+cmp data copy
+
 echo "A pass that's cut short says where."
 ./pass send 1 0 < data > packets
 head -c 5000 packets | exits 1 ./pass receive 1 > copy

@@ -100,7 +100,7 @@ static int64_t write_events(slr_Receiver *receiver) {
 }
 
 static int receive_stream(uint32_t stream) {
-  slr_ReceiverSettings settings = {.stream = stream, .window = WINDOW};
+  slr_ReceiverSettings settings = {.stream = stream, .span = SPAN, .window = WINDOW};
   slr_ReceiverOrBadSetting made = slr_Receiver_new(&settings);
   if (made.kind != slr_ReceiverOrBadSetting_ok) die("a setting is out of range");
   slr_Receiver *receiver = &made.ok;
@@ -118,6 +118,8 @@ static int receive_stream(uint32_t stream) {
 
   slr_Receiver_finish(receiver);
   gaps += write_events(receiver);
+  slr_IntOrNone rate = slr_Receiver_suggested_repair_rate(receiver);
+  if (rate.is_some) fprintf(stderr, "suggested repair rate: %" PRId64 "\n", rate.value);
   slr_drop_Receiver(receiver);
   return gaps > 0;
 }

@@ -1,0 +1,78 @@
+// Measures the loss of data packets before any repair, and suggests a repair rate for it.
+//
+// An average isn't enough, since losses come in bursts, and a burst needs a repair for each of its
+// packets within one span. So each loss is counted by its crowd, which is the number of losses in
+// the span that ends with it.
+
+import ./core/solver { WindowSize }
+import ./settings { RepairRate, max_repair_rate }
+
+// The suggestion gives up on the worst crowds, up to one packet in this many.
+const tolerance = 1000
+
+// A repair selects at random, so it may say nothing new. This many more are allowed for each crowd.
+const spare_repairs = 2
+
+// With a small span, plain bad luck would pass for an outage if it weren't for this.
+const short_run = 32
+
+pub type LossMeter {
+  span: WindowSize,
+  arrived: Size = 0,
+  lost: Size = 0,
+  // The losses since the last arrival, which aren't counted until it's known how many there are.
+  run: Size = 0,
+  // Where the losses in the latest span were, among the packets that have been counted.
+  crowd: Deque<Size> = Deque(),
+  // How many losses had a crowd of each size.
+  losses_by_crowd: List<Size>,
+}
+
+pub fn LossMeter.new(span: WindowSize) -> LossMeter {
+  LossMeter { span, losses_by_crowd: List.filled(span + 1, Size(0)) }
+}
+
+// Packets have to be recorded in the order of their numbers.
+pub fn LossMeter.record_losses(edit self, count: Size) { @run += count }
+
+pub fn LossMeter.record_arrival(edit self) {
+  // An outage is left out. No repair that's sent after it reaches back to its start, so a higher
+  // rate would only waste the next pass.
+  is_outage = @run > max(@span, short_run)
+  if not is_outage {
+    for _ in 0..@run { @count_loss() }
+  }
+
+  @run = 0
+  @arrived += 1
+}
+
+// Returns none if nothing has arrived to judge by.
+pub fn LossMeter.suggested_rate(self) -> RepairRate? {
+  if @arrived == 0 { return none }
+
+  counted = @arrived + @lost
+  average_crowd = (@lost * @span).ceil_div(counted)
+  needed = max(@crowd_to_cover(), average_crowd) + spare_repairs
+
+  // Repairs get lost as often as data does, so more have to be sent than are needed.
+  min((100 * needed * counted).ceil_div(@span * @arrived), max_repair_rate)
+}
+
+fn LossMeter.count_loss(edit self) {
+  position = @arrived + @lost
+  while @crowd.first() is some(oldest) and oldest <= position - @span { @crowd.pop_front() }
+  @crowd.push_back(position)
+  @losses_by_crowd[@crowd.size] += 1
+  @lost += 1
+}
+
+fn LossMeter.crowd_to_cover(self) -> Size {
+  var allowance = (@arrived + @lost) / tolerance
+  for crowd, losses in reverse @losses_by_crowd {
+    if losses > allowance { return crowd }
+    allowance -= losses
+  }
+
+  0
+}
