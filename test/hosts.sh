@@ -10,7 +10,10 @@ compile() {
   cc -O2 -Wall -Wextra -Werror -iquote "$work/lib" "hosts/c/$1.c" "$work/lib/libslr.a" -pthread -o "$work/$1"
 }
 compile pass
+compile tests
 cd "$work"
+
+./tests
 
 # Runs the rest of the line with its messages in `log`, and checks its exit status.
 exits() {
