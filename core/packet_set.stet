@@ -4,62 +4,114 @@
 pub type PacketNumber = Int where 0 <= it < 1 << 32
 
 // Word `i` of the whole stream has the bits of packets `64 * i` and up.
-type WordIndex = Int where 0 <= it < 1 << 26
+const word_count = 1 << 26
+type WordIndex = Int where 0 <= it < word_count
 
 // Only the words from the first to the last that isn't zero are stored, so a set's size doesn't
 // depend on how far the stream has gone.
-pub type PacketSet { first_word: WordIndex = 0, words: List<u64> = [] }
+pub type PacketSet { run: Run = Run {} }
+  claim @run.is_trimmed()
 
-pub fn PacketSet.new() -> PacketSet { PacketSet {} }
+// Some words in a row. All the others count as zero.
+type Run { first: WordIndex = 0, words: List<u64> = [] }
+
+pub spec fn PacketSet.contains(self, number: Int) -> Bool {
+  number >= 0 and has_bit(@run.word(number / 64), number % 64)
+}
+
+pub fn PacketSet.new() -> PacketSet {
+  claim every number: Int { not result.contains(number) }
+
+  PacketSet {}
+}
 
 pub fn PacketSet.has(self, number: PacketNumber) -> Bool {
-  (@word(number / 64) >> (number % 64)) & 1 == 1
+  claim result == @contains(number)
+
+  word = @run.words.get(number / 64 - @run.first) else return false
+  (word >> (number % 64)) & 1 == 1
 }
 
 // Returns the lowest number, or none if the set is empty.
 pub fn PacketSet.oldest(self) -> PacketNumber? {
-  word = try @words.first()
-  @first_word * 64 + word.trailing_zeros()
+  claim if result is some(oldest) { @contains(oldest) }
+  claim every number: Int {
+    if @contains(number) { result is some(oldest) and oldest <= number }
+  }
+
+  word = try @run.words.first()
+  @run.first * 64 + word.trailing_zeros()
 }
 
 // Returns the set's number if it has exactly one.
 pub fn PacketSet.only(self) -> PacketNumber? {
-  if @words.size == 1 and @words[0].is_power_of_two() { @oldest() } else { none }
+  claim if result is some(only) {
+    @oldest() == only and every number: Int { @contains(number) == (number == only) }
+  }
+
+  if @run.words.size == 1 and @run.words[0].is_power_of_two() { @oldest() } else { none }
 }
 
 // Adds the number, or removes it if it's already there.
 pub fn PacketSet.toggle(edit self, number: PacketNumber) {
-  @toggle_words(number / 64, [u64(1) << (number % 64)])
+  claim every n: Int { @contains(n) == ((old self).contains(n) != (n == number)) }
+
+  @run.toggle(number / 64, [u64(1) << (number % 64)])
 }
 
 pub fn PacketSet.toggle_all(edit self, other: PacketSet) {
-  @toggle_words(other.first_word, other.words)
+  claim every n: Int {
+    @contains(n) == ((old self).contains(n) != other.contains(n))
+  }
+
+  @run.toggle(other.run.first, other.run.words)
 }
 
-fn PacketSet.word(self, index: Int) -> u64 { @words.get(index - @first_word) else 0 }
+spec fn word_at(words: [u64], at: Int) -> u64 { words.get(at) else 0 }
 
-fn PacketSet.toggle_words(edit self, first_word: WordIndex, words: [u64]) {
+spec fn Run.word(self, index: Int) -> u64 { word_at(@words, index - @first) }
+
+spec fn Run.is_trimmed(self) -> Bool {
+  @first + @words.size <= word_count
+    and (@words.size == 0 or (@words[0] != 0 and @words[@words.size - 1] != 0))
+}
+
+fn Run.toggle(edit self, first: WordIndex, words: [u64]) {
+  proved require @is_trimmed(), first + words.size <= word_count
+  claim @is_trimmed()
+  claim every index: Int {
+    @word(index) == (old self).word(index) ^ word_at(words, index - first)
+  }
+
   if words.is_empty() { return }
-  @cover(first_word, first_word + words.size)
-  skipped = first_word - @first_word
+  @cover(first, first + words.size)
+  skipped = first - @first
   for at, word in words { @words[skipped + at] ^= word }
   @trim()
 }
 
-// Pads the stored words with zeros, until they include those in `from..to`.
-fn PacketSet.cover(edit self, from: WordIndex, to: Int) {
-  if @words.is_empty() { @first_word = from }
-  if from < @first_word {
-    @words = List.filled(@first_word - from, u64(0)) + @words
-    @first_word = from
+// Pads the words with zeros, until they include those in `from..to`.
+fn Run.cover(edit self, from: WordIndex, to: Size) {
+  proved require @first + @words.size <= word_count, to <= word_count
+  claim @first <= from and to <= @first + @words.size <= word_count
+  claim every index: Int { @word(index) == (old self).word(index) }
+
+  if @words.is_empty() { @first = from }
+  if from < @first {
+    @words = List.filled(@first - from, u64(0)) + @words
+    @first = from
   }
 
-  @words.grow_to(to - @first_word, 0)
+  @words.grow_to(to - @first, 0)
 }
 
-fn PacketSet.trim(edit self) {
-  while @words.last() is some(word) and word == 0 { @words.pop() }
+fn Run.trim(edit self) {
+  proved require @first + @words.size <= word_count
+  claim @is_trimmed()
+  claim every index: Int { @word(index) == (old self).word(index) }
+
+  @words.truncate((@words.find_last_where(word => word != 0) else -1) + 1)
   leading = @words.find_where(word => word != 0) else return
   @words.remove_range(0, leading)
-  @first_word += leading
+  @first += leading
 }

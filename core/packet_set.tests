@@ -31,6 +31,6 @@ test "a set that moves along the stream stays small" {
   for number in 1..1000 {
     set.toggle(number)
     set.toggle(number - 1)
-    expect set.words.size == 1
+    expect set.run.words.size == 1
   }
 }
