@@ -1,8 +1,11 @@
 // Solves for the missing packets in a sliding window, by Gauss-Jordan elimination as each equation
 // comes in.
 
+import ./column {
+  Column, regroup, total_after_toggle, total_after_toggle_all, total_of_none, total_of_one,
+}
 import ./packet_set { PacketNumber, PacketSet }
-import ./xor { xor_into }
+import ./xor { byte_at, xor_into }
 
 pub const max_window = 65_535
 pub type WindowSize = Int where 1 <= it <= max_window
@@ -13,7 +16,45 @@ pub type Boundary = Int where 0 <= it <= 1 << 32
 // Says that the exclusive-or of some missing packets is `sum`. Its pivot is the oldest of them.
 type Equation { unknowns: PacketSet, sum: List<u8> }
 
+// This is zero if the equation is true of the stream.
+spec fn Equation.error(self, sent: Column) -> u8 { byte_at(@sum, sent.at) ^ sent.total(@unknowns) }
+
+spec fn Equation.is_within(self, start: Int, end: Int) -> Bool {
+  every n: Int {
+    if @unknowns.contains(n) { start <= n < end }
+  }
+}
+
+fn Equation.add_known(edit self, packet: [u8]) {
+  claim identical(@unknowns, old @unknowns)
+  claim every sent: Column {
+    @error(sent) == (old self).error(sent) ^ byte_at(packet, sent.at)
+  }
+
+  xor_into(edit @sum, packet)
+}
+
+fn Equation.add_unknown(edit self, number: PacketNumber) {
+  claim every n: Int {
+    @unknowns.contains(n) == ((old @unknowns).contains(n) != (n == number))
+  }
+
+  claim every sent: Column { @error(sent) == (old self).error(sent) ^ sent.of(number) } by {
+    total_after_toggle(sent, old @unknowns, @unknowns, number)
+  }
+
+  @unknowns.toggle(number)
+}
+
 fn Equation.add(edit self, other: Equation) {
+  claim every n: Int {
+    @unknowns.contains(n) == ((old @unknowns).contains(n) != other.unknowns.contains(n))
+  }
+
+  claim every sent: Column { @error(sent) == (old self).error(sent) ^ other.error(sent) } by {
+    total_after_toggle_all(sent, old @unknowns, other.unknowns, @unknowns)
+  }
+
   @unknowns.toggle_all(other.unknowns)
   xor_into(edit @sum, other.sum)
 }
@@ -26,25 +67,50 @@ fn Equation.add(edit self, other: Equation) {
 // about the packets that stay.
 pub type Solver {
   pub readonly start: Boundary = 0,
+  pub readonly size: WindowSize,
   packets: Deque<List<u8>?>,
   equations: List<Equation> = [],
 }
+  claim @packets.size == @size
+  claim every equation in @equations { equation.is_within(@start, @start + @size) }
 
-pub fn Solver.new(window: WindowSize) -> Solver {
-  Solver { packets: Deque.of(List<List<u8>?>.filled(window, none)) }
+// True if all that the solver holds is true of the stream.
+pub spec fn Solver.agrees_with(self, sent: Column) -> Bool {
+  every at in 0..@packets.size {
+    if @packets[at] is some(packet) { byte_at(packet, sent.at) == sent.of(@start + at) }
+  } and every equation in @equations { equation.error(sent) == 0 }
+}
+
+pub fn Solver.new(size: WindowSize) -> Solver {
+  claim result.start == 0 and result.size == size
+  claim every sent: Column { result.agrees_with(sent) }
+
+  Solver { size, packets: Deque.of(List<List<u8>?>.filled(size, none)) }
 }
 
 // Returns the number after the window's last.
-pub fn Solver.end(self) -> Int { @start + @packets.size }
+pub fn Solver.end(self) -> Int { @start + @size }
 
 // Returns a packet that's in the window, and was received or solved for. One that was solved for
 // may have extra zeros at its end.
-pub fn Solver.get(self, number: Int) -> [u8]? {
+pub fn Solver.get(self, number: Boundary) -> [u8]? {
+  claim if result is some(packet) {
+    @start <= number < @end() and every sent: Column {
+      if @agrees_with(sent) { byte_at(packet, sent.at) == sent.of(number) }
+    }
+  }
+
   if @packets.get(number - @start) is some(some(packet)) { packet } else { none }
 }
 
 pub fn Solver.add_packet(edit self, number: PacketNumber, packet: [u8]) {
   require @start <= number < @end()
+  claim @start == old @start and @size == old @size
+  claim every sent: Column {
+    if (old self).agrees_with(sent) and byte_at(packet, sent.at) == sent.of(number) {
+      @agrees_with(sent)
+    }
+  }
 
   if @get(number) is not none { return }
   if @equations.any(equation => equation.unknowns.has(number)) {
@@ -57,27 +123,34 @@ pub fn Solver.add_packet(edit self, number: PacketNumber, packet: [u8]) {
 // Adds the equation that the exclusive-or of the selected packets is `sum`.
 pub fn Solver.add_sum(edit self, selected: [PacketNumber], sum: [u8]) {
   require selected.all(number => @start <= number < @end())
+  claim @start == old @start and @size == old @size
+  claim every sent: Column {
+    if (old self).agrees_with(sent) and byte_at(sum, sent.at) == sent.sum(selected) {
+      @agrees_with(sent)
+    }
+  }
 
   // On a good link most repairs have nothing to repair, and this saves adding up their packets.
   if selected.all(number => @get(number) is not none) { return }
 
-  var equation = Equation { unknowns: PacketSet(), sum }
-  for number in selected {
-    match @get(number) {
-      some(packet) => xor_into(edit equation.sum, packet)
-      none => equation.unknowns.toggle(number)
-    }
-  }
-
-  @insert(equation)
+  @insert(@without_known(selected, sum))
   @collect_solved()
 }
 
 // Moves the window forward, and forgets the packets before `start`.
 pub fn Solver.slide_to(edit self, start: Boundary) {
   require start >= @start
+  claim @start == start and @size == old @size
+  claim every sent: Column {
+    if (old self).agrees_with(sent) { @agrees_with(sent) }
+  }
 
-  for _ in 0..min(start - @start, @packets.size) {
+  for step in 0..min(start - @start, @size) {
+    invariant @packets.size == @size
+    invariant every at in 0..@size {
+      @packets[at] == if at + step < @size { (old @packets)[at + step] } else { none }
+    }
+
     @packets.pop_front()
     @packets.push_back(none)
   }
@@ -86,8 +159,63 @@ pub fn Solver.slide_to(edit self, start: Boundary) {
   @start = start
 }
 
+// Returns what a sum says about the packets that are missing.
+fn Solver.without_known(self, selected: [PacketNumber], sum: [u8]) -> Equation {
+  proved require every number in selected { @start <= number < @end() }
+  claim result.is_within(@start, @end())
+  claim every sent: Column {
+    if @agrees_with(sent) {
+      result.error(sent) == byte_at(sum, sent.at) ^ sent.sum(selected)
+    }
+  }
+
+  var equation = Equation { unknowns: PacketSet(), sum }
+  prove every sent: Column { sent.total(equation.unknowns) == 0 } by {
+    total_of_none(sent, equation.unknowns)
+  }
+
+  for at, number in selected {
+    invariant equation.is_within(@start, @end())
+    invariant every sent: Column {
+      if @agrees_with(sent) {
+        equation.error(sent) == byte_at(sum, sent.at) ^ sent.sum(selected[..at])
+      }
+    }
+
+    spec before = equation
+    if @get(number) is some(packet) {
+      equation.add_known(packet)
+    } else {
+      equation.add_unknown(number)
+    }
+
+    prove every sent: Column {
+      if @agrees_with(sent) {
+        equation.error(sent) == byte_at(sum, sent.at) ^ sent.sum(selected[..at + 1])
+      }
+    } by {
+      prove equation.error(sent) == before.error(sent) ^ sent.of(number)
+      prove sent.sum(selected[..at + 1]) == sent.sum(selected[..at]) ^ sent.of(number)
+      regroup(byte_at(sum, sent.at), sent.sum(selected[..at]), 0, sent.of(number))
+    }
+  }
+
+  equation
+}
+
 fn Solver.insert(edit self, take equation: Equation) {
+  proved require equation.is_within(@start, @end())
+  claim @start == old @start and @size == old @size
+  claim every sent: Column {
+    if (old self).agrees_with(sent) and (old equation).error(sent) == 0 { @agrees_with(sent) }
+  }
+
   for other in @equations {
+    invariant equation.is_within(@start, @end())
+    invariant every sent: Column {
+      if @agrees_with(sent) { equation.error(sent) == (old equation).error(sent) }
+    }
+
     if other.unknowns.oldest() is some(pivot) and equation.unknowns.has(pivot) {
       equation.add(other)
     }
@@ -96,6 +224,13 @@ fn Solver.insert(edit self, take equation: Equation) {
   // If nothing is left, the other equations already implied this one.
   pivot = equation.unknowns.oldest() else return
   for edit other in @equations {
+    invariant every each in @equations { each.is_within(@start, @start + @size) }
+    invariant every sent: Column {
+      if (old self).agrees_with(sent) and equation.error(sent) == 0 {
+        every each in @equations { each.error(sent) == 0 }
+      }
+    }
+
     if other.unknowns.has(pivot) { other.add(equation) }
   }
 
@@ -103,8 +238,23 @@ fn Solver.insert(edit self, take equation: Equation) {
 }
 
 fn Solver.collect_solved(edit self) {
+  claim @start == old @start and @size == old @size
+  claim every sent: Column {
+    if (old self).agrees_with(sent) { @agrees_with(sent) }
+  }
+
   for at in reverse 0..@equations.size {
+    invariant at <= @equations.size and @packets.size == @size
+    invariant every each in @equations { each.is_within(@start, @start + @size) }
+    invariant every sent: Column {
+      if (old self).agrees_with(sent) { @agrees_with(sent) }
+    }
+
     if @equations[at].unknowns.only() is some(number) {
+      prove every sent: Column { sent.total(@equations[at].unknowns) == sent.of(number) } by {
+        total_of_one(sent, @equations[at].unknowns, number)
+      }
+
       @packets[number - @start] = @equations.swap_remove(at).sum
     }
   }

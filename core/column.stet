@@ -1,0 +1,104 @@
+// The terms in which claims speak of the stream that was sent. An exclusive-or treats each byte
+// position by itself, so they're about one position at a time.
+
+import ./packet_set { PacketNumber, PacketSet }
+import ./xor { byte_at }
+
+// The byte at position `at` of each data packet of some stream, by packet number.
+pub spec data Column { at: Int, bytes: List<u8> }
+
+pub spec fn Column.of(self, number: Int) -> u8 { byte_at(@bytes, number) }
+
+// The exclusive-or of the packets in a list.
+pub spec fn Column.sum(self, numbers: [PacketNumber]) -> u8 {
+  last = numbers.last() else return 0
+  @sum(numbers[..numbers.size - 1]) ^ @of(last)
+}
+
+// The exclusive-or of the packets in a set.
+pub spec fn Column.total(self, set: PacketSet) -> u8 { @total_below(set, @bytes.size) }
+
+spec fn Column.total_below(self, set: PacketSet, end: Int) -> u8 {
+  if end <= 0 { return 0 }
+  @total_below(set, end - 1) ^ @term(set, end - 1)
+}
+
+spec fn Column.term(self, set: PacketSet, number: Int) -> u8 {
+  if set.contains(number) { @of(number) } else { 0 }
+}
+
+pub proof fn total_of_none(column: Column, set: PacketSet) {
+  require every n: Int { not set.contains(n) }
+  claim column.total(set) == 0
+
+  prove every end in 0..=column.bytes.size { column.total_below(set, end) == 0 }
+}
+
+pub proof fn total_of_one(column: Column, set: PacketSet, number: Int) {
+  require every n: Int { set.contains(n) == (n == number) }
+  claim column.total(set) == column.of(number)
+
+  prove every end in 0..=column.bytes.size {
+    column.total_below(set, end) == if number < end { column.of(number) } else { 0 }
+  }
+}
+
+pub proof fn total_after_toggle(
+  column: Column,
+  before: PacketSet,
+  after: PacketSet,
+  number: PacketNumber,
+) {
+  require every n: Int { after.contains(n) == (before.contains(n) != (n == number)) }
+  claim column.total(after) == column.total(before) ^ column.of(number)
+
+  toggled_below(column, before, after, number, column.bytes.size)
+}
+
+proof fn toggled_below(
+  column: Column,
+  before: PacketSet,
+  after: PacketSet,
+  number: PacketNumber,
+  end: Int,
+) {
+  require every n: Int { after.contains(n) == (before.contains(n) != (n == number)) }
+  claim column.total_below(after, end)
+    == column.total_below(before, end) ^ if 0 <= number < end { column.of(number) } else { 0 }
+
+  if end > 0 {
+    toggled_below(column, before, after, number, end - 1)
+    regroup(
+      column.total_below(before, end - 1),
+      if 0 <= number < end - 1 { column.of(number) } else { 0 },
+      column.term(before, end - 1),
+      if number == end - 1 { column.of(number) } else { 0 },
+    )
+  }
+}
+
+pub proof fn total_after_toggle_all(column: Column, a: PacketSet, b: PacketSet, both: PacketSet) {
+  require every n: Int { both.contains(n) == (a.contains(n) != b.contains(n)) }
+  claim column.total(both) == column.total(a) ^ column.total(b)
+
+  all_toggled_below(column, a, b, both, column.bytes.size)
+}
+
+proof fn all_toggled_below(column: Column, a: PacketSet, b: PacketSet, both: PacketSet, end: Int) {
+  require every n: Int { both.contains(n) == (a.contains(n) != b.contains(n)) }
+  claim column.total_below(both, end) == column.total_below(a, end) ^ column.total_below(b, end)
+
+  if end > 0 {
+    last = end - 1
+    all_toggled_below(column, a, b, both, last)
+    prove column.term(both, last) == column.term(a, last) ^ column.term(b, last)
+    regroup(
+      column.total_below(a, last),
+      column.total_below(b, last),
+      column.term(a, last),
+      column.term(b, last),
+    )
+  }
+}
+
+pub proof fn regroup(a: u8, b: u8, c: u8, d: u8) { claim (a ^ b) ^ (c ^ d) == (a ^ c) ^ (b ^ d) }
