@@ -27,13 +27,54 @@ pub type Output {
   next_packet: Boundary = 0,
   pub readonly has_ended: Bool = false,
 }
+  claim every at in 0..@events.size {
+    leads(@events[at], from: @position_before(at), to: @position_before(at + 1))
+  }
+  claim every at in 0..@events.size {
+    if @events[at] is :end { @has_ended and at == @events.size - 1 }
+  }
 
-pub fn Output.new() -> Output { Output {} }
+// True if an event accounts for just the bytes in `from..to`.
+pub spec fn leads(event: Event, from: Int, to: Int) -> Bool {
+  match event {
+    :chunk(chunk) => chunk.offset == from and to == from + chunk.bytes.size
+    :gap(gap) => gap.offset == from and to == from + (gap.size else 0)
+    :end => to == from
+  }
+}
 
-pub fn Output.next(edit self) -> Event? { @events.pop_front() }
+// How far into the stream the caller has read.
+pub spec fn Output.position(self) -> Int { @position_before(0) }
+
+spec fn Output.position_before(self, at: Int) -> Int {
+  if not 0 <= at < @events.size { return @offset }
+  match @events[at] {
+    :chunk(chunk) => chunk.offset
+    :gap(gap) => gap.offset
+    :end => @offset
+  }
+}
+
+pub fn Output.new() -> Output {
+  claim result.position() == 0
+
+  Output {}
+}
+
+pub fn Output.next(edit self) -> Event? {
+  claim if result is some(event) {
+    leads(event, from: (old self).position(), to: @position())
+  } else {
+    @position() == (old self).position()
+  }
+
+  @events.pop_front()
+}
 
 // Delivers a packet, after a gap for any that were skipped.
 pub fn Output.deliver(edit self, data: Data) {
+  claim @position() == (old self).position()
+
   // Only a second sender with the same stream id could go back or go on past the end. Its packet
   // is left out, and so becomes part of a gap.
   if @has_ended or data.number < @next_packet or data.offset < @offset { return }
@@ -53,6 +94,8 @@ pub fn Output.deliver(edit self, data: Data) {
 
 // Ends a stream whose own end never came. It had at least `packet_count` packets.
 pub fn Output.cut_off(edit self, packet_count: Boundary) {
+  claim @position() == (old self).position()
+
   if @has_ended { return }
   @add_gap(none, until: packet_count)
   @events.push_back(:end)
@@ -60,6 +103,10 @@ pub fn Output.cut_off(edit self, packet_count: Boundary) {
 }
 
 fn Output.add_gap(edit self, size: Size?, until: Boundary) {
+  proved require not @has_ended
+  claim @position() == (old self).position()
+
   packet_count = until - @next_packet
   @events.push_back(:gap(Gap { offset: @offset, size, first_packet: @next_packet, packet_count }))
+  if size is some(skipped) { @offset += skipped }
 }

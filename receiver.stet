@@ -4,7 +4,7 @@ import ./core/packet_set { PacketNumber, PacketSet }
 import ./core/solver { Boundary, Solver, WindowSize }
 import ./core/wire { Packet }
 import ./loss_meter { LossMeter }
-import ./output { Event, Output }
+import ./output { Event, Output, leads }
 import ./settings { BadSetting, ReceiverSettings, RepairRate }
 
 // Why a packet wasn't used. The receiver is left as it was, so carry on with the next packet.
@@ -35,8 +35,14 @@ pub type Receiver {
   arrived: PacketSet = PacketSet(),
   meter: LossMeter,
 }
+  claim every method except [next_event] { @position() == (old self).position() }
+
+// How far into the stream the caller has read.
+spec fn Receiver.position(self) -> Int { @output.position() }
 
 export fn Receiver.new(settings: ReceiverSettings) -> Receiver fails BadSetting {
+  claim if succeeds { result.position() == 0 }
+
   span = WindowSize.of(settings.span) else fail :span
   window = WindowSize.of(settings.window) else fail :window
   if window < span { fail :window }
@@ -46,6 +52,8 @@ export fn Receiver.new(settings: ReceiverSettings) -> Receiver fails BadSetting 
 // Takes one packet from the link. Packets may come in any order, more than once, and with padding
 // after them. Call `next_event` afterward until it returns none, since events pile up otherwise.
 export fn Receiver.push(edit self, bytes: [u8]) fails Refusal {
+  claim if fails { identical(self, old self) }
+
   intact = wire.intact(bytes) else fail :damaged
   decoded = wire.decode(intact) else fail :malformed
   if decoded.stream != @stream { fail :other_stream }
@@ -68,7 +76,16 @@ export fn Receiver.push(edit self, bytes: [u8]) fails Refusal {
 }
 
 // Returns the next part of the stream, or none if there's no more for now.
-export fn Receiver.next_event(edit self) -> Event? { @output.next() }
+export fn Receiver.next_event(edit self) -> Event? {
+  // No byte comes twice or out of order, and none is passed over without a gap.
+  claim if result is some(event) {
+    leads(event, from: (old self).position(), to: @position())
+  } else {
+    @position() == (old self).position()
+  }
+
+  @output.next()
+}
 
 // Call this when the pass is over. It gives up on the packets that are still missing, so that
 // `next_event` returns all that's left, and then `end`.
@@ -83,6 +100,8 @@ export fn Receiver.suggested_repair_rate(self) -> RepairRate? { @meter.suggested
 
 // Makes the window include the packets from `oldest` to `newest`, or else changes nothing.
 fn Receiver.admit(edit self, oldest: PacketNumber, newest: PacketNumber) fails Refusal {
+  claim if fails { identical(self, old self) }
+
   if newest - oldest >= @window { fail :too_wide }
   if oldest < @solver.start { fail :too_late }
 
