@@ -4,7 +4,7 @@
 // packets within one span. So each loss is counted by its crowd, which is the number of losses in
 // the span that ends with it.
 
-import ./core/solver { WindowSize }
+import ./core/solver { Boundary, WindowSize }
 import ./settings { RepairRate, max_repair_rate }
 
 // The suggestion gives up on the worst crowds, up to one packet in this many.
@@ -17,11 +17,11 @@ const spare_repairs = 2
 const short_run = 32
 
 pub type LossMeter {
-  span: WindowSize,
-  arrived: Size = 0,
-  lost: Size = 0,
+  pub readonly span: WindowSize,
+  pub readonly arrived: Boundary = 0,
+  pub readonly lost: Boundary = 0,
   // The losses since the last arrival, which aren't counted until it's known how many there are.
-  run: Size = 0,
+  run: Boundary = 0,
   // Where the losses in the latest span were, among the packets that have been counted.
   crowd: Deque<Size> = Deque(),
   // How many losses had a crowd of each size.
@@ -47,8 +47,17 @@ pub fn LossMeter.record_arrival(edit self) {
   @arrived += 1
 }
 
+// True if more repairs would get through than data packets were lost, or else no rate is higher,
+// and if repairs would come often enough for every packet to be in one.
+pub spec fn LossMeter.is_enough(self, rate: Int) -> Bool {
+  (rate * @arrived > 100 * @lost or rate == max_repair_rate) and rate * @span >= 100
+}
+
 // Returns none if nothing has arrived to judge by.
 pub fn LossMeter.suggested_rate(self) -> RepairRate? {
+  claim (result is none) == (@arrived == 0)
+  claim if result is some(rate) { @is_enough(rate) }
+
   if @arrived == 0 { return none }
 
   counted = @arrived + @lost

@@ -96,7 +96,12 @@ export fn Receiver.finish(edit self) {
 
 // Returns a repair rate for a next pass with the same span and a similar link, or none if there's
 // nothing to judge by. It only counts the latest window's packets once the stream is over.
-export fn Receiver.suggested_repair_rate(self) -> RepairRate? { @meter.suggested_rate() }
+export fn Receiver.suggested_repair_rate(self) -> RepairRate? {
+  claim (result is none) == (@meter.arrived == 0)
+  claim if result is some(rate) { @meter.is_enough(rate) }
+
+  @meter.suggested_rate()
+}
 
 // Makes the window include the packets from `oldest` to `newest`, or else changes nothing.
 fn Receiver.admit(edit self, oldest: PacketNumber, newest: PacketNumber) fails Refusal {

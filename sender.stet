@@ -1,10 +1,11 @@
 // Cuts a stream into data packets, and mixes repair packets in among them.
 
 import random
+import ./core/column { Column }
 import ./core/packet_set { PacketNumber }
 import ./core/solver { Boundary, WindowSize }
 import ./core/wire { Data, Repair }
-import ./core/xor { xor_into }
+import ./core/xor { byte_at, xor_into }
 import ./settings { BadSetting, RepairRate, SenderSettings }
 
 // `finished` means that the stream has already been ended, and `stream_full` that it would need
@@ -105,18 +106,41 @@ export fn Sender.extra_repair(edit self) -> List<u8>? {
   if @recent.is_empty() { return none }
 
   selected = @select()
-  first = @sent - @recent.size
-  var sum = List<u8>()
-  for number in selected { xor_into(edit sum, @recent[number - first]) }
+  sum = @sum_of(selected)
   @repaired = @sent
   wire.encode_repair(@stream, Repair { selected, sum })
+}
+
+// The number of the first packet in `recent`.
+fn Sender.oldest(self) -> Int { @sent - @recent.size }
+
+spec fn Sender.has_sent(self, sent: Column) -> Bool {
+  every at in 0..@recent.size { byte_at(@recent[at], sent.at) == sent.of(@oldest() + at) }
+}
+
+fn Sender.sum_of(self, selected: [PacketNumber]) -> List<u8> {
+  // This is just what the solver asks of a sum.
+  claim every sent: Column {
+    if @has_sent(sent) { byte_at(result, sent.at) == sent.sum(selected) }
+  }
+
+  var sum = List<u8>()
+  for at, number in selected {
+    invariant every sent: Column {
+      if @has_sent(sent) { byte_at(sum, sent.at) == sent.sum(selected[..at]) }
+    }
+
+    xor_into(edit sum, @recent[number - @oldest()])
+  }
+
+  sum
 }
 
 // Selects every packet that no repair has covered yet, so that the next repair always makes up for
 // a lone loss. A random half of the older ones make the equations independent. The newest is always
 // in, so that each repair tells the receiver how far the stream has got.
 fn Sender.select(edit self) -> List<PacketNumber> {
-  first = @sent - @recent.size
+  first = @oldest()
   fresh = max(first, min(@repaired, @sent - 1))
 
   var selected = List<PacketNumber>()
