@@ -27,23 +27,39 @@ pub type LossMeter {
   // How many losses had a crowd of each size.
   losses_by_crowd: List<Size>,
 }
+  claim @recorded() <= 1 << 32
+  claim @losses_by_crowd.size == @span + 1 and every losses in @losses_by_crowd { losses <= @lost }
+  claim every at in 0..@crowd.size { @crowd[at] + (@crowd.size - at) <= @arrived + @lost }
+
+pub spec fn LossMeter.recorded(self) -> Int { @arrived + @lost + @run }
 
 pub fn LossMeter.new(span: WindowSize) -> LossMeter {
+  claim result.recorded() == 0
+
   LossMeter { span, losses_by_crowd: List.filled(span + 1, Size(0)) }
 }
 
 // Packets have to be recorded in the order of their numbers.
-pub fn LossMeter.record_losses(edit self, count: Size) { @run += count }
+pub fn LossMeter.record_losses(edit self, count: Size) {
+  proved require @recorded() + count <= 1 << 32
+  claim @recorded() == (old self).recorded() + count
+
+  @run += count
+}
 
 pub fn LossMeter.record_arrival(edit self) {
+  proved require @recorded() < 1 << 32
+  claim @recorded() <= (old self).recorded() + 1
+
   // An outage is left out. No repair that's sent after it reaches back to its start, so a higher
   // rate would only waste the next pass.
-  is_outage = @run > max(@span, short_run)
-  if not is_outage {
-    for _ in 0..@run { @count_loss() }
+  if @run > max(@span, short_run) { @run = 0 }
+  while @run > 0 {
+    invariant @recorded() <= (old self).recorded()
+
+    @count_loss()
   }
 
-  @run = 0
   @arrived += 1
 }
 
@@ -68,15 +84,27 @@ pub fn LossMeter.suggested_rate(self) -> RepairRate? {
   min((100 * needed * counted).ceil_div(@span * @arrived), max_repair_rate)
 }
 
+// Counts the first loss of the run.
 fn LossMeter.count_loss(edit self) {
+  require @run > 0
+  claim @recorded() == (old self).recorded()
+
   position = @arrived + @lost
-  while @crowd.first() is some(oldest) and oldest <= position - @span { @crowd.pop_front() }
+  while @crowd.first() is some(oldest) and oldest <= position - @span {
+    invariant every at in 0..@crowd.size { @crowd[at] + (@crowd.size - at) <= position }
+
+    @crowd.pop_front()
+  }
+
   @crowd.push_back(position)
   @losses_by_crowd[@crowd.size] += 1
   @lost += 1
+  @run -= 1
 }
 
 fn LossMeter.crowd_to_cover(self) -> Size {
+  claim result <= @span
+
   var allowance = (@arrived + @lost) / tolerance
   for crowd, losses in reverse @losses_by_crowd {
     if losses > allowance { return crowd }

@@ -104,6 +104,7 @@ pub fn Output.cut_off(edit self, packet_count: Boundary) {
 
 fn Output.add_gap(edit self, size: Size?, until: Boundary) {
   proved require not @has_ended
+  proved require if size is some(skipped) { @offset + skipped < 1 << 48 }
   claim @position() == (old self).position()
 
   packet_count = until - @next_packet

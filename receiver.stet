@@ -23,7 +23,6 @@ pub type Refusal =
 
 pub type Receiver {
   stream: u32,
-  window: WindowSize,
   solver: Solver,
   output: Output = Output(),
   // The first packet that hasn't been delivered or given up on.
@@ -35,6 +34,7 @@ pub type Receiver {
   arrived: PacketSet = PacketSet(),
   meter: LossMeter,
 }
+  claim @solver.start <= min(@awaited, @heard) and @meter.recorded() <= @solver.start
   claim every method except [next_event] { @position() == (old self).position() }
 
 // How far into the stream the caller has read.
@@ -46,7 +46,7 @@ export fn Receiver.new(settings: ReceiverSettings) -> Receiver fails BadSetting 
   span = WindowSize.of(settings.span) else fail :span
   window = WindowSize.of(settings.window) else fail :window
   if window < span { fail :window }
-  Receiver { stream: settings.stream, window, solver: Solver(window), meter: LossMeter(span) }
+  Receiver { stream: settings.stream, solver: Solver(window), meter: LossMeter(span) }
 }
 
 // Takes one packet from the link. Packets may come in any order, more than once, and with padding
@@ -71,7 +71,7 @@ export fn Receiver.push(edit self, bytes: [u8]) fails Refusal {
     }
   }
 
-  while @solver.get(@awaited) is not none { @pass_awaited() }
+  while @awaited < @heard and @solver.get(@awaited) is not none { @pass_awaited() }
   if @output.has_ended { @finish() }
 }
 
@@ -105,37 +105,45 @@ export fn Receiver.suggested_repair_rate(self) -> RepairRate? {
 
 // Makes the window include the packets from `oldest` to `newest`, or else changes nothing.
 fn Receiver.admit(edit self, oldest: PacketNumber, newest: PacketNumber) fails Refusal {
+  proved require oldest <= newest
+  claim if succeeds { @solver.start <= oldest and newest < @solver.end() }
   claim if fails { identical(self, old self) }
 
-  if newest - oldest >= @window { fail :too_wide }
+  if newest - oldest >= @solver.size { fail :too_wide }
   if oldest < @solver.start { fail :too_late }
 
   @heard = max(@heard, newest + 1)
-  if newest >= @solver.end() { @age_out_before(newest + 1 - @window) }
+  if newest >= @solver.end() { @age_out_before(newest + 1 - @solver.size) }
 }
 
 fn Receiver.age_out_before(edit self, start: Boundary) {
+  proved require @solver.start <= start <= @heard
+  claim @solver.start == start
+
   // After an outage, most of the packets to give up on were never in the window.
   until = min(start, @solver.end())
-  for number in @solver.start..until { @measure(number) }
-  @meter.record_losses(start - until)
-
   while @awaited < until { @pass_awaited() }
   @awaited = max(@awaited, start)
-  @solver.slide_to(start)
-}
 
-fn Receiver.measure(edit self, number: PacketNumber) {
-  if @arrived.has(number) {
-    @arrived.toggle(number)
-    @meter.record_arrival()
-  } else {
-    @meter.record_losses(1)
+  for number in @solver.start..until {
+    invariant @meter.recorded() <= number
+
+    if @arrived.has(number) {
+      @arrived.toggle(number)
+      @meter.record_arrival()
+    } else {
+      @meter.record_losses(1)
+    }
   }
+
+  @meter.record_losses(start - until)
+  @solver.slide_to(start)
 }
 
 // Delivers the awaited packet if it's known, and moves on to the next either way.
 fn Receiver.pass_awaited(edit self) {
+  proved require @awaited < @heard
+
   // A rebuilt packet fails these checks if its equations mixed two senders' packets.
   if @solver.get(@awaited) is some(bytes)
       and wire.intact(bytes) is some(intact)

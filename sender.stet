@@ -1,5 +1,6 @@
 // Cuts a stream into data packets, and mixes repair packets in among them.
 
+import masks { clear_first_set_bit, first_set_bit }
 import random
 import ./core/column { Column }
 import ./core/packet_set { PacketNumber }
@@ -33,8 +34,20 @@ pub type Sender {
   // The repairs that are due, in hundredths.
   credit: Size = 0,
 }
+  claim every method { @packet_size() == (old self).packet_size() }
+  claim @packet_size() <= wire.max_packet_size
+  claim @partial.size <= @payload_size and @offset <= @next_number() * wire.max_payload_size
+  claim @recent.size <= min(@span, @sent)
+  claim every packet in @waiting { packet.size <= wire.data_header_size + @payload_size }
+  claim every packet in @recent { packet.size <= wire.data_header_size + @payload_size }
+  claim @next_number() <= 1 << 32
+  claim if @is_finished { @partial.size == 0 } else { @partial.size <= @capacity() }
+
+spec fn Sender.packet_size(self) -> Int { wire.overhead(@span) + @payload_size }
 
 export fn Sender.new(settings: SenderSettings) -> Sender fails BadSetting {
+  claim if succeeds { result.packet_size() == settings.packet_size }
+
   span = WindowSize.of(settings.span) else fail :span
   repair_rate = RepairRate.of(settings.repair_rate) else fail :repair_rate
   overhead = wire.overhead(span)
@@ -52,14 +65,15 @@ export fn Sender.new(settings: SenderSettings) -> Sender fails BadSetting {
 // Adds bytes to the stream. They're kept until `next_packet` has returned them, and those that
 // don't fill a packet wait for more, or for `flush` or `finish`. If this fails, no byte was added.
 export fn Sender.push(edit self, bytes: [u8]) fails SendError {
-  if @is_finished { fail :finished }
+  claim if fails { identical(self, old self) }
 
-  // The last number is kept for the packet that marks the end.
-  needed = (@partial.size + bytes.size).ceil_div(@payload_size)
-  if PacketNumber.of(@next_number() + needed) is none { fail :stream_full }
+  if @is_finished { fail :finished }
+  if @partial.size + bytes.size > @capacity() { fail :stream_full }
 
   var rest = bytes
   while @partial.size + rest.size >= @payload_size {
+    invariant not @is_finished and @partial.size + rest.size <= @capacity()
+
     room = @payload_size - @partial.size
     @partial.extend(rest[..room])
     rest = rest[room..]
@@ -78,12 +92,13 @@ export fn Sender.flush(edit self) {
 export fn Sender.finish(edit self) {
   if @is_finished { return }
   @flush()
-  @cut_packet()  // An empty packet marks the end, and is repaired like any other.
-  @is_finished = true
+  @cut_packet()
 }
 
 // Returns the next packet to transmit, or none if there's nothing to send for now.
 export fn Sender.next_packet(edit self) -> List<u8>? {
+  claim if result is some(packet) { packet.size <= @packet_size() }
+
   if @credit >= 100 {
     @credit -= 100
     return @extra_repair()
@@ -103,6 +118,8 @@ export fn Sender.next_packet(edit self) -> List<u8>? {
 // Returns a repair beyond those that the rate calls for, or none if no data has gone out yet. Use
 // it when the link would be idle, so that a recent loss needn't wait for more data to be repaired.
 export fn Sender.extra_repair(edit self) -> List<u8>? {
+  claim if result is some(packet) { packet.size <= @packet_size() }
+
   if @recent.is_empty() { return none }
 
   selected = @select()
@@ -119,6 +136,9 @@ spec fn Sender.has_sent(self, sent: Column) -> Bool {
 }
 
 fn Sender.sum_of(self, selected: [PacketNumber]) -> List<u8> {
+  proved require every number in selected { @oldest() <= number < @sent }
+  claim result.size <= wire.data_header_size + @payload_size
+
   // This is just what the solver asks of a sum.
   claim every sent: Column {
     if @has_sent(sent) { byte_at(result, sent.at) == sent.sum(selected) }
@@ -126,6 +146,7 @@ fn Sender.sum_of(self, selected: [PacketNumber]) -> List<u8> {
 
   var sum = List<u8>()
   for at, number in selected {
+    invariant sum.size <= wire.data_header_size + @payload_size
     invariant every sent: Column {
       if @has_sent(sent) { byte_at(sum, sent.at) == sent.sum(selected[..at]) }
     }
@@ -140,16 +161,27 @@ fn Sender.sum_of(self, selected: [PacketNumber]) -> List<u8> {
 // a lone loss. A random half of the older ones make the equations independent. The newest is always
 // in, so that each repair tells the receiver how far the stream has got.
 fn Sender.select(edit self) -> List<PacketNumber> {
+  proved require @recent.size > 0
+  claim wire.is_selection(result) and every number in result { @oldest() <= number < @sent }
+
   first = @oldest()
   fresh = max(first, min(@repaired, @sent - 1))
 
   var selected = List<PacketNumber>()
   selected.reserve(@recent.size)
   for block in first..fresh by 64 {
+    invariant selected.is_sorted()
+      and every number in selected { first <= number < min(block, fresh) }
+
     var coins = @rng.next()
-    while coins != 0 and block + coins.trailing_zeros() < fresh {
-      selected.push(block + coins.trailing_zeros())
-      coins &= coins - 1
+    while coins != 0 and block + first_set_bit(coins) < fresh {
+      invariant selected.is_sorted()
+      invariant every number in selected {
+        first <= number < min(block + first_set_bit(coins), fresh)
+      }
+
+      selected.push(block + first_set_bit(coins))
+      coins = clear_first_set_bit(coins)
     }
   }
 
@@ -159,7 +191,16 @@ fn Sender.select(edit self) -> List<PacketNumber> {
 
 fn Sender.next_number(self) -> Int { @sent + @waiting.size }
 
+// Returns how many bytes the unused packet numbers could carry. The last is kept to mark the end.
+fn Sender.capacity(self) -> Int { ((1 << 32) - 1 - @next_number()) * @payload_size }
+
+// An empty packet marks the end of the stream, and is repaired like any other.
 fn Sender.cut_packet(edit self) {
+  proved require not @is_finished
+  claim @is_finished == (old @partial.size == 0) and @partial.size == 0
+  claim @next_number() == (old self).next_number() + 1
+
+  @is_finished = @partial.is_empty()
   data = Data { number: @next_number(), offset: @offset, payload: @partial }
   @waiting.push_back(wire.encode_data(@stream, data))
   @offset += @partial.size

@@ -3,6 +3,9 @@
 
 pub module
 
+// A panic would abort the C program, and lose the rest of its pass.
+must not panic
+
 import ./output
 import ./receiver
 import ./sender

@@ -122,7 +122,7 @@ pub fn Solver.add_packet(edit self, number: PacketNumber, packet: [u8]) {
 
 // Adds the equation that the exclusive-or of the selected packets is `sum`.
 pub fn Solver.add_sum(edit self, selected: [PacketNumber], sum: [u8]) {
-  require selected.all(number => @start <= number < @end())
+  proved require every number in selected { @start <= number < @end() }
   claim @start == old @start and @size == old @size
   claim every sent: Column {
     if (old self).agrees_with(sent) and byte_at(sum, sent.at) == sent.sum(selected) {

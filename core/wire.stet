@@ -19,15 +19,17 @@
 // So a rebuilt packet has its own checksum. That's not a CRC because CRCs are linear: the
 // exclusive-or of three good packets can pass one, and that's just what a mix-up produces.
 
+import masks { clear_first_set_bit, first_set_bit }
 import xxh
 import ./packet_set { PacketNumber }
+import ./solver { WindowSize }
 
 const size_at = 4
 const kind_at = 6
 const stream_at = 7
 const number_at = 11
 const header_size = 15
-const data_header_size = header_size + 6
+pub const data_header_size = header_size + 6
 const repair_header_size = header_size + 2
 
 const data_kind: u8 = 1
@@ -40,18 +42,24 @@ pub type Offset = Int where 0 <= it < 1 << 48
 
 pub data Data { number: PacketNumber, offset: Offset, payload: [u8] }
 
-// `selected` is in rising order, and isn't empty.
 pub data Repair { selected: List<PacketNumber>, sum: [u8] }
+
+pub spec fn is_selection(numbers: [PacketNumber]) -> Bool {
+  numbers.size > 0 and numbers.is_sorted()
+}
 
 pub type Packet = data(Data) | repair(Repair)
 
 pub data Decoded { stream: u32, packet: Packet }
 
 // Returns how much larger than a payload a repair can be, if it selects among `span` packets.
-pub fn overhead(span: Size) -> Size { repair_header_size + span.ceil_div(8) + data_header_size }
+pub fn overhead(span: WindowSize) -> Size {
+  repair_header_size + span.ceil_div(8) + data_header_size
+}
 
 pub fn encode_data(stream: u32, data: Data) -> List<u8> {
   require data.payload.size <= max_payload_size
+  claim result.size == data_header_size + data.payload.size
 
   var packet = begin(data_header_size + data.payload.size, data_kind, stream, data.number)
   packet.put_be16(u16(data.offset >> 32))
@@ -61,8 +69,14 @@ pub fn encode_data(stream: u32, data: Data) -> List<u8> {
   packet
 }
 
+pub spec fn Repair.size(self) -> Int {
+  reach = (@selected.last() else 0) - (@selected.first() else 0)
+  repair_header_size + reach / 8 + 1 + @sum.size
+}
+
 pub fn encode_repair(stream: u32, repair: Repair) -> List<u8> {
-  require repair.selected.size > 0
+  proved require is_selection(repair.selected), repair.size() <= max_packet_size
+  claim result.size == repair.size()
 
   first = repair.selected[0]
   var mask = List.filled((repair.selected[repair.selected.size - 1] - first) / 8 + 1, u8(0))
@@ -80,6 +94,8 @@ pub fn encode_repair(stream: u32, repair: Repair) -> List<u8> {
 
 // Returns a packet without any padding that follows it, or none if it's damaged or cut short.
 pub fn intact(bytes: [u8]) -> [u8]? {
+  claim if result is some(packet) { packet.size <= max_packet_size }
+
   size = try bytes.be16(size_at)
   if not header_size <= size <= bytes.size { return none }
   packet = bytes[..size]
@@ -88,6 +104,13 @@ pub fn intact(bytes: [u8]) -> [u8]? {
 
 // Reads what `intact` returned. Returns none if no sender would have written it.
 pub fn decode(packet: [u8]) -> Decoded? {
+  claim if result is some(decoded) {
+    match decoded.packet {
+      :data(data) => data.payload.size <= packet.size
+      :repair(repair) => is_selection(repair.selected)
+    }
+  }
+
   stream = try packet.be32(stream_at)
   number = try packet.be32(number_at)
   match packet[kind_at] {
@@ -104,15 +127,22 @@ fn decode_data(packet: [u8], number: PacketNumber) -> Data? {
 }
 
 fn decode_repair(packet: [u8], first: PacketNumber) -> Repair? {
+  claim if result is some(repair) { is_selection(repair.selected) }
+
   sum_at = repair_header_size + Int(try packet.be16(header_size))
   mask = try packet.slice(repair_header_size, sum_at)
 
   var selected = List<PacketNumber>()
   for at, byte in mask {
-    var bits = byte
+    invariant selected.is_sorted() and every number in selected { number < first + at * 8 }
+
+    var bits = u64(byte)
     while bits != 0 {
-      selected.push(try PacketNumber.of(first + at * 8 + bits.trailing_zeros()))
-      bits &= bits - 1
+      invariant bits < 256 and selected.is_sorted()
+      invariant every number in selected { number < first + at * 8 + min(first_set_bit(bits), 8) }
+
+      selected.push(try PacketNumber.of(first + at * 8 + first_set_bit(bits)))
+      bits = clear_first_set_bit(bits)
     }
   }
 
