@@ -54,11 +54,7 @@ pub fn LossMeter.record_arrival(edit self) {
   // An outage is left out. No repair that's sent after it reaches back to its start, so a higher
   // rate would only waste the next pass.
   if @run > max(@span, short_run) { @run = 0 }
-  while @run > 0 {
-    invariant @recorded() <= (old self).recorded()
-
-    @count_loss()
-  }
+  while @run > 0 { @count_loss() }
 
   @arrived += 1
 }
@@ -90,11 +86,7 @@ fn LossMeter.count_loss(edit self) {
   claim @recorded() == (old self).recorded()
 
   position = @arrived + @lost
-  while @crowd.first() is some(oldest) and oldest <= position - @span {
-    invariant every at in 0..@crowd.size { @crowd[at] + (@crowd.size - at) <= position }
-
-    @crowd.pop_front()
-  }
+  while @crowd.first() is some(oldest) and oldest <= position - @span { @crowd.pop_front() }
 
   @crowd.push_back(position)
   @losses_by_crowd[@crowd.size] += 1

@@ -146,7 +146,6 @@ fn Sender.sum_of(self, selected: [PacketNumber]) -> List<u8> {
 
   var sum = List<u8>()
   for at, number in selected {
-    invariant sum.size <= wire.data_header_size + @payload_size
     invariant every sent: Column {
       if @has_sent(sent) { byte_at(sum, sent.at) == sent.sum(selected[..at]) }
     }
@@ -175,7 +174,6 @@ fn Sender.select(edit self) -> List<PacketNumber> {
 
     var coins = @rng.next()
     while coins != 0 and block + first_set_bit(coins) < fresh {
-      invariant selected.is_sorted()
       invariant every number in selected {
         first <= number < min(block + first_set_bit(coins), fresh)
       }

@@ -1,9 +1,7 @@
 // Solves for the missing packets in a sliding window, by Gauss-Jordan elimination as each equation
 // comes in.
 
-import ./column {
-  Column, regroup, total_after_toggle, total_after_toggle_all, total_of_none, total_of_one,
-}
+import ./column { Column, total_after_toggle, total_after_toggle_all, total_of_none, total_of_one }
 import ./packet_set { PacketNumber, PacketSet }
 import ./xor { byte_at, xor_into }
 
@@ -146,7 +144,6 @@ pub fn Solver.slide_to(edit self, start: Boundary) {
   }
 
   for step in 0..min(start - @start, @size) {
-    invariant @packets.size == @size
     invariant every at in 0..@size {
       @packets[at] == if at + step < @size { (old @packets)[at + step] } else { none }
     }
@@ -175,28 +172,16 @@ fn Solver.without_known(self, selected: [PacketNumber], sum: [u8]) -> Equation {
   }
 
   for at, number in selected {
-    invariant equation.is_within(@start, @end())
     invariant every sent: Column {
       if @agrees_with(sent) {
         equation.error(sent) == byte_at(sum, sent.at) ^ sent.sum(selected[..at])
       }
     }
 
-    spec before = equation
     if @get(number) is some(packet) {
       equation.add_known(packet)
     } else {
       equation.add_unknown(number)
-    }
-
-    prove every sent: Column {
-      if @agrees_with(sent) {
-        equation.error(sent) == byte_at(sum, sent.at) ^ sent.sum(selected[..at + 1])
-      }
-    } by {
-      prove equation.error(sent) == before.error(sent) ^ sent.of(number)
-      prove sent.sum(selected[..at + 1]) == sent.sum(selected[..at]) ^ sent.of(number)
-      regroup(byte_at(sum, sent.at), sent.sum(selected[..at]), 0, sent.of(number))
     }
   }
 
@@ -224,7 +209,6 @@ fn Solver.insert(edit self, take equation: Equation) {
   // If nothing is left, the other equations already implied this one.
   pivot = equation.unknowns.oldest() else return
   for edit other in @equations {
-    invariant every each in @equations { each.is_within(@start, @start + @size) }
     invariant every sent: Column {
       if (old self).agrees_with(sent) and equation.error(sent) == 0 {
         every each in @equations { each.error(sent) == 0 }

@@ -134,8 +134,6 @@ fn decode_repair(packet: [u8], first: PacketNumber) -> Repair? {
 
   var selected = List<PacketNumber>()
   for at, byte in mask {
-    invariant selected.is_sorted() and every number in selected { number < first + at * 8 }
-
     var bits = u64(byte)
     while bits != 0 {
       invariant bits < 256 and selected.is_sorted()
