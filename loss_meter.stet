@@ -51,12 +51,18 @@ pub fn LossMeter.record_arrival(edit self) {
   proved require @recorded() < 1 << 32
   claim @recorded() <= (old self).recorded() + 1
 
+  @end_run()
+  @arrived += 1
+}
+
+// Counts the losses since the last arrival.
+pub fn LossMeter.end_run(edit self) {
+  claim @recorded() <= (old self).recorded()
+
   // An outage is left out. No repair that's sent after it reaches back to its start, so a higher
   // rate would only waste the next pass.
   if @run > max(@span, short_run) { @run = 0 }
   while @run > 0 { @count_loss() }
-
-  @arrived += 1
 }
 
 // True if more repairs would get through than data packets were lost, or else no rate is higher,

@@ -91,6 +91,7 @@ export fn Receiver.next_event(edit self) -> Event? {
 // `next_event` returns all that's left, and then `end`.
 export fn Receiver.finish(edit self) {
   @age_out_before(@heard)
+  @meter.end_run()
   @output.cut_off(@heard)
 }
 

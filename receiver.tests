@@ -124,6 +124,13 @@ test "the suggestion counts rebuilt packets as lost, but not late or repeated on
   expect lossy.suggested_repair_rate() == 67 and jumbled.suggested_repair_rate() == 25
 }
 
+test "the suggestion counts the losses at the end of a pass" {
+  var receiver = new_receiver(8, span: 8)
+  expect receiver.hear([data(0), data(1), data(2), repair([2, 3])]) == "aabbccdd"
+  receiver.finish()
+  expect receiver.suggested_repair_rate() == 67
+}
+
 test "settings are checked" {
   expect Receiver(ReceiverSettings { stream, span: 8, window: each(0, 7, 65_536) }) fails :window
   expect Receiver(ReceiverSettings { stream, span: each(0, 65_536), window: 8 }) fails :span
