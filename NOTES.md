@@ -3,12 +3,23 @@
 ## Open questions
 - **Does the radio link keep packet boundaries?** We assume so. The sender is given any bytes, but the receiver is given one packet in each call.
 - **Can someone hostile transmit on the link?** We assume not. The checksum catches damage and mix-ups, but anyone can forge it, and one forged packet can end a stream or move it far ahead.
-- **What should the suggested repair rate aim for?** The spec doesn't say. We aim to cover nearly all of the loss that the pass saw, apart from long outages, which no rate would have covered.
+- **What should the suggested repair rate aim for?** The spec doesn't say. We aim to lose no more than about one packet in a thousand on a similar pass. Outages are left out of the measurement, since repairs can't bridge them. An outage is more data packets lost in a row than both the span and 32.
 
 ## Rules that must always hold
 1. Every byte that I'm given is the byte that was sent at that place in the stream.
 2. I get the stream in order, and no part of it twice.
-3. If the packets in the receiver's window determine a lost packet, I get it, without waiting for anything more.
+3. If the packets in the receiver's window determine a lost packet, I get it, as soon as the packets before it are delivered or given up on.
 4. Nothing goes missing silently. What can't be rebuilt is reported as a gap, and the stream goes on after it.
 5. Nothing that comes over the radio can crash my program, and a packet that's refused changes nothing.
 6. The suggested repair rate is never too low to make up for the loss that was measured, unless it's already the highest rate.
+
+## Other rules
+- The window is the latest `window` data packets, up to the newest that any accepted packet has mentioned. A packet moves the window before it's used for solving.
+- A packet that mentions one older than the window is refused as too late. A repeat within the window is accepted, and delivers nothing more.
+- Neighboring lost packets are one gap. It's reported once the packet after it is known, which gives its exact size in bytes, or else at `finish`.
+- A stream ends with an empty data packet. If that's never recovered, the last gap has no size, even if no bytes were lost.
+- A repair selects the newest packet, every packet in the span since the last repair, and a random half of the rest of the span. So no rate guarantees recovery: now and then, every repair has both of two lost packets or neither.
+- The end of a stream is followed by a whole span's worth of repairs.
+- A rebuilt packet that fails its checksum is part of a gap. That can happen if two senders use one stream id, and the receiver can't tell their intact packets apart.
+- A stream has at most 2^32 data packets. A push that would need more is refused whole.
+- Rebuilt packets count as lost for the suggested rate, and ones that arrive late but within the window don't. Even a clean pass is suggested two repairs for each span, and there's no suggestion if no data packet arrived.
