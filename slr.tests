@@ -8,6 +8,32 @@ import ./link { drain, events, new_receiver, new_sender, packets_of, parsed }
 type Fate = arrives | lost | doubled | late | damaged | padded | outage
 type Write = push(List<u8>) | flush | extra_repair
 
+fn bytes_of(writes: [Write]) -> List<u8> {
+  var all = List<u8>()
+  for write in writes {
+    if write is :push(bytes) { all.extend(bytes) }
+  }
+
+  all
+}
+
+// Returns all the packets of a stream that's written in this way, five bytes to a full packet.
+fn packets_for(writes: [Write], span: Int, repair_rate: Int) -> List<List<u8>> {
+  var sender = new_sender(5, span, repair_rate), packets = List<List<u8>>()
+  for write in writes {
+    match write {
+      :push(bytes) => sender.push(bytes)
+      :flush => sender.flush()
+      :extra_repair => if sender.extra_repair() is some(repair) { packets.push(repair) }
+    }
+
+    packets.append(drain(edit sender))
+  }
+
+  sender.finish()
+  packets + drain(edit sender)
+}
+
 fn transmit(packets: [List<u8>], fates: [Fate], seed: Int) -> List<List<u8>> {
   var rng = random.new(seed), arrivals = List<(Int, List<u8>)>(), silent_until = 0
   for time, packet in packets {
@@ -109,6 +135,17 @@ fn check_pass(packets: [List<u8>], arrivals: [List<u8>], window: Int) {
   expect seen == expected
 }
 
+fn check_every_loss(packets: [List<u8>], window: Int) {
+  for survivors in 0..1 << packets.size {
+    var arrivals = List<List<u8>>()
+    for at, packet in packets {
+      if (survivors >> at) & 1 == 1 { arrivals.push(packet) }
+    }
+
+    check_pass(packets, arrivals, window)
+  }
+}
+
 type Span = Int where 1 <= it <= 12
 type Rate = Int where 0 <= it <= 150
 
@@ -132,36 +169,58 @@ test "the same holds for a long pass that loses about as much as it can repair" 
 }
 
 test "the same holds for every way to lose packets from a short pass" {
-  packets = packets_of("abcd", 1, span: 3, repair_rate: 60)
-  for survivors in 0..1 << packets.size {
-    var arrivals = List<List<u8>>()
-    for at, packet in packets {
-      if (survivors >> at) & 1 == 1 { arrivals.push(packet) }
-    }
+  check_every_loss(packets_of("abcd", 1, span: 3, repair_rate: 60), window: 3)
+}
 
-    check_pass(packets, arrivals, window: 3)
+test "the same holds with short packets and extra repairs anywhere in the stream" (
+  span: Span,
+  rate: Rate,
+  fates: [Fate],
+  seed: Int,
+) {
+  var rng = random.new(seed), writes = List<Write>()
+  for _ in 0..20 {
+    writes.push(:push(rng.bytes(rng.below(10))))
+    if rng.chance(0.6) { writes.push(:flush) }
+    if rng.chance(0.3) { writes.push(:extra_repair) }
   }
+
+  packets = packets_for(writes, span, rate)
+  check_pass(packets, transmit(packets, fates + [:arrives], seed), window: span * each(1, 2))
+}
+
+// The zeros look just like the padding that a short packet gets in a repair.
+test "the same holds for every way to lose packets of mixed sizes" {
+  writes: List<Write> = [
+    :push([1, 2, 3, 4, 5, 0]),
+    :flush,
+    :extra_repair,
+    :push([7, 0, 0]),
+    :flush,
+    :extra_repair,
+    :push([8, 9, 0, 0, 0]),
+  ]
+
+  check_every_loss(packets_for(writes, span: 3, repair_rate: 40), window: 3)
+}
+
+test "a gap over short packets has their exact size" {
+  writes: List<Write> = [:push([1; 7]), :flush, :push([2]), :flush, :push([3; 5])]
+  var receiver = new_receiver(1)
+  for number, packet in packets_for(writes, span: 1, repair_rate: 0) {
+    if number is not 1..=2 { receiver.push(packet) }
+  }
+
+  expect events(edit receiver) == [
+    :chunk(Chunk { offset: 0, bytes: [1; 5] }),
+    :gap(Gap { offset: 5, size: 3, first_packet: 1, packet_count: 2 }),
+    :chunk(Chunk { offset: 8, bytes: [3; 5] }),
+    :end,
+  ]
 }
 
 test "what's pushed comes out, even if every fifth packet is lost" (writes: [Write]) {
-  var sender = new_sender(5, span: 8, repair_rate: 100)
-  var sent = List<u8>(), packets = List<List<u8>>()
-  for write in writes {
-    match write {
-      :push(bytes) => {
-        sender.push(bytes)
-        sent.extend(bytes)
-      }
-      :flush => sender.flush()
-      :extra_repair => if sender.extra_repair() is some(repair) { packets.push(repair) }
-    }
-
-    packets.append(drain(edit sender))
-  }
-
-  sender.finish()
-  packets.append(drain(edit sender))
-
+  packets = packets_for(writes, span: 8, repair_rate: 100)
   var receiver = new_receiver(8), received = List<u8>()
   for at, packet in packets {
     if at % 5 != 0 {
@@ -175,7 +234,7 @@ test "what's pushed comes out, even if every fifth packet is lost" (writes: [Wri
     if event is :chunk(chunk) { received.extend(chunk.bytes) }
   }
 
-  expect received == sent and all.last() == :end
+  expect received == bytes_of(writes) and all.last() == :end
 }
 
 // Sends 5,000 packets over a link that loses `burst` at a time, `percent` of them in all. Returns
