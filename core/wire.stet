@@ -21,6 +21,7 @@
 
 import masks { clear_first_set_bit, first_set_bit }
 import xxh
+import ./layout { is_increasing, is_sealed, mask_has, unpadded }
 import ./packet_set { PacketNumber }
 import ./solver { WindowSize }
 
@@ -45,12 +46,23 @@ pub data Data { number: PacketNumber, offset: Offset, payload: [u8] }
 pub data Repair { selected: List<PacketNumber>, sum: [u8] }
 
 pub spec fn is_selection(numbers: [PacketNumber]) -> Bool {
-  numbers.size > 0 and numbers.is_sorted()
+  numbers.size > 0 and is_increasing(numbers)
 }
 
 pub type Packet = data(Data) | repair(Repair)
 
 pub data Decoded { stream: u32, packet: Packet }
+
+// True if these are the fields that the packet holds.
+pub spec fn Data.is_in(self, packet: [u8]) -> Bool {
+  @number == layout.number_of(packet)
+    and @offset == layout.offset_of(packet)
+    and @payload == layout.payload_of(packet)
+}
+
+pub spec fn Repair.is_in(self, packet: [u8]) -> Bool {
+  @selected == layout.selection_of(packet) and @sum == layout.sum_of(packet)
+}
 
 // Returns how much larger than a payload a repair can be, if it selects among `span` packets.
 pub fn overhead(span: WindowSize) -> Size {
@@ -60,6 +72,8 @@ pub fn overhead(span: WindowSize) -> Size {
 pub fn encode_data(stream: u32, data: Data) -> List<u8> {
   require data.payload.size <= max_payload_size
   claim result.size == data_header_size + data.payload.size
+  claim is_sealed(result) and layout.stream_of(result) == stream
+  claim layout.is_data(result) and data.is_in(result)
 
   var packet = begin(data_header_size + data.payload.size, data_kind, stream, data.number)
   packet.put_be16(u16(data.offset >> 32))
@@ -77,24 +91,55 @@ pub spec fn Repair.size(self) -> Int {
 pub fn encode_repair(stream: u32, repair: Repair) -> List<u8> {
   proved require is_selection(repair.selected), repair.size() <= max_packet_size
   claim result.size == repair.size()
+  claim is_sealed(result) and layout.stream_of(result) == stream
+  claim layout.is_repair(result) and repair.is_in(result)
 
   first = repair.selected[0]
-  var mask = List.filled((repair.selected[repair.selected.size - 1] - first) / 8 + 1, u8(0))
-  for number in repair.selected {
-    mask[(number - first) / 8] |= u8(1) << ((number - first) % 8)
-  }
-
+  mask = encode_mask(repair.selected)
   var packet = begin(repair_header_size + mask.size + repair.sum.size, repair_kind, stream, first)
   packet.put_be16(u16(mask.size))
   packet.extend(mask)
   packet.extend(repair.sum)
   seal(edit packet)
+  prove layout.number_of(packet) == first and layout.mask_size_of(packet) == mask.size
+  prove layout.mask_of(packet) == mask
+  proof layout.selection_is_unique(packet, repair.selected)
   packet
+}
+
+fn encode_mask(selected: [PacketNumber]) -> List<u8> {
+  proved require is_selection(selected)
+  claim result.size == (selected[selected.size - 1] - selected[0]) / 8 + 1
+  claim every bit in 0..8 * result.size {
+    mask_has(result, bit) == any number in selected { number == selected[0] + bit }
+  }
+
+  first = selected[0]
+  var mask = List.filled((selected[selected.size - 1] - first) / 8 + 1, u8(0))
+  for at, number in selected {
+    invariant every bit in 0..8 * mask.size {
+      mask_has(mask, bit) == any i in 0..at { selected[i] == first + bit }
+    }
+
+    set_bit(edit mask, number - first)
+  }
+
+  mask
+}
+
+inline fn set_bit(edit mask: [u8], bit: Size) {
+  require bit < 8 * mask.size
+  claim every each in 0..8 * mask.size {
+    mask_has(mask, each) == (each == bit or mask_has(old mask, each))
+  }
+
+  mask[bit / 8] |= u8(1) << (bit % 8)
 }
 
 // Returns a packet without any padding that follows it, or none if it's damaged or cut short.
 pub fn intact(bytes: [u8]) -> [u8]? {
-  claim if result is some(packet) { packet.size <= max_packet_size }
+  claim (result is not none) == is_sealed(unpadded(bytes))
+  claim if result is some(packet) { packet == unpadded(bytes) and packet.size <= max_packet_size }
 
   size = try bytes.be16(size_at)
   if not header_size <= size <= bytes.size { return none }
@@ -104,10 +149,14 @@ pub fn intact(bytes: [u8]) -> [u8]? {
 
 // Reads what `intact` returned. Returns none if no sender would have written it.
 pub fn decode(packet: [u8]) -> Decoded? {
+  claim (result is not none) == (layout.is_data(packet) or layout.is_repair(packet))
+  claim if result is some(decoded) { decoded.stream == layout.stream_of(packet) }
   claim if result is some(decoded) {
     match decoded.packet {
-      :data(data) => data.payload.size <= packet.size
-      :repair(repair) => is_selection(repair.selected)
+      :data(data) =>
+        layout.is_data(packet) and data.is_in(packet) and data.payload.size <= packet.size
+      :repair(repair) =>
+        layout.is_repair(packet) and repair.is_in(packet) and is_selection(repair.selected)
     }
   }
 
@@ -121,35 +170,76 @@ pub fn decode(packet: [u8]) -> Decoded? {
 }
 
 fn decode_data(packet: [u8], number: PacketNumber) -> Data? {
+  proved require number == layout.number_of(packet) and layout.kind_of(packet) == 1
+  claim (result is not none) == layout.is_data(packet)
+  claim if result is some(data) { data.is_in(packet) }
+
   if packet.size < data_header_size { return none }
   offset = (Int(packet.load_be16(header_size)) << 32) + packet.load_be32(header_size + 2)
   Data { number, offset, payload: packet[data_header_size..] }
 }
 
 fn decode_repair(packet: [u8], first: PacketNumber) -> Repair? {
-  claim if result is some(repair) { is_selection(repair.selected) }
+  proved require first == layout.number_of(packet) and layout.kind_of(packet) == 2
+  claim (result is not none) == layout.is_repair(packet)
+  claim if result is some(repair) { repair.is_in(packet) and is_selection(repair.selected) }
 
   sum_at = repair_header_size + Int(try packet.be16(header_size))
   mask = try packet.slice(repair_header_size, sum_at)
+  prove mask == layout.mask_of(packet)
+  prove every bit in 0..8 * mask.size { mask_has(mask, bit) == layout.selects(packet, first + bit) }
+  selected = try decode_mask(mask, first)
+  proof layout.selection_is_unique(packet, selected)
+  if selected.is_empty() { none } else { Repair { selected, sum: packet[sum_at..] } }
+}
+
+// Returns none if the mask selects a number that's too high for any packet.
+fn decode_mask(mask: [u8], first: PacketNumber) -> List<PacketNumber>? {
+  require mask.size <= max_packet_size
+  claim (result is not none) == every bit in 0..8 * mask.size {
+    if mask_has(mask, bit) { first + bit < 1 << 32 }
+  }
+
+  claim if result is some(selected) {
+    is_increasing(selected)
+      and every number: PacketNumber { selected.has(number) == mask_has(mask, number - first) }
+  }
 
   var selected = List<PacketNumber>()
   for at, byte in mask {
+    invariant lists_bits(selected, mask, first, until: at * 8)
+
     var bits = u64(byte)
     while bits != 0 {
-      invariant bits < 256 and selected.is_sorted()
-      invariant every number in selected { number < first + at * 8 + min(first_set_bit(bits), 8) }
+      invariant bits < 256
+      invariant every k in first_set_bit(bits)..8 { has_bit(bits, k) == has_bit(byte, k) }
+      invariant lists_bits(selected, mask, first, until: at * 8 + min(first_set_bit(bits), 8))
 
+      prove mask_has(mask, at * 8 + first_set_bit(bits))
       selected.push(try PacketNumber.of(first + at * 8 + first_set_bit(bits)))
       bits = clear_first_set_bit(bits)
     }
   }
 
-  if selected.is_empty() { none } else { Repair { selected, sum: packet[sum_at..] } }
+  selected
+}
+
+spec fn lists_bits(selected: [PacketNumber], mask: [u8], first: Int, until: Int) -> Bool {
+  is_increasing(selected)
+    and every number in selected { number < first + until and mask_has(mask, number - first) }
+    and every bit in 0..until {
+      if mask_has(mask, bit) {
+        any number in selected { number == first + bit }
+      }
+    }
 }
 
 // Writes the header that all packets have, leaving its checksum for `seal`.
 fn begin(size: Size, kind: u8, stream: u32, number: PacketNumber) -> List<u8> {
   require size <= max_packet_size
+  claim result.size == header_size
+  claim layout.size_of(result) == size and layout.kind_of(result) == kind
+  claim layout.stream_of(result) == stream and layout.number_of(result) == number
 
   var packet = List<u8>()
   packet.reserve(size)
@@ -163,12 +253,43 @@ fn begin(size: Size, kind: u8, stream: u32, number: PacketNumber) -> List<u8> {
 
 fn seal(edit packet: List<u8>) {
   require packet.size >= header_size
+  proved require layout.size_of(packet) == packet.size
+  claim is_sealed(packet) and packet.size == old packet.size
+  claim every at in 4..packet.size { packet[at] == (old packet)[at] }
 
   packet.store_be32(0, checksum(packet))
 }
 
 fn checksum(packet: [u8]) -> u32 {
   require packet.size >= header_size
+  claim result == layout.hash(packet[4..])
 
   u32.wrap(xxh.xxh64(packet[size_at..], 0))
+}
+
+// A packet reads back as it was written, whatever padding follows it.
+pub proof fn data_reads_back(stream: u32, data: Data, received: [u8]) {
+  require data.payload.size <= max_payload_size
+  claim if encode_data(stream, data).is_prefix_of(received) {
+    intact(received) is some(packet)
+      and decode(packet) is some(decoded)
+      and decoded.stream == stream
+      and decoded.packet is :data(back)
+      and back == data
+  }
+
+  layout.padding_is_ignored(encode_data(stream, data), received)
+}
+
+pub proof fn repair_reads_back(stream: u32, repair: Repair, received: [u8]) {
+  require is_selection(repair.selected), repair.size() <= max_packet_size
+  claim if encode_repair(stream, repair).is_prefix_of(received) {
+    intact(received) is some(packet)
+      and decode(packet) is some(decoded)
+      and decoded.stream == stream
+      and decoded.packet is :repair(back)
+      and back == repair
+  }
+
+  layout.padding_is_ignored(encode_repair(stream, repair), received)
 }
