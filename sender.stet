@@ -3,8 +3,10 @@
 import masks { clear_first_set_bit, first_set_bit }
 import random
 import ./core/column { Column }
+import ./core/layout
 import ./core/packet_set { PacketNumber }
 import ./core/solver { Boundary, WindowSize }
+import ./core/stream { Stream, includes_its_data }
 import ./core/wire { Data, Repair }
 import ./core/xor { byte_at, xor_into }
 import ./settings { BadSetting, RepairRate, SenderSettings }
@@ -28,16 +30,27 @@ pub type Sender {
   // The data packets that haven't gone out yet, and the last `span` that have.
   waiting: Deque<List<u8>> = Deque(),
   recent: Deque<List<u8>> = Deque(),
-  sent: Boundary = 0,
+  internal readonly sent: Boundary = 0,
   // What `sent` was at the last repair.
   repaired: Boundary = 0,
   // The repairs that are due, in hundredths.
   credit: Size = 0,
+  internal readonly history: ProofOnly<Stream>,
 }
+  // The data packets carry the bytes that were pushed, in order, and `partial` has the rest.
+  claim @history.is_valid() and @history.id == @stream
+  claim @history.packets.size == @next_number() and @history.has_ended() == @is_finished
+  claim @offset == @history.packed() and @offset + @partial.size == @history.bytes.size
+  claim appears_at(@history.bytes, @partial, @offset)
+  claim @recent.size <= min(@span, @sent) and (@recent.size > 0 or @sent + @credit == 0)
+  claim every at in 0..@waiting.size { @waiting[at] == @history.packets[@sent + at] }
+  claim every at in 0..@recent.size { @recent[at] == @history.packets[@oldest() + at] }
+  claim every method { (old @history).grows_into(@history) }
+  claim every method except [push, hold] { @history.bytes == (old @history).bytes }
+  claim every method except [next_packet] { @sent == old @sent }
   claim every method { @packet_size() == (old self).packet_size() }
   claim @packet_size() <= wire.max_packet_size
   claim @partial.size <= @payload_size and @offset <= @next_number() * wire.max_payload_size
-  claim @recent.size <= min(@span, @sent)
   claim every packet in @waiting { packet.size <= wire.data_header_size + @payload_size }
   claim every packet in @recent { packet.size <= wire.data_header_size + @payload_size }
   claim @next_number() <= 1 << 32
@@ -45,8 +58,19 @@ pub type Sender {
 
 spec fn Sender.packet_size(self) -> Int { wire.overhead(@span) + @payload_size }
 
+// True if the stream could take this many more bytes, and still have a packet number for its end.
+spec fn Sender.has_room_for(self, size: Int) -> Bool {
+  numbers_left = (1 << 32) - 1 - @history.packets.size
+  @history.bytes.size - @history.packed() + size <= numbers_left * @payload_size
+}
+
 export fn Sender.new(settings: SenderSettings) -> Sender fails BadSetting {
   claim if succeeds { result.packet_size() == settings.packet_size }
+  claim if succeeds { result.history == Stream { id: settings.stream } }
+  claim succeeds
+    == (1 <= settings.span <= 65_535
+      and 0 <= settings.repair_rate <= 1000
+      and 38 + (settings.span + 7) / 8 < settings.packet_size <= 65_535)
 
   span = WindowSize.of(settings.span) else fail :span
   repair_rate = RepairRate.of(settings.repair_rate) else fail :repair_rate
@@ -59,6 +83,7 @@ export fn Sender.new(settings: SenderSettings) -> Sender fails BadSetting {
     span,
     repair_rate,
     rng: random.new(settings.stream),
+    history: proof_only(Stream { id: settings.stream }),
   }
 }
 
@@ -66,6 +91,21 @@ export fn Sender.new(settings: SenderSettings) -> Sender fails BadSetting {
 // don't fill a packet wait for more, or for `flush` or `finish`. If this fails, no byte was added.
 export fn Sender.push(edit self, bytes: [u8]) fails SendError {
   claim if fails { identical(self, old self) }
+  claim if succeeds { @history.bytes == (old @history).bytes + bytes }
+
+  // Only the bytes that don't fill a packet are held back.
+  claim if succeeds {
+    @history.bytes.size - @history.packed() < @payload_size and not @history.has_ended()
+  }
+
+  // It's only refused after the end, or if the packet numbers would run out.
+  claim if (old @history).has_ended() {
+    fails :finished
+  } else if (old self).has_room_for(bytes.size) {
+    succeeds
+  } else {
+    fails :stream_full
+  }
 
   if @is_finished { fail :finished }
   if @partial.size + bytes.size > @capacity() { fail :stream_full }
@@ -73,23 +113,30 @@ export fn Sender.push(edit self, bytes: [u8]) fails SendError {
   var rest = bytes
   while @partial.size + rest.size >= @payload_size {
     invariant not @is_finished and @partial.size + rest.size <= @capacity()
+    invariant @history.bytes + rest == (old @history).bytes + bytes
+    invariant (old @history).grows_into(@history)
 
     room = @payload_size - @partial.size
-    @partial.extend(rest[..room])
+    @hold(rest[..room])
     rest = rest[room..]
     @cut_packet()
   }
 
-  @partial.extend(rest)
+  @hold(rest)
 }
 
 // Makes a short packet of any bytes that are waiting to fill one.
 export fn Sender.flush(edit self) {
+  claim @history.packed() == @history.bytes.size
+  claim @history.has_ended() == (old @history).has_ended()
+
   if not @partial.is_empty() { @cut_packet() }
 }
 
 // Ends the stream. Go on calling `next_packet` until it returns none.
 export fn Sender.finish(edit self) {
+  claim @history.packed() == @history.bytes.size and @history.has_ended()
+
   if @is_finished { return }
   @flush()
   @cut_packet()
@@ -98,6 +145,19 @@ export fn Sender.finish(edit self) {
 // Returns the next packet to transmit, or none if there's nothing to send for now.
 export fn Sender.next_packet(edit self) -> List<u8>? {
   claim if result is some(packet) { packet.size <= @packet_size() }
+  claim @history == old @history
+
+  // Every data packet goes out, once and in order, and anything else is a repair that was due.
+  claim if result is some(packet) {
+    @history.includes(packet)
+      and if layout.is_data(packet) {
+        layout.number_of(packet) == old @sent and @sent == old @sent + 1
+      } else {
+        @sent == old @sent and @credit == old @credit - 100
+      }
+  } else {
+    @sent == old @sent and @sent == @history.packets.size and @credit < 100
+  }
 
   if @credit >= 100 {
     @credit -= 100
@@ -105,6 +165,7 @@ export fn Sender.next_packet(edit self) -> List<u8>? {
   }
 
   packet = try @waiting.pop_front()
+  proof includes_its_data(@history, @sent)
   if @recent.size == @span { @recent.pop_front() }
   @recent.push_back(packet)
   @sent += 1
@@ -119,6 +180,9 @@ export fn Sender.next_packet(edit self) -> List<u8>? {
 // it when the link would be idle, so that a recent loss needn't wait for more data to be repaired.
 export fn Sender.extra_repair(edit self) -> List<u8>? {
   claim if result is some(packet) { packet.size <= @packet_size() }
+  claim @history == old @history and @credit == old @credit
+  claim (result is none) == (@sent == 0)
+  claim if result is some(packet) { @history.includes(packet) and not layout.is_data(packet) }
 
   if @recent.is_empty() { return none }
 
@@ -131,23 +195,16 @@ export fn Sender.extra_repair(edit self) -> List<u8>? {
 // The number of the first packet in `recent`.
 fn Sender.oldest(self) -> Int { @sent - @recent.size }
 
-spec fn Sender.has_sent(self, sent: Column) -> Bool {
-  every at in 0..@recent.size { byte_at(@recent[at], sent.at) == sent.of(@oldest() + at) }
-}
-
 fn Sender.sum_of(self, selected: [PacketNumber]) -> List<u8> {
   proved require every number in selected { @oldest() <= number < @sent }
   claim result.size <= wire.data_header_size + @payload_size
-
-  // This is just what the solver asks of a sum.
-  claim every sent: Column {
-    if @has_sent(sent) { byte_at(result, sent.at) == sent.sum(selected) }
-  }
+  claim @history.adds_up(selected, result)
 
   var sum = List<u8>()
   for at, number in selected {
+    invariant every i in 0..at { @history.packets[selected[i]].size <= sum.size }
     invariant every sent: Column {
-      if @has_sent(sent) { byte_at(sum, sent.at) == sent.sum(selected[..at]) }
+      if @history.has_column(sent) { byte_at(sum, sent.at) == sent.sum(selected[..at]) }
     }
 
     xor_into(edit sum, @recent[number - @oldest()])
@@ -192,15 +249,25 @@ fn Sender.next_number(self) -> Int { @sent + @waiting.size }
 // Returns how many bytes the unused packet numbers could carry. The last is kept to mark the end.
 fn Sender.capacity(self) -> Int { ((1 << 32) - 1 - @next_number()) * @payload_size }
 
+fn Sender.hold(edit self, bytes: [u8]) {
+  proved require not @is_finished, @partial.size + bytes.size <= min(@payload_size, @capacity())
+  claim @history == (old @history).with_bytes(bytes) and @partial == old @partial + bytes
+
+  @partial.extend(bytes)
+  @history = proof_only(@history.with_bytes(bytes))
+}
+
 // An empty packet marks the end of the stream, and is repaired like any other.
 fn Sender.cut_packet(edit self) {
   proved require not @is_finished
   claim @is_finished == (old @partial.size == 0) and @partial.size == 0
   claim @next_number() == (old self).next_number() + 1
 
-  @is_finished = @partial.is_empty()
   data = Data { number: @next_number(), offset: @offset, payload: @partial }
-  @waiting.push_back(wire.encode_data(@stream, data))
+  packet = wire.encode_data(@stream, data)
+  @history = proof_only(@history.with_packet(packet))
+  @waiting.push_back(packet)
+  @is_finished = @partial.is_empty()
   @offset += @partial.size
   @partial.clear()
 }

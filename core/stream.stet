@@ -1,0 +1,104 @@
+// What a sender has sent, for claims to use. The sender is proved to write only packets that its
+// stream includes, and the receiver to give back the bytes of any stream that includes its packets.
+
+import ./column { Column }
+import ./layout { is_data, is_repair, is_sealed, number_of, offset_of, payload_of, stream_of }
+import ./packet_set { PacketNumber }
+import ./xor { byte_at }
+
+// All the bytes that were pushed, and the data packets that have been cut from them so far.
+pub spec data Stream { id: Int, bytes: List<u8> = [], packets: List<List<u8>> = [] }
+
+// How many bytes the packets before this one carry.
+pub spec fn Stream.offset(self, number: Int) -> Int {
+  previous = @packets.get(number - 1) else return 0
+  offset_of(previous) + payload_of(previous).size
+}
+
+// How many of the bytes are in packets.
+pub spec fn Stream.packed(self) -> Int { @offset(@packets.size) }
+
+pub spec fn Stream.has_ended(self) -> Bool {
+  @packets.size > 0 and payload_of(@packets[@packets.size - 1]).size == 0
+}
+
+// True if the packets carry the bytes in order, with none left out. Only the last may be empty, and
+// then no bytes are left over.
+pub spec fn Stream.is_valid(self) -> Bool {
+  opaque
+  every number in 0..@packets.size {
+    @fits(@packets[number], number)
+      and if payload_of(@packets[number]).size == 0 {
+        number == @packets.size - 1 and @offset(number) == @bytes.size
+      }
+  }
+}
+
+// True if this could be the stream's data packet with that number.
+pub spec fn Stream.fits(self, packet: [u8], number: Int) -> Bool {
+  is_sealed(packet)
+    and is_data(packet)
+    and stream_of(packet) == @id
+    and number_of(packet) == number
+    and offset_of(packet) == @offset(number)
+    and appears_at(@bytes, payload_of(packet), offset_of(packet))
+}
+
+// True of the stream's data packets, and of any repair that's the exclusive-or of some of them.
+pub spec fn Stream.includes(self, packet: [u8]) -> Bool {
+  opaque
+  is_sealed(packet)
+    and stream_of(packet) == @id
+    and if is_data(packet) {
+      number_of(packet) < @packets.size and @packets[number_of(packet)] == packet
+    } else {
+      is_repair(packet) and @adds_up(layout.selection_of(packet), layout.sum_of(packet))
+    }
+}
+
+pub spec fn Stream.adds_up(self, selected: [PacketNumber], sum: [u8]) -> Bool {
+  every number in selected { number < @packets.size and @packets[number].size <= sum.size }
+    and every column: Column {
+      if @has_column(column) { byte_at(sum, column.at) == column.sum(selected) }
+    }
+}
+
+pub spec fn Stream.has_column(self, column: Column) -> Bool {
+  every number in 0..@packets.size { byte_at(@packets[number], column.at) == column.of(number) }
+}
+
+// True if `later` only adds to this stream.
+pub spec fn Stream.grows_into(self, later: Stream) -> Bool {
+  @id == later.id and @bytes.is_prefix_of(later.bytes) and @packets.is_prefix_of(later.packets)
+}
+
+pub spec fn Stream.with_bytes(self, bytes: [u8]) -> Stream {
+  claim if @is_valid() and not @has_ended() { result.is_valid() }
+
+  Stream { ..self, bytes: @bytes + bytes }
+}
+
+pub spec fn Stream.with_packet(self, packet: [u8]) -> Stream {
+  claim if @is_valid()
+      and not @has_ended()
+      and @fits(packet, @packets.size)
+      and (payload_of(packet).size > 0 or @packed() == @bytes.size) {
+    result.is_valid()
+  }
+
+  Stream { ..self, packets: @packets + [packet] }
+}
+
+pub proof fn includes_its_data(stream: Stream, number: Int) {
+  require stream.is_valid(), 0 <= number < stream.packets.size
+  claim stream.fits(stream.packets[number], number) and stream.includes(stream.packets[number])
+}
+
+pub proof fn stays_included(stream: Stream, later: Stream, packet: [u8]) {
+  require stream.grows_into(later), stream.includes(packet)
+  claim later.includes(packet)
+
+  prove every column: Column {
+    if later.has_column(column) { stream.has_column(column) }
+  }
+}
