@@ -1,3 +1,4 @@
+import ./core/packet_set { PacketNumber }
 import ./core/wire { Data, Repair }
 import ./core/xor { xor_into }
 import ./link { events, new_receiver, stream }

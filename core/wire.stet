@@ -64,6 +64,32 @@ pub spec fn Repair.is_in(self, packet: [u8]) -> Bool {
   @selected == layout.selection_of(packet) and @sum == layout.sum_of(packet)
 }
 
+pub spec fn Packet.is_in(self, packet: [u8]) -> Bool {
+  match self {
+    :data(data) => layout.is_data(packet) and data.is_in(packet)
+    :repair(repair) => layout.is_repair(packet) and repair.is_in(packet)
+  }
+}
+
+// These return the lowest and the highest number that a packet mentions.
+pub fn Packet.oldest(self) -> PacketNumber {
+  proved require if self is :repair(repair) { repair.selected.size > 0 }
+
+  match self {
+    :data(data) => data.number
+    :repair(repair) => repair.selected[0]
+  }
+}
+
+pub fn Packet.newest(self) -> PacketNumber {
+  proved require if self is :repair(repair) { repair.selected.size > 0 }
+
+  match self {
+    :data(data) => data.number
+    :repair(repair) => repair.selected[repair.selected.size - 1]
+  }
+}
+
 // Returns how much larger than a payload a repair can be, if it selects among `span` packets.
 pub fn overhead(span: WindowSize) -> Size {
   repair_header_size + span.ceil_div(8) + data_header_size
@@ -150,14 +176,8 @@ pub fn intact(bytes: [u8]) -> [u8]? {
 // Reads what `intact` returned. Returns none if no sender would have written it.
 pub fn decode(packet: [u8]) -> Decoded? {
   claim (result is not none) == (layout.is_data(packet) or layout.is_repair(packet))
-  claim if result is some(decoded) { decoded.stream == layout.stream_of(packet) }
   claim if result is some(decoded) {
-    match decoded.packet {
-      :data(data) =>
-        layout.is_data(packet) and data.is_in(packet) and data.payload.size <= packet.size
-      :repair(repair) =>
-        layout.is_repair(packet) and repair.is_in(packet) and is_selection(repair.selected)
-    }
+    decoded.stream == layout.stream_of(packet) and decoded.packet.is_in(packet)
   }
 
   stream = try packet.be32(stream_at)

@@ -1,0 +1,103 @@
+// What a receiver does with the packets that it accepts: it moves the window, solves for the
+// missing packets, and delivers them or gives up on them.
+
+import ./core/packet_set { PacketNumber, PacketSet }
+import ./core/solver { Boundary, Solver, WindowSize }
+import ./core/wire { Packet }
+import ./loss_meter { LossMeter }
+import ./output { Event, Output }
+
+// These claims hold even partway through a call from C. Receiver has those that hold between calls.
+pub type Reception {
+  pub readonly stream: u32,
+  pub readonly solver: Solver,
+  pub readonly output: Output = Output(),
+  // The first packet that hasn't been delivered or given up on.
+  awaited: Boundary = 0,
+  // One more than the highest number that any packet has mentioned.
+  heard: Boundary = 0,
+  // The data packets in the window that came over the link. The meter is told as they age out, so
+  // one that's only late isn't counted as lost.
+  arrived: PacketSet = PacketSet(),
+  pub readonly meter: LossMeter,
+}
+  claim @solver.start <= min(@awaited, @heard) and @meter.recorded() <= @solver.start
+  claim every method except [next_event] { @output.position() == (old @output).position() }
+
+pub fn Reception.new(stream: u32, span: WindowSize, window: WindowSize) -> Reception {
+  Reception { stream, solver: Solver(window), meter: LossMeter(span) }
+}
+
+// Takes a packet, both as its bytes and as what they were decoded to.
+pub fn Reception.accept(edit self, bytes: [u8], packet: Packet) {
+  proved require packet.is_in(bytes)
+  proved require @solver.start <= packet.oldest(), packet.newest() - packet.oldest() < @solver.size
+
+  @make_room_for(packet.newest())
+  match packet {
+    :data(data) => {
+      @solver.add_packet(data.number, bytes)
+      if not @arrived.has(data.number) { @arrived.toggle(data.number) }
+    }
+    :repair(repair) => @solver.add_sum(repair.selected, repair.sum)
+  }
+
+  while @awaited < @heard and @solver.get(@awaited) is not none { @pass_awaited() }
+  if @output.has_ended { @finish() }
+}
+
+pub fn Reception.next_event(edit self) -> Event? { @output.next() }
+
+pub fn Reception.finish(edit self) {
+  @age_out_before(@heard)
+  @meter.end_run()
+  @output.cut_off(@heard)
+}
+
+fn Reception.make_room_for(edit self, newest: PacketNumber) {
+  claim @solver.start == max(old @solver.start, newest + 1 - @solver.size)
+
+  @heard = max(@heard, newest + 1)
+  if newest >= @solver.end() { @age_out_before(newest + 1 - @solver.size) }
+}
+
+fn Reception.age_out_before(edit self, start: Boundary) {
+  proved require @solver.start <= start <= @heard
+  claim @solver.start == start
+
+  // After an outage, most of the packets to give up on were never in the window.
+  until = min(start, @solver.end())
+  while @awaited < until { @pass_awaited() }
+  @awaited = max(@awaited, start)
+
+  for number in @solver.start..until {
+    invariant @meter.recorded() <= number
+
+    if @arrived.has(number) {
+      @arrived.toggle(number)
+      @meter.record_arrival()
+    } else {
+      @meter.record_losses(1)
+    }
+  }
+
+  @meter.record_losses(start - until)
+  @solver.slide_to(start)
+}
+
+// Delivers the awaited packet if it's known, and moves on to the next either way.
+fn Reception.pass_awaited(edit self) {
+  proved require @awaited < @heard
+
+  // A rebuilt packet fails these checks if its equations mixed two senders' packets.
+  if @solver.get(@awaited) is some(bytes)
+      and wire.intact(bytes) is some(intact)
+      and wire.decode(intact) is some(decoded)
+      and decoded.stream == @stream
+      and decoded.packet is :data(data)
+      and data.number == @awaited {
+    @output.deliver(data)
+  }
+
+  @awaited += 1
+}
