@@ -1,6 +1,7 @@
 // Turns the data packets that the receiver has into ordered bytes and explicit gaps.
 
 import ./core/solver { Boundary }
+import ./core/stream { Stream, includes_its_data }
 import ./core/wire { Data }
 
 // Some of the stream's bytes, and where in it they begin.
@@ -24,9 +25,14 @@ pub type Output {
   events: Deque<Event> = Deque(),
   // The first byte and the first packet that no event accounts for.
   offset: Size = 0,
-  next_packet: Boundary = 0,
+  pub readonly next_packet: Boundary = 0,
   pub readonly has_ended: Bool = false,
+  // The latest event that `next` returned.
+  pub readonly last_read: ProofOnly<Event?> = proof_only(none),
 }
+  claim @has_ended == (@event_before(@events.size) is some(:end))
+  claim if @last_read is some(:end) { @events.size == 0 }
+  claim every method except [next] { @last_read == old @last_read }
   claim every at in 0..@events.size {
     leads(@events[at], from: @position_before(at), to: @position_before(at + 1))
   }
@@ -43,6 +49,33 @@ pub spec fn leads(event: Event, from: Int, to: Int) -> Bool {
   }
 }
 
+// True if a chunk has the stream's bytes, or a gap has just the bytes of the packets that it names.
+// An end has to be the stream's own, unless it follows a gap that has no size.
+pub spec fn tells_truth(event: Event, sent: Stream, position: Int, previous: Event?) -> Bool {
+  match event {
+    :chunk(chunk) => chunk.bytes.size > 0 and appears_at(sent.bytes, chunk.bytes, chunk.offset)
+    :gap(gap) => {
+      after = gap.first_packet + gap.packet_count
+      gap.offset == sent.offset(gap.first_packet)
+        and if gap.size is some(size) {
+          gap.packet_count > 0 and gap.offset + size == sent.offset(after)
+        }
+    }
+    :end => (sent.has_ended() and position == sent.bytes.size)
+      or (previous is some(:gap(gap)) and gap.size is none)
+  }
+}
+
+pub spec fn Output.is_true_of(self, sent: Stream) -> Bool {
+  @next_packet <= sent.packets.size
+    and @offset == sent.offset(@next_packet)
+    and every at in 0..@events.size { tells_truth(@events[at], sent, @offset, @event_before(at)) }
+}
+
+spec fn Output.event_before(self, at: Int) -> Event? {
+  if 0 < at <= @events.size { @events[at - 1] } else { @last_read }
+}
+
 // How far into the stream the caller has read.
 pub spec fn Output.position(self) -> Int { @position_before(0) }
 
@@ -56,7 +89,8 @@ spec fn Output.position_before(self, at: Int) -> Int {
 }
 
 pub fn Output.new() -> Output {
-  claim result.position() == 0
+  claim result.position() == 0 and result.last_read is none
+  claim every sent: Stream { result.is_true_of(sent) }
 
   Output {}
 }
@@ -68,12 +102,36 @@ pub fn Output.next(edit self) -> Event? {
     @position() == (old self).position()
   }
 
-  @events.pop_front()
+  claim if result is some(event) {
+    @last_read == event and old @last_read is not some(:end)
+  } else {
+    identical(self, old self) and @has_ended == (@last_read is some(:end))
+  }
+
+  claim every sent: Stream {
+    if (old self).is_true_of(sent) {
+      @is_true_of(sent)
+        and if result is some(event) {
+          tells_truth(event, sent, @position(), old @last_read)
+        } else {
+          @position() == sent.offset(@next_packet)
+        }
+    }
+  }
+
+  event = try @events.pop_front()
+  @last_read = proof_only(event)
+  event
 }
 
 // Delivers a packet, after a gap for any that were skipped.
 pub fn Output.deliver(edit self, data: Data) {
   claim @position() == (old self).position()
+  claim every sent: Stream {
+    if (old self).is_true_of(sent) and sent.is_valid() and data.is_from(sent) { @is_true_of(sent) }
+  } by {
+    if sent.is_valid() and data.is_from(sent) { includes_its_data(sent, data.number) }
+  }
 
   // Only a second sender with the same stream id could go back or go on past the end. Its packet
   // is left out, and so becomes part of a gap.
@@ -95,6 +153,10 @@ pub fn Output.deliver(edit self, data: Data) {
 // Ends a stream whose own end never came. It had at least `packet_count` packets.
 pub fn Output.cut_off(edit self, packet_count: Boundary) {
   claim @position() == (old self).position()
+  claim @has_ended
+  claim every sent: Stream {
+    if (old self).is_true_of(sent) { @is_true_of(sent) }
+  }
 
   if @has_ended { return }
   @add_gap(none, until: packet_count)

@@ -1,8 +1,10 @@
 // Takes whatever packets get through, rebuilds those that it can, and gives back the stream.
 
+import ./core/layout { unpadded }
 import ./core/solver { WindowSize }
+import ./core/stream { Stream }
 import ./core/wire
-import ./output { Event, leads }
+import ./output { Event, leads, tells_truth }
 import ./reception { Reception }
 import ./settings { BadSetting, ReceiverSettings, RepairRate }
 
@@ -22,12 +24,30 @@ pub type Refusal =
 
 pub type Receiver { state: Reception }
   claim every method except [next_event] { @position() == (old self).position() }
+  claim every method except [next_event] { @last_event() == (old self).last_event() }
+  claim every method except [push] { @accepted() == (old self).accepted() }
+  claim every method { @stream() == (old self).stream() }
+
+internal spec fn Receiver.stream(self) -> Int { @state.stream }
+
+// The packets that `push` has accepted, in the order that they came.
+internal spec fn Receiver.accepted(self) -> [List<u8>] { @state.accepted }
+
+// True if they all came from this stream. The claims about what's delivered depend on that.
+spec fn Receiver.hears(self, sent: Stream) -> Bool { sent.explains(@stream(), @accepted()) }
+
+internal spec fn Receiver.has_ended(self) -> Bool { @state.output.has_ended }
+
+// The latest event that the caller has read.
+internal spec fn Receiver.last_event(self) -> Event? { @state.output.last_read }
 
 // How far into the stream the caller has read.
-spec fn Receiver.position(self) -> Int { @state.output.position() }
+internal spec fn Receiver.position(self) -> Int { @state.output.position() }
 
 export fn Receiver.new(settings: ReceiverSettings) -> Receiver fails BadSetting {
-  claim if succeeds { result.position() == 0 }
+  claim if succeeds { result.position() == 0 and result.last_event() is none }
+  claim if succeeds { result.accepted().size == 0 and not result.has_ended() }
+  claim if succeeds { result.stream() == settings.stream }
 
   span = WindowSize.of(settings.span) else fail :span
   window = WindowSize.of(settings.window) else fail :window
@@ -39,6 +59,7 @@ export fn Receiver.new(settings: ReceiverSettings) -> Receiver fails BadSetting 
 // after them. Call `next_event` afterward until it returns none, since events pile up otherwise.
 export fn Receiver.push(edit self, bytes: [u8]) fails Refusal {
   claim if fails { identical(self, old self) }
+  claim if succeeds { @accepted() == (old self).accepted() + [unpadded(bytes)] }
 
   intact = wire.intact(bytes) else fail :damaged
   decoded = wire.decode(intact) else fail :malformed
@@ -60,12 +81,33 @@ export fn Receiver.next_event(edit self) -> Event? {
     @position() == (old self).position()
   }
 
+  // Every byte is the one that was sent, a gap has just the bytes of its packets, and the stream
+  // doesn't end early without a gap.
+  claim every sent: Stream {
+    if @hears(sent) and result is some(event) {
+      tells_truth(event, sent, @position(), previous: (old self).last_event())
+    }
+  }
+
+  // Once the stream is over, `end` comes, and nothing follows it.
+  claim if result is some(event) {
+    @last_event() == event and (old self).last_event() is not some(:end)
+  } else {
+    @last_event() == (old self).last_event() and @has_ended() == (@last_event() is some(:end))
+  }
+
+  claim @has_ended() == (old self).has_ended()
+
   @state.next_event()
 }
 
 // Call this when the pass is over. It gives up on the packets that are still missing, so that
 // `next_event` returns all that's left, and then `end`.
-export fn Receiver.finish(edit self) { @state.finish() }
+export fn Receiver.finish(edit self) {
+  claim @has_ended()
+
+  @state.finish()
+}
 
 // Returns a repair rate for a next pass with the same span and a similar link, or none if there's
 // nothing to judge by. It only counts the latest window's packets once the stream is over.

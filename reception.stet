@@ -1,9 +1,11 @@
 // What a receiver does with the packets that it accepts: it moves the window, solves for the
 // missing packets, and delivers them or gives up on them.
 
+import ./core/layout { unpadded }
 import ./core/packet_set { PacketNumber, PacketSet }
 import ./core/solver { Boundary, Solver, WindowSize }
-import ./core/wire { Packet }
+import ./core/stream { Stream, includes_its_data, is_rebuilt }
+import ./core/wire { Data, Packet }
 import ./loss_meter { LossMeter }
 import ./output { Event, Output }
 
@@ -20,9 +22,19 @@ pub type Reception {
   // one that's only late isn't counted as lost.
   arrived: PacketSet = PacketSet(),
   pub readonly meter: LossMeter,
+  // Every packet that has been accepted, without its padding.
+  pub readonly accepted: ProofOnly<List<List<u8>>> = proof_only([]),
 }
+  claim every sent: Stream {
+    if @is_from(sent) { @solver.is_true_of(sent) and @output.is_true_of(sent) }
+  }
+  claim every method except [accept] { @accepted == old @accepted }
+  claim every method except [next_event] { @output.last_read == old @output.last_read }
   claim @solver.start <= min(@awaited, @heard) and @meter.recorded() <= @solver.start
   claim every method except [next_event] { @output.position() == (old @output).position() }
+
+// True if every packet that has been accepted is one of this stream's.
+pub spec fn Reception.is_from(self, sent: Stream) -> Bool { sent.explains(@stream, @accepted) }
 
 pub fn Reception.new(stream: u32, span: WindowSize, window: WindowSize) -> Reception {
   Reception { stream, solver: Solver(window), meter: LossMeter(span) }
@@ -34,6 +46,7 @@ pub fn Reception.accept(edit self, bytes: [u8], packet: Packet) {
   proved require @solver.start <= packet.oldest(), packet.newest() - packet.oldest() < @solver.size
 
   @make_room_for(packet.newest())
+  @accepted = proof_only(@accepted + [bytes])
   match packet {
     :data(data) => {
       @solver.add_packet(data.number, bytes)
@@ -89,15 +102,31 @@ fn Reception.age_out_before(edit self, start: Boundary) {
 fn Reception.pass_awaited(edit self) {
   proved require @awaited < @heard
 
-  // A rebuilt packet fails these checks if its equations mixed two senders' packets.
-  if @solver.get(@awaited) is some(bytes)
-      and wire.intact(bytes) is some(intact)
-      and wire.decode(intact) is some(decoded)
-      and decoded.stream == @stream
-      and decoded.packet is :data(data)
-      and data.number == @awaited {
-    @output.deliver(data)
+  if known_data(@solver, @stream, @awaited) is some(data) { @output.deliver(data) }
+  @awaited += 1
+}
+
+// Reads a data packet that was received or solved for.
+fn known_data(solver: Solver, stream: u32, number: Boundary) -> Data? {
+  claim if result is some(data) { data.number == number }
+  claim every sent: Stream {
+    if sent.is_valid() and sent.id == stream and solver.is_true_of(sent) {
+      if result is some(data) { data.is_from(sent) } else { not solver.knows(number) }
+    }
   }
 
-  @awaited += 1
+  bytes = try solver.get(number)
+  prove every sent: Stream {
+    if sent.is_valid() and solver.is_true_of(sent) {
+      unpadded(bytes) == sent.packets[number] and sent.fits(sent.packets[number], number)
+    }
+  } by {
+    is_rebuilt(sent, number, bytes)
+    includes_its_data(sent, number)
+  }
+
+  // A rebuilt packet fails these checks if its equations mixed two senders' packets.
+  decoded = try wire.decode(try wire.intact(bytes))
+  :data(data) = decoded.packet else return none
+  if decoded.stream == stream and data.number == number { data } else { none }
 }

@@ -3,6 +3,7 @@
 
 import ./column { Column, total_after_toggle, total_after_toggle_all, total_of_none, total_of_one }
 import ./packet_set { PacketNumber, PacketSet }
+import ./stream { Stream }
 import ./xor { byte_at, xor_into }
 
 pub const max_window = 65_535
@@ -23,8 +24,14 @@ spec fn Equation.is_within(self, start: Int, end: Int) -> Bool {
   }
 }
 
+spec fn Equation.has_room_for(self, sent: Stream) -> Bool {
+  every n: Int {
+    if @unknowns.contains(n) { sent.packet_fits_in(n, @sum.size) }
+  }
+}
+
 fn Equation.add_known(edit self, packet: [u8]) {
-  claim identical(@unknowns, old @unknowns)
+  claim identical(@unknowns, old @unknowns) and @sum.size >= old @sum.size
   claim every sent: Column {
     @error(sent) == (old self).error(sent) ^ byte_at(packet, sent.at)
   }
@@ -45,6 +52,7 @@ fn Equation.add_unknown(edit self, number: PacketNumber) {
 }
 
 fn Equation.add(edit self, other: Equation) {
+  claim @sum.size == max(old @sum.size, other.sum.size)
   claim every n: Int {
     @unknowns.contains(n) == ((old @unknowns).contains(n) != other.unknowns.contains(n))
   }
@@ -79,9 +87,27 @@ pub spec fn Solver.agrees_with(self, sent: Column) -> Bool {
   } and every equation in @equations { equation.error(sent) == 0 }
 }
 
+// True if nothing that the solver holds is shorter than the packets that it stands for. A column
+// can't say that, since it takes a missing byte for a zero.
+pub spec fn Solver.has_room_for(self, sent: Stream) -> Bool {
+  every at in 0..@packets.size {
+    if @packets[at] is some(packet) { sent.packet_fits_in(@start + at, packet.size) }
+  } and every equation in @equations { equation.has_room_for(sent) }
+}
+
+pub spec fn Solver.is_true_of(self, sent: Stream) -> Bool {
+  @has_room_for(sent) and every column: Column {
+    if sent.has_column(column) { @agrees_with(column) }
+  }
+}
+
+pub spec fn Solver.knows(self, number: Int) -> Bool {
+  @packets.get(number - @start) is some(some(_))
+}
+
 pub fn Solver.new(size: WindowSize) -> Solver {
   claim result.start == 0 and result.size == size
-  claim every sent: Column { result.agrees_with(sent) }
+  claim every sent: Stream { result.is_true_of(sent) }
 
   Solver { size, packets: Deque.of(List<List<u8>?>.filled(size, none)) }
 }
@@ -92,6 +118,13 @@ pub fn Solver.end(self) -> Int { @start + @size }
 // Returns a packet that's in the window, and was received or solved for. One that was solved for
 // may have extra zeros at its end.
 pub fn Solver.get(self, number: Boundary) -> [u8]? {
+  claim (result is not none) == @knows(number)
+  claim if result is some(packet) {
+    every sent: Stream {
+      if @has_room_for(sent) { sent.packet_fits_in(number, packet.size) }
+    }
+  }
+
   claim if result is some(packet) {
     @start <= number < @end() and every sent: Column {
       if @agrees_with(sent) { byte_at(packet, sent.at) == sent.of(number) }
@@ -107,6 +140,12 @@ pub fn Solver.add_packet(edit self, number: PacketNumber, packet: [u8]) {
   claim every sent: Column {
     if (old self).agrees_with(sent) and byte_at(packet, sent.at) == sent.of(number) {
       @agrees_with(sent)
+    }
+  }
+
+  claim every sent: Stream {
+    if (old self).has_room_for(sent) and sent.packet_fits_in(number, packet.size) {
+      @has_room_for(sent)
     }
   }
 
@@ -128,6 +167,13 @@ pub fn Solver.add_sum(edit self, selected: [PacketNumber], sum: [u8]) {
     }
   }
 
+  claim every sent: Stream {
+    if (old self).has_room_for(sent)
+        and every number in selected { sent.packet_fits_in(number, sum.size) } {
+      @has_room_for(sent)
+    }
+  }
+
   // On a good link most repairs have nothing to repair, and this saves adding up their packets.
   if selected.all(number => @get(number) is not none) { return }
 
@@ -141,6 +187,10 @@ pub fn Solver.slide_to(edit self, start: Boundary) {
   claim @start == start and @size == old @size
   claim every sent: Column {
     if (old self).agrees_with(sent) { @agrees_with(sent) }
+  }
+
+  claim every sent: Stream {
+    if (old self).has_room_for(sent) { @has_room_for(sent) }
   }
 
   for step in 0..min(start - @start, @size) {
@@ -166,12 +216,25 @@ fn Solver.without_known(self, selected: [PacketNumber], sum: [u8]) -> Equation {
     }
   }
 
+  claim result.sum.size >= sum.size
+  claim every n: Int {
+    if result.unknowns.contains(n) {
+      any number in selected { number == n }
+    }
+  }
+
   var equation = Equation { unknowns: PacketSet(), sum }
   prove every sent: Column { sent.total(equation.unknowns) == 0 } by {
     total_of_none(sent, equation.unknowns)
   }
 
   for at, number in selected {
+    invariant every n: Int {
+      if equation.unknowns.contains(n) {
+        any i in 0..at { selected[i] == n }
+      }
+    }
+
     invariant every sent: Column {
       if @agrees_with(sent) {
         equation.error(sent) == byte_at(sum, sent.at) ^ sent.sum(selected[..at])
@@ -195,7 +258,15 @@ fn Solver.insert(edit self, take equation: Equation) {
     if (old self).agrees_with(sent) and (old equation).error(sent) == 0 { @agrees_with(sent) }
   }
 
+  claim every sent: Stream {
+    if (old self).has_room_for(sent) and (old equation).has_room_for(sent) { @has_room_for(sent) }
+  }
+
   for other in @equations {
+    invariant every sent: Stream {
+      if @has_room_for(sent) and (old equation).has_room_for(sent) { equation.has_room_for(sent) }
+    }
+
     invariant equation.is_within(@start, @end())
     invariant every sent: Column {
       if @agrees_with(sent) { equation.error(sent) == (old equation).error(sent) }
@@ -209,6 +280,12 @@ fn Solver.insert(edit self, take equation: Equation) {
   // If nothing is left, the other equations already implied this one.
   pivot = equation.unknowns.oldest() else return
   for edit other in @equations {
+    invariant every sent: Stream {
+      if (old self).has_room_for(sent) and equation.has_room_for(sent) {
+        every each in @equations { each.has_room_for(sent) }
+      }
+    }
+
     invariant every sent: Column {
       if (old self).agrees_with(sent) and equation.error(sent) == 0 {
         every each in @equations { each.error(sent) == 0 }
@@ -227,7 +304,15 @@ fn Solver.collect_solved(edit self) {
     if (old self).agrees_with(sent) { @agrees_with(sent) }
   }
 
+  claim every sent: Stream {
+    if (old self).has_room_for(sent) { @has_room_for(sent) }
+  }
+
   for at in reverse 0..@equations.size {
+    invariant every sent: Stream {
+      if (old self).has_room_for(sent) { @has_room_for(sent) }
+    }
+
     invariant at <= @equations.size and @packets.size == @size
     invariant every each in @equations { each.is_within(@start, @start + @size) }
     invariant every sent: Column {

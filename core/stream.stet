@@ -56,11 +56,19 @@ pub spec fn Stream.includes(self, packet: [u8]) -> Bool {
     }
 }
 
+// True if this stream, with this id, could be where all of these packets came from.
+pub spec fn Stream.explains(self, id: Int, packets: [List<u8>]) -> Bool {
+  @is_valid() and @id == id and every packet in packets { @includes(packet) }
+}
+
 pub spec fn Stream.adds_up(self, selected: [PacketNumber], sum: [u8]) -> Bool {
-  every number in selected { number < @packets.size and @packets[number].size <= sum.size }
-    and every column: Column {
-      if @has_column(column) { byte_at(sum, column.at) == column.sum(selected) }
-    }
+  every number in selected { @packet_fits_in(number, sum.size) } and every column: Column {
+    if @has_column(column) { byte_at(sum, column.at) == column.sum(selected) }
+  }
+}
+
+pub spec fn Stream.packet_fits_in(self, number: Int, size: Int) -> Bool {
+  0 <= number < @packets.size and @packets[number].size <= size
 }
 
 pub spec fn Stream.has_column(self, column: Column) -> Bool {
@@ -92,6 +100,9 @@ pub spec fn Stream.with_packet(self, packet: [u8]) -> Stream {
 pub proof fn includes_its_data(stream: Stream, number: Int) {
   require stream.is_valid(), 0 <= number < stream.packets.size
   claim stream.fits(stream.packets[number], number) and stream.includes(stream.packets[number])
+  claim if payload_of(stream.packets[number]).size == 0 {
+    number == stream.packets.size - 1 and stream.offset(number) == stream.bytes.size
+  }
 }
 
 pub proof fn stays_included(stream: Stream, later: Stream, packet: [u8]) {
@@ -100,5 +111,22 @@ pub proof fn stays_included(stream: Stream, later: Stream, packet: [u8]) {
 
   prove every column: Column {
     if later.has_column(column) { stream.has_column(column) }
+  }
+}
+
+// Bytes that agree with a packet in every column are that packet, with some padding.
+pub proof fn is_rebuilt(stream: Stream, number: Int, bytes: [u8]) {
+  require stream.is_valid(), stream.packet_fits_in(number, bytes.size)
+  require every column: Column {
+    if stream.has_column(column) { byte_at(bytes, column.at) == column.of(number) }
+  }
+
+  claim layout.unpadded(bytes) == stream.packets[number]
+
+  packet = stream.packets[number]
+  includes_its_data(stream, number)
+  prove every at in 0..packet.size { bytes[at] == packet[at] } by {
+    column = Column { at, bytes: stream.packets.map(each => byte_at(each, at)) }
+    prove stream.has_column(column)
   }
 }

@@ -24,6 +24,7 @@ import xxh
 import ./layout { is_increasing, is_sealed, mask_has, unpadded }
 import ./packet_set { PacketNumber }
 import ./solver { WindowSize }
+import ./stream { Stream }
 
 const size_at = 4
 const kind_at = 6
@@ -58,6 +59,10 @@ pub spec fn Data.is_in(self, packet: [u8]) -> Bool {
   @number == layout.number_of(packet)
     and @offset == layout.offset_of(packet)
     and @payload == layout.payload_of(packet)
+}
+
+pub spec fn Data.is_from(self, sent: Stream) -> Bool {
+  @number < sent.packets.size and @is_in(sent.packets[@number])
 }
 
 pub spec fn Repair.is_in(self, packet: [u8]) -> Bool {
