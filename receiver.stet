@@ -1,5 +1,6 @@
 // Takes whatever packets get through, rebuilds those that it can, and gives back the stream.
 
+import ./core/evidence { heard_of, newest_in, oldest_in }
 import ./core/layout { unpadded }
 import ./core/solver { WindowSize }
 import ./core/stream { Stream }
@@ -23,12 +24,20 @@ pub type Refusal =
   | ended
 
 pub type Receiver { state: Reception }
+  claim @state.heard == heard_of(@accepted())
+  claim @state.solver.start == if @has_ended() { @state.heard } else { @window_start() }
   claim every method except [next_event] { @position() == (old self).position() }
   claim every method except [next_event] { @last_event() == (old self).last_event() }
   claim every method except [push] { @accepted() == (old self).accepted() }
-  claim every method { @stream() == (old self).stream() }
+  claim every method {
+    @stream() == (old self).stream() and @window() == (old self).window()
+  }
 
 internal spec fn Receiver.stream(self) -> Int { @state.stream }
+
+internal spec fn Receiver.window(self) -> Int { @state.solver.size }
+
+spec fn Receiver.window_start(self) -> Int { evidence.window_start(@accepted(), @window()) }
 
 // The packets that `push` has accepted, in the order that they came.
 internal spec fn Receiver.accepted(self) -> [List<u8>] { @state.accepted }
@@ -44,10 +53,24 @@ internal spec fn Receiver.last_event(self) -> Event? { @state.output.last_read }
 // How far into the stream the caller has read.
 internal spec fn Receiver.position(self) -> Int { @state.output.position() }
 
+// Why this packet is refused, or none if it's accepted.
+spec fn Receiver.refusal(self, packet: [u8]) -> Refusal? {
+  if not layout.is_sealed(packet) { return :damaged }
+  if not layout.is_data(packet) and not layout.is_repair(packet) { return :malformed }
+  if layout.stream_of(packet) != @stream() { return :other_stream }
+  if @has_ended() { return :ended }
+  if newest_in(packet) - oldest_in(packet) >= @window() { return :too_wide }
+  if oldest_in(packet) < @window_start() { :too_late } else { none }
+}
+
 export fn Receiver.new(settings: ReceiverSettings) -> Receiver fails BadSetting {
   claim if succeeds { result.position() == 0 and result.last_event() is none }
   claim if succeeds { result.accepted().size == 0 and not result.has_ended() }
-  claim if succeeds { result.stream() == settings.stream }
+  claim if succeeds {
+    result.stream() == settings.stream and result.window() == settings.window
+  }
+
+  claim succeeds == (1 <= settings.span <= settings.window <= 65_535)
 
   span = WindowSize.of(settings.span) else fail :span
   window = WindowSize.of(settings.window) else fail :window
@@ -60,6 +83,11 @@ export fn Receiver.new(settings: ReceiverSettings) -> Receiver fails BadSetting 
 export fn Receiver.push(edit self, bytes: [u8]) fails Refusal {
   claim if fails { identical(self, old self) }
   claim if succeeds { @accepted() == (old self).accepted() + [unpadded(bytes)] }
+  claim if fails reason {
+    (old self).refusal(unpadded(bytes)) == reason
+  } else {
+    (old self).refusal(unpadded(bytes)) is none
+  }
 
   intact = wire.intact(bytes) else fail :damaged
   decoded = wire.decode(intact) else fail :malformed

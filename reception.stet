@@ -1,6 +1,7 @@
 // What a receiver does with the packets that it accepts: it moves the window, solves for the
 // missing packets, and delivers them or gives up on them.
 
+import ./core/evidence { newest_in }
 import ./core/layout { unpadded }
 import ./core/packet_set { PacketNumber, PacketSet }
 import ./core/solver { Boundary, Solver, WindowSize }
@@ -17,7 +18,7 @@ pub type Reception {
   // The first packet that hasn't been delivered or given up on.
   awaited: Boundary = 0,
   // One more than the highest number that any packet has mentioned.
-  heard: Boundary = 0,
+  pub readonly heard: Boundary = 0,
   // The data packets in the window that came over the link. The meter is told as they age out, so
   // one that's only late isn't counted as lost.
   arrived: PacketSet = PacketSet(),
@@ -28,6 +29,7 @@ pub type Reception {
   claim every sent: Stream {
     if @is_from(sent) { @solver.is_true_of(sent) and @output.is_true_of(sent) }
   }
+  claim every method { @stream == old @stream and @solver.size == old @solver.size }
   claim every method except [accept] { @accepted == old @accepted }
   claim every method except [next_event] { @output.last_read == old @output.last_read }
   claim @solver.start <= min(@awaited, @heard) and @meter.recorded() <= @solver.start
@@ -44,6 +46,13 @@ pub fn Reception.new(stream: u32, span: WindowSize, window: WindowSize) -> Recep
 pub fn Reception.accept(edit self, bytes: [u8], packet: Packet) {
   proved require packet.is_in(bytes)
   proved require @solver.start <= packet.oldest(), packet.newest() - packet.oldest() < @solver.size
+  claim @accepted == old @accepted + [bytes] and @heard == max(old @heard, newest_in(bytes) + 1)
+  claim @solver.start
+    == if @output.has_ended {
+      @heard
+    } else {
+      max(old @solver.start, newest_in(bytes) + 1 - @solver.size)
+    }
 
   @make_room_for(packet.newest())
   @accepted = proof_only(@accepted + [bytes])
