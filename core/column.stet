@@ -101,4 +101,4 @@ proof fn all_toggled_below(column: Column, a: PacketSet, b: PacketSet, both: Pac
   }
 }
 
-proof fn regroup(a: u8, b: u8, c: u8, d: u8) { claim (a ^ b) ^ (c ^ d) == (a ^ c) ^ (b ^ d) }
+pub proof fn regroup(a: u8, b: u8, c: u8, d: u8) { claim (a ^ b) ^ (c ^ d) == (a ^ c) ^ (b ^ d) }

@@ -1,7 +1,9 @@
 // Solves for the missing packets in a sliding window, by Gauss-Jordan elimination as each equation
 // comes in.
 
-import ./column { Column, total_after_toggle, total_after_toggle_all, total_of_none, total_of_one }
+import ./column {
+  Column, regroup, total_after_toggle, total_after_toggle_all, total_of_none, total_of_one,
+}
 import ./packet_set { PacketNumber, PacketSet }
 import ./stream { Stream }
 import ./xor { byte_at, xor_into }
@@ -21,6 +23,28 @@ spec fn Equation.error(self, sent: Column) -> u8 { byte_at(@sum, sent.at) ^ sent
 spec fn Equation.is_within(self, start: Int, end: Int) -> Bool {
   every n: Int {
     if @unknowns.contains(n) { start <= n < end }
+  }
+}
+
+spec fn Equation.pivot(self) -> Int {
+  opaque
+
+  claim 0 <= result < 1 << 32
+  claim every n: Int {
+    if @unknowns.contains(n) { @unknowns.contains(result) and result <= n }
+  }
+
+  claim if @unknowns.oldest() is some(oldest) { result == oldest }
+
+  @unknowns.oldest() else 0
+}
+
+// True if each equation has a pivot, which no other mentions.
+spec fn are_reduced(equations: [Equation]) -> Bool {
+  every i in 0..equations.size {
+    every j in 0..equations.size {
+      equations[i].unknowns.contains(equations[j].pivot()) == (i == j)
+    }
   }
 }
 
@@ -51,18 +75,34 @@ fn Equation.add_unknown(edit self, number: PacketNumber) {
   @unknowns.toggle(number)
 }
 
-fn Equation.add(edit self, other: Equation) {
-  claim @sum.size == max(old @sum.size, other.sum.size)
-  claim every n: Int {
-    @unknowns.contains(n) == ((old @unknowns).contains(n) != other.unknowns.contains(n))
-  }
+spec fn Equation.is_sum(self, a: Equation, b: Equation) -> Bool {
+  @sum.size == max(a.sum.size, b.sum.size)
+    and every n: Int {
+      @unknowns.contains(n) == (a.unknowns.contains(n) != b.unknowns.contains(n))
+    }
+    and every sent: Column {
+      sent.total(@unknowns) == sent.total(a.unknowns) ^ sent.total(b.unknowns)
+    }
+    and every sent: Column { @error(sent) == a.error(sent) ^ b.error(sent) }
+}
 
-  claim every sent: Column { @error(sent) == (old self).error(sent) ^ other.error(sent) } by {
-    total_after_toggle_all(sent, old @unknowns, other.unknowns, @unknowns)
-  }
+fn Equation.add(edit self, other: Equation) {
+  claim @is_sum(old self, other)
 
   @unknowns.toggle_all(other.unknowns)
   xor_into(edit @sum, other.sum)
+  prove every sent: Column {
+    sent.total(@unknowns) == sent.total(old @unknowns) ^ sent.total(other.unknowns)
+      and @error(sent) == (old self).error(sent) ^ other.error(sent)
+  } by {
+    total_after_toggle_all(sent, old @unknowns, other.unknowns, @unknowns)
+    regroup(
+      byte_at(old @sum, sent.at),
+      byte_at(other.sum, sent.at),
+      sent.total(old @unknowns),
+      sent.total(other.unknowns),
+    )
+  }
 }
 
 // The window is the packets from `start` on, with one item of `packets` for each.
@@ -79,6 +119,14 @@ pub type Solver {
 }
   claim @packets.size == @size
   claim every equation in @equations { equation.is_within(@start, @start + @size) }
+  claim every equation in @equations { @lacks_all(equation.unknowns) }
+  claim are_reduced(@equations)
+
+spec fn Solver.lacks_all(self, set: PacketSet) -> Bool {
+  every n: Int {
+    if set.contains(n) { not @knows(n) }
+  }
+}
 
 // True if all that the solver holds is true of the stream.
 pub spec fn Solver.agrees_with(self, sent: Column) -> Bool {
@@ -177,7 +225,15 @@ pub fn Solver.add_sum(edit self, selected: [PacketNumber], sum: [u8]) {
   // On a good link most repairs have nothing to repair, and this saves adding up their packets.
   if selected.all(number => @get(number) is not none) { return }
 
-  @insert(@without_known(selected, sum))
+  var equation = @without_known(selected, sum)
+  @remove_pivots(edit equation)
+  prove every sent: Column {
+    if @agrees_with(sent) and byte_at(sum, sent.at) == sent.sum(selected) {
+      equation.error(sent) == 0
+    }
+  }
+
+  @insert(equation)
   @collect_solved()
 }
 
@@ -202,14 +258,24 @@ pub fn Solver.slide_to(edit self, start: Boundary) {
     @packets.push_back(none)
   }
 
-  @equations.retain(equation => equation.unknowns.oldest() is some(pivot) and pivot >= start)
+  forget_before(edit @equations, start)
   @start = start
+}
+
+fn forget_before(edit equations: List<Equation>, start: Boundary) {
+  proved require are_reduced(equations)
+  claim are_reduced(equations)
+  claim every kept in equations {
+    kept.pivot() >= start and any each in old equations { identical(each, kept) }
+  }
+
+  equations.retain(equation => equation.unknowns.oldest() is some(pivot) and pivot >= start)
 }
 
 // Returns what a sum says about the packets that are missing.
 fn Solver.without_known(self, selected: [PacketNumber], sum: [u8]) -> Equation {
   proved require every number in selected { @start <= number < @end() }
-  claim result.is_within(@start, @end())
+  claim result.is_within(@start, @end()) and @lacks_all(result.unknowns)
   claim every sent: Column {
     if @agrees_with(sent) {
       result.error(sent) == byte_at(sum, sent.at) ^ sent.sum(selected)
@@ -229,6 +295,7 @@ fn Solver.without_known(self, selected: [PacketNumber], sum: [u8]) -> Equation {
   }
 
   for at, number in selected {
+    invariant @lacks_all(equation.unknowns)
     invariant every n: Int {
       if equation.unknowns.contains(n) {
         any i in 0..at { selected[i] == n }
@@ -251,51 +318,76 @@ fn Solver.without_known(self, selected: [PacketNumber], sum: [u8]) -> Equation {
   equation
 }
 
-fn Solver.insert(edit self, take equation: Equation) {
-  proved require equation.is_within(@start, @end())
-  claim @start == old @start and @size == old @size
+// Adds to an equation each one whose pivot it mentions.
+fn Solver.remove_pivots(self, edit equation: Equation) {
+  proved require equation.is_within(@start, @end()), @lacks_all(equation.unknowns)
+  claim equation.is_within(@start, @end()) and @lacks_all(equation.unknowns)
+  claim every other in @equations { not equation.unknowns.contains(other.pivot()) }
   claim every sent: Column {
-    if (old self).agrees_with(sent) and (old equation).error(sent) == 0 { @agrees_with(sent) }
+    if @agrees_with(sent) { equation.error(sent) == (old equation).error(sent) }
   }
 
   claim every sent: Stream {
-    if (old self).has_room_for(sent) and (old equation).has_room_for(sent) { @has_room_for(sent) }
+    if @has_room_for(sent) and (old equation).has_room_for(sent) { equation.has_room_for(sent) }
   }
 
-  for other in @equations {
-    invariant every sent: Stream {
-      if @has_room_for(sent) and (old equation).has_room_for(sent) { equation.has_room_for(sent) }
-    }
-
-    invariant equation.is_within(@start, @end())
+  for at, other in @equations {
+    invariant equation.is_within(@start, @end()) and @lacks_all(equation.unknowns)
+    invariant every i in 0..at { not equation.unknowns.contains(@equations[i].pivot()) }
     invariant every sent: Column {
       if @agrees_with(sent) { equation.error(sent) == (old equation).error(sent) }
+    }
+
+    invariant every sent: Stream {
+      if @has_room_for(sent) and (old equation).has_room_for(sent) { equation.has_room_for(sent) }
     }
 
     if other.unknowns.oldest() is some(pivot) and equation.unknowns.has(pivot) {
       equation.add(other)
     }
   }
+}
+
+fn Solver.insert(edit self, take equation: Equation) {
+  proved require equation.is_within(@start, @end()), @lacks_all(equation.unknowns)
+  proved require every other in @equations { not equation.unknowns.contains(other.pivot()) }
+  claim @start == old @start and @size == old @size
+  claim every sent: Column {
+    if (old self).agrees_with(sent) and equation.error(sent) == 0 { @agrees_with(sent) }
+  }
+
+  claim every sent: Stream {
+    if (old self).has_room_for(sent) and equation.has_room_for(sent) { @has_room_for(sent) }
+  }
 
   // If nothing is left, the other equations already implied this one.
   pivot = equation.unknowns.oldest() else return
-  for edit other in @equations {
-    invariant every sent: Stream {
-      if (old self).has_room_for(sent) and equation.has_room_for(sent) {
-        every each in @equations { each.has_room_for(sent) }
-      }
-    }
+  for at in 0..@equations.size {
+    invariant @equations.size == old @equations.size
+    invariant every i in at..@equations.size { identical(@equations[i], (old @equations)[i]) }
+    invariant every i in 0..at { @equations[i].is_eliminated((old @equations)[i], equation) }
 
-    invariant every sent: Column {
-      if (old self).agrees_with(sent) and equation.error(sent) == 0 {
-        every each in @equations { each.error(sent) == 0 }
-      }
-    }
-
-    if other.unknowns.has(pivot) { other.add(equation) }
+    @equations[at].eliminate(pivot, equation)
   }
 
   @equations.push(equation)
+}
+
+// True if this is `before`, with `other` added if that takes out the pivot of `other`.
+spec fn Equation.is_eliminated(self, before: Equation, other: Equation) -> Bool {
+  @pivot() == before.pivot()
+    and if before.unknowns.contains(other.pivot()) {
+      @is_sum(before, other)
+    } else {
+      identical(self, before)
+    }
+}
+
+inline fn Equation.eliminate(edit self, pivot: PacketNumber, other: Equation) {
+  proved require pivot == other.pivot(), not other.unknowns.contains(@pivot())
+  claim @is_eliminated(old self, other)
+
+  if @unknowns.has(pivot) { @add(other) }
 }
 
 fn Solver.collect_solved(edit self) {
@@ -309,22 +401,37 @@ fn Solver.collect_solved(edit self) {
   }
 
   for at in reverse 0..@equations.size {
-    invariant every sent: Stream {
-      if (old self).has_room_for(sent) { @has_room_for(sent) }
-    }
-
-    invariant at <= @equations.size and @packets.size == @size
-    invariant every each in @equations { each.is_within(@start, @start + @size) }
+    invariant at <= @equations.size
     invariant every sent: Column {
       if (old self).agrees_with(sent) { @agrees_with(sent) }
     }
 
-    if @equations[at].unknowns.only() is some(number) {
-      prove every sent: Column { sent.total(@equations[at].unknowns) == sent.of(number) } by {
-        total_of_one(sent, @equations[at].unknowns, number)
-      }
-
-      @packets[number - @start] = @equations.swap_remove(at).sum
+    invariant every sent: Stream {
+      if (old self).has_room_for(sent) { @has_room_for(sent) }
     }
+
+    if @equations[at].unknowns.only() is some(number) { @collect(at, number) }
   }
+}
+
+// Turns an equation that mentions just one packet into that packet.
+fn Solver.collect(edit self, at: Size, number: PacketNumber) {
+  proved require at < @equations.size
+  proved require every n: Int { @equations[at].unknowns.contains(n) == (n == number) }
+  claim @start == old @start and @size == old @size
+  claim identical(@equations, (old @equations).swap_removed(at))
+  claim every sent: Column {
+    if (old self).agrees_with(sent) { @agrees_with(sent) }
+  }
+
+  claim every sent: Stream {
+    if (old self).has_room_for(sent) { @has_room_for(sent) }
+  }
+
+  prove @equations[at].unknowns.contains(number) and @equations[at].pivot() == number
+  prove every sent: Column { sent.total(@equations[at].unknowns) == sent.of(number) } by {
+    total_of_one(sent, @equations[at].unknowns, number)
+  }
+
+  @packets[number - @start] = @equations.swap_remove(at).sum
 }
