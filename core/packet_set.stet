@@ -52,6 +52,29 @@ pub fn PacketSet.only(self) -> PacketNumber? {
   if @run.words.size == 1 and @run.words[0].is_power_of_two() { @oldest() } else { none }
 }
 
+// Another of the set's numbers. So `only` returns none just if a set is empty or has several.
+pub spec fn PacketSet.other_than(self, number: Int) -> PacketNumber {
+  opaque
+
+  require @contains(number), @only() is none
+  claim @contains(result) and result != number
+
+  last = @run.first + @run.words.size - 1
+  index = if number / 64 == last { @run.first } else { last }
+  skipped = if index == number / 64 { number % 64 } else { 64 }
+  index * 64 + bit_other_than(@run.word(index), skipped)
+}
+
+spec fn bit_other_than(word: u64, skipped: Int) -> Int {
+  opaque
+
+  require word != 0, skipped == 64 or not word.is_power_of_two()
+  claim has_bit(word, result) and result != skipped
+
+  lowest = word.trailing_zeros()
+  if lowest != skipped { lowest } else { 63 - word.leading_zeros() }
+}
+
 // Adds the number, or removes it if it's already there.
 pub fn PacketSet.toggle(edit self, number: PacketNumber) {
   claim every n: Int { @contains(n) == ((old self).contains(n) != (n == number)) }

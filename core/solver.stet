@@ -1,8 +1,11 @@
 // Solves for the missing packets in a sliding window, by Gauss-Jordan elimination as each equation
 // comes in.
 
+part undetermined
+
 import ./column {
-  Column, regroup, total_after_toggle, total_after_toggle_all, total_of_none, total_of_one,
+  Column, change_to, regroup, sum_of_zeros, total_of_same, total_after_toggle,
+  total_after_toggle_all, total_of_none, total_of_one,
 }
 import ./packet_set { PacketNumber, PacketSet }
 import ./stream { Stream }
@@ -70,6 +73,12 @@ fn Equation.add_unknown(edit self, number: PacketNumber) {
 
   claim every sent: Column { @error(sent) == (old self).error(sent) ^ sent.of(number) } by {
     total_after_toggle(sent, old @unknowns, @unknowns, number)
+  }
+
+  claim every change: Column {
+    change.total(@unknowns) == change.total(old @unknowns) ^ change.of(number)
+  } by {
+    total_after_toggle(change, old @unknowns, @unknowns, number)
   }
 
   @unknowns.toggle(number)
@@ -150,11 +159,23 @@ pub spec fn Solver.is_true_of(self, sent: Stream) -> Bool {
 }
 
 pub spec fn Solver.knows(self, number: Int) -> Bool {
-  @packets.get(number - @start) is some(some(_))
+  @start <= number < @start + @packets.size and @packets[number - @start] is not none
+}
+
+// True if a stream could be changed in this way, and all that the solver holds would be the same.
+pub spec fn Solver.is_blind_to(self, change: Column) -> Bool {
+  every n: Int {
+    if @knows(n) { change.of(n) == 0 }
+  } and every equation in @equations { change.total(equation.unknowns) == 0 }
+}
+
+// True if no packet is left alone in an equation.
+pub spec fn Solver.is_settled(self) -> Bool {
+  every equation in @equations { equation.unknowns.only() is none }
 }
 
 pub fn Solver.new(size: WindowSize) -> Solver {
-  claim result.start == 0 and result.size == size
+  claim result.start == 0 and result.size == size and result.is_settled()
   claim every sent: Stream { result.is_true_of(sent) }
 
   Solver { size, packets: Deque.of(List<List<u8>?>.filled(size, none)) }
@@ -197,6 +218,12 @@ pub fn Solver.add_packet(edit self, number: PacketNumber, packet: [u8]) {
     }
   }
 
+  claim every change: Column {
+    if @is_blind_to(change) { (old self).is_blind_to(change) and change.of(number) == 0 }
+  }
+
+  claim if (old self).is_settled() { @is_settled() }
+
   if @get(number) is not none { return }
   if @equations.any(equation => equation.unknowns.has(number)) {
     @add_sum([number], packet)
@@ -222,8 +249,22 @@ pub fn Solver.add_sum(edit self, selected: [PacketNumber], sum: [u8]) {
     }
   }
 
+  claim every change: Column {
+    if @is_blind_to(change) { (old self).is_blind_to(change) and change.sum(selected) == 0 }
+  }
+
+  claim if (old self).is_settled() { @is_settled() }
+
   // On a good link most repairs have nothing to repair, and this saves adding up their packets.
-  if selected.all(number => @get(number) is not none) { return }
+  if selected.all(number => @get(number) is not none) {
+    prove every change: Column {
+      if @is_blind_to(change) { change.sum(selected) == 0 }
+    } by {
+      sum_of_zeros(change, selected)
+    }
+
+    return
+  }
 
   var equation = @without_known(selected, sum)
   @remove_pivots(edit equation)
@@ -249,6 +290,14 @@ pub fn Solver.slide_to(edit self, start: Boundary) {
     if (old self).has_room_for(sent) { @has_room_for(sent) }
   }
 
+  claim every change: Column {
+    if @is_blind_to(change) { (old self).hidden(change).matches_from(start, change) }
+  } by {
+    sliding_loses_nothing(old self, self, change)
+  }
+
+  claim if (old self).is_settled() { @is_settled() }
+
   for step in 0..min(start - @start, @size) {
     invariant every at in 0..@size {
       @packets[at] == if at + step < @size { (old @packets)[at + step] } else { none }
@@ -269,6 +318,12 @@ fn forget_before(edit equations: List<Equation>, start: Boundary) {
     kept.pivot() >= start and any each in old equations { identical(each, kept) }
   }
 
+  claim every each in old equations {
+    if each.pivot() >= start {
+      any kept in equations { identical(kept, each) }
+    }
+  }
+
   equations.retain(equation => equation.unknowns.oldest() is some(pivot) and pivot >= start)
 }
 
@@ -280,6 +335,10 @@ fn Solver.without_known(self, selected: [PacketNumber], sum: [u8]) -> Equation {
     if @agrees_with(sent) {
       result.error(sent) == byte_at(sum, sent.at) ^ sent.sum(selected)
     }
+  }
+
+  claim every change: Column {
+    if @is_blind_to(change) { change.total(result.unknowns) == change.sum(selected) }
   }
 
   claim result.sum.size >= sum.size
@@ -296,6 +355,12 @@ fn Solver.without_known(self, selected: [PacketNumber], sum: [u8]) -> Equation {
 
   for at, number in selected {
     invariant @lacks_all(equation.unknowns)
+    invariant every change: Column {
+      if @is_blind_to(change) {
+        change.total(equation.unknowns) == change.sum(selected[..at])
+      }
+    }
+
     invariant every n: Int {
       if equation.unknowns.contains(n) {
         any i in 0..at { selected[i] == n }
@@ -331,7 +396,19 @@ fn Solver.remove_pivots(self, edit equation: Equation) {
     if @has_room_for(sent) and (old equation).has_room_for(sent) { equation.has_room_for(sent) }
   }
 
+  claim every change: Column {
+    if @is_blind_to(change) {
+      change.total(equation.unknowns) == change.total(old equation.unknowns)
+    }
+  }
+
   for at, other in @equations {
+    invariant every change: Column {
+      if @is_blind_to(change) {
+        change.total(equation.unknowns) == change.total(old equation.unknowns)
+      }
+    }
+
     invariant equation.is_within(@start, @end()) and @lacks_all(equation.unknowns)
     invariant every i in 0..at { not equation.unknowns.contains(@equations[i].pivot()) }
     invariant every sent: Column {
@@ -360,8 +437,21 @@ fn Solver.insert(edit self, take equation: Equation) {
     if (old self).has_room_for(sent) and equation.has_room_for(sent) { @has_room_for(sent) }
   }
 
+  claim every change: Column {
+    if @is_blind_to(change) {
+      (old self).is_blind_to(change) and change.total(equation.unknowns) == 0
+    }
+  }
+
   // If nothing is left, the other equations already implied this one.
-  pivot = equation.unknowns.oldest() else return
+  pivot = equation.unknowns.oldest() else {
+    prove every change: Column { change.total(equation.unknowns) == 0 } by {
+      total_of_none(change, equation.unknowns)
+    }
+
+    return
+  }
+
   for at in 0..@equations.size {
     invariant @equations.size == old @equations.size
     invariant every i in at..@equations.size { identical(@equations[i], (old @equations)[i]) }
@@ -400,8 +490,19 @@ fn Solver.collect_solved(edit self) {
     if (old self).has_room_for(sent) { @has_room_for(sent) }
   }
 
+  claim every change: Column {
+    if @is_blind_to(change) { (old self).is_blind_to(change) }
+  }
+
+  claim @is_settled()
+
   for at in reverse 0..@equations.size {
     invariant at <= @equations.size
+    invariant every i in at..@equations.size { @equations[i].unknowns.only() is none }
+    invariant every change: Column {
+      if @is_blind_to(change) { (old self).is_blind_to(change) }
+    }
+
     invariant every sent: Column {
       if (old self).agrees_with(sent) { @agrees_with(sent) }
     }
@@ -426,6 +527,10 @@ fn Solver.collect(edit self, at: Size, number: PacketNumber) {
 
   claim every sent: Stream {
     if (old self).has_room_for(sent) { @has_room_for(sent) }
+  }
+
+  claim every change: Column {
+    if @is_blind_to(change) { (old self).is_blind_to(change) }
   }
 
   prove @equations[at].unknowns.contains(number) and @equations[at].pivot() == number
