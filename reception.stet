@@ -4,6 +4,7 @@
 import ./core/evidence { newest_in }
 import ./core/layout { unpadded }
 import ./core/packet_set { PacketNumber, PacketSet }
+import ./core/recovery { accounts_for }
 import ./core/solver { Boundary, Solver, WindowSize }
 import ./core/stream { Stream, includes_its_data, is_rebuilt }
 import ./core/wire { Data, Packet }
@@ -29,8 +30,9 @@ pub type Reception {
   claim every sent: Stream {
     if @is_from(sent) { @solver.is_true_of(sent) and @output.is_true_of(sent) }
   }
+  claim accounts_for(@solver, @accepted)
   claim every method { @stream == old @stream and @solver.size == old @solver.size }
-  claim every method except [accept] { @accepted == old @accepted }
+  claim every method except [accept, learn] { @accepted == old @accepted }
   claim every method except [next_event] { @output.last_read == old @output.last_read }
   claim @solver.start <= min(@awaited, @heard) and @meter.recorded() <= @solver.start
   claim every method except [next_event] { @output.position() == (old @output).position() }
@@ -39,7 +41,9 @@ pub type Reception {
 pub spec fn Reception.is_from(self, sent: Stream) -> Bool { sent.explains(@stream, @accepted) }
 
 pub fn Reception.new(stream: u32, span: WindowSize, window: WindowSize) -> Reception {
-  Reception { stream, solver: Solver(window), meter: LossMeter(span) }
+  solver = Solver(window)
+  proof recovery.accounts_for_none(solver)
+  Reception { stream, solver, meter: LossMeter(span) }
 }
 
 // Takes a packet, both as its bytes and as what they were decoded to.
@@ -55,15 +59,7 @@ pub fn Reception.accept(edit self, bytes: [u8], packet: Packet) {
     }
 
   @make_room_for(packet.newest())
-  @accepted = proof_only(@accepted + [bytes])
-  match packet {
-    :data(data) => {
-      @solver.add_packet(data.number, bytes)
-      if not @arrived.has(data.number) { @arrived.toggle(data.number) }
-    }
-    :repair(repair) => @solver.add_sum(repair.selected, repair.sum)
-  }
-
+  @learn(bytes, packet)
   while @awaited < @heard and @solver.get(@awaited) is not none { @pass_awaited() }
   if @output.has_ended { @finish() }
 }
@@ -81,6 +77,24 @@ fn Reception.make_room_for(edit self, newest: PacketNumber) {
 
   @heard = max(@heard, newest + 1)
   if newest >= @solver.end() { @age_out_before(newest + 1 - @solver.size) }
+}
+
+// Gives the solver a packet that's within its window.
+fn Reception.learn(edit self, bytes: [u8], packet: Packet) {
+  proved require packet.is_in(bytes)
+  proved require @solver.start <= packet.oldest(), packet.newest() < @solver.end()
+  claim @accepted == old @accepted + [bytes] and @solver.start == old @solver.start
+
+  match packet {
+    :data(data) => {
+      @solver.add_packet(data.number, bytes)
+      if not @arrived.has(data.number) { @arrived.toggle(data.number) }
+    }
+    :repair(repair) => @solver.add_sum(repair.selected, repair.sum)
+  }
+
+  proof recovery.accounts_after_adding(old @solver, @solver, @accepted, bytes)
+  @accepted = proof_only(@accepted + [bytes])
 }
 
 fn Reception.age_out_before(edit self, start: Boundary) {
@@ -105,6 +119,7 @@ fn Reception.age_out_before(edit self, start: Boundary) {
 
   @meter.record_losses(start - until)
   @solver.slide_to(start)
+  proof recovery.accounts_after_slide(old @solver, @solver, @accepted)
 }
 
 // Delivers the awaited packet if it's known, and moves on to the next either way.

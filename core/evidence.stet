@@ -1,6 +1,7 @@
 // What follows from the packets that a receiver has accepted, for claims to use. Nothing here
 // depends on how the receiver works.
 
+import ./column { Column, change_to, sum_of_zeros }
 import ./layout { is_data, number_of, selection_of }
 import ./packet_set { PacketNumber }
 
@@ -27,4 +28,31 @@ pub spec fn heard_of(packets: [List<u8>]) -> Int {
 
 pub spec fn window_start(packets: [List<u8>], window: Int) -> Int {
   max(heard_of(packets) - window, 0)
+}
+
+// True if a stream could be changed in this way, and all of these packets would stay the same.
+pub spec fn goes_unnoticed(packets: [List<u8>], change: Column) -> Bool {
+  every packet in packets { change.sum(mentions(packet)) == 0 }
+}
+
+// True if the packets' equations leave a data packet just one value.
+pub spec fn determines(packets: [List<u8>], number: PacketNumber) -> Bool {
+  opaque
+  every change: Column {
+    if goes_unnoticed(packets, change) { change.of(number) == 0 }
+  }
+}
+
+pub proof fn unheard_is_undetermined(packets: [List<u8>], number: PacketNumber) {
+  claim if number >= heard_of(packets) { not determines(packets, number) }
+
+  if number >= heard_of(packets) {
+    change = change_to(number)
+    prove every packet in packets { change.sum(mentions(packet)) == 0 } by {
+      prove newest_in(packet) < number
+      sum_of_zeros(change, mentions(packet))
+    }
+
+    prove goes_unnoticed(packets, change) and change.of(number) == 1
+  }
 }
