@@ -1,7 +1,7 @@
 // Turns the data packets that the receiver has into ordered bytes and explicit gaps.
 
 import ./core/solver { Boundary }
-import ./core/stream { Stream, includes_its_data }
+import ./core/stream { Stream, includes_its_data, offsets_rise }
 import ./core/wire { Data }
 
 // Some of the stream's bytes, and where in it they begin.
@@ -16,6 +16,10 @@ pub data Gap {
   first_packet: Int,
   // If `size` is none, this only counts up to the last packet that the receiver heard of.
   packet_count: Int,
+}
+
+internal spec fn Gap.covers(self, number: Int) -> Bool {
+  @first_packet <= number and (@size is none or number < @first_packet + @packet_count)
 }
 
 // Each chunk or gap begins where the one before it ended. `end` comes once, and last.
@@ -72,6 +76,16 @@ pub spec fn Output.is_true_of(self, sent: Stream) -> Bool {
     and every at in 0..@events.size { tells_truth(@events[at], sent, @offset, @event_before(at)) }
 }
 
+// True if the events account for all of a stream's packets, up to its own end.
+pub spec fn Output.has_all_of(self, sent: Stream) -> Bool {
+  sent.has_ended() and @next_packet == sent.packets.size
+}
+
+// True if a packet is in a gap that the caller hasn't read yet.
+pub spec fn Output.reports_lost(self, number: Int) -> Bool {
+  any at in 0..@events.size { @events[at] is :gap(gap) and gap.covers(number) }
+}
+
 spec fn Output.event_before(self, at: Int) -> Event? {
   if 0 < at <= @events.size { @events[at - 1] } else { @last_read }
 }
@@ -119,6 +133,12 @@ pub fn Output.next(edit self) -> Event? {
     }
   }
 
+  claim every n: Int {
+    if @reports_lost(n) or (result is some(:gap(gap)) and gap.covers(n)) {
+      (old self).reports_lost(n)
+    }
+  }
+
   event = try @events.pop_front()
   @last_read = proof_only(event)
   event
@@ -128,9 +148,23 @@ pub fn Output.next(edit self) -> Event? {
 pub fn Output.deliver(edit self, data: Data) {
   claim @position() == (old self).position()
   claim every sent: Stream {
-    if (old self).is_true_of(sent) and sent.is_valid() and data.is_from(sent) { @is_true_of(sent) }
+    if (old self).is_true_of(sent) and sent.is_valid() and data.is_from(sent) {
+      @is_true_of(sent)
+        and if data.number >= old @next_packet and not old @has_ended {
+          @next_packet == data.number + 1 and @has_ended == @has_all_of(sent)
+        }
+    }
   } by {
-    if sent.is_valid() and data.is_from(sent) { includes_its_data(sent, data.number) }
+    includes_its_data(sent, data.number)
+    offsets_rise(sent, min(old @next_packet, data.number), data.number)
+  }
+
+  claim @next_packet <= max(old @next_packet, data.number + 1)
+  claim if old @has_ended { identical(self, old self) }
+  claim every n: Int {
+    if @reports_lost(n) {
+      (old self).reports_lost(n) or old @next_packet <= n < data.number
+    }
   }
 
   // Only a second sender with the same stream id could go back or go on past the end. Its packet
@@ -153,7 +187,11 @@ pub fn Output.deliver(edit self, data: Data) {
 // Ends a stream whose own end never came. It had at least `packet_count` packets.
 pub fn Output.cut_off(edit self, packet_count: Boundary) {
   claim @position() == (old self).position()
-  claim @has_ended
+  claim @has_ended and @next_packet == old @next_packet
+  claim every n: Int {
+    if @reports_lost(n) { (old self).reports_lost(n) or n >= @next_packet }
+  }
+
   claim every sent: Stream {
     if (old self).is_true_of(sent) { @is_true_of(sent) }
   }

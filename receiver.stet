@@ -1,7 +1,8 @@
 // Takes whatever packets get through, rebuilds those that it can, and gives back the stream.
 
-import ./core/evidence { heard_of, newest_in, oldest_in }
+import ./core/evidence { newest_in, oldest_in }
 import ./core/layout { unpadded }
+import ./core/packet_set { PacketNumber }
 import ./core/solver { WindowSize }
 import ./core/stream { Stream }
 import ./core/wire
@@ -24,8 +25,7 @@ pub type Refusal =
   | ended
 
 pub type Receiver { state: Reception }
-  claim @state.heard == heard_of(@accepted())
-  claim @state.solver.start == if @has_ended() { @state.heard } else { @window_start() }
+  claim @state.is_at_rest()
   claim every method except [next_event] { @position() == (old self).position() }
   claim every method except [next_event] { @last_event() == (old self).last_event() }
   claim every method except [push] { @accepted() == (old self).accepted() }
@@ -89,6 +89,11 @@ export fn Receiver.push(edit self, bytes: [u8]) fails Refusal {
     (old self).refusal(unpadded(bytes)) is none
   }
 
+  // Only the stream's own end ends it.
+  claim every sent: Stream {
+    if succeeds and @hears(sent) { @has_ended() == @state.output.has_all_of(sent) }
+  }
+
   intact = wire.intact(bytes) else fail :damaged
   decoded = wire.decode(intact) else fail :malformed
   if decoded.stream != @state.stream { fail :other_stream }
@@ -115,6 +120,27 @@ export fn Receiver.next_event(edit self) -> Event? {
     if @hears(sent) and result is some(event) {
       tells_truth(event, sent, @position(), previous: (old self).last_event())
     }
+  }
+
+  // No gap has a packet that was determined while it was in the window, or that still could be.
+  claim every sent: Stream {
+    if @hears(sent) and result is some(:gap(gap)) {
+      every number: PacketNumber {
+        if gap.covers(number) { @state.is_lost(number) }
+      }
+    }
+  }
+
+  // A packet that's determined is only ever held back for an earlier one that's in the window.
+  claim every sent: Stream {
+    every number: PacketNumber {
+      if @hears(sent) and result is none and @state.is_due(number) {
+        @position() >= sent.offset(number + 1)
+          and if sent.has_ended() and number == sent.packets.size - 1 { @has_ended() }
+      }
+    }
+  } by {
+    reception.delivers_what_is_due(@state, sent, number)
   }
 
   // Once the stream is over, `end` comes, and nothing follows it.

@@ -1,12 +1,12 @@
 // What a receiver does with the packets that it accepts: it moves the window, solves for the
 // missing packets, and delivers them or gives up on them.
 
-import ./core/evidence { newest_in }
+import ./core/evidence { determines, heard_of, is_owed, window_start }
 import ./core/layout { unpadded }
 import ./core/packet_set { PacketNumber, PacketSet }
 import ./core/recovery { accounts_for }
 import ./core/solver { Boundary, Solver, WindowSize }
-import ./core/stream { Stream, includes_its_data, is_rebuilt }
+import ./core/stream { Stream, includes_its_data, is_rebuilt, offsets_rise }
 import ./core/wire { Data, Packet }
 import ./loss_meter { LossMeter }
 import ./output { Event, Output }
@@ -30,6 +30,12 @@ pub type Reception {
   claim every sent: Stream {
     if @is_from(sent) { @solver.is_true_of(sent) and @output.is_true_of(sent) }
   }
+  claim every sent: Stream {
+    if @is_from(sent) {
+      @output.has_ended == @output.has_all_of(sent) or (@output.has_ended and @awaited == @heard)
+    }
+  }
+  claim @output.next_packet <= @awaited <= @heard
   claim accounts_for(@solver, @accepted)
   claim every method { @stream == old @stream and @solver.size == old @solver.size }
   claim every method except [accept, learn] { @accepted == old @accepted }
@@ -40,7 +46,59 @@ pub type Reception {
 // True if every packet that has been accepted is one of this stream's.
 pub spec fn Reception.is_from(self, sent: Stream) -> Bool { sent.explains(@stream, @accepted) }
 
+// True if a packet is in a gap that the caller hasn't read, or will be in the next one.
+spec fn Reception.has_given_up_on(self, number: Int) -> Bool {
+  @output.reports_lost(number) or @output.next_packet <= number < @awaited
+}
+
+// True if a packet wasn't determined in time, and now it's too late.
+pub spec fn Reception.is_lost(self, number: PacketNumber) -> Bool {
+  (@output.has_ended or number < window_start(@accepted, @solver.size))
+    and not is_owed(@accepted, @solver.size, number)
+}
+
+// True if a packet was determined in time, and no earlier one is still being waited for.
+pub spec fn Reception.is_due(self, number: PacketNumber) -> Bool {
+  is_owed(@accepted, @solver.size, number)
+    and (@output.has_ended or every earlier: PacketNumber {
+      if window_start(@accepted, @solver.size) <= earlier < number {
+        determines(@accepted, earlier)
+      }
+    })
+}
+
+// What holds between calls from C.
+pub spec fn Reception.is_at_rest(self) -> Bool {
+  @heard == heard_of(@accepted)
+    and @solver.start
+      == (if @output.has_ended { @heard } else { window_start(@accepted, @solver.size) })
+    and (@awaited == @heard or not @solver.knows(@awaited))
+    and @gives_up_only_on_lost()
+}
+
+spec fn Reception.gives_up_only_on_lost(self) -> Bool {
+  every sent: Stream {
+    every n: PacketNumber {
+      if @is_from(sent) and @has_given_up_on(n) { @is_lost(n) }
+    }
+  }
+}
+
+pub proof fn delivers_what_is_due(state: Reception, sent: Stream, number: PacketNumber) {
+  require state.is_at_rest(), state.is_from(sent), state.is_due(number)
+  claim number < state.output.next_packet
+  claim sent.offset(number + 1) <= sent.offset(state.output.next_packet)
+
+  recovery.knows_what_is_determined(state.solver, state.accepted)
+  evidence.unheard_is_undetermined(state.accepted, number)
+  prove if state.awaited < state.heard { not determines(state.accepted, state.awaited) }
+  prove number < state.awaited and not state.has_given_up_on(number)
+  offsets_rise(sent, number + 1, state.output.next_packet)
+}
+
 pub fn Reception.new(stream: u32, span: WindowSize, window: WindowSize) -> Reception {
+  claim result.is_at_rest()
+
   solver = Solver(window)
   proof recovery.accounts_for_none(solver)
   Reception { stream, solver, meter: LossMeter(span) }
@@ -50,33 +108,55 @@ pub fn Reception.new(stream: u32, span: WindowSize, window: WindowSize) -> Recep
 pub fn Reception.accept(edit self, bytes: [u8], packet: Packet) {
   proved require packet.is_in(bytes)
   proved require @solver.start <= packet.oldest(), packet.newest() - packet.oldest() < @solver.size
-  claim @accepted == old @accepted + [bytes] and @heard == max(old @heard, newest_in(bytes) + 1)
-  claim @solver.start
-    == if @output.has_ended {
-      @heard
-    } else {
-      max(old @solver.start, newest_in(bytes) + 1 - @solver.size)
-    }
+  proved require @is_at_rest(), not @output.has_ended
+  claim @accepted == old @accepted + [bytes] and @is_at_rest()
+  claim every sent: Stream {
+    if @is_from(sent) { @output.has_ended == @output.has_all_of(sent) }
+  }
 
-  @make_room_for(packet.newest())
+  @heard = max(@heard, packet.newest() + 1)
+  if @heard > @solver.end() { @age_out_before(@heard - @solver.size) }
   @learn(bytes, packet)
-  while @awaited < @heard and @solver.get(@awaited) is not none { @pass_awaited() }
+  prove @accepted[..@accepted.size - 1] == old @accepted
+  prove @heard == heard_of(@accepted) and @solver.start == window_start(@accepted, @solver.size)
+  prove every sent: Stream {
+    if @is_from(sent) { (old self).is_from(sent) }
+  }
+
+  prove @gives_up_only_on_lost()
+  @pass_known()
   if @output.has_ended { @finish() }
 }
 
 pub fn Reception.next_event(edit self) -> Event? { @output.next() }
 
 pub fn Reception.finish(edit self) {
+  proved require @heard == heard_of(@accepted), @gives_up_only_on_lost()
+  claim @is_at_rest() and @output.has_ended
+  claim if old @output.has_ended { @output.next_packet == old @output.next_packet }
+
   @age_out_before(@heard)
   @meter.end_run()
   @output.cut_off(@heard)
+  prove every n: PacketNumber {
+    if n >= @heard { not determines(@accepted, n) }
+  } by {
+    evidence.unheard_is_undetermined(@accepted, n)
+  }
 }
 
-fn Reception.make_room_for(edit self, newest: PacketNumber) {
-  claim @solver.start == max(old @solver.start, newest + 1 - @solver.size)
+// Delivers the known packets that aren't waiting for an earlier one.
+fn Reception.pass_known(edit self) {
+  proved require @gives_up_only_on_lost()
+  claim @follows(old self) and @gives_up_only_on_lost()
+  claim @awaited == @heard or not @solver.knows(@awaited)
 
-  @heard = max(@heard, newest + 1)
-  if newest >= @solver.end() { @age_out_before(newest + 1 - @solver.size) }
+  while @awaited < @heard and @solver.get(@awaited) is not none {
+    invariant @follows(old self)
+    invariant every n in old @awaited..@awaited { @solver.knows(n) }
+
+    @pass_awaited()
+  }
 }
 
 // Gives the solver a packet that's within its window.
@@ -99,11 +179,32 @@ fn Reception.learn(edit self, bytes: [u8], packet: Packet) {
 
 fn Reception.age_out_before(edit self, start: Boundary) {
   proved require @solver.start <= start <= @heard
-  claim @solver.start == start
+  claim @solver.start == start and @heard == old @heard
+  claim if old @output.has_ended { identical(@output, old @output) }
+  claim every sent: Stream {
+    if @is_from(sent) and not old @output.has_ended {
+      @output.has_ended == @output.has_all_of(sent)
+    }
+  }
+
+  claim every sent: Stream {
+    every n: PacketNumber {
+      if @is_from(sent) and @has_given_up_on(n) {
+        (old self).has_given_up_on(n) or (n < start and not determines(@accepted, n))
+      }
+    }
+  }
+
+  proof recovery.knows_what_is_determined(@solver, @accepted)
 
   // After an outage, most of the packets to give up on were never in the window.
   until = min(start, @solver.end())
-  while @awaited < until { @pass_awaited() }
+  while @awaited < until {
+    invariant @follows(old self) and @awaited <= max(old @awaited, until)
+
+    @pass_awaited()
+  }
+
   @awaited = max(@awaited, start)
 
   for number in @solver.start..until {
@@ -122,9 +223,33 @@ fn Reception.age_out_before(edit self, start: Boundary) {
   proof recovery.accounts_after_slide(old @solver, @solver, @accepted)
 }
 
+// True if all that has happened since `before` is that some packets were passed, and of those, the
+// ones that were known were delivered.
+spec fn Reception.follows(self, before: Reception) -> Bool {
+  identical(@solver, before.solver)
+    and identical(@meter, before.meter)
+    and identical(@arrived, before.arrived)
+    and @accepted == before.accepted
+    and @heard == before.heard
+    and @stream == before.stream
+    and @awaited >= before.awaited
+    and (not before.output.has_ended or identical(@output, before.output))
+    and every sent: Stream {
+      if @is_from(sent) {
+        (before.output.has_ended or @output.has_ended == @output.has_all_of(sent))
+          and every n: PacketNumber {
+            if @has_given_up_on(n) {
+              before.has_given_up_on(n) or (before.awaited <= n < @awaited and not @solver.knows(n))
+            }
+          }
+      }
+    }
+}
+
 // Delivers the awaited packet if it's known, and moves on to the next either way.
 fn Reception.pass_awaited(edit self) {
   proved require @awaited < @heard
+  claim @follows(old self) and @awaited == old @awaited + 1
 
   if known_data(@solver, @stream, @awaited) is some(data) { @output.deliver(data) }
   @awaited += 1

@@ -43,6 +43,20 @@ pub spec fn determines(packets: [List<u8>], number: PacketNumber) -> Bool {
   }
 }
 
+// True if a data packet was determined at some time before it left the window.
+pub spec fn is_owed(packets: [List<u8>], window: Int, number: PacketNumber) -> Bool {
+  claim if result { determines(packets, number) }
+
+  if packets.size == 0 { return false }
+  earlier = packets[..packets.size - 1]
+  prove every change: Column {
+    if goes_unnoticed(packets, change) { goes_unnoticed(earlier, change) }
+  }
+
+  is_owed(earlier, window, number)
+    or (number >= window_start(packets, window) and determines(packets, number))
+}
+
 pub proof fn unheard_is_undetermined(packets: [List<u8>], number: PacketNumber) {
   claim if number >= heard_of(packets) { not determines(packets, number) }
 

@@ -130,3 +130,14 @@ pub proof fn is_rebuilt(stream: Stream, number: Int, bytes: [u8]) {
     prove stream.has_column(column)
   }
 }
+
+pub proof fn offsets_rise(stream: Stream, from: Int, to: Int) {
+  require stream.is_valid(), 0 <= from <= to <= stream.packets.size
+  decreases to
+  claim stream.offset(from) <= stream.offset(to)
+
+  if from < to {
+    offsets_rise(stream, from, to - 1)
+    includes_its_data(stream, to - 1)
+  }
+}
