@@ -5,6 +5,7 @@
 // the span that ends with it.
 
 import ./core/solver { Boundary, WindowSize }
+import ./core/tally { Tally }
 import ./settings { RepairRate, max_repair_rate }
 
 // The suggestion gives up on the worst crowds, up to one packet in this many.
@@ -29,12 +30,17 @@ pub type LossMeter {
 }
   claim @recorded() <= 1 << 32
   claim @losses_by_crowd.size == @span + 1 and every losses in @losses_by_crowd { losses <= @lost }
+  claim @losses_by_crowd.sum() == @lost
   claim every at in 0..@crowd.size { @crowd[at] + (@crowd.size - at) <= @arrived + @lost }
 
 pub spec fn LossMeter.recorded(self) -> Int { @arrived + @lost + @run }
 
+pub spec fn LossMeter.tally(self) -> Tally {
+  Tally { span: @span, arrived: @arrived, lost: @lost, run: @run }
+}
+
 pub fn LossMeter.new(span: WindowSize) -> LossMeter {
-  claim result.recorded() == 0
+  claim result.tally() == Tally { span }
 
   LossMeter { span, losses_by_crowd: List.filled(span + 1, Size(0)) }
 }
@@ -42,14 +48,14 @@ pub fn LossMeter.new(span: WindowSize) -> LossMeter {
 // Packets have to be recorded in the order of their numbers.
 pub fn LossMeter.record_losses(edit self, count: Size) {
   proved require @recorded() + count <= 1 << 32
-  claim @recorded() == (old self).recorded() + count
+  claim @tally() == (old self).tally().with_losses(count)
 
   @run += count
 }
 
 pub fn LossMeter.record_arrival(edit self) {
   proved require @recorded() < 1 << 32
-  claim @recorded() <= (old self).recorded() + 1
+  claim @tally() == (old self).tally().with_arrival()
 
   @end_run()
   @arrived += 1
@@ -57,7 +63,7 @@ pub fn LossMeter.record_arrival(edit self) {
 
 // Counts the losses since the last arrival.
 pub fn LossMeter.end_run(edit self) {
-  claim @recorded() <= (old self).recorded()
+  claim @tally() == (old self).tally().closed()
 
   // An outage is left out. No repair that's sent after it reaches back to its start, so a higher
   // rate would only waste the next pass.
@@ -67,14 +73,14 @@ pub fn LossMeter.end_run(edit self) {
 
 // True if more repairs would get through than data packets were lost, or else no rate is higher,
 // and if repairs would come often enough for every packet to be in one.
-pub spec fn LossMeter.is_enough(self, rate: Int) -> Bool {
-  (rate * @arrived > 100 * @lost or rate == max_repair_rate) and rate * @span >= 100
+pub spec fn is_enough(rate: Int, loss: Tally) -> Bool {
+  (rate * loss.arrived > 100 * loss.lost or rate == max_repair_rate) and rate * loss.span >= 100
 }
 
 // Returns none if nothing has arrived to judge by.
 pub fn LossMeter.suggested_rate(self) -> RepairRate? {
   claim (result is none) == (@arrived == 0)
-  claim if result is some(rate) { @is_enough(rate) }
+  claim if result is some(rate) { is_enough(rate, @tally()) }
 
   if @arrived == 0 { return none }
 
@@ -83,13 +89,18 @@ pub fn LossMeter.suggested_rate(self) -> RepairRate? {
   needed = max(@crowd_to_cover(), average_crowd) + spare_repairs
 
   // Repairs get lost as often as data does, so more have to be sent than are needed.
-  min((100 * needed * counted).ceil_div(@span * @arrived), max_repair_rate)
+  rate = (100 * needed * counted).ceil_div(@span * @arrived)
+  prove needed * counted > @lost * @span and needed * counted >= @arrived
+  prove rate * @span * @arrived >= 100 * needed * counted
+  prove rate * @arrived > 100 * @lost
+  prove rate * @span >= 100
+  min(rate, max_repair_rate)
 }
 
 // Counts the first loss of the run.
 fn LossMeter.count_loss(edit self) {
   require @run > 0
-  claim @recorded() == (old self).recorded()
+  claim @tally() == Tally { ..(old self).tally(), lost: old @lost + 1, run: old @run - 1 }
 
   position = @arrived + @lost
   while @crowd.first() is some(oldest) and oldest <= position - @span { @crowd.pop_front() }

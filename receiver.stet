@@ -6,6 +6,7 @@ import ./core/packet_set { PacketNumber }
 import ./core/solver { WindowSize }
 import ./core/stream { Stream }
 import ./core/wire
+import ./loss_meter { is_enough }
 import ./output { Event, leads, tells_truth }
 import ./reception { Reception }
 import ./settings { BadSetting, ReceiverSettings, RepairRate }
@@ -30,10 +31,14 @@ pub type Receiver { state: Reception }
   claim every method except [next_event] { @last_event() == (old self).last_event() }
   claim every method except [push] { @accepted() == (old self).accepted() }
   claim every method {
-    @stream() == (old self).stream() and @window() == (old self).window()
+    @stream() == (old self).stream()
+      and @span() == (old self).span()
+      and @window() == (old self).window()
   }
 
 internal spec fn Receiver.stream(self) -> Int { @state.stream }
+
+spec fn Receiver.span(self) -> Int { @state.meter.span }
 
 internal spec fn Receiver.window(self) -> Int { @state.solver.size }
 
@@ -67,7 +72,9 @@ export fn Receiver.new(settings: ReceiverSettings) -> Receiver fails BadSetting 
   claim if succeeds { result.position() == 0 and result.last_event() is none }
   claim if succeeds { result.accepted().size == 0 and not result.has_ended() }
   claim if succeeds {
-    result.stream() == settings.stream and result.window() == settings.window
+    result.stream() == settings.stream
+      and result.span() == settings.span
+      and result.window() == settings.window
   }
 
   claim succeeds == (1 <= settings.span <= settings.window <= 65_535)
@@ -166,8 +173,8 @@ export fn Receiver.finish(edit self) {
 // Returns a repair rate for a next pass with the same span and a similar link, or none if there's
 // nothing to judge by. It only counts the latest window's packets once the stream is over.
 export fn Receiver.suggested_repair_rate(self) -> RepairRate? {
-  claim (result is none) == (@state.meter.arrived == 0)
-  claim if result is some(rate) { @state.meter.is_enough(rate) }
+  claim (result is none) == (@state.measured_loss().arrived == 0)
+  claim if result is some(rate) { is_enough(rate, @state.measured_loss()) }
 
   @state.meter.suggested_rate()
 }

@@ -7,6 +7,7 @@ import ./core/packet_set { PacketNumber, PacketSet }
 import ./core/recovery { accounts_for }
 import ./core/solver { Boundary, Solver, WindowSize }
 import ./core/stream { Stream, includes_its_data, is_rebuilt, offsets_rise }
+import ./core/tally { Tally, has_arrived, tally_of }
 import ./core/wire { Data, Packet }
 import ./loss_meter { LossMeter }
 import ./output { Event, Output }
@@ -37,7 +38,17 @@ pub type Reception {
   }
   claim @output.next_packet <= @awaited <= @heard
   claim accounts_for(@solver, @accepted)
-  claim every method { @stream == old @stream and @solver.size == old @solver.size }
+  claim every n: PacketNumber {
+    if n >= @solver.start { @arrived.contains(n) == has_arrived(@accepted, n) }
+  }
+  claim every n: PacketNumber {
+    if has_arrived(@accepted, n) { n < @solver.end() }
+  }
+  claim @meter.tally() == tally_of(@accepted, @meter.span, @solver.start)
+    or (@output.has_ended and @solver.start == @heard and @meter.tally() == @measured_loss())
+  claim every method {
+    @stream == old @stream and @solver.size == old @solver.size and @meter.span == old @meter.span
+  }
   claim every method except [accept, learn] { @accepted == old @accepted }
   claim every method except [next_event] { @output.last_read == old @output.last_read }
   claim @solver.start <= min(@awaited, @heard) and @meter.recorded() <= @solver.start
@@ -67,6 +78,16 @@ pub spec fn Reception.is_due(self, number: PacketNumber) -> Bool {
     })
 }
 
+// The loss among the packets that have left the window, which is all of them once the stream is
+// over.
+pub spec fn Reception.measured_loss(self) -> Tally {
+  if @output.has_ended {
+    tally_of(@accepted, @meter.span, heard_of(@accepted)).closed()
+  } else {
+    tally_of(@accepted, @meter.span, window_start(@accepted, @solver.size))
+  }
+}
+
 // What holds between calls from C.
 pub spec fn Reception.is_at_rest(self) -> Bool {
   @heard == heard_of(@accepted)
@@ -74,6 +95,7 @@ pub spec fn Reception.is_at_rest(self) -> Bool {
       == (if @output.has_ended { @heard } else { window_start(@accepted, @solver.size) })
     and (@awaited == @heard or not @solver.knows(@awaited))
     and @gives_up_only_on_lost()
+    and @meter.tally() == @measured_loss()
 }
 
 spec fn Reception.gives_up_only_on_lost(self) -> Bool {
@@ -162,7 +184,7 @@ fn Reception.pass_known(edit self) {
 // Gives the solver a packet that's within its window.
 fn Reception.learn(edit self, bytes: [u8], packet: Packet) {
   proved require packet.is_in(bytes)
-  proved require @solver.start <= packet.oldest(), packet.newest() < @solver.end()
+  proved require @solver.start <= packet.oldest(), packet.newest() < min(@solver.end(), @heard)
   claim @accepted == old @accepted + [bytes] and @solver.start == old @solver.start
 
   match packet {
@@ -174,6 +196,7 @@ fn Reception.learn(edit self, bytes: [u8], packet: Packet) {
   }
 
   proof recovery.accounts_after_adding(old @solver, @solver, @accepted, bytes)
+  proof tally.later_packet_changes_nothing(@accepted, bytes, @meter.span, @solver.start)
   @accepted = proof_only(@accepted + [bytes])
 }
 
@@ -208,7 +231,17 @@ fn Reception.age_out_before(edit self, start: Boundary) {
   @awaited = max(@awaited, start)
 
   for number in @solver.start..until {
-    invariant @meter.recorded() <= number
+    invariant @meter.recorded() <= number and @meter.span == old @meter.span
+    invariant @meter.tally()
+      == if number == @solver.start {
+        (old @meter).tally()
+      } else {
+        tally_of(@accepted, @meter.span, number)
+      }
+
+    invariant every n: PacketNumber {
+      if n >= number { @arrived.contains(n) == has_arrived(@accepted, n) }
+    }
 
     if @arrived.has(number) {
       @arrived.toggle(number)
@@ -219,6 +252,7 @@ fn Reception.age_out_before(edit self, start: Boundary) {
   }
 
   @meter.record_losses(start - until)
+  proof tally.silence_is_loss(@accepted, @meter.span, until, start)
   @solver.slide_to(start)
   proof recovery.accounts_after_slide(old @solver, @solver, @accepted)
 }
