@@ -36,24 +36,26 @@ pub type Receiver { state: Reception }
       and @window() == (old self).window()
   }
 
-internal spec fn Receiver.stream(self) -> Int { @state.stream }
+spec fn Receiver.stream(self) -> Int { @state.stream }
 
 spec fn Receiver.span(self) -> Int { @state.meter.span }
 
-internal spec fn Receiver.window(self) -> Int { @state.solver.size }
+spec fn Receiver.window(self) -> Int { @state.solver.size }
 
 spec fn Receiver.window_start(self) -> Int { evidence.window_start(@accepted(), @window()) }
 
 // The packets that `push` has accepted, in the order that they came.
-internal spec fn Receiver.accepted(self) -> [List<u8>] { @state.accepted }
+spec fn Receiver.accepted(self) -> [List<u8>] { @state.accepted }
 
 // True if they all came from this stream. The claims about what's delivered depend on that.
-spec fn Receiver.hears(self, sent: Stream) -> Bool { sent.explains(@stream(), @accepted()) }
+internal spec fn Receiver.hears(self, sent: Stream) -> Bool {
+  sent.explains(@stream(), @accepted())
+}
 
-internal spec fn Receiver.has_ended(self) -> Bool { @state.output.has_ended }
+spec fn Receiver.has_ended(self) -> Bool { @state.output.has_ended }
 
 // The latest event that the caller has read.
-internal spec fn Receiver.last_event(self) -> Event? { @state.output.last_read }
+spec fn Receiver.last_event(self) -> Event? { @state.output.last_read }
 
 // How far into the stream the caller has read.
 internal spec fn Receiver.position(self) -> Int { @state.output.position() }

@@ -30,7 +30,7 @@ pub type Sender {
   // The data packets that haven't gone out yet, and the last `span` that have.
   waiting: Deque<List<u8>> = Deque(),
   recent: Deque<List<u8>> = Deque(),
-  internal readonly sent: Boundary = 0,
+  sent: Boundary = 0,
   // What `sent` was at the last repair.
   repaired: Boundary = 0,
   // The repairs that are due, in hundredths.

@@ -1,0 +1,20 @@
+// The claim on `run_pass` would hold if it gave no chunks, so this shows that it does.
+test "a pass gives its chunks, including one that had to be rebuilt" {
+  sending: List<SenderCall> = [:push([1, 2, 3]), :flush, :next_packet, :next_packet, :extra_repair]
+  receiving: List<ReceiverCall> = [
+    :push(Arrival { index: 2, padding: [9] }),
+    :push(Arrival { index: 0, padding: [] }),
+    :next_event,
+    :next_event,
+  ]
+
+  pass = run_pass(
+    SenderSettings { stream: 1, packet_size: 41, span: 2, repair_rate: 0 },
+    sending,
+    ReceiverSettings { stream: 1, span: 2, window: 2 },
+    receiving,
+  )
+
+  expect pass.pushed == [1, 2, 3]
+  expect pass.chunks == [Chunk { offset: 0, bytes: [1, 2] }, Chunk { offset: 2, bytes: [3] }]
+}
