@@ -71,6 +71,7 @@ spec fn Receiver.refusal(self, packet: [u8]) -> Refusal? {
 }
 
 export fn Receiver.new(settings: ReceiverSettings) -> Receiver fails BadSetting {
+  claim terminates
   claim if succeeds { result.position() == 0 and result.last_event() is none }
   claim if succeeds { result.accepted().size == 0 and not result.has_ended() }
   claim if succeeds {
@@ -90,6 +91,7 @@ export fn Receiver.new(settings: ReceiverSettings) -> Receiver fails BadSetting 
 // Takes one packet from the link. Packets may come in any order, more than once, and with padding
 // after them. Call `next_event` afterward until it returns none, since events pile up otherwise.
 export fn Receiver.push(edit self, bytes: [u8]) fails Refusal {
+  claim terminates
   claim if fails { identical(self, old self) }
   claim if succeeds { @accepted() == (old self).accepted() + [unpadded(bytes)] }
   claim if fails reason {
@@ -116,6 +118,8 @@ export fn Receiver.push(edit self, bytes: [u8]) fails Refusal {
 
 // Returns the next part of the stream, or none if there's no more for now.
 export fn Receiver.next_event(edit self) -> Event? {
+  claim terminates
+
   // No byte comes twice or out of order, and none is passed over without a gap.
   claim if result is some(event) {
     leads(event, from: (old self).position(), to: @position())
@@ -167,6 +171,7 @@ export fn Receiver.next_event(edit self) -> Event? {
 // Call this when the pass is over. It gives up on the packets that are still missing, so that
 // `next_event` returns all that's left, and then `end`.
 export fn Receiver.finish(edit self) {
+  claim terminates
   claim @has_ended()
 
   @state.finish()
@@ -175,6 +180,7 @@ export fn Receiver.finish(edit self) {
 // Returns a repair rate for a next pass with the same span and a similar link, or none if there's
 // nothing to judge by. It only counts the latest window's packets once the stream is over.
 export fn Receiver.suggested_repair_rate(self) -> RepairRate? {
+  claim terminates
   claim (result is none) == (@state.measured_loss().arrived == 0)
   claim if result is some(rate) { is_enough(rate, @state.measured_loss()) }
 

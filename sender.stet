@@ -65,6 +65,7 @@ spec fn Sender.has_room_for(self, size: Int) -> Bool {
 }
 
 export fn Sender.new(settings: SenderSettings) -> Sender fails BadSetting {
+  claim terminates
   claim if succeeds { result.packet_size() == settings.packet_size }
   claim if succeeds { result.history == Stream { id: settings.stream } }
   claim succeeds
@@ -90,6 +91,7 @@ export fn Sender.new(settings: SenderSettings) -> Sender fails BadSetting {
 // Adds bytes to the stream. They're kept until `next_packet` has returned them, and those that
 // don't fill a packet wait for more, or for `flush` or `finish`. If this fails, no byte was added.
 export fn Sender.push(edit self, bytes: [u8]) fails SendError {
+  claim terminates
   claim if fails { identical(self, old self) }
   claim if succeeds { @history.bytes == (old @history).bytes + bytes }
 
@@ -127,6 +129,7 @@ export fn Sender.push(edit self, bytes: [u8]) fails SendError {
 
 // Makes a short packet of any bytes that are waiting to fill one.
 export fn Sender.flush(edit self) {
+  claim terminates
   claim @history.packed() == @history.bytes.size
   claim @history.has_ended() == (old @history).has_ended()
 
@@ -135,6 +138,7 @@ export fn Sender.flush(edit self) {
 
 // Ends the stream. Go on calling `next_packet` until it returns none.
 export fn Sender.finish(edit self) {
+  claim terminates
   claim @history.packed() == @history.bytes.size and @history.has_ended()
 
   if @is_finished { return }
@@ -144,6 +148,7 @@ export fn Sender.finish(edit self) {
 
 // Returns the next packet to transmit, or none if there's nothing to send for now.
 export fn Sender.next_packet(edit self) -> List<u8>? {
+  claim terminates
   claim if result is some(packet) { packet.size <= @packet_size() }
   claim @history == old @history
 
@@ -179,6 +184,7 @@ export fn Sender.next_packet(edit self) -> List<u8>? {
 // Returns a repair beyond those that the rate calls for, or none if no data has gone out yet. Use
 // it when the link would be idle, so that a recent loss needn't wait for more data to be repaired.
 export fn Sender.extra_repair(edit self) -> List<u8>? {
+  claim terminates
   claim if result is some(packet) { packet.size <= @packet_size() }
   claim @history == old @history and @credit == old @credit
   claim (result is none) == (@sent == 0)
