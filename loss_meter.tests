@@ -1,3 +1,5 @@
+import random
+
 // Each run is some losses and then some arrivals.
 fn rate_for(span: WindowSize, runs: [(Size, Size)]) -> RepairRate? {
   var meter = LossMeter(span)
@@ -41,4 +43,48 @@ test "a short pass is judged by its share of losses" { expect rate_for(100, [(2,
 
 test "a hopeless link gets the highest rate" {
   expect rate_for(each(1, 100), repeated(10, losses: 30, arrivals: 1)) == max_repair_rate
+}
+
+// A slow and plain account of the suggestion, which shares nothing with the meter.
+fn plain_rate(span: Int, runs: [(Size, Size)]) -> Int? {
+  var is_lost = List<Bool>()
+  for (losses, arrivals) in runs {
+    if losses <= span or losses <= 32 { is_lost.grow_by(losses, true) }
+    is_lost.grow_by(arrivals, false)
+  }
+
+  var crowds = List<Int>()
+  for at, lost in is_lost {
+    if lost {
+      crowds.push(is_lost[max(at + 1 - span, 0)..=at].count(each => each))
+    }
+  }
+
+  arrived = is_lost.size - crowds.size
+  if arrived == 0 { return none }
+  var needed = crowds.sorted().reversed().get(is_lost.size / 1000) else 0
+  while needed * is_lost.size < crowds.size * span { needed += 1 }
+
+  // The lowest rate at which two more repairs than that get through in each span.
+  var rate = 0
+  while rate < 1000 and rate * span * arrived < 100 * (needed + 2) * is_lost.size { rate += 1 }
+  rate
+}
+
+test "the suggestion is the plain account's" (seed: Int) {
+  var rng = random.new(seed), runs = List<(Size, Size)>()
+  span = each(1, 8, 35, 64)
+  for _ in 0..rng.below(40) {
+    losses = rng.below(if rng.chance(0.8) { 4 } else { 70 })
+    runs.push((losses, 1 + rng.below(if rng.chance(0.8) { span } else { 1000 })))
+  }
+
+  expect rate_for(span, runs) == plain_rate(span, runs)
+}
+
+test "an outage is a run that's longer than both the span and 32" {
+  (span, longest) = each((8, 32), (32, 32), (33, 33))
+  clean = rate_for(span, [(0, 500)])
+  expect rate_for(span, [(longest, 500)]) != clean
+  expect rate_for(span, [(longest + 1, 500)]) == clean
 }
