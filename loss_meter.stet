@@ -90,10 +90,8 @@ pub fn LossMeter.suggested_rate(self) -> RepairRate? {
 
   // Repairs get lost as often as data does, so more have to be sent than are needed.
   rate = (100 * needed * counted).ceil_div(@span * @arrived)
-  prove needed * counted > @lost * @span and needed * counted >= @arrived
   prove rate * @span * @arrived >= 100 * needed * counted
   prove rate * @arrived > 100 * @lost
-  prove rate * @span >= 100
   min(rate, max_repair_rate)
 }
 

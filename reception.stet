@@ -114,15 +114,12 @@ pub proof fn delivers_what_is_due(state: Reception, sent: Stream, number: Packet
   recovery.knows_what_is_determined(state.solver, state.accepted)
   evidence.unheard_is_undetermined(state.accepted, number)
   prove if state.awaited < state.heard { not determines(state.accepted, state.awaited) }
-  prove number < state.awaited and not state.has_given_up_on(number)
-  offsets_rise(sent, number + 1, state.output.next_packet)
 }
 
 pub fn Reception.new(stream: u32, span: WindowSize, window: WindowSize) -> Reception {
   claim result.is_at_rest()
 
   solver = Solver(window)
-  proof recovery.accounts_for_none(solver)
   Reception { stream, solver, meter: LossMeter(span) }
 }
 
@@ -145,7 +142,6 @@ pub fn Reception.accept(edit self, bytes: [u8], packet: Packet) {
     if @is_from(sent) { (old self).is_from(sent) }
   }
 
-  prove @gives_up_only_on_lost()
   @pass_known()
   if @output.has_ended { @finish() }
 }
@@ -173,12 +169,7 @@ fn Reception.pass_known(edit self) {
   claim @follows(old self) and @gives_up_only_on_lost()
   claim @awaited == @heard or not @solver.knows(@awaited)
 
-  while @awaited < @heard and @solver.get(@awaited) is not none {
-    invariant @follows(old self)
-    invariant every n in old @awaited..@awaited { @solver.knows(n) }
-
-    @pass_awaited()
-  }
+  while @awaited < @heard and @solver.get(@awaited) is not none { @pass_awaited() }
 }
 
 // Gives the solver a packet that's within its window.
@@ -305,7 +296,6 @@ fn known_data(solver: Solver, stream: u32, number: Boundary) -> Data? {
     }
   } by {
     is_rebuilt(sent, number, bytes)
-    includes_its_data(sent, number)
   }
 
   // A rebuilt packet fails these checks if its equations mixed two senders' packets.

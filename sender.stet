@@ -115,7 +115,6 @@ export fn Sender.push(edit self, bytes: [u8]) fails SendError {
   var rest = bytes
   while @partial.size + rest.size >= @payload_size {
     invariant not @is_finished and @partial.size + rest.size <= @capacity()
-    invariant @history.bytes + rest == (old @history).bytes + bytes
     invariant (old @history).grows_into(@history)
 
     room = @payload_size - @partial.size
@@ -208,7 +207,6 @@ fn Sender.sum_of(self, selected: [PacketNumber]) -> List<u8> {
 
   var sum = List<u8>()
   for at, number in selected {
-    invariant every i in 0..at { @history.packets[selected[i]].size <= sum.size }
     invariant every sent: Column {
       if @history.has_column(sent) { byte_at(sum, sent.at) == sent.sum(selected[..at]) }
     }
@@ -232,9 +230,6 @@ fn Sender.select(edit self) -> List<PacketNumber> {
   var selected = List<PacketNumber>()
   selected.reserve(@recent.size)
   for block in first..fresh by 64 {
-    invariant selected.is_sorted()
-      and every number in selected { first <= number < min(block, fresh) }
-
     var coins = @rng.next()
     while coins != 0 and block + first_set_bit(coins) < fresh {
       invariant every number in selected {

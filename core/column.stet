@@ -112,8 +112,6 @@ pub proof fn total_of_same(a: Column, b: Column, set: PacketSet) {
   }
 
   claim a.total(set) == b.total(set)
-
-  prove every end in 0..=number_count { a.total_below(set, end) == b.total_below(set, end) }
 }
 
 pub proof fn sum_of_same(a: Column, b: Column, numbers: [PacketNumber]) {

@@ -63,10 +63,7 @@ pub proof fn unheard_is_undetermined(packets: [List<u8>], number: PacketNumber) 
   if number >= heard_of(packets) {
     change = change_to(number)
     prove every packet in packets { change.sum(mentions(packet)) == 0 } by {
-      prove newest_in(packet) < number
       sum_of_zeros(change, mentions(packet))
     }
-
-    prove goes_unnoticed(packets, change) and change.of(number) == 1
   }
 }

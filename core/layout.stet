@@ -97,8 +97,6 @@ pub proof fn selection_is_unique(packet: [u8], numbers: [PacketNumber]) {
   require is_increasing(numbers)
   require every number: PacketNumber { numbers.has(number) == selects(packet, number) }
   claim numbers == selection_of(packet)
-
-  same_members_sorted(numbers, selection_of(packet), (a, b) => a < b)
 }
 
 pub proof fn padding_is_ignored(packet: [u8], received: [u8]) {

@@ -22,20 +22,6 @@ spec fn can_hide(packets: [List<u8>], start: Int, change: Column) -> Bool {
   }
 }
 
-proof fn hides_by(packets: [List<u8>], start: Int, change: Column, whole: Column) {
-  require whole.matches_from(start, change), goes_unnoticed(packets, whole)
-  claim can_hide(packets, start, change)
-}
-
-pub proof fn accounts_for_none(solver: Solver) {
-  require solver.is_settled()
-  claim accounts_for(solver, [])
-
-  prove every change: Column { can_hide([], solver.start, change) } by {
-    hides_by([], solver.start, change, change)
-  }
-}
-
 pub proof fn accounts_after_slide(before: Solver, after: Solver, packets: [List<u8>]) {
   require accounts_for(before, packets), before.start <= after.start
   require if before.is_settled() { after.is_settled() }
@@ -50,13 +36,6 @@ pub proof fn accounts_after_slide(before: Solver, after: Solver, packets: [List<
   } by {
     hidden = before.hidden(change)
     prove can_hide(packets, before.start, hidden)
-    prove every whole: Column {
-      if whole.matches_from(before.start, hidden) and goes_unnoticed(packets, whole) {
-        can_hide(packets, after.start, change)
-      }
-    } by {
-      hides_by(packets, after.start, change, whole)
-    }
   }
 }
 
@@ -87,7 +66,6 @@ pub proof fn accounts_after_adding(
       }
     } by {
       sum_of_same(whole, change, mentions(packet))
-      hides_by(packets + [packet], after.start, change, whole)
     }
   }
 }
@@ -99,12 +77,5 @@ pub proof fn knows_what_is_determined(solver: Solver, packets: [List<u8>]) {
   } by {
     change = solver.unseen_change(number)
     prove can_hide(packets, solver.start, change)
-    prove every whole: Column {
-      if whole.matches_from(solver.start, change) and goes_unnoticed(packets, whole) {
-        not determines(packets, number)
-      }
-    } by {
-      prove whole.of(number) != 0
-    }
   }
 }

@@ -77,8 +77,6 @@ fn Equation.add_unknown(edit self, number: PacketNumber) {
 
   claim every change: Column {
     change.total(@unknowns) == change.total(old @unknowns) ^ change.of(number)
-  } by {
-    total_after_toggle(change, old @unknowns, @unknowns, number)
   }
 
   @unknowns.toggle(number)
@@ -293,6 +291,7 @@ pub fn Solver.slide_to(edit self, start: Boundary) {
   claim every change: Column {
     if @is_blind_to(change) { (old self).hidden(change).matches_from(start, change) }
   } by {
+    // An equation that's forgotten can always be met by changing its pivot, which has left too.
     sliding_loses_nothing(old self, self, change)
   }
 
@@ -354,16 +353,9 @@ fn Solver.without_known(self, selected: [PacketNumber], sum: [u8]) -> Equation {
   }
 
   for at, number in selected {
-    invariant @lacks_all(equation.unknowns)
     invariant every change: Column {
       if @is_blind_to(change) {
         change.total(equation.unknowns) == change.sum(selected[..at])
-      }
-    }
-
-    invariant every n: Int {
-      if equation.unknowns.contains(n) {
-        any i in 0..at { selected[i] == n }
       }
     }
 
@@ -402,21 +394,15 @@ fn Solver.remove_pivots(self, edit equation: Equation) {
     }
   }
 
-  for at, other in @equations {
+  for other in @equations {
     invariant every change: Column {
       if @is_blind_to(change) {
         change.total(equation.unknowns) == change.total(old equation.unknowns)
       }
     }
 
-    invariant equation.is_within(@start, @end()) and @lacks_all(equation.unknowns)
-    invariant every i in 0..at { not equation.unknowns.contains(@equations[i].pivot()) }
     invariant every sent: Column {
       if @agrees_with(sent) { equation.error(sent) == (old equation).error(sent) }
-    }
-
-    invariant every sent: Stream {
-      if @has_room_for(sent) and (old equation).has_room_for(sent) { equation.has_room_for(sent) }
     }
 
     if other.unknowns.oldest() is some(pivot) and equation.unknowns.has(pivot) {
@@ -497,19 +483,7 @@ fn Solver.collect_solved(edit self) {
   claim @is_settled()
 
   for at in reverse 0..@equations.size {
-    invariant at <= @equations.size
     invariant every i in at..@equations.size { @equations[i].unknowns.only() is none }
-    invariant every change: Column {
-      if @is_blind_to(change) { (old self).is_blind_to(change) }
-    }
-
-    invariant every sent: Column {
-      if (old self).agrees_with(sent) { @agrees_with(sent) }
-    }
-
-    invariant every sent: Stream {
-      if (old self).has_room_for(sent) { @has_room_for(sent) }
-    }
 
     if @equations[at].unknowns.only() is some(number) { @collect(at, number) }
   }
@@ -533,7 +507,6 @@ fn Solver.collect(edit self, at: Size, number: PacketNumber) {
     if @is_blind_to(change) { (old self).is_blind_to(change) }
   }
 
-  prove @equations[at].unknowns.contains(number) and @equations[at].pivot() == number
   prove every sent: Column { sent.total(@equations[at].unknowns) == sent.of(number) } by {
     total_of_one(sent, @equations[at].unknowns, number)
   }

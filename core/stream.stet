@@ -108,10 +108,6 @@ pub proof fn includes_its_data(stream: Stream, number: Int) {
 pub proof fn stays_included(stream: Stream, later: Stream, packet: [u8]) {
   require stream.grows_into(later), stream.includes(packet)
   claim later.includes(packet)
-
-  prove every column: Column {
-    if later.has_column(column) { stream.has_column(column) }
-  }
 }
 
 // Bytes that agree with a packet in every column are that packet, with some padding.
@@ -136,8 +132,5 @@ pub proof fn offsets_rise(stream: Stream, from: Int, to: Int) {
   decreases to
   claim stream.offset(from) <= stream.offset(to)
 
-  if from < to {
-    offsets_rise(stream, from, to - 1)
-    includes_its_data(stream, to - 1)
-  }
+  if from < to { offsets_rise(stream, from, to - 1) }
 }

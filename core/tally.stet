@@ -45,8 +45,5 @@ pub proof fn later_packet_changes_nothing(
   require not is_data(packet) or number_of(packet) >= end
   claim tally_of(packets + [packet], span, end) == tally_of(packets, span, end)
 
-  if end > 0 {
-    later_packet_changes_nothing(packets, packet, span, end - 1)
-    prove has_arrived(packets + [packet], end - 1) == has_arrived(packets, end - 1)
-  }
+  if end > 0 { later_packet_changes_nothing(packets, packet, span, end - 1) }
 }

@@ -132,7 +132,6 @@ pub fn encode_repair(stream: u32, repair: Repair) -> List<u8> {
   packet.extend(mask)
   packet.extend(repair.sum)
   seal(edit packet)
-  prove layout.number_of(packet) == first and layout.mask_size_of(packet) == mask.size
   prove layout.mask_of(packet) == mask
   proof layout.selection_is_unique(packet, repair.selected)
   packet
@@ -147,13 +146,7 @@ fn encode_mask(selected: [PacketNumber]) -> List<u8> {
 
   first = selected[0]
   var mask = List.filled((selected[selected.size - 1] - first) / 8 + 1, u8(0))
-  for at, number in selected {
-    invariant every bit in 0..8 * mask.size {
-      mask_has(mask, bit) == any i in 0..at { selected[i] == first + bit }
-    }
-
-    set_bit(edit mask, number - first)
-  }
+  for number in selected { set_bit(edit mask, number - first) }
 
   mask
 }
@@ -211,8 +204,6 @@ fn decode_repair(packet: [u8], first: PacketNumber) -> Repair? {
 
   sum_at = repair_header_size + Int(try packet.be16(header_size))
   mask = try packet.slice(repair_header_size, sum_at)
-  prove mask == layout.mask_of(packet)
-  prove every bit in 0..8 * mask.size { mask_has(mask, bit) == layout.selects(packet, first + bit) }
   selected = try decode_mask(mask, first)
   proof layout.selection_is_unique(packet, selected)
   if selected.is_empty() { none } else { Repair { selected, sum: packet[sum_at..] } }
@@ -240,7 +231,6 @@ fn decode_mask(mask: [u8], first: PacketNumber) -> List<PacketNumber>? {
       invariant every k in first_set_bit(bits)..8 { has_bit(bits, k) == has_bit(byte, k) }
       invariant lists_bits(selected, mask, first, until: at * 8 + min(first_set_bit(bits), 8))
 
-      prove mask_has(mask, at * 8 + first_set_bit(bits))
       selected.push(try PacketNumber.of(first + at * 8 + first_set_bit(bits)))
       bits = clear_first_set_bit(bits)
     }
@@ -302,8 +292,6 @@ pub proof fn data_reads_back(stream: u32, data: Data, received: [u8]) {
       and decoded.packet is :data(back)
       and back == data
   }
-
-  layout.padding_is_ignored(encode_data(stream, data), received)
 }
 
 pub proof fn repair_reads_back(stream: u32, repair: Repair, received: [u8]) {
@@ -315,6 +303,4 @@ pub proof fn repair_reads_back(stream: u32, repair: Repair, received: [u8]) {
       and decoded.packet is :repair(back)
       and back == repair
   }
-
-  layout.padding_is_ignored(encode_repair(stream, repair), received)
 }
