@@ -67,3 +67,34 @@ pub proof fn unheard_is_undetermined(packets: [List<u8>], number: PacketNumber) 
     }
   }
 }
+
+// The claims on recovery would hold if nothing were ever determined or owed. These two show that
+// the definitions cover what they should.
+pub proof fn arrival_is_owed(packets: [List<u8>], packet: List<u8>, window: Int) {
+  require window > 0, is_data(packet), number_of(packet) >= window_start(packets, window)
+  claim is_owed(packets + [packet], window, number_of(packet))
+
+  last_unknown_is_determined(packets + [packet], packets.size, number_of(packet))
+}
+
+pub proof fn last_unknown_is_determined(packets: [List<u8>], at: Int, number: PacketNumber) {
+  require 0 <= at < packets.size, mentions(packets[at]).has(number)
+  require every other in mentions(packets[at]) { other == number or determines(packets, other) }
+  claim determines(packets, number)
+
+  prove every change: Column {
+    if goes_unnoticed(packets, change) { change.of(number) == 0 }
+  } by {
+    numbers = mentions(packets[at])
+    prove every other in numbers { other == number or change.of(other) == 0 }
+    sum_of_one(change, numbers, number)
+  }
+}
+
+proof fn sum_of_one(change: Column, numbers: [PacketNumber], number: PacketNumber) {
+  require layout.is_increasing(numbers)
+  require every other in numbers { other == number or change.of(other) == 0 }
+  claim change.sum(numbers) == if numbers.has(number) { change.of(number) } else { 0 }
+
+  if numbers.size > 0 { sum_of_one(change, numbers[..numbers.size - 1], number) }
+}
