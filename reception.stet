@@ -6,7 +6,7 @@ import ./core/layout { unpadded }
 import ./core/packet_set { PacketNumber, PacketSet }
 import ./core/recovery { accounts_for }
 import ./core/solver { Boundary, Solver, WindowSize }
-import ./core/stream { Stream, includes_its_data, is_rebuilt, offsets_rise }
+import ./core/stream { Stream, is_rebuilt }
 import ./core/tally { Tally, has_arrived, tally_of }
 import ./core/wire { Data, Packet }
 import ./loss_meter { LossMeter }
@@ -119,8 +119,7 @@ pub proof fn delivers_what_is_due(state: Reception, sent: Stream, number: Packet
 pub fn Reception.new(stream: u32, span: WindowSize, window: WindowSize) -> Reception {
   claim result.is_at_rest()
 
-  solver = Solver(window)
-  Reception { stream, solver, meter: LossMeter(span) }
+  Reception { stream, solver: Solver(window), meter: LossMeter(span) }
 }
 
 // Takes a packet, both as its bytes and as what they were decoded to.
