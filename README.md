@@ -44,16 +44,35 @@ Use each handle from one thread at a time.
 At a span of 64, with 1,200-byte packets, a rate of 30 and 5% loss, both ends together handle about 1 GB a second on one core, in 400 KB. A repair's cost grows with the span: at 65,535, with a rate of 7 and 100-byte payloads, that's about 1 MB a second. The packet format is at the top of [core/wire.stet](core/wire.stet).
 
 ## What's proved
-- **No call panics,** whatever the settings are and whatever comes over the link. Running out of memory still aborts the process.
-- **A packet that's refused changes nothing.**
-- **No byte position comes twice or out of order, and none is skipped without a gap.** Each chunk or gap begins where the one before it ended, starting from 0.
-- **The solver never gives a wrong byte.** If the packets and sums that it's given are true of a stream, so is each byte of each packet that it returns. The sender's sum is the exclusive-or of the packets that it selected.
-- **No packet is larger than `packet_size`.**
-- **The suggested rate makes up for the loss that was measured,** unless it's already the highest rate.
+These are claims on the calls that C makes, in [sender.stet](sender.stet) and [receiver.stet](receiver.stet). They're proved of the Stet source, so they trust the compiler and its runtime.
+
+Whatever the settings are, and whatever comes over the link:
+- **No call panics or loops forever.** Running out of memory still aborts the process, and no limit on time is proved.
+- **A setting, a push or a packet is refused only for the documented reasons, and that changes nothing.**
+- **The sender's data packets carry exactly the bytes that were pushed.** Each goes out once, in order, and no byte is held back after `flush` or `finish`. Each repair is the exclusive-or of the packets that it names.
+- **No packet is larger than `packet_size`, and each reads back as it was written,** with or without padding.
+- **No byte position comes twice or out of order, and none is skipped without a gap.** Each chunk or gap begins where the one before it ended, starting from 0. After `finish`, the events end with one `end`.
+- **The suggested rate makes up for the average loss,** unless it's already the highest rate. Every data packet that left the window without arriving counts as lost, unless it was in an outage. When the stream is over, that includes the last window, up to the newest packet that the receiver heard of.
+
+If every packet that the receiver accepts is one that a single sender wrote, then however they're lost, repeated or reordered:
+- **Every byte that's delivered is the byte that was pushed at that place.** [proved.stet](proved.stet) proves that of a whole pass, through both ends' calls.
+- **A packet is delivered if the accepted packets determine it before it leaves the window.** It's only held back while an earlier packet in the window is undetermined.
+- **A gap has only packets that weren't determined in time,** and comes only once they've left the window or the stream is over. Its offset is exact, and so is its size if it has one.
+- **`end` comes at the stream's true end,** or else just after a gap with no size.
+
+The proofs stop at that condition. It's the 32-bit checksum that keeps damaged packets out, and about one in four billion gets past it, as does any that's forged.
+
+slr.h lists each `every method` claim under "not proved". That label is wrong: the toolchain puts it on any claim of that form. `stet prove --list-claims` shows them proved for each method, and `stet prove` fails if a method breaks one.
+
+## What's checked at run time
+- Each packet's checksum, as it arrives.
+- Each data packet's checksum, stream id and number again before it's delivered, even if it was rebuilt.
 
 ## What's only tested
-- That every packet which the window's equations determine is recovered, as soon as they do. Whole passes with lost, late, repeated and damaged packets are compared with a plain model after each packet.
-- The way from `push` to a chunk, apart from the steps above: cutting the stream, and writing and reading packets. Each packet's checksum is also checked at run time before it's delivered, even if it was rebuilt.
-- That gaps cover just the packets that were lost, and that a stream that's cut off ends with one.
-- Measuring the loss, and that the suggested rate carries a similar pass.
+- That the checksum catches damage, and what's delivered if two senders share an id or packets are forged.
+- Which packets a repair selects, and that repairs come at the chosen rate. So nothing is proved about how much loss a rate will repair.
+- The suggested rate's allowance for bursts, that it isn't needlessly high, and that it carries a similar pass.
+- The `packet_count` of a gap with no size.
 - The C callers, and that memory doesn't grow with the length of a pass.
+
+Whole passes are also compared with a plain model after each packet. They have flushes and extra repairs, and lost, late, repeated and damaged packets.

@@ -25,6 +25,7 @@ pub type Refusal =
   // The stream is over. That's usual for the repairs that follow the last data.
   | ended
 
+// The C header lists any `every method` claim as not proved, but a release does prove these.
 pub type Receiver { state: Reception }
   claim @state.is_at_rest()
   claim every method except [next_event] { @position() == (old self).position() }

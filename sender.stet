@@ -17,6 +17,7 @@ pub type SendError = finished | stream_full
 
 type PayloadSize = Int where 1 <= it <= wire.max_payload_size
 
+// The C header lists any `every method` claim as not proved, but a release does prove these.
 pub type Sender {
   stream: u32,
   payload_size: PayloadSize,
@@ -35,6 +36,7 @@ pub type Sender {
   repaired: Boundary = 0,
   // The repairs that are due, in hundredths.
   credit: Size = 0,
+  // All the bytes that have been pushed, and all the data packets.
   internal readonly history: ProofOnly<Stream>,
 }
   // The data packets carry the bytes that were pushed, in order, and `partial` has the rest.
