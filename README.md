@@ -51,7 +51,7 @@ Whatever the settings are, and whatever comes over the link:
 - **A setting, a push or a packet is refused only for the documented reasons, and that changes nothing.**
 - **The sender's data packets carry exactly the bytes that were pushed.** Each goes out once, in order, and no byte is held back after `flush` or `finish`. Each repair is the exclusive-or of the packets that it names.
 - **No packet is larger than `packet_size`, and each reads back as it was written,** with or without padding.
-- **No byte position comes twice or out of order, and none is skipped without a gap.** Each chunk or gap begins where the one before it ended, starting from 0. After `finish`, the events end with one `end`.
+- **No byte position comes twice or out of order, and none is skipped without a gap.** Each chunk or gap begins where the one before it ended, starting from 0. After `finish`, the events don't run out before an `end`, and nothing follows that.
 - **The suggested rate makes up for the average loss,** unless it's already the highest rate. Every data packet that left the window without arriving counts as lost, unless it was in an outage. When the stream is over, that includes the last window, up to the newest packet that the receiver heard of.
 
 If every packet that the receiver accepts is one that a single sender wrote, then however they're lost, repeated or reordered:
