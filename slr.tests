@@ -237,15 +237,12 @@ test "what's pushed comes out, even if every fifth packet is lost" (writes: [Wri
   expect received == bytes_of(writes) and all.last() == :end
 }
 
-// Sends 5,000 packets over a link that loses `burst` at a time, `percent` of them in all. Returns
-// how many packets were gaps, and the suggested rate.
-fn lossy_pass(repair_rate: Int, percent: Int, burst: Int, seed: Int) -> (Int, Int?) {
-  var rng = random.new(seed), receiver = new_receiver(128, span: 64), left_to_lose = 0
-  for packet in packets_of(rng.bytes(5000), 1, span: 64, repair_rate) {
-    if rng.below(100 * burst) < percent { left_to_lose = burst }
-    if left_to_lose > 0 {
-      left_to_lose -= 1
-    } else {
+// Sends 5,000 data packets over a link that asks `is_lost` about each packet's place in the pass.
+// Returns how many data packets were gaps, and the suggested rate.
+fn pass_over(repair_rate: Int, is_lost: fn(Int) -> Bool) -> (Int, Int?) {
+  var receiver = new_receiver(128, span: 64)
+  for time, packet in packets_of(List.filled(5000, u8(1)), 1, span: 64, repair_rate) {
+    if not is_lost(time) {
       receiver.push(packet) catch :ended {}
     }
   }
@@ -255,12 +252,27 @@ fn lossy_pass(repair_rate: Int, percent: Int, burst: Int, seed: Int) -> (Int, In
   (lost, receiver.suggested_repair_rate())
 }
 
+// The same, over a link that loses `burst` packets at a time, and `percent` of them in all.
+fn lossy_pass(repair_rate: Int, percent: Int, burst: Int, seed: Int) -> (Int, Int?) {
+  var rng = random.new(seed), silent_until = 0
+  pass_over(repair_rate, time => {
+    if rng.below(100 * burst) < percent { silent_until = time + burst }
+    time < silent_until
+  })
+}
+
 test "the suggested rate carries the next pass, without drowning it in repairs" {
   (percent, burst, highest_rate) = each((1, 1, 12), (10, 1, 30), (30, 1, 80), (5, 10, 60))
   (lost_before, suggestion) = lossy_pass(0, percent, burst, seed: 1)
   rate = try suggestion
   expect lost_before > 25 and rate <= highest_rate
   expect lossy_pass(rate, percent, burst, seed: 2).0 <= 5
+}
+
+test "a pass that had repairs to spare suggests enough for the next" {
+  (lost_before, suggestion) = pass_over(100, time => time % 500 >= 480)
+  expect lost_before == 0
+  expect pass_over(try suggestion, time => time % 500 >= 480).0 <= 5
 }
 
 // Damage seldom gets past the checksum, so these packets are given a right one afterward.
