@@ -275,6 +275,24 @@ test "a pass that had repairs to spare suggests enough for the next" {
   expect pass_over(try suggestion, time => time % 500 >= 480).0 <= 5
 }
 
+// README.md asks for a span that's several times the longest burst.
+type Burst = Int where 1 <= it <= 20
+
+// If a span has fewer repairs than a burst takes packets, fewer packets arrive than it has data.
+test "whatever a pass's rate, it suggests a repair in each span for each packet of a burst" (
+  rate: RepairRate,
+  burst: Burst,
+  seed: Int,
+) {
+  var rng = random.new(seed), burst_start = 100
+  (_, suggestion) = pass_over(rate, time => {
+    if time == burst_start + burst { burst_start += rng.between(100, 500) }
+    time >= burst_start
+  })
+
+  expect (try suggestion) * 64 >= 100 * burst
+}
+
 // Damage seldom gets past the checksum, so these packets are given a right one afterward.
 test "forged packets can't crash the receiver or disorder its events" (seed: Int) {
   var rng = random.new(seed), receiver = new_receiver(8)
