@@ -22,4 +22,5 @@
 - The end of a stream is followed by a whole span's worth of repairs.
 - A rebuilt packet that fails its checksum is part of a gap. That can happen if two senders use one stream id, and the receiver can't tell their intact packets apart.
 - A stream has at most 2^32 data packets. A push that would need more is refused whole.
+- The suggested rate sizes a burst by the repairs that it took as well as the data, up to one span in all. So on a bursty link it errs high after a pass with far more repairs than it needed, and comes down after the next.
 - Rebuilt packets count as lost for the suggested rate, and ones that arrive late but within the window don't. Even a clean pass is suggested two repairs for each span, and there's no suggestion if no data packet arrived.

@@ -3,9 +3,13 @@
 // An average isn't enough, since losses come in bursts, and a burst needs a repair for each of its
 // packets within one span. So each loss is counted by its crowd, which is the number of losses in
 // the span that ends with it.
+//
+// A burst takes repairs as well as data, so the more repairs a pass has, the smaller its crowds
+// look. To make up for that, the meter also counts the repairs that went missing next to losses.
 
 import ./core/solver { Boundary, WindowSize }
 import ./core/tally { Tally }
+import ./repair_counts { RepairCount, max_repair_count }
 import ./settings { RepairRate, max_repair_rate }
 
 // The suggestion gives up on the worst crowds, up to one packet in this many.
@@ -17,6 +21,16 @@ const spare_repairs = 2
 // With a small span, plain bad luck would pass for an outage if it weren't for this.
 const short_run = 32
 
+// Some of the spaces between one data packet and the next, and the repairs that arrived in them.
+type Spaces { count: Size = 0, repairs: Size = 0 }
+  claim @repairs <= max_repair_count * @count
+
+fn Spaces.plus(self, count: Size, repairs: Size) -> Spaces {
+  proved require @count + count <= 1 << 33, repairs <= max_repair_count * count
+
+  Spaces { count: @count + count, repairs: @repairs + repairs }
+}
+
 pub type LossMeter {
   pub readonly span: WindowSize,
   pub readonly arrived: Boundary = 0,
@@ -27,11 +41,17 @@ pub type LossMeter {
   crowd: Deque<Size> = Deque(),
   // How many losses had a crowd of each size.
   losses_by_crowd: List<Size>,
+  // The spaces between two arrivals, and those next to a loss that isn't in an outage.
+  calm: Spaces = Spaces {},
+  lossy: Spaces = Spaces {},
+  repairs_since_arrival: Size = 0,
 }
   claim @recorded() <= 1 << 32
   claim @losses_by_crowd.size == @span + 1 and every losses in @losses_by_crowd { losses <= @lost }
   claim @losses_by_crowd.sum() == @lost
   claim every at in 0..@crowd.size { @crowd[at] + (@crowd.size - at) <= @arrived + @lost }
+  claim @calm.count <= @arrived and @lossy.count <= 2 * @lost
+  claim @repairs_since_arrival <= max_repair_count * (@run + 1)
 
 pub spec fn LossMeter.recorded(self) -> Int { @arrived + @lost + @run }
 
@@ -45,20 +65,24 @@ pub fn LossMeter.new(span: WindowSize) -> LossMeter {
   LossMeter { span, losses_by_crowd: List.filled(span + 1, Size(0)) }
 }
 
-// Packets have to be recorded in the order of their numbers.
-pub fn LossMeter.record_losses(edit self, count: Size) {
+// Packets have to be recorded in the order of their numbers. `repairs` is how many arrived after
+// each one.
+pub fn LossMeter.record_losses(edit self, count: Size, repairs: RepairCount = 0) {
   proved require @recorded() + count <= 1 << 32
   claim @tally() == (old self).tally().with_losses(count)
 
   @run += count
+  @repairs_since_arrival += count * repairs
 }
 
-pub fn LossMeter.record_arrival(edit self) {
+pub fn LossMeter.record_arrival(edit self, repairs: RepairCount = 0) {
   proved require @recorded() < 1 << 32
   claim @tally() == (old self).tally().with_arrival()
 
-  @end_run()
+  if @run > 0 { @end_run() } else if @arrived > 0 { @calm = @calm.plus(1, @repairs_since_arrival) }
+
   @arrived += 1
+  @repairs_since_arrival = repairs
 }
 
 // Counts the losses since the last arrival.
@@ -68,7 +92,11 @@ pub fn LossMeter.end_run(edit self) {
   // An outage is left out. No repair that's sent after it reaches back to its start, so a higher
   // rate would only waste the next pass.
   if @run > max(@span, short_run) { @run = 0 }
+
+  losses = @run
+  repairs = replace(edit @repairs_since_arrival, 0)
   while @run > 0 { @count_loss() }
+  if losses > 0 { @lossy = @lossy.plus(losses + 1, repairs) }
 }
 
 // True if more repairs would get through than data packets were lost, or else no rate is higher,
@@ -86,7 +114,13 @@ pub fn LossMeter.suggested_rate(self) -> RepairRate? {
 
   counted = @arrived + @lost
   average_crowd = (@lost * @span).ceil_div(counted)
-  needed = max(@crowd_to_cover(), average_crowd) + spare_repairs
+  crowd = @crowd_to_cover()
+  burst = crowd + crowd * @repairs_lost_with_data() / 100
+
+  // A span needs a repair to be sent for each packet of a burst, of either kind. This is how many
+  // of those would get through, up to the most that any crowd needs.
+  for_burst = min((burst * @arrived).ceil_div(counted), @span)
+  needed = max(max(crowd, for_burst), average_crowd) + spare_repairs
 
   // Repairs get lost as often as data does, so more have to be sent than are needed.
   rate = (100 * needed * counted).ceil_div(@span * @arrived)
@@ -95,9 +129,20 @@ pub fn LossMeter.suggested_rate(self) -> RepairRate? {
   min(rate, max_repair_rate)
 }
 
+// Estimates how many repairs were lost along with every 100 lost data packets. If packets are lost
+// independently, as many repairs arrive next to a loss as anywhere else, so it's about zero.
+fn LossMeter.repairs_lost_with_data(self) -> Size {
+  claim result <= 2 * max_repair_rate
+
+  if @calm.count == 0 or @lost == 0 { return 0 }
+  calm_rate: RepairRate = 100 * @calm.repairs / @calm.count
+  max(calm_rate * @lossy.count - 100 * @lossy.repairs, 0) / @lost
+}
+
 // Counts the first loss of the run.
 fn LossMeter.count_loss(edit self) {
   require @run > 0
+  proved require @repairs_since_arrival == 0
   claim @tally() == Tally { ..(old self).tally(), lost: old @lost + 1, run: old @run - 1 }
 
   position = @arrived + @lost

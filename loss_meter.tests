@@ -45,6 +45,35 @@ test "a hopeless link gets the highest rate" {
   expect rate_for(each(1, 100), repeated(10, losses: 30, arrivals: 1)) == max_repair_rate
 }
 
+// A pass with one run of losses. `usual` repairs arrive after each data packet, but only `nearby`
+// ones in each space that's next to a loss.
+fn rate_for_burst(losses: Size, usual: RepairCount, nearby: RepairCount) -> RepairRate? {
+  var meter = LossMeter(100)
+  for _ in 0..400 { meter.record_arrival(usual) }
+  meter.record_arrival(nearby)
+  meter.record_losses(losses, nearby)
+  for _ in 0..400 { meter.record_arrival(usual) }
+  meter.suggested_rate()
+}
+
+test "a burst counts the repairs that it took, up to a whole span" {
+  expect rate_for_burst(10, usual: 0, nearby: 0) == 13
+  expect rate_for_burst(10, usual: 2, nearby: each(2, 10)) == 13
+  expect rate_for_burst(10, usual: 2, nearby: 1) == 13 + 11
+  expect rate_for_burst(10, usual: 2, nearby: 0) == 13 + 22
+  expect rate_for_burst(10, usual: 10, nearby: 0) == 104
+}
+
+test "the repairs that an outage took aren't counted" {
+  var meter = LossMeter(100)
+  for (losses, nearby) in [(0, 2), (101, 0), (10, 2)] {
+    meter.record_losses(losses, nearby)
+    for _ in 0..300 { meter.record_arrival(2) }
+  }
+
+  expect meter.suggested_rate() == 13
+}
+
 // A slow and plain account of the suggestion, which shares nothing with the meter.
 fn plain_rate(span: Int, runs: [(Size, Size)]) -> Int? {
   var is_lost = List<Bool>()

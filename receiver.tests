@@ -122,7 +122,7 @@ test "the suggestion counts rebuilt packets as lost, but not late or repeated on
   expect lossy.suggested_repair_rate() is none
   expect lossy.hear([data(0), data(2), repair([1, 2]), end_at(3)]) == "aabbcc."
   expect jumbled.hear([data(0), data(2), data(2), repair([1, 2]), data(1), end_at(3)]) == "aabbcc."
-  expect lossy.suggested_repair_rate() == 67 and jumbled.suggested_repair_rate() == 25
+  expect lossy.suggested_repair_rate() == 84 and jumbled.suggested_repair_rate() == 25
 }
 
 test "the suggestion counts the losses at the end of a pass" {

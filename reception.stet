@@ -11,6 +11,7 @@ import ./core/tally { Tally, has_arrived, tally_of }
 import ./core/wire { Data, Packet }
 import ./loss_meter { LossMeter }
 import ./output { Event, Output }
+import ./repair_counts { RepairCounts }
 
 // These claims hold even partway through a call from C. Receiver has those that hold between calls.
 pub type Reception {
@@ -24,6 +25,8 @@ pub type Reception {
   // The data packets in the window that came over the link. The meter is told as they age out, so
   // one that's only late isn't counted as lost.
   arrived: PacketSet = PacketSet(),
+  // The repairs that came after each packet in the window, which the meter is told along with it.
+  repairs: RepairCounts,
   pub readonly meter: LossMeter,
   // Every packet that has been accepted, without its padding.
   pub readonly accepted: ProofOnly<List<List<u8>>> = proof_only([]),
@@ -119,7 +122,12 @@ pub proof fn delivers_what_is_due(state: Reception, sent: Stream, number: Packet
 pub fn Reception.new(stream: u32, span: WindowSize, window: WindowSize) -> Reception {
   claim result.is_at_rest()
 
-  Reception { stream, solver: Solver(window), meter: LossMeter(span) }
+  Reception {
+    stream,
+    solver: Solver(window),
+    repairs: RepairCounts(window),
+    meter: LossMeter(span),
+  }
 }
 
 // Takes a packet, both as its bytes and as what they were decoded to.
@@ -182,7 +190,10 @@ fn Reception.learn(edit self, bytes: [u8], packet: Packet) {
       @solver.add_packet(data.number, bytes)
       if not @arrived.has(data.number) { @arrived.toggle(data.number) }
     }
-    :repair(repair) => @solver.add_sum(repair.selected, repair.sum)
+    :repair(repair) => {
+      @solver.add_sum(repair.selected, repair.sum)
+      @repairs.add_after(packet.newest())
+    }
   }
 
   proof recovery.accounts_after_adding(old @solver, @solver, @accepted, bytes)
@@ -233,15 +244,16 @@ fn Reception.age_out_before(edit self, start: Boundary) {
       if n >= number { @arrived.contains(n) == has_arrived(@accepted, n) }
     }
 
+    repairs = @repairs.remove(number)
     if @arrived.has(number) {
       @arrived.toggle(number)
-      @meter.record_arrival()
+      @meter.record_arrival(repairs)
     } else {
-      @meter.record_losses(1)
+      @meter.record_losses(1, repairs)
     }
   }
 
-  @meter.record_losses(start - until)
+  @meter.record_losses(start - until, repairs: 0)
   proof tally.silence_is_loss(@accepted, @meter.span, until, start)
   @solver.slide_to(start)
   proof recovery.accounts_after_slide(old @solver, @solver, @accepted)

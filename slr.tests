@@ -293,6 +293,30 @@ test "whatever a pass's rate, it suggests a repair in each span for each packet 
   expect (try suggestion) * 64 >= 100 * burst
 }
 
+test "repairs don't raise the suggestion if packets are lost independently" {
+  (percent, highest_rate) = each((1, 12), (10, 30), (30, 80))
+  expect (try lossy_pass(each(25, 100, 1000), percent, burst: 1, seed: 1).1) <= highest_rate
+}
+
+test "the suggestion doesn't depend on the window, or on the order within it" (
+  span: Span,
+  rate: RepairRate,
+  seed: Int,
+) {
+  var sender = new_sender(1, span, rate), rng = random.new(seed)
+  sender.push(rng.bytes(200))
+  arrivals = transmit(drain(edit sender), List.filled(50, Fate.arrives) + [:outage], seed)
+  var jumbled = copy arrivals
+  rng.shuffle(edit jumbled)
+
+  var narrow = new_receiver(span, span), wide = new_receiver(200, span)
+  for packet in arrivals { narrow.push(packet) }
+  for packet in jumbled { wide.push(packet) }
+  narrow.finish()
+  wide.finish()
+  expect narrow.suggested_repair_rate() == wide.suggested_repair_rate()
+}
+
 // Damage seldom gets past the checksum, so these packets are given a right one afterward.
 test "forged packets can't crash the receiver or disorder its events" (seed: Int) {
   var rng = random.new(seed), receiver = new_receiver(8)
