@@ -50,6 +50,7 @@ Whatever the settings are, and whatever comes over the link:
 - **No call panics or loops forever.** Running out of memory still aborts the process, and no limit on time is proved.
 - **A setting, a push or a packet is refused only for the documented reasons, and that changes nothing.**
 - **The sender's data packets carry exactly the bytes that were pushed.** Each goes out once, in order, and no byte is held back after `flush` or `finish`. Each repair is the exclusive-or of the packets that it names.
+- **Repairs go out at the chosen rate,** with a span's worth after the end, and no data goes ahead of one that's due. Each stays within the latest span, and has the newest packet and all those in the span since the last repair.
 - **No packet is larger than `packet_size`, and each reads back as it was written,** with or without padding.
 - **No byte position comes twice or out of order, and none is skipped without a gap.** Each chunk or gap begins where the one before it ended, starting from 0. After `finish`, the events don't run out before an `end`, and nothing follows that.
 - **The suggested rate makes up for the average loss,** unless it's already the highest rate. Every data packet that left the window without arriving counts as lost, unless it was in an outage. When the stream is over, that includes the last window, up to the newest packet that the receiver heard of.
@@ -70,7 +71,7 @@ slr.h lists each `every method` claim under "not proved". That label is wrong: t
 
 ## What's only tested
 - That the checksum catches damage, and what's delivered if two senders share an id or packets are forged.
-- Which packets a repair selects, and that repairs come at the chosen rate. So nothing is proved about how much loss a rate will repair.
+- Which of the span's older packets a repair selects, which is random. So nothing is proved about how much loss a rate will repair.
 - The suggested rate's allowance for bursts, that it isn't needlessly high, and that it carries a similar pass.
 - The `packet_count` of a gap with no size.
 - The C callers, and that memory doesn't grow with the length of a pass.

@@ -3,7 +3,7 @@
 import masks { clear_first_set_bit, first_set_bit }
 import random
 import ./core/column { Column }
-import ./core/layout
+import ./core/layout { selection_of }
 import ./core/packet_set { PacketNumber }
 import ./core/solver { Boundary, WindowSize }
 import ./core/stream { Stream, includes_its_data }
@@ -44,12 +44,14 @@ pub type Sender {
   claim @history.packets.size == @next_number() and @history.has_ended() == @is_finished
   claim @offset == @history.packed() and @offset + @partial.size == @history.bytes.size
   claim appears_at(@history.bytes, @partial, @offset)
-  claim @recent.size <= min(@span, @sent) and (@recent.size > 0 or @sent + @credit == 0)
+  claim @recent.size == min(@span, @sent) and (@sent > 0 or @credit == 0)
   claim every at in 0..@waiting.size { @waiting[at] == @history.packets[@sent + at] }
   claim every at in 0..@recent.size { @recent[at] == @history.packets[@oldest() + at] }
   claim every method { (old @history).grows_into(@history) }
   claim every method except [push, hold] { @history.bytes == (old @history).bytes }
-  claim every method except [next_packet] { @sent == old @sent }
+  claim every method except [next_packet] { @sent == old @sent and @credit == old @credit }
+  claim every method except [next_packet, extra_repair] { @repaired == old @repaired }
+  claim every method { @span == old @span and @repair_rate == old @repair_rate }
   claim every method { @packet_size() == (old self).packet_size() }
   claim @packet_size() <= wire.max_packet_size
   claim @partial.size <= @payload_size and @offset <= @next_number() * wire.max_payload_size
@@ -66,10 +68,23 @@ spec fn Sender.has_room_for(self, size: Int) -> Bool {
   @history.bytes.size - @history.packed() + size <= numbers_left * @payload_size
 }
 
+// True if a repair stays within the span, so that a receiver with the same span can hold it, and
+// has the newest packet and all those in the span from `unrepaired` on.
+spec fn Sender.is_well_chosen(self, selected: [PacketNumber], unrepaired: Int) -> Bool {
+  every number in selected { @sent - @span <= number < @sent } and every number: PacketNumber {
+    if max(min(unrepaired, @sent - 1), @sent - @span) <= number < @sent { selected.has(number) }
+  }
+}
+
 export fn Sender.new(settings: SenderSettings) -> Sender fails BadSetting {
   claim terminates
   claim if succeeds { result.packet_size() == settings.packet_size }
   claim if succeeds { result.history == Stream { id: settings.stream } }
+  claim if succeeds {
+    result.span == settings.span and result.repair_rate == settings.repair_rate
+  }
+
+  claim if succeeds { result.credit == 0 and result.repaired == 0 }
   claim succeeds
     == (1 <= settings.span <= 65_535
       and 0 <= settings.repair_rate <= 1000
@@ -165,6 +180,24 @@ export fn Sender.next_packet(edit self) -> List<u8>? {
     @sent == old @sent and @sent == @history.packets.size and @credit < 100
   }
 
+  // No data goes ahead of a repair that's due. Each data packet earns the rate's share of a repair,
+  // and the last earns a whole span's.
+  claim if result is some(packet) and layout.is_data(packet) {
+    earned = @credit - old @credit
+    old @credit < 100
+      and if @history.has_ended() and @sent == @history.packets.size {
+        0 <= earned - @repair_rate * @span < 100
+      } else {
+        earned == @repair_rate
+      }
+  }
+
+  claim if result is some(packet) and not layout.is_data(packet) {
+    @is_well_chosen(selection_of(packet), unrepaired: old @repaired) and @repaired == @sent
+  } else {
+    @repaired == old @repaired
+  }
+
   if @credit >= 100 {
     @credit -= 100
     return @extra_repair()
@@ -190,6 +223,11 @@ export fn Sender.extra_repair(edit self) -> List<u8>? {
   claim @history == old @history and @credit == old @credit
   claim (result is none) == (@sent == 0)
   claim if result is some(packet) { @history.includes(packet) and not layout.is_data(packet) }
+  claim if result is some(packet) {
+    @is_well_chosen(selection_of(packet), unrepaired: old @repaired) and @repaired == @sent
+  } else {
+    @repaired == old @repaired
+  }
 
   if @recent.is_empty() { return none }
 
@@ -225,6 +263,7 @@ fn Sender.sum_of(self, selected: [PacketNumber]) -> List<u8> {
 fn Sender.select(edit self) -> List<PacketNumber> {
   proved require @recent.size > 0
   claim wire.is_selection(result) and every number in result { @oldest() <= number < @sent }
+  claim @is_well_chosen(result, unrepaired: @repaired)
 
   first = @oldest()
   fresh = max(first, min(@repaired, @sent - 1))
