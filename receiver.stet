@@ -82,6 +82,9 @@ export fn Receiver.new(settings: ReceiverSettings) -> Receiver fails BadSetting 
   }
 
   claim succeeds == (1 <= settings.span <= settings.window <= 65_535)
+  claim if fails setting {
+    setting == if 1 <= settings.span <= 65_535 { :window } else { :span }
+  }
 
   span = WindowSize.of(settings.span) else fail :span
   window = WindowSize.of(settings.window) else fail :window

@@ -90,6 +90,16 @@ export fn Sender.new(settings: SenderSettings) -> Sender fails BadSetting {
       and 0 <= settings.repair_rate <= 1000
       and 38 + (settings.span + 7) / 8 < settings.packet_size <= 65_535)
 
+  // The setting that's blamed is one that's wrong.
+  claim if fails setting {
+    match setting {
+      :packet_size => not 38 + (settings.span + 7) / 8 < settings.packet_size <= 65_535
+      :span => not 1 <= settings.span <= 65_535
+      :repair_rate => not 0 <= settings.repair_rate <= 1000
+      :window => false
+    }
+  }
+
   span = WindowSize.of(settings.span) else fail :span
   repair_rate = RepairRate.of(settings.repair_rate) else fail :repair_rate
   overhead = wire.overhead(span)
