@@ -56,3 +56,14 @@ exits 1 ./pass receive 2 < packets > copy
 echo "An empty stream is complete."
 ./pass send 1 25 < /dev/null | exits 0 ./pass receive 1 > copy
 [ ! -s copy ]
+
+echo "A command that can't write stops, and doesn't use up its input."
+stops_early() {
+  exits 2 ./pass "$@" 1< /dev/null
+  grep -qx "pass: couldn't write the output" log
+  cat > unread
+  [ -s unread ] || { echo "pass $* read all of its input" >&2; exit 1; }
+}
+stops_early send 1 25 < data
+stops_early lose 10 < packets
+stops_early receive 1 < packets
