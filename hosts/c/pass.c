@@ -18,10 +18,13 @@ static _Noreturn void die(const char *why) {
   exit(TROUBLE);
 }
 
+static void put(const uint8_t *bytes, size_t size) {
+  if (fwrite(bytes, 1, size, stdout) != size) die("couldn't write the output");
+}
+
 static void transmit(const uint8_t *packet, size_t size) {
-  putchar((int)(size >> 8));
-  putchar((int)(size & 255));
-  fwrite(packet, 1, size, stdout);
+  put((uint8_t[]){(uint8_t)(size >> 8), (uint8_t)size}, 2);
+  put(packet, size);
 }
 
 // Returns false when the link has closed. The packet is only good until the next call.
@@ -79,7 +82,7 @@ static void write_gap(const slr_Gap *gap) {
     return;
   }
   fprintf(stderr, "gap: %" PRId64 " bytes at %" PRId64 "\n", gap->size.value, gap->offset);
-  for (int64_t i = 0; i < gap->size.value; i++) putchar(0);
+  for (int64_t i = 0; i < gap->size.value; i++) put((uint8_t[]){0}, 1);
 }
 
 // Writes out the events that are ready, and returns how many were gaps.
@@ -89,7 +92,7 @@ static int64_t write_events(slr_Receiver *receiver) {
   while ((next = slr_Receiver_next_event(receiver)).is_some) {
     slr_Event *event = &next.value;
     if (event->kind == slr_Event_chunk) {
-      fwrite(event->chunk.bytes.data, 1, event->chunk.bytes.size, stdout);
+      put(event->chunk.bytes.data, event->chunk.bytes.size);
     } else if (event->kind == slr_Event_gap) {
       write_gap(&event->gap);
       gaps++;
