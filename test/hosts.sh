@@ -67,3 +67,16 @@ stops_early() {
 stops_early send 1 25 < data
 stops_early lose 10 < packets
 stops_early receive 1 < packets
+
+echo "Whole packets reach the far end's file while the source is paused."
+head -c $((2 * 1154)) data > expected
+: > copy
+pausing_source() {
+  cat expected
+  for _ in $(seq 30); do
+    if cmp -s expected copy; then touch arrived; return; fi
+    sleep 1
+  done
+}
+pausing_source | ./pass send 1 25 | ./pass lose 0 | exits 0 ./pass receive 1 > copy
+[ -e arrived ] || { echo "the bytes didn't arrive until the source closed" >&2; exit 1; }
