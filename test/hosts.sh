@@ -80,3 +80,7 @@ pausing_source() {
 }
 pausing_source | ./pass send 1 25 | ./pass lose 0 | exits 0 ./pass receive 1 > copy
 [ -e arrived ] || { echo "the bytes didn't arrive until the source closed" >&2; exit 1; }
+
+echo "A source that can't be read doesn't pass for an empty one."
+exits 2 ./pass send 1 25 0> /dev/null > packets
+exits 1 ./pass receive 1 < packets > copy

@@ -8,6 +8,7 @@
 #include <stdio.h>
 #include <stdlib.h>
 #include <string.h>
+#include <unistd.h>
 
 #include "slr.h"
 
@@ -22,9 +23,14 @@ static void put(const uint8_t *bytes, size_t size) {
   if (fwrite(bytes, 1, size, stdout) != size) die("couldn't write the output");
 }
 
+static void flush(void) {
+  if (fflush(stdout) != 0) die("couldn't write the output");
+}
+
 static void transmit(const uint8_t *packet, size_t size) {
   put((uint8_t[]){(uint8_t)(size >> 8), (uint8_t)size}, 2);
   put(packet, size);
+  flush();
 }
 
 // Returns false when the link has closed. The packet is only good until the next call.
@@ -51,16 +57,18 @@ static int send_stream(uint32_t stream, int64_t repair_rate) {
   if (made.kind != slr_SenderOrBadSetting_ok) die("a setting is out of range");
   slr_Sender *sender = &made.ok;
 
+  // Unlike `fread`, `read` doesn't wait for a slow source to fill the buffer.
   uint8_t buffer[16384];
-  size_t size;
-  while ((size = fread(buffer, 1, sizeof buffer, stdin)) > 0) {
-    slr_NothingOrSendError pushed = slr_Sender_push(sender, (slr_Bytes){buffer, size});
+  ssize_t size;
+  while ((size = read(STDIN_FILENO, buffer, sizeof buffer)) > 0) {
+    slr_NothingOrSendError pushed = slr_Sender_push(sender, (slr_Bytes){buffer, (size_t)size});
     if (pushed.kind != slr_NothingOrSendError_ok) die("the stream is full");
     transmit_waiting(sender);
   }
 
   // A stream that couldn't be read in full isn't finished, so the far end sees that it was cut off.
-  if (!ferror(stdin)) slr_Sender_finish(sender);
+  if (size < 0) die("couldn't read the input");
+  slr_Sender_finish(sender);
   transmit_waiting(sender);
   slr_drop_Sender(sender);
   return 0;
@@ -99,6 +107,7 @@ static int64_t write_events(slr_Receiver *receiver) {
     }
     slr_drop_Event(event);
   }
+  flush();
   return gaps;
 }
 
@@ -147,6 +156,5 @@ int main(int argc, char **argv) {
   }
 
   if (ferror(stdin)) die("couldn't read the input");
-  if (fflush(stdout) != 0 || ferror(stdout)) die("couldn't write the output");
   return status;
 }
