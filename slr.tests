@@ -284,6 +284,7 @@ test "whatever a pass's rate, it suggests a repair in each span for each packet 
   burst: Burst,
   seed: Int,
 ) {
+  set_time_limit(120s)
   var rng = random.new(seed), burst_start = 100
   (_, suggestion) = pass_over(rate, time => {
     if time == burst_start + burst { burst_start += rng.between(100, 500) }
