@@ -3,7 +3,11 @@
 ## Open questions
 - **Does the radio link keep packet boundaries?** We assume so. The sender is given any bytes, but the receiver is given one packet in each call.
 - **Can someone hostile transmit on the link?** We assume not. The checksum catches damage and mix-ups, but anyone can forge it, and one forged packet can end a stream or move it far ahead.
-- **What should the suggested repair rate aim for?** The spec doesn't say. We aim to lose no more than about one packet in a thousand on a similar pass. Outages are left out of the measurement, since repairs can't bridge them. An outage is more data packets lost in a row than both the span and 32.
+- **Can a sender restart in the middle of a pass?** We assume that it then takes a new stream id. If it reuses the id, the receiver joins the two streams' bytes, and may report no gap. The alternative is a random session number in each packet, which changes the format.
+- **What should the suggested repair rate aim for?** The spec doesn't say. We aim to lose no more than about one packet in a thousand on a similar pass. On a link that loses 40% or more, it can be one in a hundred. A wider margin would cost throughput.
+- **Should outages raise the suggested rate?** They don't. An outage is more data packets lost in a row than both the span and 32, and it's left out of the measurement. So at a span of 64, a link that fades for 70 packets at a time can be suggested 4 on every pass, and lose every fade, though a rate of 109 would repair them all. Counting outages would mend that, but one long outage would then halve the next pass's throughput for nothing. A wider span mends it too.
+- **Does the radio lose large packets more often than small ones?** We assume that repairs are lost as often as data packets. A repair is 17 bytes and its mask larger than the largest packet that it selects, so with tiny payloads or many flushes on such a link, the suggestion can be far too low. To measure that, the receiver would have to be told how many repairs were sent.
+- **Should a stream that's shorter than the span end with fewer repairs?** It gets a whole span's worth, so at a span of 65,535 and a rate of 25, one byte is followed by 16,384 repairs. Fewer would free the link sooner, but protect the end less.
 
 ## Rules that must always hold
 1. Every byte that I'm given is the byte that was sent at that place in the stream.
@@ -11,7 +15,7 @@
 3. If the packets in the receiver's window determine a lost packet, I get it, as soon as the packets before it are delivered or given up on.
 4. Nothing goes missing silently. What can't be rebuilt is reported as a gap, and the stream goes on after it.
 5. Nothing that comes over the radio can crash my program, and a packet that's refused changes nothing.
-6. The suggested repair rate is never too low to make up for the loss that was measured, unless it's already the highest rate.
+6. The suggested repair rate is never too low to make up for the loss that was measured, if repairs are lost as often as data, unless it's already the highest rate.
 
 ## Other rules
 - The window is the latest `window` data packets, up to the newest that any accepted packet has mentioned. A packet moves the window before it's used for solving.

@@ -89,8 +89,8 @@ pub fn LossMeter.record_arrival(edit self, repairs: RepairCount = 0) {
 pub fn LossMeter.end_run(edit self) {
   claim @tally() == (old self).tally().closed()
 
-  // An outage is left out. No repair that's sent after it reaches back to its start, so a higher
-  // rate would only waste the next pass.
+  // An outage is left out. No repair that's sent after it reaches back to its start, and a rate
+  // that stretched the span over it could waste most of the next pass.
   if @run > max(@span, short_run) { @run = 0 }
 
   losses = @run
