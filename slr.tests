@@ -237,17 +237,28 @@ test "what's pushed comes out, even if every fifth packet is lost" (writes: [Wri
   expect received == bytes_of(writes) and all.last() == :end
 }
 
-// Sends 5,000 data packets over a link that asks `is_lost` about each packet's place in the pass.
-// Returns how many data packets were gaps, and the suggested rate.
-fn pass_over(repair_rate: Int, is_lost: fn(Int) -> Bool) -> (Int, Int?) {
-  var receiver = new_receiver(128, span: 64)
-  for time, packet in packets_of(List.filled(5000, u8(1)), 1, span: 64, repair_rate) {
+// Sends data packets of 8 bytes over a link that asks `is_lost` about each packet's place in the
+// pass. Returns the receiver, with all of its events still to be read.
+fn receiver_after(
+  span: Int,
+  repair_rate: Int,
+  packet_count: Size,
+  is_lost: fn(Int) -> Bool,
+) -> Receiver {
+  var receiver = new_receiver(2 * span, span)
+  for time, packet in packets_of(List.filled(8 * packet_count, u8(1)), 8, span, repair_rate) {
     if not is_lost(time) {
       receiver.push(packet) catch :ended {}
     }
   }
 
   receiver.finish()
+  receiver
+}
+
+// The same at a span of 64. Returns how many data packets were gaps, and the suggested rate.
+fn pass_over(repair_rate: Int, is_lost: fn(Int) -> Bool, packet_count: Size = 5000) -> (Int, Int?) {
+  var receiver = receiver_after(span: 64, repair_rate, packet_count, is_lost)
   lost = events(edit receiver).sum(event => if event is :gap(gap) { gap.packet_count } else { 0 })
   (lost, receiver.suggested_repair_rate())
 }
@@ -273,6 +284,46 @@ test "a pass that had repairs to spare suggests enough for the next" {
   (lost_before, suggestion) = pass_over(100, time => time % 500 >= 480)
   expect lost_before == 0
   expect pass_over(try suggestion, time => time % 500 >= 480).0 <= 5
+}
+
+test "a link that fades for longer than the span is carried, pass after pass" {
+  set_time_limit(120s)
+  (fade, period, first_rate) = each((100, 1000, 25), (70, 1400, 4))
+  var rate = first_rate
+  for pass in 0..5 {
+    (lost, suggestion) =
+      pass_over(rate, time => time % period >= period - fade, packet_count: 30_000)
+    if pass > 0 { expect lost <= 30 }
+    rate = try suggestion
+    expect rate <= 150
+  }
+}
+
+// A pass with no repairs, which loses just one run of its data packets.
+fn receiver_after_run(span: Int, run: Int) -> Receiver {
+  receiver_after(span, repair_rate: 0, packet_count: 5000, time => 1000 <= time < 1000 + run)
+}
+
+test "a run of up to the span or 32 raises the suggestion" {
+  (span, run, rate) = each((64, 64, 97), (8, 32, 126))
+  expect receiver_after_run(span, run).suggested_repair_rate() == rate
+}
+
+test "a run of up to twice the span raises the suggestion" {
+  (span, run, lowest_rate) = each((64, 65, 97), (64, 128, 97), (20, 40, 111))
+  expect (try receiver_after_run(span, run).suggested_repair_rate()) >= lowest_rate
+}
+
+test "a longer run is an outage, and gets the suggestion of a clean pass" {
+  (span, run, rate) = each((64, 129, 4), (64, 2000, 4), (20, 41, 10), (8, 33, 25))
+  expect receiver_after_run(span, run).suggested_repair_rate() == rate
+}
+
+test "a run is one gap, whether or not it's an outage" {
+  (run, size) = each((128, 1024), (129, 1032))
+  var receiver = receiver_after_run(span: 64, run)
+  expect events(edit receiver).filter(event => event is :gap(_))
+    == [:gap(Gap { offset: 8000, size, first_packet: 1000, packet_count: run })]
 }
 
 // README.md asks for a span that's several times the longest burst.
