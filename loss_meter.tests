@@ -35,8 +35,9 @@ test "a burst is given up on if it's a thousandth of the pass" {
 }
 
 test "an outage doesn't raise the rate" {
-  expect rate_for(100, [(0, 500), (each(101, 4_000_000_000), 500)]) == 2
+  expect rate_for(100, [(0, 500), (each(201, 4_000_000_000), 500)]) == 2
   expect rate_for(100, [(0, 500), (100, 500)]) == 112
+  expect rate_for(100, [(0, 500), (200, 500)]) == 123
 }
 
 test "a short pass is judged by its share of losses" { expect rate_for(100, [(2, 2)]) == 104 }
@@ -66,7 +67,7 @@ test "a burst counts the repairs that it took, up to a whole span" {
 
 test "the repairs that an outage took aren't counted" {
   var meter = LossMeter(100)
-  for (losses, nearby) in [(0, 2), (101, 0), (10, 2)] {
+  for (losses, nearby) in [(0, 2), (201, 0), (10, 2)] {
     meter.record_losses(losses, nearby)
     for _ in 0..300 { meter.record_arrival(2) }
   }
@@ -78,7 +79,7 @@ test "the repairs that an outage took aren't counted" {
 fn plain_rate(span: Int, runs: [(Size, Size)]) -> Int? {
   var is_lost = List<Bool>()
   for (losses, arrivals) in runs {
-    if losses <= span or losses <= 32 { is_lost.grow_by(losses, true) }
+    if losses <= 2 * span or losses <= 32 { is_lost.grow_by(losses, true) }
     is_lost.grow_by(arrivals, false)
   }
 
@@ -104,15 +105,15 @@ test "the suggestion is the plain account's" (seed: Int) {
   var rng = random.new(seed), runs = List<(Size, Size)>()
   span = each(1, 8, 35, 64)
   for _ in 0..rng.below(40) {
-    losses = rng.below(if rng.chance(0.8) { 4 } else { 70 })
+    losses = rng.below(if rng.chance(0.8) { 4 } else { 70 + span })
     runs.push((losses, 1 + rng.below(if rng.chance(0.8) { span } else { 1000 })))
   }
 
   expect rate_for(span, runs) == plain_rate(span, runs)
 }
 
-test "an outage is a run that's longer than both the span and 32" {
-  (span, longest) = each((8, 32), (32, 32), (33, 33))
+test "an outage is a run that's longer than both twice the span and 32" {
+  (span, longest) = each((8, 32), (16, 32), (17, 34), (32, 64), (33, 66), (65_535, 131_070))
   clean = rate_for(span, [(0, 500)])
   expect rate_for(span, [(longest, 500)]) != clean
   expect rate_for(span, [(longest + 1, 500)]) == clean

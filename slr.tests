@@ -319,6 +319,33 @@ test "a longer run is an outage, and gets the suggestion of a clean pass" {
   expect receiver_after_run(span, run).suggested_repair_rate() == rate
 }
 
+type RunSpan = Int where 1 <= it <= 100
+type Run = Int where 1 <= it <= 300
+
+test "a run passes for a clean link only if it's an outage, wherever it falls" (
+  span: RunSpan,
+  drawn: Run,
+) {
+  longest = max(2 * span, 32)
+  run = each(drawn, longest, longest + 1)
+  var sender = new_sender(1, span, repair_rate: 0)
+  sender.push(List.filled(run + 20, u8(1)))
+
+  first_lost = each(0, 10, 20)
+  var receiver = new_receiver(span * each(1, 4), span), clean = new_receiver(span, span)
+  for number, packet in drain(edit sender) {
+    clean.push(packet)
+    if not first_lost <= number < first_lost + run { receiver.push(packet) }
+  }
+
+  // Only a repair can tell the receiver of a run that ends the pass.
+  receiver.push(try sender.extra_repair())
+  receiver.finish()
+  clean.finish()
+  rise = (try receiver.suggested_repair_rate()) - (try clean.suggested_repair_rate())
+  expect rise.sign() == if run <= longest { 1 } else { 0 }
+}
+
 test "a run is one gap, whether or not it's an outage" {
   (run, size) = each((128, 1024), (129, 1032))
   var receiver = receiver_after_run(span: 64, run)
@@ -343,6 +370,14 @@ test "whatever a pass's rate, it suggests a repair in each span for each packet 
   })
 
   expect (try suggestion) * 64 >= 100 * burst
+}
+
+// Nearer to twice the span, too few repairs reach back to a fade's start. NOTES.md has the figures.
+test "whatever a pass's rate, its suggestion carries fades of up to one and a half spans" {
+  set_time_limit(120s)
+  fade = each(65, 72, 80, 88, 96)
+  (_, suggestion) = pass_over(each(0, 4, 25, 100, 1000), time => time % 1100 < fade)
+  expect pass_over(try suggestion, time => time % 1100 < fade).0 <= 5
 }
 
 test "repairs don't raise the suggestion if packets are lost independently" {

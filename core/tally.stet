@@ -11,7 +11,7 @@ pub spec fn Tally.with_arrival(self) -> Tally { Tally { ..@closed(), arrived: @a
 
 // Every loss counts, unless it's part of an outage.
 pub spec fn Tally.closed(self) -> Tally {
-  is_outage = @run > @span and @run > 32
+  is_outage = @run > 2 * @span and @run > 32
   Tally { ..self, lost: if is_outage { @lost } else { @lost + @run }, run: 0 }
 }
 
