@@ -89,9 +89,9 @@ pub fn LossMeter.record_arrival(edit self, repairs: RepairCount = 0) {
 pub fn LossMeter.end_run(edit self) {
   claim @tally() == (old self).tally().closed()
 
-  // An outage is left out. No repair that's sent after it reaches back to its start, and a rate
-  // that stretched the span over it could waste most of the next pass.
-  if @run > max(@span, short_run) { @run = 0 }
+  // An outage is left out, since a rate that allowed for it could waste most of the next pass. A
+  // run that's only longer than the span can be mended, as more repairs leave less data in a fade.
+  if @run > max(2 * @span, short_run) { @run = 0 }
 
   losses = @run
   repairs = replace(edit @repairs_since_arrival, 0)
