@@ -5,7 +5,7 @@
 - **Can someone hostile transmit on the link?** We assume not. The checksum catches damage and mix-ups, but anyone can forge it, and one forged packet can end a stream or move it far ahead.
 - **Can a sender restart in the middle of a pass?** We assume that it then takes a new stream id. If it reuses the id, the receiver joins the two streams' bytes, and may report no gap. The alternative is a random session number in each packet, which changes the format.
 - **What should the suggested repair rate aim for?** The spec doesn't say. We aim to lose no more than about one packet in a thousand on a similar pass. On a link that loses 40% or more, it can be one in a hundred. A wider margin would cost throughput.
-- **Should outages raise the suggested rate?** They don't. An outage is more data packets lost in a row than both the span and 32, and it's left out of the measurement. So at a span of 64, a link that fades for 70 packets at a time can be suggested 4 on every pass, and lose every fade, though a rate of 109 would repair them all. Counting outages would mend that, but one long outage would then halve the next pass's throughput for nothing. A wider span mends it too.
+- **Should a fade of nearly twice the span, or more, get a higher rate?** The allowance for a burst stops at one span, so such a fade can be measured and still not be carried. At a span of 64, a link that loses 128 of every 5,000 packets, counting repairs, is suggested 106 on every pass and loses about 0.5%. One that loses 150 of every 1,000 is suggested 122 and loses 2%, though 200 loses nothing. The pass at 200 has no run longer than the span, and suggests 122 too, so a mend would change suggestions that were to stay as they are. A wider span carries both links.
 - **Does the radio lose large packets more often than small ones?** We assume that repairs are lost as often as data packets. A repair is 17 bytes and its mask larger than the largest packet that it selects, so with tiny payloads or many flushes on such a link, the suggestion can be far too low. To measure that, the receiver would have to be told how many repairs were sent.
 - **Should a stream that's shorter than the span end with fewer repairs?** It gets a whole span's worth, so at a span of 65,535 and a rate of 25, one byte is followed by 16,384 repairs. Fewer would free the link sooner, but protect the end less.
 
@@ -16,6 +16,7 @@
 4. Nothing goes missing silently. What can't be rebuilt is reported as a gap, and the stream goes on after it.
 5. Nothing that comes over the radio can crash my program, and a packet that's refused changes nothing.
 6. The suggested repair rate is never too low to make up for the loss that was measured, if repairs are lost as often as data, unless it's already the highest rate.
+7. Every lost data packet is measured unless it was in an outage, which is more data packets lost in a row than both twice the span and 32. Any shorter run counts, wherever it falls in the pass.
 
 ## Other rules
 - The window is the latest `window` data packets, up to the newest that any accepted packet has mentioned. A packet moves the window before it's used for solving.
@@ -26,5 +27,6 @@
 - The end of a stream is followed by a whole span's worth of repairs.
 - A rebuilt packet that fails its checksum is part of a gap. That can happen if two senders use one stream id, and the receiver can't tell their intact packets apart.
 - A stream has at most 2^32 data packets. A push that would need more is refused whole.
+- A pass is measured up to the newest data packet that any accepted packet has mentioned, since the receiver can't know that later ones were sent.
 - The suggested rate sizes a burst by the repairs that it took as well as the data, up to one span in all. So on a bursty link it errs high after a pass with far more repairs than it needed, and comes down after the next.
 - Rebuilt packets count as lost for the suggested rate, and ones that arrive late but within the window don't. Even a clean pass is suggested two repairs for each span, and there's no suggestion if no data packet arrived.

@@ -36,10 +36,14 @@ Use each handle from one thread at a time.
 | Setting | End | What to choose |
 |-|-|-|
 | `stream` | both | A new 32-bit id for each pass, and whenever the sender restarts. |
-| `span` | both | How many recent packets a repair draws on, up to 65,535. Make it several times the longest burst of loss. 64 is a good start. |
+| `span` | both | How many recent packets a repair draws on, up to 65,535. Make it several times the longest fade. 64 is a good start. The suggested rate says nothing about a fade that takes more data packets in a row than both twice the span and 32. See below. |
 | `window` | receiver | How many packets are kept for solving, from `span` to 65,535. Twice the span is good. |
 | `packet_size` | sender | The link's largest packet, up to 65,535. At a span of 64, a payload is 46 bytes less. |
 | `repair_rate` | sender | Repairs for every 100 data packets, up to 1,000. Below `100 / span`, some packets are in no repair. |
+
+**Choosing a span for a link that fades.** More data packets lost in a row than both twice the span and 32 is an *outage*. The suggestion leaves outages out, so a link whose fades are that long gets the rate of a clean one. A gap's `packet_count` shows how long they are, so widen the span to several times that.
+
+A wider span mends a long fade with far fewer repairs than a higher rate does. A link that loses 100 packets in a row of every 1,000, counting repairs, is carried by a rate of 115 at a span of 64, by 40 at 256, and by 20 at 512. Widen it too if gaps keep coming at a suggested rate of over 100: a fade of nearly twice the span or more, counting repairs, may be only partly mended even though it's measured.
 
 At a span of 64, with 1,200-byte packets, a rate of 30 and 5% loss, both ends together handle about 1 GB a second on one core, in 400 KB. A repair's cost grows with the span: at 65,535, with a rate of 7 and 100-byte payloads, that's about 1 MB a second. If more is lost than can be repaired, it grows with the window too: at 65,535, with a span of 64, that's about 25 MB a second. The packet format is at the top of [core/wire.stet](core/wire.stet).
 
@@ -53,7 +57,7 @@ Whatever the settings are, and whatever comes over the link:
 - **Repairs go out at the chosen rate,** with a span's worth after the end, and no data goes ahead of one that's due. Each stays within the latest span, and has the newest packet and all those in the span since the last repair.
 - **No packet is larger than `packet_size`, and each reads back as it was written,** with or without padding.
 - **No byte position comes twice or out of order, and none is skipped without a gap.** Each chunk or gap begins where the one before it ended, starting from 0. After `finish`, the events don't run out before an `end`, and nothing follows that.
-- **At the suggested rate, more repairs would arrive than data packets were lost,** if repairs are lost as often as data packets were, and unless it's already the highest rate. Every data packet that left the window without arriving counts as lost, unless it was in an outage. When the stream is over, that includes the last window, up to the newest packet that the receiver heard of.
+- **At the suggested rate, more repairs would arrive than data packets were lost,** if repairs are lost as often as data packets were, and unless it's already the highest rate. Every data packet that left the window without arriving counts as lost, unless it was in a run longer than both twice the span and 32. When the stream is over, that includes the last window, up to the newest packet that the receiver heard of.
 
 If every packet that the receiver accepts is one that a single sender wrote, then however they're lost, repeated or reordered:
 - **Every byte that's delivered is the byte that was pushed at that place.** [proved.stet](proved.stet) proves that of a whole pass, through both ends' calls.

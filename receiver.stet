@@ -183,6 +183,7 @@ export fn Receiver.finish(edit self) {
 
 // Returns a repair rate for a next pass with the same span and a similar link, or none if there's
 // nothing to judge by. It only counts the latest window's packets once the stream is over.
+// It leaves out any run of lost data packets that's longer than both twice the span and 32.
 export fn Receiver.suggested_repair_rate(self) -> RepairRate? {
   claim terminates
   claim (result is none) == (@state.measured_loss().arrived == 0)
