@@ -1,13 +1,8 @@
 # Notes
 
 ## Open questions
-- **Does the radio link keep packet boundaries?** We assume so. The sender is given any bytes, but the receiver is given one packet in each call.
-- **Can someone hostile transmit on the link?** We assume not. The checksum catches damage and mix-ups, but anyone can forge it, and one forged packet can end a stream or move it far ahead.
-- **Can a sender restart in the middle of a pass?** We assume that it then takes a new stream id. If it reuses the id, the receiver joins the two streams' bytes, and may report no gap. The alternative is a random session number in each packet, which changes the format.
-- **What should the suggested repair rate aim for?** The spec doesn't say. We aim to lose no more than about one packet in a thousand on a similar pass. On a link that loses 40% or more, it can be one in a hundred. A wider margin would cost throughput.
 - **Should a fade of nearly twice the span, or more, get a higher rate?** The allowance for a burst stops at one span, so such a fade can be measured and still not be carried. At a span of 64, a link that loses 128 of every 5,000 packets, counting repairs, is suggested 106 on every pass and loses about 0.5%. One that loses 150 of every 1,000 is suggested 122 and loses 2%, though 200 loses nothing. The pass at 200 has no run longer than the span, and suggests 122 too, so a mend would change suggestions that were to stay as they are. A wider span carries both links.
-- **Does the radio lose large packets more often than small ones?** We assume that repairs are lost as often as data packets. A repair is 17 bytes and its mask larger than the largest packet that it selects, so with tiny payloads or many flushes on such a link, the suggestion can be far too low. To measure that, the receiver would have to be told how many repairs were sent.
-- **Should a stream that's shorter than the span end with fewer repairs?** It gets a whole span's worth, so at a span of 65,535 and a rate of 25, one byte is followed by 16,384 repairs. Fewer would free the link sooner, but protect the end less.
+- **Should rare short fades get a wider margin?** The suggestion spends all of its one packet in 1,000 on the worst bursts, and a burst that's short of repairs can lose more than that. At a span of 64, a link that loses 20 of every 5,000 packets is suggested about 26, and loses up to two in 1,000.
 
 ## Rules that must always hold
 1. Every byte that I'm given is the byte that was sent at that place in the stream.
@@ -19,12 +14,12 @@
 7. Every lost data packet is measured unless it was in an outage, which is more data packets lost in a row than both twice the span and 32. Any shorter run counts, wherever it falls in the pass.
 
 ## Other rules
+What the link and the caller have to do, and what the suggestion aims for, are under Limits in [README.md](README.md).
 - The window is the latest `window` data packets, up to the newest that any accepted packet has mentioned. A packet moves the window before it's used for solving.
 - A packet that mentions one older than the window is refused as too late. A repeat within the window is accepted, and delivers nothing more.
 - Neighboring lost packets are one gap. It's reported once the packet after it is known, which gives its exact size in bytes, or else at `finish`.
 - A stream ends with an empty data packet. If that's never recovered, the last gap has no size, even if no bytes were lost.
 - A repair selects the newest packet, every packet in the span since the last repair, and a random half of the rest of the span. So no rate guarantees recovery: now and then, every repair has both of two lost packets or neither.
-- The end of a stream is followed by a whole span's worth of repairs.
 - A rebuilt packet that fails its checksum is part of a gap. That can happen if two senders use one stream id, and the receiver can't tell their intact packets apart.
 - A stream has at most 2^32 data packets. A push that would need more is refused whole.
 - A pass is measured up to the newest data packet that any accepted packet has mentioned, since the receiver can't know that later ones were sent.

@@ -47,6 +47,14 @@ A wider span mends a long fade with far fewer repairs than a higher rate does. A
 
 At a span of 64, with 1,200-byte packets, a rate of 30 and 5% loss, both ends together handle about 1 GB a second on one core, in 400 KB. A repair's cost grows with the span: at 65,535, with a rate of 7 and 100-byte payloads, that's about 1 MB a second. If more is lost than can be repaired, it grows with the window too: at 65,535, with a span of 64, that's about 25 MB a second. The packet format is at the top of [core/wire.stet](core/wire.stet).
 
+## Limits
+- **The link has to keep packet boundaries.** Give the receiver one packet in each call.
+- **Nobody hostile may transmit on it.** The 32-bit checksum catches damage, but anyone can forge it, and one forged packet can end a stream or move it far ahead.
+- **A sender that restarts must take a new stream id,** and the far end needs a new receiver for it. If it reuses the id, the receiver takes the two streams for one. It drops the new packets whose numbers it has already passed, and joins the rest to the old stream's bytes, perhaps with no gap to show it. If the old stream has ended, it refuses them all.
+- **The suggested rate aims to lose one packet in 1,000** on a similar pass. On a link that loses 40% or more, it can be one in 100.
+- **The radio has to lose large and small packets equally often.** Repairs are larger than data packets, so if they were lost more often, the suggestion could be far too low.
+- **Even a short stream ends with a span's worth of repairs,** which is 16,384 at a span of 65,535 and a rate of 25. You may stop transmitting them early, which only protects the last packets less. If you `flush` and take every packet before `finish`, the next packet marks the end, and the rest are those repairs.
+
 ## What's proved
 These are claims on the calls that C makes, in [sender.stet](sender.stet) and [receiver.stet](receiver.stet). They're proved of the Stet source, so they trust the compiler and its runtime.
 
@@ -76,7 +84,7 @@ slr.h lists each `every method` claim under "not proved". That label is wrong: t
 ## What's only tested
 - That the checksum catches damage, and what's delivered if two senders share an id or packets are forged.
 - Which of the span's older packets a repair selects, which is random. So nothing is proved about how much loss a rate will repair.
-- The suggested rate's allowance for bursts, that it isn't needlessly high, and that it carries a similar pass. [NOTES.md](NOTES.md) has the links on which it doesn't.
+- The suggested rate's allowance for bursts, that it isn't needlessly high, and that it carries a similar pass. [NOTES.md](NOTES.md) has some links on which it doesn't.
 - The `packet_count` of a gap with no size.
 - The C callers, and that memory doesn't grow with the length of a pass.
 

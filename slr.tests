@@ -237,6 +237,33 @@ test "what's pushed comes out, even if every fifth packet is lost" (writes: [Wri
   expect received == bytes_of(writes) and all.last() == :end
 }
 
+test "a sender that restarts with the same stream id is joined to the old stream, with no gap" {
+  var receiver = new_receiver(2), received = List<u8>()
+  for packet in packets_of("abcd", 1, span: 1, repair_rate: 0)[..3] { receiver.push(packet) }
+  restarted = packets_of("UVWXYZ", 1, span: 1, repair_rate: 0)
+  expect receiver.push(restarted[0]) fails :too_late
+  for packet in restarted[1..] { receiver.push(packet) }
+
+  for event in events(edit receiver) {
+    expect event is not :gap(_)
+    if event is :chunk(chunk) { received.extend(chunk.bytes) }
+  }
+
+  expect received == "abcXYZ"
+}
+
+test "a caller may stop transmitting the repairs that follow the end" {
+  var sender = new_sender(5, span: 64, repair_rate: 25), receiver = new_receiver(128, span: 64)
+  sender.push("abc")
+  sender.flush()
+  for packet in drain(edit sender) { receiver.push(packet) }
+  sender.finish()
+  receiver.push(try sender.next_packet())
+
+  expect events(edit receiver) == [:chunk(Chunk { offset: 0, bytes: ['a', 'b', 'c'] }), :end]
+  expect drain(edit sender).size == 16
+}
+
 // Sends data packets of 8 bytes over a link that asks `is_lost` about each packet's place in the
 // pass. Returns the receiver, with all of its events still to be read.
 fn receiver_after(
