@@ -52,6 +52,8 @@ At a span of 64, with 1,200-byte packets, a rate of 30 and 5% loss, both ends to
 - **Nobody hostile may transmit on it.** The 32-bit checksum catches damage, but anyone can forge it, and one forged packet can end a stream or move it far ahead.
 - **A sender that restarts must take a new stream id,** and the far end needs a new receiver for it. If it reuses the id, the receiver takes the two streams for one. It drops the new packets whose numbers it has already passed, and joins the rest to the old stream's bytes, perhaps with no gap to show it. If the old stream has ended, it refuses them all.
 - **The suggested rate aims to lose one packet in 1,000** on a similar pass. On a link that loses 40% or more, it can be one in 100.
+- **A fade of nearly twice the span or more, counting repairs, can be measured and still not be carried,** since the allowance for a burst stops at one span. At a span of 64, a link that loses 128 of every 5,000 packets is suggested 106 on every pass, and loses about 0.5%. One that loses 150 of every 1,000 is suggested 122 and loses 2%, though 200 loses nothing. A wider span carries both.
+- **Rare short fades can miss the aim a little.** At a span of 64, a link that loses 20 of every 5,000 packets is suggested about 26, and loses up to two in 1,000.
 - **The radio has to lose large and small packets equally often.** Repairs are larger than data packets, so if they were lost more often, the suggestion could be far too low.
 - **Even a short stream ends with a span's worth of repairs,** which is 16,384 at a span of 65,535 and a rate of 25. You may stop transmitting them early, which only protects the last packets less. If you `flush` and take every packet before `finish`, the next packet marks the end, and the rest are those repairs.
 
@@ -84,7 +86,7 @@ slr.h lists each `every method` claim under "not proved". That label is wrong: t
 ## What's only tested
 - That the checksum catches damage, and what's delivered if two senders share an id or packets are forged.
 - Which of the span's older packets a repair selects, which is random. So nothing is proved about how much loss a rate will repair.
-- The suggested rate's allowance for bursts, that it isn't needlessly high, and that it carries a similar pass. [NOTES.md](NOTES.md) has some links on which it doesn't.
+- The suggested rate's allowance for bursts, that it isn't needlessly high, and that it carries a similar pass. [Limits](#limits) has some links on which it doesn't.
 - The `packet_count` of a gap with no size.
 - The C callers, and that memory doesn't grow with the length of a pass.
 

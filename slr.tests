@@ -399,7 +399,7 @@ test "whatever a pass's rate, it suggests a repair in each span for each packet 
   expect (try suggestion) * 64 >= 100 * burst
 }
 
-// Nearer to twice the span, too few repairs reach back to a fade's start. NOTES.md has the figures.
+// Nearer to twice the span, too few repairs reach back to a fade's start. README.md has figures.
 test "whatever a pass's rate, its suggestion carries fades of up to one and a half spans" {
   set_time_limit(120s)
   fade = each(65, 72, 80, 88, 96)
