@@ -1,0 +1,78 @@
+// A set of a recording's byte offsets, kept as ranges.
+
+// No offset in a packet is this high, so a range that ends here is open-ended.
+pub const no_end = 1 << 48
+
+pub type Position = Int where 0 <= it <= no_end
+
+// The offsets in `start..end`.
+pub data Stretch { start: Position, end: Position } where start < end
+
+pub type ByteSet { pub readonly ranges: List<Stretch> = [] }
+  // The ranges are in order, and never touch.
+  claim every later in 0..@ranges.size {
+    every earlier in 0..later { @ranges[earlier].end < @ranges[later].start }
+  }
+
+pub spec fn ByteSet.has(self, offset: Int) -> Bool {
+  opaque
+  any range in @ranges { range.start <= offset < range.end }
+}
+
+pub fn ByteSet.new() -> ByteSet {
+  claim every offset: Int { not result.has(offset) }
+
+  ByteSet {}
+}
+
+pub fn ByteSet.everything() -> ByteSet {
+  claim every offset: Int { result.has(offset) == (0 <= offset < no_end) }
+
+  ByteSet { ranges: [Stretch { start: 0, end: no_end }] }
+}
+
+// Adds a range after all the others.
+pub fn ByteSet.push(edit self, range: Stretch) {
+  proved require every offset: Int {
+    if @has(offset) { offset + 1 < range.start }
+  }
+
+  claim @ranges == old @ranges + [range]
+  claim every offset: Int {
+    @has(offset) == ((old self).has(offset) or range.start <= offset < range.end)
+  }
+
+  prove every earlier in @ranges { @has(earlier.end - 1) }
+  @ranges.push(range)
+}
+
+// Adds the offsets that `other` has in `from..to`, after all the others.
+pub fn ByteSet.push_part_of(edit self, other: ByteSet, from: Position, to: Position) {
+  proved require every offset: Int {
+    if @has(offset) { offset + 1 < from }
+  }
+
+  claim every offset: Int {
+    @has(offset) == ((old self).has(offset) or (from <= offset < to and other.has(offset)))
+  }
+
+  var at = from
+  while other.first_in(at, to) is some(range) {
+    @push(range)
+    at = range.end
+  }
+}
+
+// Returns the first unbroken stretch that the set has in `from..to`.
+pub fn ByteSet.first_in(self, from: Position, to: Position) -> Stretch? {
+  claim every offset in from..(result?.start else to) { not @has(offset) }
+  claim if result is some(found) {
+    from <= found.start
+      and every offset in found.start..found.end { @has(offset) }
+      and (found.end == to or (found.end < to and not @has(found.end)))
+  }
+
+  range = try @ranges.get(@ranges.partition_point(range => range.end <= from))
+  (start, end) = (max(range.start, from), min(range.end, to))
+  if start < end { Stretch { start, end } } else { none }
+}
