@@ -10,6 +10,7 @@ import ./output
 import ./receiver
 import ./sender
 import ./settings
+import ./want_list
 
 pub type RepairRate = settings.RepairRate
 
@@ -25,3 +26,7 @@ pub type Refusal = receiver.Refusal
 pub type Event = output.Event
 pub type Chunk = output.Chunk
 pub type Gap = output.Gap
+
+pub type ListContents = want_list.ListContents
+pub type WantedRange = want_list.WantedRange
+pub type ListError = want_list.ListError

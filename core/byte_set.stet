@@ -8,6 +8,11 @@ pub type Position = Int where 0 <= it <= no_end
 // The offsets in `start..end`.
 pub data Stretch { start: Position, end: Position } where start < end
 
+// Returns none if it's open-ended.
+pub fn Stretch.size(self) -> Size? {
+  if @end == no_end { none } else { @end - @start }
+}
+
 pub type ByteSet { pub readonly ranges: List<Stretch> = [] }
   // The ranges are in order, and never touch.
   claim every later in 0..@ranges.size {

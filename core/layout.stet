@@ -5,11 +5,17 @@ import xxh
 import ./packet_set { PacketNumber }
 import ./xor { byte_at }
 
-spec fn u16_at(bytes: [u8], at: Int) -> Int {
+pub spec fn u16_at(bytes: [u8], at: Int) -> Int {
   0x100 * Int(byte_at(bytes, at)) + Int(byte_at(bytes, at + 1))
 }
 
-spec fn u32_at(bytes: [u8], at: Int) -> Int { 0x1_0000 * u16_at(bytes, at) + u16_at(bytes, at + 2) }
+pub spec fn u32_at(bytes: [u8], at: Int) -> Int {
+  0x1_0000 * u16_at(bytes, at) + u16_at(bytes, at + 2)
+}
+
+pub spec fn u48_at(bytes: [u8], at: Int) -> Int {
+  0x1_0000_0000 * u16_at(bytes, at) + u32_at(bytes, at + 2)
+}
 
 pub spec fn size_of(packet: [u8]) -> Int { u16_at(packet, 4) }
 
@@ -33,9 +39,7 @@ pub spec fn hash(bytes: [u8]) -> u32 {
 
 pub spec fn is_data(packet: [u8]) -> Bool { kind_of(packet) == 1 and packet.size >= 21 }
 
-pub spec fn offset_of(packet: [u8]) -> Int {
-  0x1_0000_0000 * u16_at(packet, 15) + u32_at(packet, 17)
-}
+pub spec fn offset_of(packet: [u8]) -> Int { u48_at(packet, 15) }
 
 pub spec fn payload_of(packet: [u8]) -> [u8] { packet[min(21, packet.size)..] }
 

@@ -107,8 +107,7 @@ pub fn encode_data(stream: u32, data: Data) -> List<u8> {
   claim layout.is_data(result) and data.is_in(result)
 
   var packet = begin(data_header_size + data.payload.size, data_kind, stream, data.number)
-  packet.put_be16(u16(data.offset >> 32))
-  packet.put_be32(u32.wrap(data.offset))
+  put_be48(edit packet, data.offset)
   packet.extend(data.payload)
   seal(edit packet)
   packet
@@ -193,8 +192,7 @@ fn decode_data(packet: [u8], number: PacketNumber) -> Data? {
   claim if result is some(data) { data.is_in(packet) }
 
   if packet.size < data_header_size { return none }
-  offset = (Int(packet.load_be16(header_size)) << 32) + packet.load_be32(header_size + 2)
-  Data { number, offset, payload: packet[data_header_size..] }
+  Data { number, offset: load_be48(packet, header_size), payload: packet[data_header_size..] }
 }
 
 fn decode_repair(packet: [u8], first: PacketNumber) -> Repair? {
@@ -275,11 +273,23 @@ fn seal(edit packet: List<u8>) {
   packet.store_be32(0, checksum(packet))
 }
 
-fn checksum(packet: [u8]) -> u32 {
+pub fn checksum(packet: [u8]) -> u32 {
   require packet.size >= header_size
   claim result == layout.hash(packet[4..])
 
   u32.wrap(xxh.xxh64(packet[size_at..], 0))
+}
+
+pub fn put_be48(edit bytes: List<u8>, number: Offset) {
+  bytes.put_be16(u16(number >> 32))
+  bytes.put_be32(u32.wrap(number))
+}
+
+pub fn load_be48(bytes: [u8], at: Size) -> Offset {
+  require at + 6 <= bytes.size
+  claim result == layout.u48_at(bytes, at)
+
+  (Int(bytes.load_be16(at)) << 32) + bytes.load_be32(at + 2)
 }
 
 // A packet reads back as it was written, whatever padding follows it.
