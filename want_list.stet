@@ -50,6 +50,8 @@ pub type ListError =
   | damaged
   // It's intact, but isn't a list that this library writes.
   | malformed
+  // It was to be shortened to fewer than one range.
+  | too_few_ranges
 
 // `limit` is the recording's length, or `no_end` until that's known.
 pub data WantList { recording: u32, limit: Position, rate: RepairRate?, wanted: ByteSet }
@@ -115,6 +117,31 @@ export fn read_list(list: [u8]) -> ListContents fails ListError {
 
 spec fn reaches(offset: Int, size: Size?, end: Int) -> Bool {
   if size is some(bytes) { offset + bytes == end < 1 << 48 } else { end == 1 << 48 }
+}
+
+// Returns a list of at most `max_ranges` ranges, for a small return link. Neighboring ranges are
+// joined across the shortest stretches between them, earliest first. Keep the full list for your
+// next receiver, or you'll be handed the bytes in those stretches again.
+export fn shorten_list(list: [u8], max_ranges: Int) -> List<u8> fails ListError {
+  claim terminates
+  claim succeeds == (is_list(list) and max_ranges >= 1)
+  claim if fails reason { (reason == :too_few_ranges) == is_list(list) }
+  claim if succeeds {
+    is_list(result)
+      and count_of(result) == min(max_ranges, count_of(list))
+      and recording_of(result) == recording_of(list)
+      and limit_of(result) == limit_of(list)
+      and rate_of(result) == rate_of(list)
+  }
+
+  // No byte is dropped.
+  claim every offset: Int {
+    if succeeds and lists(list, offset) { lists(result, offset) }
+  }
+
+  full = decode(list)
+  if max_ranges < 1 { fail :too_few_ranges }
+  WantList { ..full, wanted: full.wanted.joined(max_ranges) }.encode()
 }
 
 pub fn WantList.encode(self) -> List<u8> {

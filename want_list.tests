@@ -45,6 +45,7 @@ test "a list that's cut short, is padded or has a wrong bit is damaged" {
     var damaged = sample()
     damaged[at] ^= 1
     expect read_list(damaged) fails :damaged
+    expect shorten_list(damaged, 9) fails :damaged
   }
 }
 
@@ -65,4 +66,13 @@ test "an intact list that no receiver would write is malformed" {
   for index, byte in try codec.from_hex(bytes) { list[at + index] = byte }
   list.store_be32(0, checksum(list))
   expect read_list(list) fails :malformed
+  expect shorten_list(list, 9) fails :malformed
+}
+
+test "shortening changes only the ranges, and leaves at least one" {
+  ranges: List<WantedRange> = [WantedRange { offset: 80, size: none }]
+  expect read_list(shorten_list(sample(), 1)) == ListContents { ..read_list(sample()), ranges }
+  expect shorten_list(sample(), each(2, Int.max_value())) == sample()
+  expect shorten_list(sample(), each(0, Int.min_value())) fails :too_few_ranges
+  expect shorten_list(list_of([]).encode(), 0) fails :too_few_ranges
 }

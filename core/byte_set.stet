@@ -81,3 +81,36 @@ pub fn ByteSet.first_in(self, from: Position, to: Position) -> Stretch? {
   (start, end) = (max(range.start, from), min(range.end, to))
   if start < end { Stretch { start, end } } else { none }
 }
+
+// Returns a set of at most `count` ranges, by joining neighbors across the shortest spaces.
+pub fn ByteSet.joined(self, count: Int) -> ByteSet {
+  require count >= 1
+  claim result.ranges.size == min(count, @ranges.size)
+  claim every offset: Int {
+    if @has(offset) { result.has(offset) }
+  }
+
+  joins = @ranges.size - count
+  if joins <= 0 { return self }
+  spaces = List.filled_by(@ranges.size - 1, at => @space_after(at))
+  last_joined = spaces.sorted()[joins - 1]
+
+  var joined = ByteSet(), start = @ranges[0].start
+  for at, space in spaces {
+    if space > last_joined {
+      joined.push(Stretch { start, end: @ranges[at].end })
+      start = @ranges[at + 1].start
+    }
+  }
+
+  joined.push(Stretch { start, end: @ranges[spaces.size].end })
+  joined
+}
+
+// Returns the size of the space after a range, and then its place, so that the earlier of two that
+// tie comes first.
+fn ByteSet.space_after(self, at: Size) -> (Int, Int) {
+  require at + 1 < @ranges.size
+
+  (@ranges[at + 1].start - @ranges[at].end, at)
+}

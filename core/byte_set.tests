@@ -29,3 +29,27 @@ test "a part of a set has just its offsets in that part" (flags: [Bool], from: N
   part.push_part_of(set_of(flags), from, to)
   expect part == set_of(List.filled_by(flags.size, at => flags[at] and from <= at < to))
 }
+
+// Joins one pair at a time.
+fn plainly_joined(take ranges: List<Stretch>, count: Int) -> List<Stretch> {
+  while ranges.size > count {
+    var best = 1
+    for at in 2..ranges.size {
+      if ranges[at].start - ranges[at - 1].end < ranges[best].start - ranges[best - 1].end {
+        best = at
+      }
+    }
+
+    end = ranges.remove(best).end
+    ranges[best - 1] = Stretch { start: ranges[best - 1].start, end }
+  }
+
+  ranges
+}
+
+test "ranges are joined across the shortest spaces, earliest first" (flags: [Bool]) {
+  set = set_of(flags)
+  for count in 1..set.ranges.size + 2 {
+    expect set.joined(count).ranges == plainly_joined(set.ranges, count)
+  }
+}
