@@ -59,11 +59,7 @@ pub fn Ledger.hand_over(edit self, chunk: Stretch) {
 pub fn Ledger.mark_end(edit self, end: Offset) {
   proved require @handed_to <= end
   claim @limit
-    == if old @limit == no_end and every offset in end..no_end { @asked.has(offset) } {
-      end
-    } else {
-      old @limit
-    }
+    == if old @limit == no_end and @asked.has_all_in(end, no_end) { end } else { old @limit }
 
   rest = Stretch { start: end, end: no_end }
   if @first_in(end, no_end) == rest { @limit = end }

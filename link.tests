@@ -1,16 +1,25 @@
 // Helpers for the tests that send or receive a stream.
 
+import ./core/byte_set { ByteSet, Position, Stretch }
 import ./core/wire { Packet }
 import ./output { Event }
 import ./receiver { Receiver }
 import ./sender { Sender }
 import ./settings { ReceiverSettings, SenderSettings }
+import ./want_list { WantList }
 
 pub const stream: u32 = 7
 
 pub fn new_sender(payload_size: Int, span: Int, repair_rate: Int) -> Sender {
   packet_size = 38 + span.ceil_div(8) + payload_size
   Sender(SenderSettings { stream, packet_size, span, repair_rate }) catch _ { panic("bad setting") }
+}
+
+// Returns a want list. Each range is its start and its end.
+pub fn list_of(ranges: [(Int, Int)], limit: Position) -> List<u8> {
+  var wanted = ByteSet()
+  for (start, end) in ranges { wanted.push(Stretch { start, end }) }
+  WantList { recording: 1, limit, rate: none, wanted }.encode()
 }
 
 pub fn drain(edit sender: Sender) -> List<List<u8>> {

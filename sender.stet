@@ -2,18 +2,28 @@
 
 import masks { clear_first_set_bit, first_set_bit }
 import random
+import ./core/byte_set { ByteSet, Position, no_end }
 import ./core/column { Column }
 import ./core/layout { selection_of }
+import ./core/list_layout { is_list, limit_of, lists }
 import ./core/packet_set { PacketNumber }
 import ./core/solver { Boundary, WindowSize }
-import ./core/stream { Stream, includes_its_data }
-import ./core/wire { Data, Repair }
+import ./core/stream { Stream, includes_its_data, packets_for }
+import ./core/wire { Data, Offset, Repair }
 import ./core/xor { byte_at, xor_into }
 import ./settings { BadSetting, RepairRate, SenderSettings }
+import ./want_list { WantList }
 
-// `finished` means that the stream has already been ended, and `stream_full` that it would need
-// more than 2^32 data packets.
-pub type SendError = finished | stream_full
+// Why a push or a skip was refused. The sender is left as it was.
+pub type SendError =
+  // The stream has already been ended.
+  | finished
+  // It would need more than 2^32 data packets, or reach 2^48 bytes.
+  | stream_full
+  // It would go past the length that the sender's list has.
+  | past_length
+  | skips_backward
+  | skips_wanted
 
 type PayloadSize = Int where 1 <= it <= wire.max_payload_size
 
@@ -24,9 +34,12 @@ pub type Sender {
   span: WindowSize,
   repair_rate: RepairRate,
   rng: random.Rng,
+  // The bytes to transmit, and the recording's length, or `no_end` if that isn't known.
+  wanted: ByteSet,
+  limit: Position,
   // The bytes that don't fill a packet yet, and how many came before them.
   partial: List<u8> = [],
-  offset: Size = 0,
+  offset: Offset = 0,
   is_finished: Bool = false,
   // The data packets that haven't gone out yet, and the last `span` that have.
   waiting: Deque<List<u8>> = Deque(),
@@ -39,33 +52,65 @@ pub type Sender {
   // All the bytes that have been pushed, and all the data packets.
   internal readonly history: ProofOnly<Stream>,
 }
-  // The data packets carry the bytes that were pushed, in order, and `partial` has the rest.
+  // The data packets carry the wanted bytes that were pushed, in order, and `partial` has the rest.
   claim @history.is_valid() and @history.id == @stream
   claim @history.packets.size == @next_number() and @history.has_ended() == @is_finished
-  claim @offset == @history.packed() and @offset + @partial.size == @history.bytes.size
-  claim appears_at(@history.bytes, @partial, @offset)
+  claim identical(@history.wanted, @wanted) and @history.limit == @limit
+  claim @position() == @history.bytes.size and @position() <= @limit and @position() < no_end
+  claim @history.is_packed_to(@offset) and (@is_finished or @history.packed() <= @offset)
+  claim @history.carries(@partial, @offset) and (@partial.size == 0 or @wanted.has(@position()))
   claim @recent.size == min(@span, @sent) and (@sent > 0 or @credit == 0)
   claim every at in 0..@waiting.size { @waiting[at] == @history.packets[@sent + at] }
   claim every at in 0..@recent.size { @recent[at] == @history.packets[@oldest() + at] }
   claim every method { (old @history).grows_into(@history) }
-  claim every method except [push, hold] { @history.bytes == (old @history).bytes }
+  claim every method except [push, skip_to, pass_over, hold, cut_packet] {
+    @history.bytes == (old @history).bytes
+  }
   claim every method except [next_packet] { @sent == old @sent and @credit == old @credit }
   claim every method except [next_packet, extra_repair] { @repaired == old @repaired }
   claim every method { @span == old @span and @repair_rate == old @repair_rate }
   claim every method { @packet_size() == (old self).packet_size() }
   claim @packet_size() <= wire.max_packet_size
-  claim @partial.size <= @payload_size and @offset <= @next_number() * wire.max_payload_size
+  claim @partial.size < @payload_size
   claim every packet in @waiting { packet.size <= wire.data_header_size + @payload_size }
   claim every packet in @recent { packet.size <= wire.data_header_size + @payload_size }
   claim @next_number() <= 1 << 32
-  claim if @is_finished { @partial.size == 0 } else { @partial.size <= @capacity() }
+  claim if @is_finished { @partial.size == 0 } else { min(@partial.size, 1) <= @numbers_left() }
 
 spec fn Sender.packet_size(self) -> Int { wire.overhead(@span) + @payload_size }
 
 // True if the stream could take this many more bytes, and still have a packet number for its end.
 spec fn Sender.has_room_for(self, size: Int) -> Bool {
   numbers_left = (1 << 32) - 1 - @history.packets.size
-  @history.bytes.size - @history.packed() + size <= numbers_left * @payload_size
+  end = @history.bytes.size + size
+  end < 1 << 48 and packets_for(@wanted, @payload_size, @offset, end, room: 0) <= numbers_left
+}
+
+// True if each data packet from this one on is full, or ends a range.
+spec fn Sender.fills_packets_from(self, first: Int) -> Bool {
+  every number in first..@history.packets.size {
+    end = @history.offset(number + 1)
+    end - @history.start(number) == @payload_size or not @wanted.has(end)
+  }
+}
+
+// True of a sender that has these settings, and hasn't done anything yet.
+spec fn Sender.is_new(self, settings: SenderSettings) -> Bool {
+  @history.id == settings.stream
+    and @history.bytes.size == 0
+    and @history.packets.size == 0
+    and @packet_size() == settings.packet_size
+    and @span == settings.span
+    and @repair_rate == settings.repair_rate
+    and @credit == 0
+    and @repaired == 0
+}
+
+// The first setting that's wrong, if any.
+spec fn wrong_setting(settings: SenderSettings) -> BadSetting? {
+  if not 1 <= settings.span <= 65_535 { return :span }
+  if not 0 <= settings.repair_rate <= 1000 { return :repair_rate }
+  if 38 + (settings.span + 7) / 8 < settings.packet_size <= 65_535 { none } else { :packet_size }
 }
 
 // True if a repair stays within the span, so that a receiver with the same span can hold it, and
@@ -78,28 +123,38 @@ spec fn Sender.is_well_chosen(self, selected: [PacketNumber], unrepaired: Int) -
 
 export fn Sender.new(settings: SenderSettings) -> Sender fails BadSetting {
   claim terminates
-  claim if succeeds { result.packet_size() == settings.packet_size }
-  claim if succeeds { result.history == Stream { id: settings.stream } }
-  claim if succeeds {
-    result.span == settings.span and result.repair_rate == settings.repair_rate
-  }
-
-  claim if succeeds { result.credit == 0 and result.repaired == 0 }
-  claim succeeds
-    == (1 <= settings.span <= 65_535
-      and 0 <= settings.repair_rate <= 1000
-      and 38 + (settings.span + 7) / 8 < settings.packet_size <= 65_535)
-
-  // The setting that's blamed is one that's wrong.
   claim if fails setting {
-    match setting {
-      :packet_size => not 38 + (settings.span + 7) / 8 < settings.packet_size <= 65_535
-      :span => not 1 <= settings.span <= 65_535
-      :repair_rate => not 0 <= settings.repair_rate <= 1000
-      :window => false
-    }
+    wrong_setting(settings) == setting
+  } else {
+    wrong_setting(settings) is none
   }
 
+  claim if succeeds {
+    result.is_new(settings)
+      and result.history.limit == 1 << 48
+      and result.history.wanted.has_all_in(0, 1 << 48)
+  }
+
+  Sender.start(settings, WantList.everything(settings.stream))
+}
+
+// Starts a refill, which transmits only the bytes on a want list. Give it a new stream id, and push
+// the same recording again from its start.
+export fn Sender.from_list(settings: SenderSettings, list: [u8]) -> Sender fails BadSetting {
+  spec wrong = if is_list(list) { wrong_setting(settings) } else { :list }
+
+  claim terminates
+  claim if fails setting { wrong == setting } else { wrong is none }
+  claim if succeeds {
+    result.is_new(settings)
+      and result.history.limit == limit_of(list)
+      and every offset: Int { result.history.wanted.has(offset) == lists(list, offset) }
+  }
+
+  Sender.start(settings, want_list.decode(list) catch _ { fail :list })
+}
+
+fn Sender.start(settings: SenderSettings, take list: WantList) -> Sender fails BadSetting {
   span = WindowSize.of(settings.span) else fail :span
   repair_rate = RepairRate.of(settings.repair_rate) else fail :repair_rate
   overhead = wire.overhead(span)
@@ -111,65 +166,123 @@ export fn Sender.new(settings: SenderSettings) -> Sender fails BadSetting {
     span,
     repair_rate,
     rng: random.new(settings.stream),
-    history: proof_only(Stream { id: settings.stream }),
+    history: proof_only(Stream { id: settings.stream, wanted: list.wanted, limit: list.limit }),
+    wanted: list.wanted,
+    limit: list.limit,
   }
 }
 
 // Adds bytes to the stream. They're kept until `next_packet` has returned them, and those that
 // don't fill a packet wait for more, or for `flush` or `finish`. If this fails, no byte was added.
+// A refill drops the bytes that aren't on its list.
 export fn Sender.push(edit self, bytes: [u8]) fails SendError {
   claim terminates
   claim if fails { identical(self, old self) }
   claim if succeeds { @history.bytes == (old @history).bytes + bytes }
 
-  // Only the bytes that don't fill a packet are held back.
+  // Only the bytes that neither fill a packet nor end a range are held back.
   claim if succeeds {
-    @history.bytes.size - @history.packed() < @payload_size and not @history.has_ended()
+    end = @history.bytes.size
+    @history.is_packed_to(if @wanted.has(end) { end - @payload_size + 1 } else { end })
+      and not @history.has_ended()
   }
 
-  // It's only refused after the end, or if the packet numbers would run out.
+  claim @fills_packets_from((old @history).packets.size)
+
+  // It's only refused after the end, past the length, or if the numbers would run out.
   claim if (old @history).has_ended() {
     fails :finished
+  } else if @limit < 1 << 48 and (old @history).bytes.size + bytes.size > @limit {
+    fails :past_length
   } else if (old self).has_room_for(bytes.size) {
     succeeds
   } else {
     fails :stream_full
   }
 
-  if @is_finished { fail :finished }
-  if @partial.size + bytes.size > @capacity() { fail :stream_full }
+  start = @position()
+  end = @reach(start + bytes.size)
+  if not @has_numbers_to(end) { fail :stream_full }
 
-  var rest = bytes
-  while @partial.size + rest.size >= @payload_size {
-    invariant not @is_finished and @partial.size + rest.size <= @capacity()
-    invariant (old @history).grows_into(@history)
+  while @wanted.first_in(@position(), no_end) is some(range) and range.start < end {
+    invariant not @is_finished and (old @history).grows_into(@history)
 
-    room = @payload_size - @partial.size
-    @hold(rest[..room])
-    rest = rest[room..]
-    @cut_packet()
+    @pass_over(bytes[@position() - start..range.start - start])
+    packet_end = min(range.end, @offset + @payload_size)
+    part = bytes[range.start - start..min(packet_end, end) - start]
+    if packet_end > end { return @hold(part) }
+    @cut_packet(part)
   }
 
-  @hold(rest)
+  @pass_over(bytes[@position() - start..])
+}
+
+// Returns the offset of the next byte to transmit that hasn't been pushed, or none if there's none.
+export fn Sender.next_wanted(self) -> Size? {
+  claim terminates
+  claim if result is some(offset) {
+    not @history.has_ended()
+      and offset >= @history.bytes.size
+      and @wanted.has(offset)
+      and @wanted.has_none_in(@history.bytes.size, offset)
+  } else {
+    @history.has_ended() or @wanted.has_none_in(@history.bytes.size, 1 << 48)
+  }
+
+  if @is_finished { return none }
+  (try @wanted.first_in(@position(), no_end)).start
+}
+
+// Moves on to an offset, in place of pushing the bytes before it. None of them may be wanted.
+export fn Sender.skip_to(edit self, offset: Int) fails SendError {
+  spec position = (old @history).bytes.size
+
+  claim terminates
+  claim if fails { identical(self, old self) }
+  claim if succeeds {
+    identical(@history, (old @history).with_bytes(repeated_byte(0, offset - position)))
+  }
+
+  claim if (old @history).has_ended() {
+    fails :finished
+  } else if offset < position {
+    fails :skips_backward
+  } else if @limit < 1 << 48 and offset > @limit {
+    fails :past_length
+  } else if offset >= 1 << 48 {
+    fails :stream_full
+  } else if @wanted.has_none_in(position, offset) {
+    succeeds
+  } else {
+    fails :skips_wanted
+  }
+
+  end = @reach(offset)
+  if @wanted.first_in(@position(), end) is not none { fail :skips_wanted }
+  count = end - @position()
+  @offset += count
+  @history = proof_only(@history.with_bytes(repeated_byte(0, count)))
 }
 
 // Makes a short packet of any bytes that are waiting to fill one.
 export fn Sender.flush(edit self) {
   claim terminates
-  claim @history.packed() == @history.bytes.size
+  claim @history.is_packed_to(@history.bytes.size)
   claim @history.has_ended() == (old @history).has_ended()
 
-  if not @partial.is_empty() { @cut_packet() }
+  if not @partial.is_empty() { @cut_packet([]) }
 }
 
-// Ends the stream. Go on calling `next_packet` until it returns none.
+// Ends the stream, at the list's length if there is one, and otherwise here. So only call this
+// after the recording's last wanted byte. Go on calling `next_packet` until it returns none.
 export fn Sender.finish(edit self) {
   claim terminates
-  claim @history.packed() == @history.bytes.size and @history.has_ended()
+  claim @history.is_packed_to(@history.bytes.size)
+  claim @history.has_ended() and @history.packed() == @history.length()
 
   if @is_finished { return }
   @flush()
-  @cut_packet()
+  @cut_packet([])
 }
 
 // Returns the next packet to transmit, or none if there's nothing to send for now.
@@ -298,28 +411,80 @@ fn Sender.select(edit self) -> List<PacketNumber> {
 
 fn Sender.next_number(self) -> Int { @sent + @waiting.size }
 
-// Returns how many bytes the unused packet numbers could carry. The last is kept to mark the end.
-fn Sender.capacity(self) -> Int { ((1 << 32) - 1 - @next_number()) * @payload_size }
+// The last number is kept to mark the end.
+fn Sender.numbers_left(self) -> Int { (1 << 32) - 1 - @next_number() }
+
+// Returns how many bytes have been pushed or skipped.
+fn Sender.position(self) -> Int { @offset + @partial.size }
+
+// Checks that a push or a skip may end at this offset.
+fn Sender.reach(self, offset: Int) -> Offset fails SendError {
+  if @is_finished { fail :finished }
+  if offset < @position() { fail :skips_backward }
+  if @limit < no_end and offset > @limit { fail :past_length }
+  Offset.of(offset) else fail :stream_full
+}
+
+// Returns true if there are enough packet numbers for the wanted bytes before `end`.
+fn Sender.has_numbers_to(self, end: Offset) -> Bool {
+  proved require not @is_finished
+  claim result == (packets_for(@wanted, @payload_size, @offset, end, room: 0) <= @numbers_left())
+
+  // There's no need to count once there's a number for each byte.
+  var at: Position = @offset, numbers = @numbers_left()
+  while numbers < end - at and @wanted.first_in(at, end) is some(range) {
+    if numbers == 0 { return false }
+    at = min(range.end, range.start + @payload_size)
+    numbers -= 1
+  }
+
+  true
+}
+
+fn Sender.pass_over(edit self, unwanted: [u8]) {
+  proved require not @is_finished, @position() + unwanted.size <= min(@limit, no_end - 1)
+  proved require @wanted.has_none_in(@position(), @position() + unwanted.size)
+  claim identical(@history, (old @history).with_bytes(unwanted))
+  claim @offset == old @offset + unwanted.size and not @is_finished
+
+  @offset += unwanted.size
+  @history = proof_only(@history.with_bytes(unwanted))
+}
+
+// True if this many more bytes are all wanted, and fit in the packet that's being filled.
+spec fn Sender.can_add(self, size: Int) -> Bool {
+  not @is_finished
+    and @partial.size + size <= @payload_size
+    and min(@partial.size + size, 1) <= @numbers_left()
+    and @position() + size <= min(@limit, no_end - 1)
+    and @wanted.has_all_in(@position(), @position() + size)
+}
 
 fn Sender.hold(edit self, bytes: [u8]) {
-  proved require not @is_finished, @partial.size + bytes.size <= min(@payload_size, @capacity())
-  claim @history == (old @history).with_bytes(bytes) and @partial == old @partial + bytes
+  proved require @can_add(bytes.size), @partial.size + bytes.size < @payload_size
+  proved require @wanted.has(@position() + bytes.size)
+  claim identical(@history, (old @history).with_bytes(bytes)) and @partial == old @partial + bytes
 
   @partial.extend(bytes)
   @history = proof_only(@history.with_bytes(bytes))
 }
 
-// An empty packet marks the end of the stream, and is repaired like any other.
-fn Sender.cut_packet(edit self) {
-  proved require not @is_finished
-  claim @is_finished == (old @partial.size == 0) and @partial.size == 0
+// Makes a packet of the bytes that are held, and then these. An empty packet marks the end of the
+// stream, and is repaired like any other.
+fn Sender.cut_packet(edit self, bytes: [u8]) {
+  proved require @can_add(bytes.size)
+  claim @is_finished == (old @partial.size + bytes.size == 0) and @partial.size == 0
   claim @next_number() == (old self).next_number() + 1
+  claim @history.bytes == (old @history).bytes + bytes
+  claim @is_finished or @history.start((old self).next_number()) == old @offset
 
-  data = Data { number: @next_number(), offset: @offset, payload: @partial }
-  packet = wire.encode_data(@stream, data)
-  @history = proof_only(@history.with_packet(packet))
-  @waiting.push_back(packet)
+  number = @next_number()
+  @partial.extend(bytes)
   @is_finished = @partial.is_empty()
+  offset = if @is_finished and @limit < no_end { @limit } else { @offset }
+  packet = wire.encode_data(@stream, Data { number, offset, payload: @partial })
+  @history = proof_only(@history.with_bytes(bytes).with_packet(packet))
+  @waiting.push_back(packet)
   @offset += @partial.size
   @partial.clear()
 }

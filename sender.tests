@@ -1,4 +1,4 @@
-import ./link { drain, new_sender, packets_of, parsed }
+import ./link { drain, list_of, new_sender, packets_of, parsed }
 
 // Writes each data packet's payload, and a + for each repair.
 fn outline(packets: [List<u8>]) -> Text {
@@ -83,4 +83,83 @@ test "each repair is the exclusive-or of recent packets, and fits the link" (byt
 
     expect sum == repair.sum
   }
+}
+
+// It has three bytes to a packet, and no repairs.
+fn refill_of(ranges: [(Int, Int)], limit: Position) -> Sender {
+  settings = SenderSettings { stream: 2, packet_size: 42, span: 4, repair_rate: 0 }
+  Sender.from_list(settings, list_of(ranges, limit))
+}
+
+// Writes the offset and the payload of each data packet that's ready.
+fn Sender.placed(edit self) -> Text {
+  var parts = List<Text>()
+  for packet in drain(edit self) {
+    if parsed(packet) is :data(data) { parts.push("{data.offset}:{data.payload.utf8_lossy()}") }
+  }
+
+  parts.join(" ")
+}
+
+test "a refill sends just the listed bytes, however they're pushed" {
+  var sender = refill_of([(1, 6), (7, 8)], limit: 10)
+  for part in "abcdefghij".bytes.chunks(each(1..11)) { sender.push(part) }
+  expect sender.placed() == "1:bcd 4:ef 7:h"
+}
+
+test "a range's last packet doesn't wait for the next byte" {
+  var sender = refill_of([(1, 3)], limit: 10)
+  sender.push("ab")
+  sender.skip_to(2)
+  expect sender.placed() == "" and sender.next_wanted() == 2
+  sender.push("c")
+  expect sender.placed() == "1:bc" and sender.next_wanted() is none
+}
+
+test "the end is at the list's length, or else where the pushes stopped" {
+  (limit, packets) = each((10, "1:b 10:"), (no_end, "1:b 2:"))
+  var sender = refill_of([(1, limit)], limit)
+  sender.push("ab")
+  sender.finish()
+  expect sender.placed() == packets and sender.next_wanted() is none
+  expect sender.skip_to(2) fails :finished
+}
+
+test "a wrong skip or push is refused with the reason" {
+  var sender = refill_of([(2, 4)], limit: 6)
+  expect sender.skip_to(3) fails :skips_wanted
+  sender.push("abc")
+  expect sender.skip_to(each(2, Int.min_value())) fails :skips_backward
+  expect sender.push("defg") fails :past_length
+  sender.push("d")
+  expect sender.skip_to(each(7, Int.max_value())) fails :past_length
+  sender.skip_to(6)
+  sender.finish()
+  expect sender.placed() == "2:cd 6:"
+}
+
+test "an ordinary sender wants every byte" {
+  var sender = new_sender(4, span: 4, repair_rate: 0)
+  sender.push("ab")
+  expect sender.next_wanted() == 2
+  expect sender.skip_to(3) fails :skips_wanted
+}
+
+test "a refill's short packets use up its numbers, and its unwanted bytes don't" {
+  var sender = refill_of([(0, 1), (2, 6), (9, 10)], limit: 10)
+  sender.sent = (1 << 32) - 4
+  expect sender.push("abcdefghij") fails :stream_full
+  sender.push("abcdefghi")
+  expect sender.push("j") fails :stream_full
+  sender.finish()
+  expect sender.placed() == "0:a 2:cde 5:f 10:"
+}
+
+test "a refill stops at the highest offset that a packet can hold" {
+  var sender = refill_of([(no_end - 2, no_end)], limit: no_end)
+  sender.skip_to(no_end - 2)
+  expect sender.push("ab") fails :stream_full
+  sender.push("a")
+  sender.finish()
+  expect sender.placed() == "{no_end - 2}:a {no_end - 1}:"
 }

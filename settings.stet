@@ -29,5 +29,5 @@ pub data ReceiverSettings {
   window: Int,
 }
 
-// The setting that's out of range.
-pub type BadSetting = packet_size | span | repair_rate | window
+// The setting that's out of range, or `list` for a want list that's damaged or malformed.
+pub type BadSetting = packet_size | span | repair_rate | window | list

@@ -24,6 +24,14 @@ pub spec fn ByteSet.has(self, offset: Int) -> Bool {
   any range in @ranges { range.start <= offset < range.end }
 }
 
+pub spec fn ByteSet.has_all_in(self, from: Int, to: Int) -> Bool {
+  every offset in from..to { @has(offset) }
+}
+
+pub spec fn ByteSet.has_none_in(self, from: Int, to: Int) -> Bool {
+  every offset in from..to { not @has(offset) }
+}
+
 pub fn ByteSet.new() -> ByteSet {
   claim every offset: Int { not result.has(offset) }
 
@@ -70,10 +78,10 @@ pub fn ByteSet.push_part_of(edit self, other: ByteSet, from: Position, to: Posit
 
 // Returns the first unbroken stretch that the set has in `from..to`.
 pub fn ByteSet.first_in(self, from: Position, to: Position) -> Stretch? {
-  claim every offset in from..(result?.start else to) { not @has(offset) }
+  claim @has_none_in(from, result?.start else to)
   claim if result is some(found) {
     from <= found.start
-      and every offset in found.start..found.end { @has(offset) }
+      and @has_all_in(found.start, found.end)
       and (found.end == to or (found.end < to and not @has(found.end)))
   }
 

@@ -1,47 +1,75 @@
 // What a sender has sent, for claims to use. The sender is proved to write only packets that its
 // stream includes, and the receiver to give back the bytes of any stream that includes its packets.
 
+import ./byte_set { ByteSet }
 import ./column { Column }
 import ./layout { is_data, is_repair, is_sealed, number_of, offset_of, payload_of, stream_of }
 import ./packet_set { PacketNumber }
 import ./xor { byte_at }
 
-// All the bytes that were pushed, and the data packets that have been cut from them so far.
-pub spec data Stream { id: Int, bytes: List<u8> = [], packets: List<List<u8>> = [] }
+// All the bytes that were pushed, with zeros for any that were skipped, and the data packets that
+// have been cut from them so far. `wanted` and `limit` are from the sender's list. An ordinary
+// sender wants everything, and its limit is 2^48.
+pub spec data Stream {
+  id: Int,
+  wanted: ByteSet,
+  limit: Int,
+  bytes: List<u8> = [],
+  packets: List<List<u8>> = [],
+}
 
-// How many bytes the packets before this one carry.
+// Where the packets before this one end.
 pub spec fn Stream.offset(self, number: Int) -> Int {
   previous = @packets.get(number - 1) else return 0
   offset_of(previous) + payload_of(previous).size
 }
 
-// How many of the bytes are in packets.
+// Where this packet begins. That's the same, unless the bytes in between aren't sent.
+pub spec fn Stream.start(self, number: Int) -> Int {
+  if @packets.get(number) is some(packet) { offset_of(packet) } else { 1 << 48 }
+}
+
+// Where the packets so far end.
 pub spec fn Stream.packed(self) -> Int { @offset(@packets.size) }
 
 pub spec fn Stream.has_ended(self) -> Bool {
   @packets.size > 0 and payload_of(@packets[@packets.size - 1]).size == 0
 }
 
-// True if the packets carry the bytes in order, with none left out. Only the last may be empty, and
-// then no bytes are left over.
+// Where the end is marked.
+pub spec fn Stream.length(self) -> Int {
+  if @limit < 1 << 48 { @limit } else { @bytes.size }
+}
+
+// True if every wanted byte before `end` is in a packet.
+pub spec fn Stream.is_packed_to(self, end: Int) -> Bool { @wanted.has_none_in(@packed(), end) }
+
+// True if these bytes were pushed at this offset, and are all wanted.
+pub spec fn Stream.carries(self, bytes: [u8], offset: Int) -> Bool {
+  appears_at(@bytes, bytes, offset) and @wanted.has_all_in(offset, offset + bytes.size)
+}
+
+// True if the packets carry the wanted bytes in order, with none left out. Only the last may be
+// empty, and then none are left over.
 pub spec fn Stream.is_valid(self) -> Bool {
   opaque
   every number in 0..@packets.size {
     @fits(@packets[number], number)
-      and if payload_of(@packets[number]).size == 0 {
-        number == @packets.size - 1 and @offset(number) == @bytes.size
-      }
+      and if payload_of(@packets[number]).size == 0 { number == @packets.size - 1 }
   }
 }
 
 // True if this could be the stream's data packet with that number.
 pub spec fn Stream.fits(self, packet: [u8], number: Int) -> Bool {
+  (start, payload) = (offset_of(packet), payload_of(packet))
   is_sealed(packet)
     and is_data(packet)
     and stream_of(packet) == @id
     and number_of(packet) == number
-    and offset_of(packet) == @offset(number)
-    and appears_at(@bytes, payload_of(packet), offset_of(packet))
+    and @offset(number) <= start
+    and start + payload.size < 1 << 48
+    and @wanted.has_none_in(@offset(number), min(start, @bytes.size))
+    and if payload.size == 0 { start == @length() } else { @carries(payload, start) }
 }
 
 // True of the stream's data packets, and of any repair that's the exclusive-or of some of them.
@@ -77,7 +105,11 @@ pub spec fn Stream.has_column(self, column: Column) -> Bool {
 
 // True if `later` only adds to this stream.
 pub spec fn Stream.grows_into(self, later: Stream) -> Bool {
-  @id == later.id and @bytes.is_prefix_of(later.bytes) and @packets.is_prefix_of(later.packets)
+  @id == later.id
+    and identical(@wanted, later.wanted)
+    and @limit == later.limit
+    and @bytes.is_prefix_of(later.bytes)
+    and @packets.is_prefix_of(later.packets)
 }
 
 pub spec fn Stream.with_bytes(self, bytes: [u8]) -> Stream {
@@ -87,22 +119,27 @@ pub spec fn Stream.with_bytes(self, bytes: [u8]) -> Stream {
 }
 
 pub spec fn Stream.with_packet(self, packet: [u8]) -> Stream {
-  claim if @is_valid()
-      and not @has_ended()
-      and @fits(packet, @packets.size)
-      and (payload_of(packet).size > 0 or @packed() == @bytes.size) {
-    result.is_valid()
-  }
+  claim if @is_valid() and not @has_ended() and @fits(packet, @packets.size) { result.is_valid() }
 
   Stream { ..self, packets: @packets + [packet] }
+}
+
+// How many packets of at most `size` bytes the wanted bytes in `from..to` would begin, if the
+// packet before them has `room` for that many more.
+pub spec fn packets_for(wanted: ByteSet, size: Int, from: Int, to: Int, room: Int) -> Int {
+  decreases to - from
+  claim 0 <= result <= max(to - from, 0)
+
+  if from >= to { return 0 }
+  if not wanted.has(from) { return packets_for(wanted, size, from + 1, to, 0) }
+  if room > 0 { return packets_for(wanted, size, from + 1, to, room - 1) }
+  1 + packets_for(wanted, size, from + 1, to, size - 1)
 }
 
 pub proof fn includes_its_data(stream: Stream, number: Int) {
   require stream.is_valid(), 0 <= number < stream.packets.size
   claim stream.fits(stream.packets[number], number) and stream.includes(stream.packets[number])
-  claim if payload_of(stream.packets[number]).size == 0 {
-    number == stream.packets.size - 1 and stream.offset(number) == stream.bytes.size
-  }
+  claim if payload_of(stream.packets[number]).size == 0 { number == stream.packets.size - 1 }
 }
 
 pub proof fn stays_included(stream: Stream, later: Stream, packet: [u8]) {
