@@ -2,6 +2,7 @@
 // recording's length takes a byte off the list, so it doesn't depend on which gaps were reported.
 
 import ./core/byte_set { ByteSet, Position, Stretch, no_end }
+import ./core/stream { Stream }
 import ./core/wire { Offset }
 import ./settings { RepairRate }
 import ./want_list { WantList }
@@ -27,6 +28,20 @@ pub type Ledger {
 
 pub spec fn Ledger.wants(self, offset: Int) -> Bool {
   if offset < @handed_to { @missed.has(offset) } else { @asked.has(offset) and offset < @limit }
+}
+
+pub spec fn Ledger.wants_none_in(self, from: Int, to: Int) -> Bool {
+  from <= to and every offset in from..to { not @wants(offset) }
+}
+
+// True if the wanted bytes in `from..to` are just those from `start` on, and there are some.
+pub spec fn Ledger.wants_from(self, from: Int, start: Int, to: Int) -> Bool {
+  from <= start < to and every offset in from..to { @wants(offset) == (offset >= start) }
+}
+
+// True if any length that this pass has shown is where the stream's end was marked.
+pub spec fn Ledger.has_true_length(self, sent: Stream) -> Bool {
+  @limit == no_end or not @asked.has(no_end - 1) or (sent.has_ended() and @limit == sent.length())
 }
 
 pub fn Ledger.new(take list: WantList) -> Ledger {

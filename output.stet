@@ -1,152 +1,189 @@
-// Turns the data packets that the receiver has into ordered bytes and explicit gaps.
+// Turns the data packets that the receiver has into ordered bytes and explicit gaps, for just the
+// bytes that are wanted.
 
+import ./core/byte_set { Position, Stretch, no_end }
 import ./core/solver { Boundary }
 import ./core/stream { Stream, includes_its_data, offsets_rise }
-import ./core/wire { Data }
+import ./core/wire { Data, Offset }
+import ./ledger { Ledger }
 
 // Some of the stream's bytes, and where in it they begin.
 pub data Chunk { offset: Size, bytes: List<u8> }
 
-// A part of the stream that's lost for good.
+// An unbroken stretch of wanted bytes that this pass lost, or never sent.
 pub data Gap {
   offset: Size,
-  // How many bytes are lost. It's none if the stream's end never came, and then everything from
-  // `offset` on is lost, which may be nothing.
+  // How many bytes are missing. It's none if no pass has shown the recording's length, and then
+  // everything from `offset` on is missing, which may be nothing.
   size: Size?,
+  // The whole run of packets that was lost there. It may be empty, and several gaps may share it.
   first_packet: Int,
-  // If `size` is none, this only counts up to the last packet that the receiver heard of.
+  // If the pass's end never came, this only counts up to the last packet that the receiver heard
+  // of.
   packet_count: Int,
 }
 
-internal spec fn Gap.covers(self, number: Int) -> Bool {
-  @first_packet <= number and (@size is none or number < @first_packet + @packet_count)
-}
-
-// Each chunk or gap begins where the one before it ended. `end` comes once, and last.
+// Chunks and gaps come in order, and cover just the wanted bytes. `end` comes once, and last.
 pub type Event = chunk(Chunk) | gap(Gap) | end
 
+// A data packet that's ready to be read, with the run of packets that was lost just before it. The
+// last piece of a pass has no bytes, and runs to `no_end`. It starts where the end was marked, or
+// at `no_end` if that never came.
+type Piece {
+  first_lost: Boundary,
+  number: Boundary,
+  start: Position,
+  end: Position,
+  bytes: List<u8>,
+}
+  claim @first_lost <= @number and @start <= @end
+  claim if @end == no_end { @bytes.size == 0 } else { 0 < @bytes.size == @end - @start }
+
 pub type Output {
-  events: Deque<Event> = Deque(),
-  // The first byte and the first packet that no event accounts for.
-  offset: Size = 0,
+  pub readonly ledger: Ledger,
+  pieces: Deque<Piece> = Deque(),
+  // How far into the stream the caller has read.
+  pub readonly position: Position = 0,
+  // The first byte and the first packet that no piece accounts for.
+  offset: Position = 0,
   pub readonly next_packet: Boundary = 0,
   pub readonly has_ended: Bool = false,
   // The latest event that `next` returned.
   pub readonly last_read: ProofOnly<Event?> = proof_only(none),
 }
-  claim @has_ended == (@event_before(@events.size) is some(:end))
-  claim if @last_read is some(:end) { @events.size == 0 }
-  claim every method except [next] { @last_read == old @last_read }
-  claim every at in 0..@events.size {
-    leads(@events[at], from: @position_before(at), to: @position_before(at + 1))
+  claim @has_ended == (@offset == no_end) and @offset == @end_before(@pieces.size)
+  claim (@last_read is some(:end)) == (@has_ended and @pieces.size == 0)
+  claim @ledger.handed_to <= @position <= @offset
+  claim every at in 0..@pieces.size {
+    @position <= @pieces[at].end <= @offset
+      and every earlier in 0..at { @pieces[earlier].end < @pieces[at].end }
   }
-  claim every at in 0..@events.size {
-    if @events[at] is :end { @has_ended and at == @events.size - 1 }
+  claim if @position == no_end and @ledger.limit == no_end and @pieces.size > 0 {
+    is_open_gap(@last_read)
   }
 
-// True if an event accounts for just the bytes in `from..to`.
-pub spec fn leads(event: Event, from: Int, to: Int) -> Bool {
+spec fn is_open_gap(event: Event?) -> Bool { event is some(:gap(gap)) and gap.size is none }
+
+spec fn Gap.end(self) -> Int {
+  if @size is some(size) { @offset + size } else { 1 << 48 }
+}
+
+// True if a gap says that a packet was lost: it names the packet, or has one of its bytes, or has
+// no size though the packet could have given it one.
+internal spec fn Gap.covers(self, number: Int, sent: Stream) -> Bool {
+  @first_packet <= number < @first_packet + @packet_count
+    or max(@offset, sent.start(number)) < min(@end(), sent.offset(number + 1))
+    or (@size is none
+      and number >= @first_packet
+      and not (sent.has_ended() and sent.length() < @offset))
+}
+
+// True if an event accounts for just the wanted bytes in `from..to`.
+pub spec fn leads(event: Event, ledger: Ledger, from: Int, to: Int) -> Bool {
   match event {
-    :chunk(chunk) => chunk.offset == from and to == from + chunk.bytes.size
-    :gap(gap) => gap.offset == from and to == from + (gap.size else 0)
-    :end => to == from
+    :chunk(chunk) =>
+      to == chunk.offset + chunk.bytes.size and ledger.wants_from(from, chunk.offset, to)
+    :gap(gap) => to == gap.end() and ledger.wants_from(from, gap.offset, to)
+    :end => to == 1 << 48 and ledger.wants_none_in(from, to)
   }
 }
 
-// True if a chunk has the stream's bytes, or a gap has just the bytes of the packets that it names.
-// An end has to be the stream's own, unless it follows a gap that has no size.
-pub spec fn tells_truth(event: Event, sent: Stream, position: Int, previous: Event?) -> Bool {
+// True if an event is a chunk with the byte at this offset.
+pub spec fn hands_over(event: Event?, offset: Int) -> Bool {
+  event is some(:chunk(chunk)) and chunk.offset <= offset < chunk.offset + chunk.bytes.size
+}
+
+// True if a chunk has the stream's bytes, or a gap reaches from the packet before those that it
+// names to the packet after them, as far as its bytes were asked for. An end has to come with the
+// recording's length known, unless it follows a gap that has no size.
+pub spec fn tells_truth(event: Event, sent: Stream, ledger: Ledger, previous: Event?) -> Bool {
   match event {
-    :chunk(chunk) => chunk.bytes.size > 0 and appears_at(sent.bytes, chunk.bytes, chunk.offset)
+    :chunk(chunk) => sent.carries(chunk.bytes, chunk.offset)
     :gap(gap) => {
-      after = gap.first_packet + gap.packet_count
-      gap.offset == sent.offset(gap.first_packet)
-        and if gap.size is some(size) {
-          gap.packet_count > 0 and gap.offset + size == sent.offset(after)
-        }
+      (from, to) = (sent.offset(gap.first_packet), sent.start(gap.first_packet + gap.packet_count))
+      (gap.offset == from or (gap.offset > from and not ledger.asked.has(gap.offset - 1)))
+        and (gap.end() == to or not ledger.asked.has(gap.end()))
     }
-    :end => (sent.has_ended() and position == sent.bytes.size)
-      or (previous is some(:gap(gap)) and gap.size is none)
+    :end => ledger.limit < 1 << 48 or is_open_gap(previous)
   }
 }
 
 pub spec fn Output.is_true_of(self, sent: Stream) -> Bool {
   @next_packet <= sent.packets.size
-    and @offset == sent.offset(@next_packet)
-    and every at in 0..@events.size { tells_truth(@events[at], sent, @offset, @event_before(at)) }
+    and (@has_ended or @offset == sent.offset(@next_packet))
+    and @ledger.has_true_length(sent)
+    and every at in 0..@pieces.size {
+      @pieces[at].is_true_of(sent) and @pieces[at].is_read_to(@end_before(at), sent, @ledger)
+    }
 }
 
-// True if the events account for all of a stream's packets, up to its own end.
+spec fn Piece.is_true_of(self, sent: Stream) -> Bool {
+  @first_lost <= sent.packets.size
+    and (@start == no_end
+      or (@number < sent.packets.size
+        and @start == sent.start(@number)
+        and if @end == no_end {
+          sent.has_ended() and @number == sent.packets.size - 1
+        } else {
+          sent.carries(@bytes, @start)
+        }))
+}
+
+// True if reading may have stopped here, which is never partway through a gap.
+spec fn Piece.is_read_to(self, position: Int, sent: Stream, ledger: Ledger) -> Bool {
+  from = sent.offset(@first_lost)
+  position == from
+    or (position > from and (not ledger.wants(position) or (@end < no_end and position >= @start)))
+}
+
+// True if the pieces account for all of a stream's packets, up to its own end.
 pub spec fn Output.has_all_of(self, sent: Stream) -> Bool {
   sent.has_ended() and @next_packet == sent.packets.size
 }
 
-// True if a packet is in a gap that the caller hasn't read yet.
+// True if a packet is lost before a piece that the caller hasn't finished reading.
 pub spec fn Output.reports_lost(self, number: Int) -> Bool {
-  any at in 0..@events.size { @events[at] is :gap(gap) and gap.covers(number) }
+  any at in 0..@pieces.size { @pieces[at].reports_lost(number) }
 }
 
-spec fn Output.event_before(self, at: Int) -> Event? {
-  if 0 < at <= @events.size { @events[at - 1] } else { @last_read }
+spec fn Piece.reports_lost(self, number: Int) -> Bool {
+  @first_lost <= number and (number < @number or @start == no_end)
 }
 
-// How far into the stream the caller has read.
-pub spec fn Output.position(self) -> Int { @position_before(0) }
-
-spec fn Output.position_before(self, at: Int) -> Int {
-  if not 0 <= at < @events.size { return @offset }
-  match @events[at] {
-    :chunk(chunk) => chunk.offset
-    :gap(gap) => gap.offset
-    :end => @offset
-  }
+spec fn Output.end_before(self, at: Int) -> Int {
+  if 0 < at <= @pieces.size { @pieces[at - 1].end } else { @position }
 }
 
-pub fn Output.new() -> Output {
-  claim result.position() == 0 and result.last_read is none
-  claim every sent: Stream { result.is_true_of(sent) }
+pub fn Output.new(take ledger: Ledger) -> Output {
+  proved require ledger.handed_to == 0
 
-  Output {}
+  Output { ledger }
 }
 
 pub fn Output.next(edit self) -> Event? {
-  claim if result is some(event) {
-    leads(event, from: (old self).position(), to: @position())
-  } else {
-    @position() == (old self).position()
-  }
+  while @pieces.first() is some(piece) {
+    end = piece.end
+    if @ledger.first_in(@position, end) is some(wanted) {
+      return if end == no_end or wanted.start < piece.start {
+        @read_gap(wanted)
+      } else {
+        @read_chunk(wanted)
+      }
+    }
 
-  claim if result is some(event) {
-    @last_read == event and old @last_read is not some(:end)
-  } else {
-    identical(self, old self) and @has_ended == (@last_read is some(:end))
-  }
-
-  claim every sent: Stream {
-    if (old self).is_true_of(sent) {
-      @is_true_of(sent)
-        and if result is some(event) {
-          tells_truth(event, sent, @position(), old @last_read)
-        } else {
-          @position() == sent.offset(@next_packet)
-        }
+    @position = end
+    @pieces.pop_front()
+    if end == no_end {
+      @last_read = proof_only(Event.end)
+      return :end
     }
   }
 
-  claim every n: Int {
-    if @reports_lost(n) or (result is some(:gap(gap)) and gap.covers(n)) {
-      (old self).reports_lost(n)
-    }
-  }
-
-  event = try @events.pop_front()
-  @last_read = proof_only(event)
-  event
+  none
 }
 
-// Delivers a packet, after a gap for any that were skipped.
+// Delivers a packet, and gives up on any that were skipped.
 pub fn Output.deliver(edit self, data: Data) {
-  claim @position() == (old self).position()
   claim every sent: Stream {
     if (old self).is_true_of(sent) and sent.is_valid() and data.is_from(sent) {
       @is_true_of(sent)
@@ -167,26 +204,28 @@ pub fn Output.deliver(edit self, data: Data) {
     }
   }
 
-  // Only a second sender with the same stream id could go back or go on past the end. Its packet
-  // is left out, and so becomes part of a gap.
-  if @has_ended or data.number < @next_packet or data.offset < @offset { return }
-
-  if data.number > @next_packet or data.offset > @offset {
-    @add_gap(data.offset - @offset, until: data.number)
-  }
+  // Only a second sender with the same stream id could go back or go on past the end, and only a
+  // forger past the highest offset. Such a packet is left out, and so becomes part of a gap.
+  if data.number < @next_packet or data.offset < @offset { return }
+  end = Offset.of(data.offset + data.payload.size) else return
 
   @has_ended = data.payload.is_empty()
-  @events.push_back(
-    if @has_ended { :end } else { :chunk(Chunk { offset: data.offset, bytes: data.payload }) }
-  )
+  if @has_ended { @ledger.mark_end(end) }
+  @offset = if @has_ended { no_end } else { end }
+  @pieces.push_back(Piece {
+    first_lost: @next_packet,
+    number: data.number,
+    start: data.offset,
+    end: @offset,
+    bytes: data.payload,
+  })
 
-  @offset = data.offset + data.payload.size
   @next_packet = data.number + 1
 }
 
 // Ends a stream whose own end never came. It had at least `packet_count` packets.
 pub fn Output.cut_off(edit self, packet_count: Boundary) {
-  claim @position() == (old self).position()
+  proved require @next_packet <= packet_count
   claim @has_ended and @next_packet == old @next_packet
   claim every n: Int {
     if @reports_lost(n) { (old self).reports_lost(n) or n >= @next_packet }
@@ -197,17 +236,54 @@ pub fn Output.cut_off(edit self, packet_count: Boundary) {
   }
 
   if @has_ended { return }
-  @add_gap(none, until: packet_count)
-  @events.push_back(:end)
+  @pieces.push_back(Piece {
+    first_lost: @next_packet,
+    number: packet_count,
+    start: no_end,
+    end: no_end,
+    bytes: [],
+  })
+
+  @offset = no_end
   @has_ended = true
 }
 
-fn Output.add_gap(edit self, size: Size?, until: Boundary) {
-  proved require not @has_ended
-  proved require if size is some(skipped) { @offset + skipped < 1 << 48 }
-  claim @position() == (old self).position()
+// These two take the first stretch that's wanted before the first piece's end.
+fn Output.read_gap(edit self, wanted: Stretch) -> Event {
+  piece = @pieces[0]
 
-  packet_count = until - @next_packet
-  @events.push_back(:gap(Gap { offset: @offset, size, first_packet: @next_packet, packet_count }))
-  if size is some(skipped) { @offset += skipped }
+  // An end that's marked early doesn't break a gap in two, but no packet was lost after it.
+  missing = Stretch {
+    start: wanted.start,
+    end: if piece.end == no_end { wanted.end } else { min(wanted.end, piece.start) },
+  }
+
+  first_packet = if missing.start < piece.start { piece.first_lost } else { piece.number }
+  gap = Gap {
+    offset: missing.start,
+    size: missing.size(),
+    first_packet,
+    packet_count: piece.number - first_packet,
+  }
+
+  @position = missing.end
+  @last_read = proof_only(Event.gap(gap))
+  :gap(gap)
+}
+
+fn Output.read_chunk(edit self, wanted: Stretch) -> Event {
+  (start, end) = (@pieces[0].start, @pieces[0].end)
+
+  // A whole packet's bytes are handed on without a copy.
+  bytes = if wanted == Stretch { start, end } and @pieces.pop_front() is some(whole) {
+    whole.bytes
+  } else {
+    copy @pieces[0].bytes[wanted.start - start..wanted.end - start]
+  }
+
+  chunk = Chunk { offset: wanted.start, bytes }
+  @ledger.hand_over(wanted)
+  @position = wanted.end
+  @last_read = proof_only(Event.chunk(chunk))
+  :chunk(chunk)
 }

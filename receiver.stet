@@ -2,14 +2,17 @@
 
 import ./core/evidence { newest_in, oldest_in }
 import ./core/layout { unpadded }
+import ./core/list_layout { is_list, limit_of, lists, rate_of, recording_of }
 import ./core/packet_set { PacketNumber }
 import ./core/solver { WindowSize }
 import ./core/stream { Stream }
 import ./core/wire
+import ./ledger { Ledger }
 import ./loss_meter { is_enough }
-import ./output { Event, leads, tells_truth }
+import ./output { Event, hands_over, leads, tells_truth }
 import ./reception { Reception }
 import ./settings { BadSetting, ReceiverSettings, RepairRate }
+import ./want_list { WantList }
 
 // Why a packet wasn't used. The receiver is left as it was, so carry on with the next packet.
 pub type Refusal =
@@ -59,7 +62,12 @@ spec fn Receiver.has_ended(self) -> Bool { @state.output.has_ended }
 spec fn Receiver.last_event(self) -> Event? { @state.output.last_read }
 
 // How far into the stream the caller has read.
-internal spec fn Receiver.position(self) -> Int { @state.output.position() }
+internal spec fn Receiver.position(self) -> Int { @state.output.position }
+
+// True if the caller hasn't been handed this byte, and it may be part of the recording.
+internal spec fn Receiver.wants(self, offset: Int) -> Bool { @ledger().wants(offset) }
+
+internal spec fn Receiver.ledger(self) -> Ledger { @state.output.ledger }
 
 // Why this packet is refused, or none if it's accepted.
 spec fn Receiver.refusal(self, packet: [u8]) -> Refusal? {
@@ -89,7 +97,7 @@ export fn Receiver.new(settings: ReceiverSettings) -> Receiver fails BadSetting 
   span = WindowSize.of(settings.span) else fail :span
   window = WindowSize.of(settings.window) else fail :window
   if window < span { fail :window }
-  Receiver { state: Reception(settings.stream, span, window) }
+  Receiver { state: Reception(settings.stream, span, window, WantList.everything(settings.stream)) }
 }
 
 // Takes one packet from the link. Packets may come in any order, more than once, and with padding
@@ -124,18 +132,23 @@ export fn Receiver.push(edit self, bytes: [u8]) fails Refusal {
 export fn Receiver.next_event(edit self) -> Event? {
   claim terminates
 
-  // No byte comes twice or out of order, and none is passed over without a gap.
+  // No byte comes twice or out of order, and no wanted one is passed over without a gap.
   claim if result is some(event) {
-    leads(event, from: (old self).position(), to: @position())
+    leads(event, (old self).ledger(), from: (old self).position(), to: @position())
   } else {
-    @position() == (old self).position()
+    (old self).ledger().wants_none_in((old self).position(), @position())
   }
 
-  // Every byte is the one that was sent, a gap has just the bytes of its packets, and the stream
-  // doesn't end early without a gap.
+  // A byte is wanted until a chunk hands it over, and never after.
+  claim every offset: Int {
+    @wants(offset) == ((old self).wants(offset) and not hands_over(result, offset))
+  }
+
+  // Every byte is the one that was sent, a gap has all the wanted bytes around it up to the packets
+  // that came, and the stream doesn't end early without a gap.
   claim every sent: Stream {
     if @hears(sent) and result is some(event) {
-      tells_truth(event, sent, @position(), previous: (old self).last_event())
+      tells_truth(event, sent, @ledger(), previous: (old self).last_event())
     }
   }
 
@@ -143,7 +156,7 @@ export fn Receiver.next_event(edit self) -> Event? {
   claim every sent: Stream {
     if @hears(sent) and result is some(:gap(gap)) {
       every number: PacketNumber {
-        if gap.covers(number) { @state.is_lost(number) }
+        if gap.covers(number, sent) { @state.is_lost(number) }
       }
     }
   }
@@ -190,4 +203,15 @@ export fn Receiver.suggested_repair_rate(self) -> RepairRate? {
   claim if result is some(rate) { is_enough(rate, @state.measured_loss()) }
 
   @state.meter.suggested_rate()
+}
+
+// Returns a list of the bytes that `next_event` hasn't handed over, on this pass or earlier ones.
+// You can call this at any time, but only save the list once the chunks so far are safely written.
+export fn Receiver.want_list(self) -> List<u8> {
+  claim terminates
+  claim is_list(result) and every offset: Int { lists(result, offset) == @wants(offset) }
+  claim recording_of(result) == @ledger().recording and limit_of(result) == @ledger().limit
+  claim rate_of(result) == @suggested_repair_rate()
+
+  @state.output.ledger.want_list(@suggested_repair_rate()).encode()
 }

@@ -3,6 +3,7 @@ import ./core/wire { Data, Repair }
 import ./core/xor { xor_into }
 import ./link { events, new_receiver, stream }
 import ./output { Chunk, Gap }
+import ./want_list { ListContents, WantedRange, read_list }
 
 // The stream is "aabbccdd" and so on, two bytes to a packet.
 fn data(number: PacketNumber) -> List<u8> {
@@ -135,4 +136,42 @@ test "the suggestion counts the losses at the end of a pass" {
 test "settings are checked" {
   expect Receiver(ReceiverSettings { stream, span: 8, window: each(0, 7, 65_536) }) fails :window
   expect Receiver(ReceiverSettings { stream, span: each(0, 65_536), window: 8 }) fails :span
+}
+
+// Writes the want list's ranges.
+fn Receiver.listed(self) -> Text {
+  read_list(@want_list()).ranges
+    .map(range => if range.size is some(size) {
+      "{size} at {range.offset}"
+    } else {
+      "from {range.offset}"
+    })
+    .join(", ")
+}
+
+test "a byte is on the list until its chunk is read" {
+  var receiver = new_receiver(1)
+  for packet in [data(0), data(2), data(3)] { receiver.push(packet) }
+  for listed in ["from 0", "from 2", "from 2", "2 at 2, from 6", "2 at 2, from 8"] {
+    expect receiver.listed() == listed
+    _ = receiver.next_event()
+  }
+}
+
+test "the list has the stream's id, its length and the suggested rate" {
+  var receiver = new_receiver(8, span: 8)
+  for packet in [data(0), end_at(1)] { receiver.push(packet) }
+  expect read_list(receiver.want_list()) == ListContents {
+    recording: stream,
+    length: 2,
+    suggested_repair_rate: 25,
+    ranges: [WantedRange { offset: 0, size: 2 }],
+  }
+}
+
+test "a forged packet can't use up the open range" {
+  var receiver = new_receiver(1)
+  forged = Data { number: 0, offset: (1 << 48) - each(1, 2), payload: "zz" }
+  expect receiver.hear([wire.encode_data(stream, forged)]) == ""
+  expect receiver.listed() == "from 0"
 }

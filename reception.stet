@@ -9,15 +9,17 @@ import ./core/solver { Boundary, Solver, WindowSize }
 import ./core/stream { Stream, is_rebuilt }
 import ./core/tally { Tally, has_arrived, tally_of }
 import ./core/wire { Data, Packet }
+import ./ledger { Ledger }
 import ./loss_meter { LossMeter }
 import ./output { Event, Output }
 import ./repair_counts { RepairCounts }
+import ./want_list { WantList }
 
 // These claims hold even partway through a call from C. Receiver has those that hold between calls.
 pub type Reception {
   pub readonly stream: u32,
   pub readonly solver: Solver,
-  pub readonly output: Output = Output(),
+  pub readonly output: Output,
   // The first packet that hasn't been delivered or given up on.
   awaited: Boundary = 0,
   // One more than the highest number that any packet has mentioned.
@@ -55,7 +57,7 @@ pub type Reception {
   claim every method except [accept, learn] { @accepted == old @accepted }
   claim every method except [next_event] { @output.last_read == old @output.last_read }
   claim @solver.start <= min(@awaited, @heard) and @meter.recorded() <= @solver.start
-  claim every method except [next_event] { @output.position() == (old @output).position() }
+  claim every method except [next_event] { @output.position == old @output.position }
 
 // True if every packet that has been accepted is one of this stream's.
 pub spec fn Reception.is_from(self, sent: Stream) -> Bool { sent.explains(@stream, @accepted) }
@@ -119,12 +121,19 @@ pub proof fn delivers_what_is_due(state: Reception, sent: Stream, number: Packet
   prove if state.awaited < state.heard { not determines(state.accepted, state.awaited) }
 }
 
-pub fn Reception.new(stream: u32, span: WindowSize, window: WindowSize) -> Reception {
+pub fn Reception.new(
+  stream: u32,
+  span: WindowSize,
+  window: WindowSize,
+  take list: WantList,
+) -> Reception {
+  proved require list.is_valid()
   claim result.is_at_rest()
 
   Reception {
     stream,
     solver: Solver(window),
+    output: Output(Ledger(list)),
     repairs: RepairCounts(window),
     meter: LossMeter(span),
   }
