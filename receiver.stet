@@ -79,25 +79,65 @@ spec fn Receiver.refusal(self, packet: [u8]) -> Refusal? {
   if oldest_in(packet) < @window_start() { :too_late } else { none }
 }
 
+// True of a receiver that has these settings, and hasn't done anything yet.
+spec fn Receiver.is_new(self, settings: ReceiverSettings) -> Bool {
+  @position() == 0
+    and @last_event() is none
+    and @accepted().size == 0
+    and not @has_ended()
+    and @stream() == settings.stream
+    and @span() == settings.span
+    and @window() == settings.window
+}
+
+// The first setting that's wrong, if any.
+spec fn wrong_setting(settings: ReceiverSettings) -> BadSetting? {
+  if not 1 <= settings.span <= 65_535 { return :span }
+  if settings.span <= settings.window <= 65_535 { none } else { :window }
+}
+
+// Starts a receiver that wants everything, for a recording's first pass.
 export fn Receiver.new(settings: ReceiverSettings) -> Receiver fails BadSetting {
   claim terminates
-  claim if succeeds { result.position() == 0 and result.last_event() is none }
-  claim if succeeds { result.accepted().size == 0 and not result.has_ended() }
-  claim if succeeds {
-    result.stream() == settings.stream
-      and result.span() == settings.span
-      and result.window() == settings.window
+  claim if fails setting {
+    wrong_setting(settings) == setting
+  } else {
+    wrong_setting(settings) is none
   }
 
-  claim succeeds == (1 <= settings.span <= settings.window <= 65_535)
-  claim if fails setting {
-    setting == if 1 <= settings.span <= 65_535 { :window } else { :span }
+  claim if succeeds {
+    result.is_new(settings)
+      and result.ledger().recording == settings.stream
+      and every offset: Int { result.wants(offset) == (0 <= offset < 1 << 48) }
   }
+
+  Receiver.start(settings, WantList.everything(settings.stream))
+}
+
+// Starts a receiver that wants just the bytes on a list, which should be your latest full one. It
+// takes any pass of that recording, whose stream id is in the settings.
+export fn Receiver.from_list(settings: ReceiverSettings, list: [u8]) -> Receiver fails BadSetting {
+  spec wrong = if is_list(list) { wrong_setting(settings) } else { :list }
+
+  claim terminates
+  claim if fails setting { wrong == setting } else { wrong is none }
+  claim if succeeds {
+    result.is_new(settings)
+      and result.ledger().recording == recording_of(list)
+      and result.ledger().limit == limit_of(list)
+      and every offset: Int { result.wants(offset) == lists(list, offset) }
+  }
+
+  Receiver.start(settings, want_list.decode(list) catch _ { fail :list })
+}
+
+fn Receiver.start(settings: ReceiverSettings, take list: WantList) -> Receiver fails BadSetting {
+  proved require list.is_valid()
 
   span = WindowSize.of(settings.span) else fail :span
   window = WindowSize.of(settings.window) else fail :window
   if window < span { fail :window }
-  Receiver { state: Reception(settings.stream, span, window, WantList.everything(settings.stream)) }
+  Receiver { state: Reception(settings.stream, span, window, list) }
 }
 
 // Takes one packet from the link. Packets may come in any order, more than once, and with padding

@@ -1,0 +1,237 @@
+// A recording that's completed over several passes. Unless a test says otherwise, it has 800 bytes,
+// a full data packet has 8, and there are no repairs.
+
+import random
+import ./link { drain, events, parsed }
+import ./output { Chunk, Event, Gap }
+import ./receiver { Receiver }
+import ./sender { Sender }
+import ./settings { ReceiverSettings, SenderSettings }
+import ./want_list { ListContents, WantedRange, read_list, shorten_list }
+
+fn recording(size: Size = 800) -> List<u8> { random.new(1).bytes(size) }
+
+fn sending(stream: u32, payload_size: Int = 8, repair_rate: Int = 0) -> SenderSettings {
+  SenderSettings { stream, packet_size: 46 + payload_size, span: 64, repair_rate }
+}
+
+fn receiving(stream: u32) -> ReceiverSettings { ReceiverSettings { stream, span: 64, window: 128 } }
+
+fn send(take sender: Sender, bytes: [u8]) -> List<List<u8>> {
+  sender.push(bytes)
+  sender.finish()
+  drain(edit sender)
+}
+
+fn refill(list: [u8]) -> List<List<u8>> { send(Sender.from_list(sending(2), list), recording()) }
+
+data Outcome { events: List<Event>, list: List<u8> }
+
+fn hear(take receiver: Receiver, packets: [List<u8>], lost: [Int] = []) -> Outcome {
+  for at, packet in packets {
+    if not lost.has(at) { receiver.push(packet) }
+  }
+
+  receiver.finish()
+  Outcome { events: events(edit receiver), list: receiver.want_list() }
+}
+
+fn hear_refill(list: [u8], packets: [List<u8>], lost: [Int] = []) -> Outcome {
+  hear(Receiver.from_list(receiving(2), list), packets, lost)
+}
+
+fn list_after_losing(lost: [Int]) -> List<u8> {
+  hear(Receiver(receiving(1)), send(Sender(sending(1)), recording()), lost).list
+}
+
+// It has 24 bytes at 80, and 8 at 400.
+fn closed_list() -> List<u8> { list_after_losing([10, 11, 12, 50]) }
+
+// It has 24 bytes at 80, and everything from 480.
+fn open_list() -> List<u8> {
+  list_after_losing(List.filled_by(41, at => 60 + at) + [10, 11, 12])
+}
+
+fn ranges(list: [u8]) -> List<(Int, Int?)> {
+  read_list(list).ranges.map(range => (Int(range.offset), range.size.map(size => Int(size))))
+}
+
+fn offsets(packets: [List<u8>]) -> List<Int> {
+  packets.filter_map(packet => if parsed(packet) is :data(data) { Int(data.offset) } else { none })
+}
+
+fn chunk(offset: Size, size: Size = 8) -> Event {
+  :chunk(Chunk { offset, bytes: recording()[offset..offset + size] })
+}
+
+fn gap(offset: Size, size: Size?, first_packet: Int, packet_count: Int) -> Event {
+  :gap(Gap { offset, size, first_packet, packet_count })
+}
+
+test "a refill sends what the first pass lost, and then nothing is wanted" {
+  list = closed_list()
+  expect read_list(list).recording == 1 and read_list(list).length == 800
+  expect ranges(list) == [(80, 24), (400, 8)] and list.size <= 56
+  expect refill(list).size == 5 and offsets(refill(list)) == [80, 88, 96, 400, 800]
+
+  second = hear_refill(list, refill(list))
+  expect second.events == [chunk(80), chunk(88), chunk(96), chunk(400), :end]
+  expect read_list(second.list)
+    == ListContents { recording: 1, length: 800, suggested_repair_rate: 4, ranges: [] }
+
+  expect offsets(refill(second.list)) == [800]
+  expect hear_refill(second.list, refill(second.list)).events == [:end]
+}
+
+test "what a refill loses is a gap in each range, and stays wanted" {
+  list = closed_list()
+  second = hear_refill(list, refill(list), lost: [2, 3])
+  expect second.events == [chunk(80), chunk(88), gap(96, 8, 2, 2), gap(400, 8, 2, 2), :end]
+  expect ranges(second.list) == [(96, 8), (400, 8)]
+}
+
+test "a list with a length doesn't need the refill's end" {
+  list = closed_list()
+  expect hear_refill(list, refill(list), lost: [2, 3, 4]).events
+    == [chunk(80), chunk(88), gap(96, 8, 2, 0), gap(400, 8, 2, 0), :end]
+
+  second = hear_refill(list, refill(list), lost: [4])
+  expect second.events == [chunk(80), chunk(88), chunk(96), chunk(400), :end]
+  expect ranges(second.list) == []
+}
+
+test "a refill reaches the tail, and shows the length" {
+  list = open_list()
+  expect ranges(list) == [(80, 24), (480, none)] and read_list(list).length is none
+  expect ranges(shorten_list(list, 1)) == [(80, none)]
+
+  second = hear_refill(list, refill(each(list, shorten_list(list, 1))))
+  tail = List.filled_by(40, at => chunk(480 + 8 * at))
+  expect second.events == [chunk(80), chunk(88), chunk(96)] + tail + [:end]
+  expect read_list(second.list).length == 800 and ranges(second.list) == []
+}
+
+test "an end before the open range says nothing of the length" {
+  list = open_list()
+  packets = send(Sender.from_list(sending(2), list), recording()[..90])
+  second = hear_refill(list, packets)
+  expect second.events == [chunk(80), chunk(88, 2), gap(90, 14, 2, 0), gap(480, none, 2, 0), :end]
+  expect ranges(second.list) == [(90, 14), (480, none)] and read_list(second.list).length is none
+
+  // The bytes that were lost and those that were never sent are one stretch.
+  expect hear_refill(list, packets, lost: [1]).events
+    == [chunk(80), gap(88, 16, 1, 1), gap(480, none, 2, 0), :end]
+}
+
+test "a refill from a shortened list gives just the missing bytes" {
+  list = list_after_losing([10, 12, 20, 22, 50])
+  expect ranges(list) == [(80, 8), (96, 8), (160, 8), (176, 8), (400, 8)]
+  expect ranges(shorten_list(list, 4)) == [(80, 24), (160, 8), (176, 8), (400, 8)]
+  expect ranges(shorten_list(list, 2)) == [(80, 104), (400, 8)]
+  expect ranges(shorten_list(list, 1)) == [(80, 328)]
+
+  packets =
+    send(Sender.from_list(sending(2, payload_size: 100), shorten_list(list, 1)), recording())
+  expect offsets(packets) == [80, 180, 280, 380, 800]
+  whole: List<Event> = [
+    chunk(80),
+    chunk(96),
+    chunk(160),
+    chunk(176, 4),
+    chunk(180, 4),
+    chunk(400),
+    :end,
+  ]
+  expect hear_refill(list, packets).events == whole
+  expect hear_refill(list, packets, lost: [2]).events == whole
+  expect hear_refill(list, packets, lost: [1]).events
+    == whole[..4] + [gap(180, 4, 1, 1)] + whole[5..]
+}
+
+test "what a refill skips is a gap to an ordinary receiver, but isn't loss" {
+  heard = hear(Receiver(receiving(2)), refill(closed_list()))
+  expect read_list(heard.list).suggested_repair_rate == 4
+  expect heard.events == [
+    gap(0, 80, 0, 0),
+    chunk(80),
+    chunk(88),
+    chunk(96),
+    gap(104, 296, 3, 0),
+    chunk(400),
+    gap(408, 392, 4, 0),
+    :end,
+  ]
+}
+
+test "a receiver from a list takes just its bytes from an ordinary pass" {
+  expect hear_refill(closed_list(), send(Sender(sending(2)), recording())).events
+    == [chunk(80), chunk(88), chunk(96), chunk(400), :end]
+}
+
+test "skipping gives the same packets as pushing" {
+  var sender = Sender.from_list(sending(2), closed_list())
+  expect sender.next_wanted() == 80
+  expect sender.skip_to(81) fails :skips_wanted
+  sender.skip_to(80)
+  sender.push(recording()[80..104])
+  expect sender.next_wanted() == 400
+  expect sender.skip_to(100) fails :skips_backward
+  sender.skip_to(400)
+  expect sender.push(recording(401)) fails :past_length
+  sender.push(recording()[400..408])
+  expect sender.next_wanted() is none
+  sender.finish()
+  expect drain(edit sender) == refill(closed_list())
+}
+
+fn expect_refused(list: [u8]) {
+  expect read_list(list) fails :damaged
+  expect Sender.from_list(sending(2), list) fails :list
+  expect Receiver.from_list(receiving(2), list) fails :list
+}
+
+test "a list with any byte changed, or cut short, is refused wherever it's used" {
+  list = closed_list()
+  for at in 0..list.size {
+    expect_refused(list[..at])
+    for change in 1..256 {
+      var damaged = copy list
+      damaged[at] ^= u8(change)
+      expect_refused(damaged)
+    }
+  }
+}
+
+test "a receiver that hears nothing keeps its list, and has no rate" {
+  second = hear_refill(closed_list(), packets: [])
+  expect second.events == [gap(80, 24, 0, 0), gap(400, 8, 0, 0), :end]
+  expect read_list(second.list)
+    == ListContents { ..read_list(closed_list()), suggested_repair_rate: none }
+}
+
+test "refills complete a recording that no one pass can carry" {
+  set_time_limit(120s)
+  original = recording(240_000)
+  var filled = List.filled(original.size, u8(0)), transmitted = 0
+  var sender = Sender(sending(1, repair_rate: 25)), receiver = Receiver(receiving(1))
+  for pass in 1..=6 {
+    for time, packet in send(sender, original).first_items(20_000) {
+      transmitted += 1
+      if time % 1000 < 700 {
+        receiver.push(packet) catch :ended {}
+      }
+    }
+
+    outcome = hear(receiver, packets: [])
+    for event in outcome.events {
+      :chunk(part) = event else continue
+      for at, byte in part.bytes { filled[part.offset + at] = byte }
+    }
+
+    if ranges(outcome.list) == [] { break }
+    sender = Sender.from_list(sending(u32(pass + 1), repair_rate: 25), outcome.list)
+    receiver = Receiver.from_list(receiving(u32(pass + 1)), outcome.list)
+  }
+
+  expect filled == original and transmitted <= 54_000
+}
