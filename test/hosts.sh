@@ -84,3 +84,59 @@ pausing_source | ./pass send 1 25 | ./pass lose 0 | exits 0 ./pass receive 1 > c
 echo "A source that can't be read doesn't pass for an empty one."
 exits 2 ./pass send 1 25 0> /dev/null > packets
 exits 1 ./pass receive 1 < packets > copy
+
+echo "A recording is completed over several passes, as README.md shows."
+./pass send 1 8 < data > packets
+./pass lose 10 < packets | head -c 1500000 | exits 1 ./pass receive 1 list > copy
+cp list first_list
+cp copy first_copy
+./pass shorten 20 < list > short
+[ "$(./pass show < short | grep -c '^wanted')" = 20 ]
+./pass send 2 25 short < data | ./pass lose 10 | head -c 2000000 | exits 1 ./pass fill 2 list copy
+cp list short
+./pass send 3 25 short < data | ./pass lose 10 | exits 0 ./pass fill 3 list copy
+cmp data copy
+./pass show < list | grep -v '^suggested repair rate: [0-9]*$' > shown
+printf 'recording: 1\nlength: 3388895\n' | cmp - shown
+
+echo "A refill is the same whether its source can seek or not."
+./pass send 2 0 first_list < data > refill
+cat data | ./pass send 2 0 first_list | cmp - refill
+
+echo "A source that's too short doesn't end the recording, and one that's too long is refused."
+exits 2 ./pass send 2 0 list < packets > /dev/null
+grep -qx "pass: the input is longer than the list's recording" log
+./pass send 1 0 < data | head -c 500000 | exits 1 ./pass receive 1 list > copy
+head -c 100000 data > part
+./pass send 2 0 list < part | exits 1 ./pass fill 2 list copy
+./pass show < list | grep -qx 'wanted: anything from byte 489296 on'
+
+echo "A list never omits bytes that couldn't be written."
+with_little_room() (
+  trap '' XFSZ
+  ulimit -f 100
+  exits 2 ./pass "$@"
+  grep -qx "pass: couldn't write the output" log
+)
+cp first_list list
+cp first_copy copy
+with_little_room fill 2 list copy < refill
+cmp first_list list
+exits 0 ./pass fill 2 list copy < refill
+cmp data copy
+with_little_room receive 1 list < packets > copy
+./pass show < list | grep -qx 'wanted: anything from byte 0 on'
+
+echo "A copy that's missing or cut short isn't filled."
+cp first_list list
+exits 2 ./pass fill 2 list missing < refill
+exits 2 ./pass fill 2 list part < refill
+cmp first_list list
+
+echo "A damaged list is refused by each command, and so is shortening to no ranges."
+head -c 100 first_list > list
+for command in "show" "shorten 1" "send 2 0 list" "fill 2 list copy"; do
+  exits 2 ./pass $command < list
+  grep -qx "pass: the list is damaged or malformed" log
+done
+exits 2 ./pass shorten 0 < first_list

@@ -1,22 +1,42 @@
 // Both ends of a satellite pass, with pipes in place of the radio.
 //
-//   pass send ID RATE < data | pass lose PERCENT | pass receive ID > copy
+//   pass send ID RATE < data | pass lose PERCENT | pass receive ID [LIST] > copy
+//   pass show < LIST
+//   pass shorten RANGES < LIST > SHORT
+//   pass send ID RATE SHORT < data | pass lose PERCENT | pass fill ID LIST copy
 //
 // On the pipes, each packet follows its size in two bytes. `receive` writes zeros for a gap, so the
-// rest keeps its place, and exits with 1 if there was one.
+// rest keeps its place, and `fill` writes just the bytes that the copy was missing. Both save what's
+// still wanted in LIST, and exit with 1 if there was a gap.
+#include <errno.h>
 #include <inttypes.h>
 #include <stdio.h>
 #include <stdlib.h>
 #include <string.h>
+#include <sys/stat.h>
 #include <unistd.h>
 
 #include "slr.h"
 
 enum { PACKET_SIZE = 1200, SPAN = 64, WINDOW = 2 * SPAN, TROUBLE = 2 };
 
+static const char BAD_LIST[] = "the list is damaged or malformed";
+
 static _Noreturn void die(const char *why) {
   fprintf(stderr, "pass: %s\n", why);
   exit(TROUBLE);
+}
+
+static _Noreturn void refuse(slr_BadSetting setting) {
+  die(setting == slr_BadSetting_list ? BAD_LIST : "a setting is out of range");
+}
+
+static void print_range(FILE *file, const char *label, int64_t offset, slr_IntOrNone size) {
+  if (size.is_some) {
+    fprintf(file, "%s: %" PRId64 " bytes at %" PRId64 "\n", label, size.value, offset);
+  } else {
+    fprintf(file, "%s: anything from byte %" PRId64 " on\n", label, offset);
+  }
 }
 
 static void put(const uint8_t *bytes, size_t size) {
@@ -24,7 +44,77 @@ static void put(const uint8_t *bytes, size_t size) {
 }
 
 static void flush(void) {
-  if (fflush(stdout) != 0) die("couldn't write the output");
+  if (fflush(stdout) != 0 || ferror(stdout)) die("couldn't write the output");
+}
+
+// Free the bytes with `free`. With no path, this reads the standard input.
+static slr_Bytes load_list(const char *path) {
+  FILE *file = path ? fopen(path, "rb") : stdin;
+  if (!file) die("couldn't read the list");
+  uint8_t *bytes = NULL;
+  size_t size = 0;
+  for (size_t room = 4096; !feof(file); room *= 2) {
+    if (!(bytes = realloc(bytes, room))) die("out of memory");
+    size += fread(bytes + size, 1, room - size, file);
+    if (ferror(file)) die("couldn't read the list");
+  }
+  if (path) fclose(file);
+  return (slr_Bytes){bytes, size};
+}
+
+static slr_ListContents contents_of(slr_Bytes list) {
+  slr_ListContentsOrListError contents = slr_read_list(list);
+  if (contents.kind != slr_ListContentsOrListError_ok) die(BAD_LIST);
+  return contents.ok;
+}
+
+// A list mustn't omit a byte that the copy lacks, even after a power cut. So the copy goes to the
+// disk first, unless it's a pipe or the like, and the old list is replaced in one step.
+static void save_list(const slr_Receiver *receiver, const char *path) {
+  flush();
+  if (fsync(fileno(stdout)) != 0 && errno != EINVAL) die("couldn't write the output");
+
+  char *draft = malloc(strlen(path) + sizeof ".XXXXXX");
+  if (!draft) die("out of memory");
+  int file = mkstemp(strcat(strcpy(draft, path), ".XXXXXX"));
+  if (file < 0) die("couldn't save the list");
+  slr_U8List list = slr_Receiver_want_list(receiver);
+  bool is_written = write(file, list.data, list.size) == (ssize_t)list.size && fsync(file) == 0;
+  if (close(file) != 0 || !is_written || rename(draft, path) != 0) {
+    remove(draft);
+    die("couldn't save the list");
+  }
+  slr_drop_U8List(&list);
+  free(draft);
+}
+
+static int show_list(void) {
+  slr_Bytes list = load_list(NULL);
+  slr_ListContents contents = contents_of(list);
+  printf("recording: %" PRIu32 "\n", contents.recording);
+  if (contents.length.is_some) printf("length: %" PRId64 "\n", contents.length.value);
+  slr_IntOrNone rate = contents.suggested_repair_rate;
+  if (rate.is_some) printf("suggested repair rate: %" PRId64 "\n", rate.value);
+  for (size_t i = 0; i < contents.ranges.size; i++) {
+    print_range(stdout, "wanted", contents.ranges.data[i].offset, contents.ranges.data[i].size);
+  }
+  flush();
+  slr_drop_ListContents(&contents);
+  free((void *)list.data);
+  return 0;
+}
+
+static int shorten_list(int64_t max_ranges) {
+  slr_Bytes list = load_list(NULL);
+  slr_U8ListOrListError shortened = slr_shorten_list(list, max_ranges);
+  if (shortened.kind != slr_U8ListOrListError_ok) {
+    die(shortened.failed == slr_ListError_too_few_ranges ? "a number is out of range" : BAD_LIST);
+  }
+  put(shortened.ok.data, shortened.ok.size);
+  flush();
+  slr_drop_U8List(&shortened.ok);
+  free((void *)list.data);
+  return 0;
 }
 
 static void transmit(const uint8_t *packet, size_t size) {
@@ -50,20 +140,43 @@ static void transmit_waiting(slr_Sender *sender) {
   }
 }
 
-static int send_stream(uint32_t stream, int64_t repair_rate) {
+static void check_sent(slr_NothingOrSendError result) {
+  if (result.kind == slr_NothingOrSendError_ok) return;
+  bool is_too_long = result.failed == slr_SendError_past_length;
+  die(is_too_long ? "the input is longer than the list's recording" : "the stream is full");
+}
+
+// Seeks to the next wanted byte, and returns the new offset. The input has to be a file that reaches
+// that far, or the end could be marked after bytes that don't exist.
+static int64_t skip_unwanted(slr_Sender *sender, int64_t offset) {
+  slr_IntOrNone wanted = slr_Sender_next_wanted(sender);
+  if (!wanted.is_some || wanted.value == offset) return offset;
+  struct stat input;
+  off_t here = lseek(STDIN_FILENO, 0, SEEK_CUR), count = wanted.value - offset;
+  if (here < 0 || fstat(STDIN_FILENO, &input) != 0 || count > input.st_size - here) return offset;
+  if (lseek(STDIN_FILENO, count, SEEK_CUR) < 0) die("couldn't read the input");
+  check_sent(slr_Sender_skip_to(sender, wanted.value));
+  return wanted.value;
+}
+
+static int send_stream(uint32_t stream, int64_t repair_rate, const char *list_path) {
   slr_SenderSettings settings = {
       .stream = stream, .packet_size = PACKET_SIZE, .span = SPAN, .repair_rate = repair_rate};
-  slr_SenderOrBadSetting made = slr_Sender_new(&settings);
-  if (made.kind != slr_SenderOrBadSetting_ok) die("a setting is out of range");
+  slr_Bytes list = list_path ? load_list(list_path) : (slr_Bytes){0};
+  slr_SenderOrBadSetting made =
+      list_path ? slr_Sender_from_list(&settings, list) : slr_Sender_new(&settings);
+  if (made.kind != slr_SenderOrBadSetting_ok) refuse(made.failed);
   slr_Sender *sender = &made.ok;
+  free((void *)list.data);
 
   // Unlike `fread`, `read` doesn't wait for a slow source to fill the buffer.
   uint8_t buffer[16384];
   ssize_t size;
+  int64_t offset = 0;
   while ((size = read(STDIN_FILENO, buffer, sizeof buffer)) > 0) {
-    slr_NothingOrSendError pushed = slr_Sender_push(sender, (slr_Bytes){buffer, (size_t)size});
-    if (pushed.kind != slr_NothingOrSendError_ok) die("the stream is full");
+    check_sent(slr_Sender_push(sender, (slr_Bytes){buffer, (size_t)size}));
     transmit_waiting(sender);
+    offset = skip_unwanted(sender, offset + size);
   }
 
   // A stream that couldn't be read in full isn't finished, so the far end sees that it was cut off.
@@ -84,25 +197,27 @@ static int lose_packets(int64_t percent) {
   return 0;
 }
 
-static void write_gap(const slr_Gap *gap) {
-  if (!gap->size.is_some) {
-    fprintf(stderr, "gap: anything from byte %" PRId64 " on\n", gap->offset);
-    return;
-  }
-  fprintf(stderr, "gap: %" PRId64 " bytes at %" PRId64 "\n", gap->size.value, gap->offset);
+static void write_chunk(const slr_Chunk *chunk, bool is_in_place) {
+  if (is_in_place && fseeko(stdout, chunk->offset, SEEK_SET) != 0) die("couldn't write the output");
+  put(chunk->bytes.data, chunk->bytes.size);
+}
+
+static void write_gap(const slr_Gap *gap, bool is_in_place) {
+  print_range(stderr, "gap", gap->offset, gap->size);
+  if (is_in_place || !gap->size.is_some) return;
   for (int64_t i = 0; i < gap->size.value; i++) put((uint8_t[]){0}, 1);
 }
 
 // Writes out the events that are ready, and returns how many were gaps.
-static int64_t write_events(slr_Receiver *receiver) {
+static int64_t write_events(slr_Receiver *receiver, bool is_in_place) {
   int64_t gaps = 0;
   slr_EventOrNone next;
   while ((next = slr_Receiver_next_event(receiver)).is_some) {
     slr_Event *event = &next.value;
     if (event->kind == slr_Event_chunk) {
-      put(event->chunk.bytes.data, event->chunk.bytes.size);
+      write_chunk(&event->chunk, is_in_place);
     } else if (event->kind == slr_Event_gap) {
-      write_gap(&event->gap);
+      write_gap(&event->gap, is_in_place);
       gaps++;
     }
     slr_drop_Event(event);
@@ -111,12 +226,11 @@ static int64_t write_events(slr_Receiver *receiver) {
   return gaps;
 }
 
-static int receive_stream(uint32_t stream) {
-  slr_ReceiverSettings settings = {.stream = stream, .span = SPAN, .window = WINDOW};
-  slr_ReceiverOrBadSetting made = slr_Receiver_new(&settings);
-  if (made.kind != slr_ReceiverOrBadSetting_ok) die("a setting is out of range");
-  slr_Receiver *receiver = &made.ok;
+static slr_ReceiverSettings receiver_settings(uint32_t stream) {
+  return (slr_ReceiverSettings){.stream = stream, .span = SPAN, .window = WINDOW};
+}
 
+static int hear_pass(slr_Receiver *receiver, const char *list_path, bool is_in_place) {
   int64_t gaps = 0;
   slr_Bytes packet;
   while (listen_for(&packet)) {
@@ -125,15 +239,55 @@ static int receive_stream(uint32_t stream) {
     if (pushed.kind == slr_NothingOrRefusal_failed && pushed.failed == slr_Refusal_too_wide) {
       fputs("a repair was wasted, since the sender's span is wider than the window\n", stderr);
     }
-    gaps += write_events(receiver);
+    gaps += write_events(receiver, is_in_place);
   }
 
   slr_Receiver_finish(receiver);
-  gaps += write_events(receiver);
+  gaps += write_events(receiver, is_in_place);
+  if (list_path) save_list(receiver, list_path);
   slr_IntOrNone rate = slr_Receiver_suggested_repair_rate(receiver);
   if (rate.is_some) fprintf(stderr, "suggested repair rate: %" PRId64 "\n", rate.value);
   slr_drop_Receiver(receiver);
   return gaps > 0;
+}
+
+static int receive_stream(uint32_t stream, const char *list_path) {
+  slr_ReceiverSettings settings = receiver_settings(stream);
+  slr_ReceiverOrBadSetting made = slr_Receiver_new(&settings);
+  if (made.kind != slr_ReceiverOrBadSetting_ok) refuse(made.failed);
+
+  // This is a new copy, so an earlier one's list mustn't be left if a write fails.
+  if (list_path) save_list(&made.ok, list_path);
+  return hear_pass(&made.ok, list_path, false);
+}
+
+// Returns where the last byte that a list doesn't want ends.
+static int64_t received_size(slr_Bytes list) {
+  slr_ListContents contents = contents_of(list);
+  int64_t size = contents.length.is_some ? contents.length.value : 0;
+  if (contents.ranges.size > 0) {
+    slr_WantedRange last = contents.ranges.data[contents.ranges.size - 1];
+    if (!last.size.is_some || last.offset + last.size.value == size) size = last.offset;
+  }
+  slr_drop_ListContents(&contents);
+  return size;
+}
+
+static int fill_copy(uint32_t stream, const char *list_path, const char *copy_path) {
+  slr_ReceiverSettings settings = receiver_settings(stream);
+  slr_Bytes list = load_list(list_path);
+  slr_ReceiverOrBadSetting made = slr_Receiver_from_list(&settings, list);
+  if (made.kind != slr_ReceiverOrBadSetting_ok) refuse(made.failed);
+
+  struct stat copy;
+  if (!freopen(copy_path, "r+b", stdout) || fstat(fileno(stdout), &copy) != 0) {
+    die("couldn't open the copy");
+  }
+  if (S_ISREG(copy.st_mode) && copy.st_size < received_size(list)) {
+    die("the copy is shorter than its list says");
+  }
+  free((void *)list.data);
+  return hear_pass(&made.ok, list_path, true);
 }
 
 static uint32_t number(const char *text, uint32_t most) {
@@ -145,14 +299,21 @@ static uint32_t number(const char *text, uint32_t most) {
 
 int main(int argc, char **argv) {
   int status;
-  if (argc == 4 && strcmp(argv[1], "send") == 0) {
-    status = send_stream(number(argv[2], UINT32_MAX), number(argv[3], slr_max_repair_rate));
+  if ((argc == 4 || argc == 5) && strcmp(argv[1], "send") == 0) {
+    status = send_stream(number(argv[2], UINT32_MAX), number(argv[3], slr_max_repair_rate), argv[4]);
   } else if (argc == 3 && strcmp(argv[1], "lose") == 0) {
     status = lose_packets(number(argv[2], 100));
-  } else if (argc == 3 && strcmp(argv[1], "receive") == 0) {
-    status = receive_stream(number(argv[2], UINT32_MAX));
+  } else if ((argc == 3 || argc == 4) && strcmp(argv[1], "receive") == 0) {
+    status = receive_stream(number(argv[2], UINT32_MAX), argv[3]);
+  } else if (argc == 5 && strcmp(argv[1], "fill") == 0) {
+    status = fill_copy(number(argv[2], UINT32_MAX), argv[3], argv[4]);
+  } else if (argc == 2 && strcmp(argv[1], "show") == 0) {
+    status = show_list();
+  } else if (argc == 3 && strcmp(argv[1], "shorten") == 0) {
+    status = shorten_list(number(argv[2], UINT32_MAX));
   } else {
-    die("usage: pass send ID RATE | pass lose PERCENT | pass receive ID");
+    die("usage: pass send ID RATE [LIST] | pass lose PERCENT | pass receive ID [LIST]\n"
+        "  | pass fill ID LIST COPY | pass show | pass shorten RANGES");
   }
 
   if (ferror(stdin)) die("couldn't read the input");

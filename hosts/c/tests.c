@@ -52,7 +52,7 @@ typedef struct {
 } Pass;
 
 typedef struct {
-  int64_t offset, lost_bytes;
+  int64_t offset, lost_bytes, gaps;
   bool has_ended;
 } Outcome;
 
@@ -71,6 +71,7 @@ static void check_events(slr_Receiver *receiver, const Pass *pass, Outcome *outc
       int64_t size = event->gap.size.is_some ? event->gap.size.value : pass->bytes - outcome->offset;
       outcome->offset += size;
       outcome->lost_bytes += size;
+      outcome->gaps++;
     } else {
       outcome->has_ended = true;
     }
@@ -78,8 +79,8 @@ static void check_events(slr_Receiver *receiver, const Pass *pass, Outcome *outc
   }
 }
 
-// Checks every byte that a pass delivers, and returns how many were lost.
-static int64_t run(Pass pass) {
+// Checks every byte that a pass delivers.
+static Outcome run(Pass pass) {
   clock_t start = clock();
   peak = 0;
   slr_SenderOrBadSetting sender = slr_Sender_new(&(slr_SenderSettings){
@@ -120,7 +121,7 @@ static int64_t run(Pass pass) {
   printf("%-16s %10" PRId64 " bytes, %9" PRId64 " lost, %6.2f s, %6zu KB at most, suggests %" PRId64 "\n",
          pass.name, pass.bytes, outcome.lost_bytes, (double)(clock() - start) / CLOCKS_PER_SEC,
          peak / 1000, rate.value);
-  return outcome.lost_bytes;
+  return outcome;
 }
 
 static void test_mistakes_are_failures(void) {
@@ -147,13 +148,14 @@ int main(void) {
 
   test_mistakes_are_failures();
 
-  // Offsets go past 32 bits here. Memory depends on the window, and not on the length of the pass.
+  // Offsets go past 32 bits here. Memory depends on the window and the gaps, and not on the length.
   // Of its four million packets, two aren't determined: each repair that arrives has both or neither.
-  EXPECT(run((Pass){"long", 5000000000, 1200, 64, 128, 30, 50}) == 2 * 1154 && peak < 500000);
-  EXPECT(run((Pass){"too few repairs", 200000000, 1200, 64, 128, 30, 250}) > 0 && peak < 500000);
-  EXPECT(run((Pass){"smallest packets", 1000000, 47, 64, 128, 30, 50}) == 0);
-  EXPECT(run((Pass){"largest packets", 200000000, 65535, 64, 128, 30, 50}) == 0);
-  EXPECT(run((Pass){"highest rate", 5000000, 1200, 64, 128, slr_max_repair_rate, 800}) == 0);
-  EXPECT(run((Pass){"wide span", 50000000, 1200, 1024, 2048, 20, 100}) == 0);
-  EXPECT(run((Pass){"widest span", 7000000, 8330, 65535, 65535, 1, 5}) == 0);
+  EXPECT(run((Pass){"long", 5000000000, 1200, 64, 128, 30, 50}).lost_bytes == 2 * 1154 && peak < 500000);
+  Outcome poor = run((Pass){"too few repairs", 200000000, 1200, 64, 128, 30, 250});
+  EXPECT(poor.lost_bytes > 0 && (int64_t)peak < 500000 + 32 * poor.gaps);
+  EXPECT(run((Pass){"smallest packets", 1000000, 47, 64, 128, 30, 50}).lost_bytes == 0);
+  EXPECT(run((Pass){"largest packets", 200000000, 65535, 64, 128, 30, 50}).lost_bytes == 0);
+  EXPECT(run((Pass){"highest rate", 5000000, 1200, 64, 128, slr_max_repair_rate, 800}).lost_bytes == 0);
+  EXPECT(run((Pass){"wide span", 50000000, 1200, 1024, 2048, 20, 100}).lost_bytes == 0);
+  EXPECT(run((Pass){"widest span", 7000000, 8330, 65535, 65535, 1, 5}).lost_bytes == 0);
 }
