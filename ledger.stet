@@ -65,7 +65,7 @@ pub fn Ledger.hand_over(edit self, chunk: Stretch) {
     @wants(offset) == ((old self).wants(offset) and not chunk.start <= offset < chunk.end)
   }
 
-  @missed.push_part_of(@asked, @handed_to, chunk.start)
+  if @handed_to < chunk.start { @missed.push_part_of(@asked, @handed_to, chunk.start) }
   @handed_to = chunk.end
 }
 

@@ -40,6 +40,8 @@ pub type Sender {
   // The bytes that don't fill a packet yet, and how many came before them.
   partial: List<u8> = [],
   offset: Offset = 0,
+  // Where their packet will end, or 0 if there are none. It spares a small push any other work.
+  packet_end: Position = 0,
   is_finished: Bool = false,
   // The data packets that haven't gone out yet, and the last `span` that have.
   waiting: Deque<List<u8>> = Deque(),
@@ -58,7 +60,13 @@ pub type Sender {
   claim identical(@history.wanted, @wanted) and @history.limit == @limit
   claim @position() == @history.bytes.size and @position() <= @limit and @position() < no_end
   claim @history.is_packed_to(@offset) and (@is_finished or @history.packed() <= @offset)
-  claim @history.carries(@partial, @offset) and (@partial.size == 0 or @wanted.has(@position()))
+  claim @history.carries(@partial, @offset)
+  claim if @partial.size == 0 {
+    @packet_end == 0
+  } else {
+    @position() < @packet_end <= @offset + @payload_size
+      and @wanted.has_all_in(@offset, @packet_end)
+  }
   claim @recent.size == min(@span, @sent) and (@sent > 0 or @credit == 0)
   claim every at in 0..@waiting.size { @waiting[at] == @history.packets[@sent + at] }
   claim every at in 0..@recent.size { @recent[at] == @history.packets[@oldest() + at] }
@@ -202,6 +210,7 @@ export fn Sender.push(edit self, bytes: [u8]) fails SendError {
 
   start = @position()
   end = @reach(start + bytes.size)
+  if end < @packet_end { return @hold(bytes, @packet_end) }
   if not @has_numbers_to(end) { fail :stream_full }
 
   while @wanted.first_in(@position(), no_end) is some(range) and range.start < end {
@@ -210,7 +219,7 @@ export fn Sender.push(edit self, bytes: [u8]) fails SendError {
     @pass_over(bytes[@position() - start..range.start - start])
     packet_end = min(range.end, @offset + @payload_size)
     part = bytes[range.start - start..min(packet_end, end) - start]
-    if packet_end > end { return @hold(part) }
+    if end < packet_end { return @hold(part, packet_end) }
     @cut_packet(part)
   }
 
@@ -460,12 +469,13 @@ spec fn Sender.can_add(self, size: Int) -> Bool {
     and @wanted.has_all_in(@position(), @position() + size)
 }
 
-fn Sender.hold(edit self, bytes: [u8]) {
-  proved require @can_add(bytes.size), @partial.size + bytes.size < @payload_size
-  proved require @wanted.has(@position() + bytes.size)
+fn Sender.hold(edit self, bytes: [u8], packet_end: Position) {
+  proved require @can_add(bytes.size), @wanted.has_all_in(@offset, packet_end)
+  proved require @offset < @position() + bytes.size < packet_end <= @offset + @payload_size
   claim identical(@history, (old @history).with_bytes(bytes)) and @partial == old @partial + bytes
 
   @partial.extend(bytes)
+  @packet_end = packet_end
   @history = proof_only(@history.with_bytes(bytes))
 }
 
@@ -487,4 +497,5 @@ fn Sender.cut_packet(edit self, bytes: [u8]) {
   @waiting.push_back(packet)
   @offset += @partial.size
   @partial.clear()
+  @packet_end = 0
 }

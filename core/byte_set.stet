@@ -77,7 +77,7 @@ pub fn ByteSet.push_part_of(edit self, other: ByteSet, from: Position, to: Posit
 }
 
 // Returns the first unbroken stretch that the set has in `from..to`.
-pub fn ByteSet.first_in(self, from: Position, to: Position) -> Stretch? {
+pub inline fn ByteSet.first_in(self, from: Position, to: Position) -> Stretch? {
   claim @has_none_in(from, result?.start else to)
   claim if result is some(found) {
     from <= found.start
@@ -85,7 +85,12 @@ pub fn ByteSet.first_in(self, from: Position, to: Position) -> Stretch? {
       and (found.end == to or (found.end < to and not @has(found.end)))
   }
 
-  range = try @ranges.get(@ranges.partition_point(range => range.end <= from))
+  // An ordinary pass is always in its first range, and needs no search.
+  var range = try @ranges.first()
+  if range.end <= from {
+    range = try @ranges.get(@ranges.partition_point(each => each.end <= from))
+  }
+
   (start, end) = (max(range.start, from), min(range.end, to))
   if start < end { Stretch { start, end } } else { none }
 }
