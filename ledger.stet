@@ -39,9 +39,24 @@ pub spec fn Ledger.wants_from(self, from: Int, start: Int, to: Int) -> Bool {
   from <= start < to and every offset in from..to { @wants(offset) == (offset >= start) }
 }
 
-// True if any length that this pass has shown is where the stream's end was marked.
+// True if it was this pass that showed the length.
+pub spec fn Ledger.has_new_length(self) -> Bool { @limit < no_end and @asked.has(no_end - 1) }
+
+// True if any such length is where the stream's end was marked.
 pub spec fn Ledger.has_true_length(self, sent: Stream) -> Bool {
-  @limit == no_end or not @asked.has(no_end - 1) or (sent.has_ended() and @limit == sent.length())
+  if @has_new_length() { sent.has_ended() and @limit == sent.length() }
+}
+
+// True if nothing has been handed over since `before`, though the length may have been shown.
+pub spec fn Ledger.keeps(self, before: Ledger) -> Bool {
+  @has_same_start(before)
+    and identical(@missed, before.missed)
+    and @handed_to == before.handed_to
+    and (@limit == before.limit or before.limit == no_end)
+}
+
+pub spec fn Ledger.has_same_start(self, other: Ledger) -> Bool {
+  @recording == other.recording and identical(@asked, other.asked)
 }
 
 pub fn Ledger.new(take list: WantList) -> Ledger {

@@ -54,9 +54,17 @@ pub type Output {
   claim @has_ended == (@offset == no_end) and @offset == @end_before(@pieces.size)
   claim (@last_read is some(:end)) == (@has_ended and @pieces.size == 0)
   claim @ledger.handed_to <= @position <= @offset
+  claim every at in 0..@pieces.size { @end_before(at) <= @pieces[at].end <= @offset }
+  claim every at in 0..@pieces.size - 1 { @pieces[at].end < no_end }
+  // The pass shows the length just if its end is marked in the open range.
+  claim if @ledger.has_new_length() { @has_ended }
   claim every at in 0..@pieces.size {
-    @position <= @pieces[at].end <= @offset
-      and every earlier in 0..at { @pieces[earlier].end < @pieces[at].end }
+    (start, end) = (@pieces[at].start, @pieces[at].end)
+    if @ledger.has_new_length() {
+      start <= @ledger.limit
+    } else if start < end == no_end {
+      not @ledger.asked.has_all_in(start, no_end)
+    }
   }
   claim if @position == no_end and @ledger.limit == no_end and @pieces.size > 0 {
     is_open_gap(@last_read)
@@ -155,28 +163,59 @@ spec fn Output.end_before(self, at: Int) -> Int {
 }
 
 pub fn Output.new(take ledger: Ledger) -> Output {
-  proved require ledger.handed_to == 0
+  proved require ledger.handed_to == 0, not ledger.has_new_length()
 
   Output { ledger }
 }
 
+// True if all that has happened since `before` is that this event, or none, was read.
+spec fn Output.has_read(self, event: Event?, before: Output) -> Bool {
+  (if event is some(given) {
+    leads(given, before.ledger, before.position, @position) and @last_read == given
+  } else {
+    before.ledger.wants_none_in(before.position, @position) and @last_read == before.last_read
+  })
+    and @ledger.has_same_start(before.ledger)
+    and @ledger.limit == before.ledger.limit
+    and every offset: Int {
+      @ledger.wants(offset) == (before.ledger.wants(offset) and not hands_over(event, offset))
+    }
+    and every n: Int {
+      if @reports_lost(n) { before.reports_lost(n) }
+    }
+}
+
+// True if that left it true of the stream, and the event is true too.
+spec fn Output.has_read_truly(self, event: Event?, before: Output, sent: Stream) -> Bool {
+  if sent.is_valid() and before.is_true_of(sent) {
+    @is_true_of(sent)
+      and if event is some(given) { tells_truth(given, sent, @ledger, before.last_read) }
+      and every n: Int {
+        if event is some(:gap(gap)) and gap.covers(n, sent) { before.reports_lost(n) }
+      }
+  }
+}
+
 pub fn Output.next(edit self) -> Event? {
-  while @pieces.first() is some(piece) {
-    end = piece.end
+  claim @has_read(result, old self)
+  claim every sent: Stream { @has_read_truly(result, old self, sent) }
+  claim if result is none { @pieces.size == 0 } else { old @last_read is not some(:end) }
+
+  while not @pieces.is_empty() {
+    decreases @pieces.size
+    invariant @has_read(none, old self) and identical(@ledger, old @ledger)
+    invariant every sent: Stream { @has_read_truly(none, old self, sent) }
+
+    (start, end) = (@pieces[0].start, @pieces[0].end)
     if @ledger.first_in(@position, end) is some(wanted) {
-      return if end == no_end or wanted.start < piece.start {
+      return if end == no_end or wanted.start < start {
         @read_gap(wanted)
       } else {
         @read_chunk(wanted)
       }
     }
 
-    @position = end
-    @pieces.pop_front()
-    if end == no_end {
-      @last_read = proof_only(Event.end)
-      return :end
-    }
+    if @drop_piece() is some(event) { return event }
   }
 
   none
@@ -248,8 +287,32 @@ pub fn Output.cut_off(edit self, packet_count: Boundary) {
   @has_ended = true
 }
 
-// These two take the first stretch that's wanted before the first piece's end.
+// Moves on from a piece that has nothing more to give. Returns `end` if it was the last.
+fn Output.drop_piece(edit self) -> Event? {
+  proved require @pieces.size > 0, @ledger.wants_none_in(@position, @pieces[0].end)
+  claim @has_read(result, old self) and @pieces.size < old @pieces.size
+  claim every sent: Stream { @has_read_truly(result, old self, sent) }
+
+  @position = @pieces[0].end
+  @pieces.pop_front()
+  if @position < no_end { return none }
+  @last_read = proof_only(Event.end)
+  :end
+}
+
+// True if this is the first stretch that's wanted before the first piece's end.
+spec fn Output.wants_next(self, wanted: Stretch) -> Bool {
+  @pieces.size > 0
+    and @ledger.wants_from(@position, wanted.start, wanted.end)
+    and wanted.end <= min(@pieces[0].end, @ledger.limit)
+    and (wanted.end == @pieces[0].end or not @ledger.wants(wanted.end))
+}
+
 fn Output.read_gap(edit self, wanted: Stretch) -> Event {
+  proved require @wants_next(wanted), @pieces[0].end == no_end or wanted.start < @pieces[0].start
+  claim @has_read(result, old self)
+  claim every sent: Stream { @has_read_truly(result, old self, sent) }
+
   piece = @pieces[0]
 
   // An end that's marked early doesn't break a gap in two, but no packet was lost after it.
@@ -266,12 +329,32 @@ fn Output.read_gap(edit self, wanted: Stretch) -> Event {
     packet_count: piece.number - first_packet,
   }
 
+  prove every sent: Stream {
+    if sent.is_valid() and @is_true_of(sent) {
+      tells_truth(:gap(gap), sent, @ledger, @last_read) and every n: Int {
+        if gap.covers(n, sent) { piece.reports_lost(n) }
+      }
+    }
+  } by {
+    prove piece.is_true_of(sent) and piece.is_read_to(@position, sent, @ledger)
+    offsets_rise(sent, piece.first_lost, first_packet)
+    if piece.start < no_end { includes_its_data(sent, piece.number) }
+    prove missing.start == @position or not @ledger.wants(missing.start - 1)
+    prove tells_truth(:gap(gap), sent, @ledger, @last_read)
+    prove @ledger.asked.has_all_in(missing.start, missing.end)
+    stream.is_in_order(sent)
+  }
+
   @position = missing.end
   @last_read = proof_only(Event.gap(gap))
   :gap(gap)
 }
 
 fn Output.read_chunk(edit self, wanted: Stretch) -> Event {
+  proved require @wants_next(wanted), @pieces[0].end < no_end, wanted.start >= @pieces[0].start
+  claim @has_read(result, old self)
+  claim every sent: Stream { @has_read_truly(result, old self, sent) }
+
   (start, end) = (@pieces[0].start, @pieces[0].end)
 
   // A whole packet's bytes are handed on without a copy.

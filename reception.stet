@@ -58,6 +58,7 @@ pub type Reception {
   claim every method except [next_event] { @output.last_read == old @output.last_read }
   claim @solver.start <= min(@awaited, @heard) and @meter.recorded() <= @solver.start
   claim every method except [next_event] { @output.position == old @output.position }
+  claim every method except [next_event] { @output.ledger.keeps(old @output.ledger) }
 
 // True if every packet that has been accepted is one of this stream's.
 pub spec fn Reception.is_from(self, sent: Stream) -> Bool { sent.explains(@stream, @accepted) }
@@ -274,6 +275,7 @@ spec fn Reception.follows(self, before: Reception) -> Bool {
   identical(@solver, before.solver)
     and identical(@meter, before.meter)
     and identical(@arrived, before.arrived)
+    and @output.ledger.keeps(before.output.ledger)
     and @accepted == before.accepted
     and @heard == before.heard
     and @stream == before.stream

@@ -91,7 +91,11 @@ spec fn Sender.packet_size(self) -> Int { wire.overhead(@span) + @payload_size }
 spec fn Sender.has_room_for(self, size: Int) -> Bool {
   numbers_left = (1 << 32) - 1 - @history.packets.size
   end = @history.bytes.size + size
-  end < 1 << 48 and packets_for(@wanted, @payload_size, @offset, end, room: 0) <= numbers_left
+  end < 1 << 48 and @packets_in(@offset, end) <= numbers_left
+}
+
+spec fn Sender.packets_in(self, from: Int, to: Int) -> Int {
+  packets_for(@wanted, @payload_size, from, to, room: 0)
 }
 
 // True if each data packet from this one on is full, or ends a range.
@@ -210,14 +214,26 @@ export fn Sender.push(edit self, bytes: [u8]) fails SendError {
 
   start = @position()
   end = @reach(start + bytes.size)
-  if end < @packet_end { return @hold(bytes, @packet_end) }
+  if end < @packet_end {
+    proof stream.is_one_packet(@wanted, @payload_size, @offset, end, end)
+    return @hold(bytes, @packet_end)
+  }
+
   if not @has_numbers_to(end) { fail :stream_full }
 
   while @wanted.first_in(@position(), no_end) is some(range) and range.start < end {
     invariant not @is_finished and (old @history).grows_into(@history)
+    invariant start <= @position() <= end
+    invariant @history.bytes == (old @history).bytes + bytes[..@position() - start]
+    invariant @packets_in(@offset, end) <= @numbers_left()
+    invariant @fills_packets_from((old @history).packets.size)
+    decreases end - @position()
 
+    spec from = @offset
     @pass_over(bytes[@position() - start..range.start - start])
     packet_end = min(range.end, @offset + @payload_size)
+    proof stream.unwanted_need_no_packet(@wanted, @payload_size, from, @offset, end)
+    proof stream.is_one_packet(@wanted, @payload_size, @offset, min(packet_end, end), end)
     part = bytes[range.start - start..min(packet_end, end) - start]
     if end < packet_end { return @hold(part, packet_end) }
     @cut_packet(part)
@@ -436,15 +452,24 @@ fn Sender.reach(self, offset: Int) -> Offset fails SendError {
 
 // Returns true if there are enough packet numbers for the wanted bytes before `end`.
 fn Sender.has_numbers_to(self, end: Offset) -> Bool {
-  proved require not @is_finished
-  claim result == (packets_for(@wanted, @payload_size, @offset, end, room: 0) <= @numbers_left())
+  proved require not @is_finished, @offset <= end
+  claim result == (@packets_in(@offset, end) <= @numbers_left())
 
   // There's no need to count once there's a number for each byte.
   var at: Position = @offset, numbers = @numbers_left()
   while numbers < end - at and @wanted.first_in(at, end) is some(range) {
-    if numbers == 0 { return false }
+    invariant at <= end and numbers >= 0
+    invariant @packets_in(at, end) - numbers == @packets_in(@offset, end) - @numbers_left()
+
+    proof stream.unwanted_need_no_packet(@wanted, @payload_size, at, range.start, end)
     at = min(range.end, range.start + @payload_size)
+    proof stream.is_one_packet(@wanted, @payload_size, range.start, at, end)
+    if numbers == 0 { return false }
     numbers -= 1
+  }
+
+  prove if numbers < end - at { @packets_in(at, end) == 0 } by {
+    stream.unwanted_need_no_packet(@wanted, @payload_size, at, end, end)
   }
 
   true

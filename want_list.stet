@@ -14,6 +14,7 @@
 //   6      The offset of its last byte, or 2^48 - 1 if it's open-ended
 
 import ./core/byte_set { ByteSet, Position, Stretch, no_end }
+import ./core/layout
 import ./core/list_layout {
   count_of, end_of, is_intact, is_list, limit_of, lists, rate_of, recording_of, start_of,
 }
@@ -65,12 +66,15 @@ pub spec fn WantList.is_valid(self) -> Bool {
 
 // True if these are the fields that the bytes hold.
 pub spec fn WantList.is_in(self, list: [u8]) -> Bool {
-  ranges = @wanted.ranges
-  @recording == recording_of(list)
+  @heads(list) and begins_with(list, @wanted.ranges)
+}
+
+spec fn WantList.heads(self, list: [u8]) -> Bool {
+  layout.kind_of(list) == 3
+    and @recording == recording_of(list)
     and @limit == limit_of(list)
     and @rate == rate_of(list)
-    and ranges.size == count_of(list)
-    and begins_with(list, ranges)
+    and @wanted.ranges.size == count_of(list)
 }
 
 spec fn begins_with(list: [u8], ranges: [Stretch]) -> Bool {
@@ -150,6 +154,7 @@ pub fn WantList.encode(self) -> List<u8> {
   claim every offset: Int { lists(result, offset) == @wanted.has(offset) }
 
   ranges = @wanted.ranges
+  proof byte_set.has_few_ranges(@wanted, ranges.size)
   var list = List<u8>()
   list.put_be32(0)
   list.put_be16(u16(@rate else no_rate))
@@ -157,13 +162,48 @@ pub fn WantList.encode(self) -> List<u8> {
   list.put_be32(@recording)
   list.put_be64(u64(@limit))
   put_be48(edit list, ranges.size)
-  for range in ranges {
-    put_be48(edit list, range.start)
-    put_be48(edit list, range.end - 1)
+  for at, range in ranges {
+    invariant list.size == header_size + range_size * at
+    invariant @heads(list) and begins_with(list, ranges[..at])
+
+    put_range(edit list, range, at)
   }
 
-  list.store_be32(0, checksum(list))
+  seal(edit list)
+  proof is_what_it_lists(self, list)
   list
+}
+
+fn put_range(edit list: List<u8>, range: Stretch, at: Size) {
+  proved require list.size == header_size + range_size * at
+  claim list.size == old list.size + range_size and (old list).is_prefix_of(list)
+  claim start_of(list, at) == range.start and end_of(list, at) == range.end
+  claim every earlier in 0..at { has_same_range(list, old list, earlier) }
+
+  put_be48(edit list, range.start)
+  put_be48(edit list, range.end - 1)
+}
+
+fn seal(edit list: List<u8>) {
+  proved require list.size >= header_size
+  claim list.size == old list.size and layout.u32_at(list, 0) == layout.hash(list[4..])
+  claim every at in 4..list.size { list[at] == (old list)[at] }
+  claim every at: Size { has_same_range(list, old list, at) }
+
+  list.store_be32(0, checksum(list))
+}
+
+spec fn has_same_range(list: [u8], other: [u8], at: Int) -> Bool {
+  start_of(list, at) == start_of(other, at) and end_of(list, at) == end_of(other, at)
+}
+
+proof fn is_what_it_lists(contents: WantList, list: [u8]) {
+  require contents.is_in(list)
+  claim every offset: Int { contents.wanted.has(offset) == lists(list, offset) }
+  claim if contents.is_valid() and is_intact(list) { is_list(list) }
+
+  ranges = contents.wanted.ranges
+  prove every at in 0..ranges.size { contents.wanted.has(ranges[at].end - 1) }
 }
 
 pub fn decode(list: [u8]) -> WantList fails ListError {
@@ -193,8 +233,22 @@ pub fn decode(list: [u8]) -> WantList fails ListError {
 
   var wanted = ByteSet(), previous_end = -1
   for range in 0..count {
+    invariant wanted.ranges.size == range and begins_with(list, wanted.ranges)
+    invariant every earlier in 0..range { list_layout.is_in_place(list, earlier) }
+    invariant previous_end <= limit and every offset: Int {
+      if wanted.has(offset) { 0 <= offset < previous_end }
+    }
+
+    invariant if range == 0 {
+      previous_end == -1
+    } else {
+      previous_end == end_of(list, range - 1) and wanted.has(previous_end - 1)
+    }
+
     at = header_size + range_size * range
     (start, end) = (load_be48(list, at), load_be48(list, at + 6) + 1)
+    prove start == start_of(list, range) and end == end_of(list, range)
+    prove if is_list(list) { list_layout.is_in_place(list, range) }
     if not previous_end < start < end <= limit { fail :malformed }
     wanted.push(Stretch { start, end })
     previous_end = end

@@ -71,6 +71,12 @@ pub fn ByteSet.push_part_of(edit self, other: ByteSet, from: Position, to: Posit
 
   var at = from
   while other.first_in(at, to) is some(range) {
+    decreases no_end - at
+    invariant from <= at and (at == from or at == to or (at < to and not other.has(at)))
+    invariant every offset: Int {
+      @has(offset) == ((old self).has(offset) or (from <= offset < at and other.has(offset)))
+    }
+
     @push(range)
     at = range.end
   }
@@ -103,13 +109,46 @@ pub fn ByteSet.joined(self, count: Int) -> ByteSet {
     if @has(offset) { result.has(offset) }
   }
 
+  // Only whole spaces are added, and none while a shorter one, or an earlier one as short, is left.
+  claim every range in result.ranges { @has(range.start) and @has(range.end - 1) }
+  claim every added in 0..@ranges.size - 1 {
+    every left in 0..@ranges.size - 1 {
+      if result.has(@ranges[added].end) and not result.has(@ranges[left].end) {
+        saving = @space_size(left) - @space_size(added)
+        saving > 0 or (saving == 0 and added < left)
+      }
+    }
+  }
+
   joins = @ranges.size - count
   if joins <= 0 { return self }
   spaces = List.filled_by(@ranges.size - 1, at => @space_after(at))
-  last_joined = spaces.sorted()[joins - 1]
+  shortest_first = spaces.sorted()
+  last_joined = shortest_first[joins - 1]
+  prove every at in 0..spaces.size { spaces[at].0 == @space_size(at) and spaces[at].1 == at }
+  prove spaces.count(each => each > last_joined) == count - 1 by {
+    prove spaces.all_distinct(each => each.1)
+    permutation_distinct(spaces, shortest_first, each => each.1)
+    prove every at in 0..spaces.size { (shortest_first[at] > last_joined) == (at >= joins) }
+    prove shortest_first[..joins].count(each => each > last_joined) == 0
+    prove shortest_first[joins..].count(each => each > last_joined) == count - 1
+    prove shortest_first.count(each => each > last_joined) == count - 1
+  }
 
   var joined = ByteSet(), start = @ranges[0].start
   for at, space in spaces {
+    invariant joined.ranges.size == spaces[..at].count(each => each > last_joined)
+    invariant start <= @ranges[at].start and @has(start)
+    invariant every range in joined.ranges { @has(range.start) and @has(range.end - 1) }
+    invariant every offset: Int {
+      if joined.has(offset) { offset + 1 < start } else { offset >= start or not @has(offset) }
+    }
+
+    invariant every earlier in 0..at {
+      end = @ranges[earlier].end
+      (spaces[earlier] > last_joined) == (end < start and not joined.has(end))
+    }
+
     if space > last_joined {
       joined.push(Stretch { start, end: @ranges[at].end })
       start = @ranges[at + 1].start
@@ -120,10 +159,22 @@ pub fn ByteSet.joined(self, count: Int) -> ByteSet {
   joined
 }
 
+spec fn ByteSet.space_size(self, at: Int) -> Int {
+  (@ranges.get(at + 1)?.start else 0) - (@ranges.get(at)?.end else 0)
+}
+
 // Returns the size of the space after a range, and then its place, so that the earlier of two that
 // tie comes first.
 fn ByteSet.space_after(self, at: Size) -> (Int, Int) {
   require at + 1 < @ranges.size
 
   (@ranges[at + 1].start - @ranges[at].end, at)
+}
+
+// Each range takes a byte, and so does each space.
+pub proof fn has_few_ranges(set: ByteSet, count: Size) {
+  require count <= set.ranges.size
+  claim count == 0 or 2 * count - 1 <= set.ranges[count - 1].end
+
+  if count > 1 { has_few_ranges(set, count - 1) }
 }

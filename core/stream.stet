@@ -171,3 +171,43 @@ pub proof fn offsets_rise(stream: Stream, from: Int, to: Int) {
 
   if from < to { offsets_rise(stream, from, to - 1) }
 }
+
+pub proof fn unwanted_need_no_packet(wanted: ByteSet, size: Int, from: Int, start: Int, to: Int) {
+  require from <= start, wanted.has_none_in(from, start)
+  decreases start - from
+  claim packets_for(wanted, size, from, to, 0) == packets_for(wanted, size, start, to, 0)
+
+  if from < start { unwanted_need_no_packet(wanted, size, from + 1, start, to) }
+}
+
+// The bytes in `start..end` are one packet if they fill it, or no wanted byte follows them.
+pub proof fn is_one_packet(wanted: ByteSet, size: Int, start: Int, end: Int, to: Int) {
+  require start < end <= min(start + size, to), wanted.has_all_in(start, end)
+  require end == start + size or end == to or not wanted.has(end)
+  claim packets_for(wanted, size, start, to, 0) == 1 + packets_for(wanted, size, end, to, 0)
+
+  fills_room(wanted, size, start + 1, end, to, size - 1)
+}
+
+proof fn fills_room(wanted: ByteSet, size: Int, from: Int, end: Int, to: Int, room: Int) {
+  require from <= end <= min(from + room, to), wanted.has_all_in(from, end)
+  require end == from + room or end == to or not wanted.has(end)
+  decreases end - from
+  claim packets_for(wanted, size, from, to, room) == packets_for(wanted, size, end, to, 0)
+
+  if from < end { fills_room(wanted, size, from + 1, end, to, room - 1) }
+}
+
+pub proof fn is_in_order(stream: Stream) {
+  claim every later in 0..stream.packets.size {
+    every earlier in 0..=later {
+      if stream.is_valid() {
+        stream.offset(earlier + 1) <= stream.offset(later + 1)
+          and stream.start(earlier) <= stream.start(later)
+      }
+    }
+  } by {
+    offsets_rise(stream, earlier + 1, later + 1)
+    offsets_rise(stream, min(earlier + 1, later), later)
+  }
+}
