@@ -19,6 +19,7 @@ pub type Ledger {
 }
   claim @handed_to <= @limit and @handed_to < no_end
   claim @limit < no_end or @asked.has(no_end - 1)
+  claim if @has_new_length() { @asked.has_all_in(@limit, no_end) }
   claim every offset: Int {
     if @asked.has(offset) { 0 <= offset and (offset < @limit or @asked.has(no_end - 1)) }
   }

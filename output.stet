@@ -177,6 +177,8 @@ spec fn Output.has_read(self, event: Event?, before: Output) -> Bool {
   })
     and @ledger.has_same_start(before.ledger)
     and @ledger.limit == before.ledger.limit
+    and @ledger.handed_to
+      == (if event is some(:chunk(_)) { @position } else { before.ledger.handed_to })
     and every offset: Int {
       @ledger.wants(offset) == (before.ledger.wants(offset) and not hands_over(event, offset))
     }

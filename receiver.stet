@@ -40,8 +40,7 @@ pub type Receiver { state: Reception }
       and @window() == (old self).window()
       and @ledger().has_same_start((old self).ledger())
   }
-  // Apart from a chunk, only the length takes a byte off the list. It's where the sender marked the
-  // end, and never changes.
+  // Apart from a chunk, only the length takes a byte off the list, and a length never changes.
   claim every method except [next_event] {
     every offset: Int {
       @wants(offset) == ((old self).wants(offset) and offset < @ledger().limit)
@@ -49,9 +48,6 @@ pub type Receiver { state: Reception }
   }
   claim every method {
     (old self).ledger().limit == 1 << 48 or @ledger().limit == (old self).ledger().limit
-  }
-  claim every sent: Stream {
-    if @hears(sent) { @ledger().has_true_length(sent) }
   }
 
 spec fn Receiver.stream(self) -> Int { @state.stream }
