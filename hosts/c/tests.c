@@ -140,6 +140,79 @@ static void test_mistakes_are_failures(void) {
   EXPECT(used == 0);
 }
 
+static slr_Bytes bytes_of(slr_U8List list) { return (slr_Bytes){list.data, list.size}; }
+
+enum { RANGES = 2000000, RECORDING_SIZE = 2 * RANGES };
+static uint8_t times_given[RECORDING_SIZE];
+
+// Sends a byte in each packet, over a link that may lose every other one. Returns the new list.
+static slr_U8List refill(slr_U8List base_list, slr_U8List full_list, bool is_lossy) {
+  slr_SenderOrBadSetting sender = slr_Sender_from_list(
+      &(slr_SenderSettings){.stream = 2, .packet_size = 47, .span = 64}, bytes_of(base_list));
+  slr_ReceiverOrBadSetting receiver = slr_Receiver_from_list(
+      &(slr_ReceiverSettings){.stream = 2, .span = 64, .window = 128}, bytes_of(full_list));
+  EXPECT(sender.kind == slr_SenderOrBadSetting_ok && receiver.kind == slr_ReceiverOrBadSetting_ok);
+
+  for (int64_t at = 0; at <= RECORDING_SIZE; at++) {
+    if (at == RECORDING_SIZE) {
+      slr_Sender_finish(&sender.ok);
+    } else {
+      EXPECT(slr_Sender_push(&sender.ok, (slr_Bytes){pattern + at % PERIOD, 1}).kind == slr_NothingOrSendError_ok);
+    }
+
+    slr_U8ListOrNone packet = slr_Sender_next_packet(&sender.ok);
+    if (packet.is_some && !(is_lossy && at % 2 == 1)) {
+      EXPECT(slr_Receiver_push(&receiver.ok, bytes_of(packet.value)).kind == slr_NothingOrRefusal_ok);
+    }
+    slr_drop_U8ListOrNone(&packet);
+    if (at == RECORDING_SIZE) slr_Receiver_finish(&receiver.ok);
+
+    slr_EventOrNone next;
+    while ((next = slr_Receiver_next_event(&receiver.ok)).is_some) {
+      if (next.value.kind == slr_Event_chunk) {
+        slr_Chunk chunk = next.value.chunk;
+        EXPECT(chunk.bytes.size == 1 && chunk.bytes.data[0] == pattern[chunk.offset % PERIOD]);
+        times_given[chunk.offset]++;
+      }
+      slr_drop_Event(&next.value);
+    }
+  }
+
+  slr_U8List list = slr_Receiver_want_list(&receiver.ok);
+  slr_drop_Sender(&sender.ok);
+  slr_drop_Receiver(&receiver.ok);
+  return list;
+}
+
+static void expect_ranges(slr_U8List *list, size_t count) {
+  slr_ListContentsOrListError contents = slr_read_list(bytes_of(*list));
+  EXPECT(contents.kind == slr_ListContentsOrListError_ok && contents.ok.ranges.size == count);
+  EXPECT(list->size <= 32 + 12 * count);
+  slr_drop_ListContents(&contents.ok);
+  slr_drop_U8List(list);
+}
+
+static void test_a_list_of_many_ranges(void) {
+  clock_t start = clock();
+  peak = 0;
+  slr_ReceiverOrBadSetting receiver = slr_Receiver_new(&(slr_ReceiverSettings){.span = 1, .window = 1});
+  slr_U8List everything = slr_Receiver_want_list(&receiver.ok);
+  slr_drop_Receiver(&receiver.ok);
+
+  slr_U8List half = refill(everything, everything, true);
+  slr_U8ListOrListError shortened = slr_shorten_list(bytes_of(half), RANGES / 2);
+  EXPECT(shortened.kind == slr_U8ListOrListError_ok);
+  slr_U8List nothing = refill(shortened.ok, half, false);
+  for (int64_t at = 0; at < RECORDING_SIZE; at++) EXPECT(times_given[at] == 1);
+
+  expect_ranges(&everything, 1);
+  expect_ranges(&half, RANGES);
+  expect_ranges(&shortened.ok, RANGES / 2);
+  expect_ranges(&nothing, 0);
+  EXPECT(used == 0);
+  printf("%d ranges, %.2f s, %zu KB at most\n", RANGES, (double)(clock() - start) / CLOCKS_PER_SEC, peak / 1000);
+}
+
 int main(void) {
   static const slr_Allocator counting = {
       .allocate = allocate, .allocate_zeros = allocate_zeros, .resize = resize, .release = release};
@@ -147,6 +220,7 @@ int main(void) {
   for (int i = 0; i < PERIOD; i++) pattern[i] = pattern[PERIOD + i] = (uint8_t)next_random();
 
   test_mistakes_are_failures();
+  test_a_list_of_many_ranges();
 
   // Offsets go past 32 bits here. Memory depends on the window and the gaps, and not on the length.
   // Of its four million packets, two aren't determined: each repair that arrives has both or neither.
