@@ -1,6 +1,6 @@
 # slr: Sliding Loss Repair Stream
 
-A library for C programs that send data over a lossy one-way link. The sender cuts a byte stream into packets, and mixes in repair packets, each an exclusive-or of recent ones. The receiver solves for lost packets as the repairs come in. It gives back ordered bytes, explicit gaps, and a repair rate for the next pass. Your programs keep the radio, and the library does no input or output.
+A library for C programs that send data over a lossy one-way link. The sender cuts a byte stream into packets, and mixes in repair packets, each an exclusive-or of recent ones. The receiver solves for lost packets as the repairs come in. It gives back ordered bytes, explicit gaps, a repair rate for the next pass, and a list of what's missing, so that the next pass can send only that. Your programs keep the radio, and the library does no input or output.
 
 ## Try it
 ```sh
@@ -12,24 +12,55 @@ cmp dist/data dist/copy
 ```
 That sends pass 1 with 25 repairs for every 100 data packets, loses a tenth of all packets, and still gets an exact copy. With 8 in place of 25, it reports gaps.
 
+### Completing a recording over several passes
+Here `head` is the satellite setting.
+```sh
+# Pass 1 has too few repairs, and stops early. It saves a want list beside the copy.
+dist/pass send 1 8 < dist/data | dist/pass lose 10 | head -c 1500000 | dist/pass receive 1 dist/list > dist/copy
+dist/pass show < dist/list
+
+# The base gets a list of 20 ranges. Pass 2 fills in the gaps, but doesn't reach the end either.
+dist/pass shorten 20 < dist/list > dist/short
+dist/pass send 2 25 dist/short < dist/data | dist/pass lose 10 | head -c 2000000 | dist/pass fill 2 dist/list dist/copy
+
+# Pass 3 sends the rest.
+dist/pass shorten 20 < dist/list > dist/short
+dist/pass send 3 25 dist/short < dist/data | dist/pass lose 10 | dist/pass fill 3 dist/list dist/copy
+cmp dist/data dist/copy
+```
+`fill` writes into the copy in place, and exits with 0 once it's whole. It only replaces the list after the copy is on the disk, so if it fails or is killed, that pass's bytes are still wanted.
+
+**Pushing the same recording again is your job.** The library keeps no copy of it, and can't tell if the base pushes different bytes.
+
 ## Calling it
 [hosts/c/pass.c](hosts/c/pass.c) has both ends, and the build's dist/c/slr.h documents each call.
 
 | To send | |
 |-|-|
 | `slr_Sender_new` | Starts a stream. |
-| `slr_Sender_push` | Adds any number of bytes. |
+| `slr_Sender_from_list` | Starts a *refill*, which transmits only a want list's bytes, at their original offsets. Push the recording again from its start. |
+| `slr_Sender_push` | Adds any number of bytes, up to the list's length if it has one. |
+| `slr_Sender_next_wanted`, `slr_Sender_skip_to` | Give the next wanted offset, and move forward over unwanted bytes instead of pushing them. |
 | `slr_Sender_next_packet` | Gives the next packet to transmit, if there is one. Free it with `slr_drop_U8List`. |
 | `slr_Sender_flush`, `slr_Sender_extra_repair` | For a pause in the data: send a short packet, and fill the idle link with repairs. |
-| `slr_Sender_finish` | Ends the stream. Transmit the packets that are left, and then call `slr_drop_Sender`. |
+| `slr_Sender_finish` | Marks the end, at the list's length or else where you stopped. Transmit the packets that are left, and then call `slr_drop_Sender`. |
 
 | To receive | |
 |-|-|
-| `slr_Receiver_new` | Starts listening for one stream. |
+| `slr_Receiver_new` | Starts listening for one stream, and wants all of it. |
+| `slr_Receiver_from_list` | The same, but gives chunks and gaps for just a list's bytes. The pass may be an ordinary one, or a refill from any list of that recording. |
 | `slr_Receiver_push` | Takes one packet, in any order. If it's refused, just carry on. |
 | `slr_Receiver_next_event` | Gives the next `chunk`, `gap` or `end`, if there is one. Free it with `slr_drop_Event`. |
 | `slr_Receiver_finish` | Gives up on missing packets when the pass is over. Read the events that are left. |
-| `slr_Receiver_suggested_repair_rate` | Gives a rate for you to send back to the base. Then call `slr_drop_Receiver`. |
+| `slr_Receiver_suggested_repair_rate` | Gives a rate for you to send back to the base. |
+| `slr_Receiver_want_list` | At any time, gives a list of the bytes that you haven't been handed, on this pass or earlier ones. Free it with `slr_drop_U8List`. When you're done, call `slr_drop_Receiver`. |
+
+| With a list, at either end | |
+|-|-|
+| `slr_read_list` | Gives its ranges, the recording's id and length, and the suggested rate. Until a pass has shown the length, the last range has no size. Free the result with `slr_drop_ListContents`. |
+| `slr_shorten_list` | Gives a list of at most N ranges, joined across the shortest stretches between them, earliest first. Free it with `slr_drop_U8List`. |
+
+A list takes 25 bytes, plus 12 for each range. Its format is at the top of [want_list.stet](want_list.stet). Every call refuses one that's damaged or malformed.
 
 Use each handle from one thread at a time.
 
@@ -45,12 +76,14 @@ Use each handle from one thread at a time.
 
 A wider span mends a long fade with far fewer repairs than a higher rate does. A link that loses 100 packets in a row of every 1,000, counting repairs, is carried by a rate of 115 at a span of 64, by 40 at 256, and by 20 at 512. Widen it too if gaps keep coming at a suggested rate of over 100: a fade of nearly twice the span or more, counting repairs, may be only partly mended even though it's measured.
 
-At a span of 64, with 1,200-byte packets, a rate of 30 and 5% loss, both ends together handle about 1 GB a second on one core, in 400 KB. A repair's cost grows with the span: at 65,535, with a rate of 7 and 100-byte payloads, that's about 1 MB a second. If more is lost than can be repaired, it grows with the window too: at 65,535, with a span of 64, that's about 25 MB a second. The packet format is at the top of [core/wire.stet](core/wire.stet).
+At a span of 64, with 1,200-byte packets, a rate of 30 and 5% loss, both ends together handle about 1 GB a second on one core, in 400 KB, plus up to 32 bytes for each gap and each range of a list. A repair's cost grows with the span: at 65,535, with a rate of 7 and 100-byte payloads, that's about 1 MB a second. If more is lost than can be repaired, it grows with the window too: at 65,535, with a span of 64, that's about 25 MB a second. The packet format is at the top of [core/wire.stet](core/wire.stet).
 
 ## Limits
 - **The link has to keep packet boundaries.** Give the receiver one packet in each call.
 - **Nobody hostile may transmit on it.** The 32-bit checksum catches damage, but anyone can forge it, and one forged packet can end a stream or move it far ahead.
 - **A sender that restarts must take a new stream id,** and the far end needs a new receiver for it. If it reuses the id, the receiver takes the two streams for one. It drops the new packets whose numbers it has already passed, and joins the rest to the old stream's bytes, perhaps with no gap to show it. If the old stream has ended, it refuses them all.
+- **Only finish a stream after the recording's last wanted byte.** If a pass runs out of time, just stop transmitting. Until a list has a length, an end that's marked in its open range is taken as the length, and nothing after it is wanted again.
+- **Start each receiver from your latest full list,** and only save a list once the chunks before it are safely written. A shortened or older list is for the base. A receiver can't tell that it has one, and would hand you some bytes again.
 - **The suggested rate aims to lose one packet in 1,000** on a similar pass. On a link that loses 40% or more, it can be one in 100.
 - **A fade of nearly twice the span or more, counting repairs, can be measured and still not be carried,** since the allowance for a burst stops at one span. At a span of 64, a link that loses 128 of every 5,000 packets is suggested 106 on every pass, and loses about 0.5%. One that loses 150 of every 1,000 is suggested 122 and loses 2%, though 200 loses nothing. A wider span carries both.
 - **Rare short fades can miss the aim a little.** At a span of 64, a link that loses 20 of every 5,000 packets is suggested about 26, and loses up to two in 1,000.
@@ -58,36 +91,39 @@ At a span of 64, with 1,200-byte packets, a rate of 30 and 5% loss, both ends to
 - **Even a short stream ends with a span's worth of repairs,** which is 16,384 at a span of 65,535 and a rate of 25. You may stop transmitting them early, which only protects the last packets less. If you `flush` and take every packet before `finish`, the next packet marks the end, and the rest are those repairs.
 
 ## What's proved
-These are claims on the calls that C makes, in [sender.stet](sender.stet) and [receiver.stet](receiver.stet). They're proved of the Stet source, so they trust the compiler and its runtime.
+These are claims on the calls that C makes, in [sender.stet](sender.stet), [receiver.stet](receiver.stet) and [want_list.stet](want_list.stet). They're proved of the Stet source, so they trust the compiler and its runtime.
 
 Whatever the settings are, and whatever comes over the link:
 - **No call panics or loops forever.** Running out of memory still aborts the process, and no limit on time is proved.
-- **A setting, a push or a packet is refused only for the documented reasons, and that changes nothing.**
-- **The sender's data packets carry exactly the bytes that were pushed.** Each goes out once, in order, and no byte is held back after `flush` or `finish`. Each repair is the exclusive-or of the packets that it names.
+- **A setting, a list, a push, a skip or a packet is refused only for the documented reasons, and that changes nothing.**
+- **The sender's data packets carry exactly the wanted bytes that were pushed,** which in an ordinary pass is all of them. Each goes out once, in order, and no byte is held back after `flush` or `finish`. A push only makes a short packet at a range's end. Each repair is the exclusive-or of the packets that it names.
 - **Repairs go out at the chosen rate,** with a span's worth after the end, and no data goes ahead of one that's due. Each stays within the latest span, and has the newest packet and all those in the span since the last repair.
 - **No packet is larger than `packet_size`, and each reads back as it was written,** with or without padding.
-- **No byte position comes twice or out of order, and none is skipped without a gap.** Each chunk or gap begins where the one before it ended, starting from 0. After `finish`, the events don't run out before an `end`, and nothing follows that.
+- **No byte position comes twice or out of order, and no wanted one is skipped without a gap.** Chunks and gaps have only wanted bytes. After `finish`, the events don't run out before an `end`, and nothing follows that.
+- **A want list has exactly the bytes that are still wanted, and reads back as it was written.** A byte only leaves it when a chunk hands it over, or a pass shows that it's past the length.
+- **Shortening a list drops no byte.** It leaves N ranges if there were more, and joins across the shortest stretches, earliest first.
 - **At the suggested rate, more repairs would arrive than data packets were lost,** if repairs are lost as often as data packets were, and unless it's already the highest rate. Every data packet that left the window without arriving counts as lost, unless it was in a run longer than both twice the span and 32. When the stream is over, that includes the last window, up to the newest packet that the receiver heard of.
 
 If every packet that the receiver accepts is one that a single sender wrote, then however they're lost, repeated or reordered:
 - **Every byte that's delivered is the byte that was pushed at that place.** [proved.stet](proved.stet) proves that of a whole pass, through both ends' calls.
-- **A packet is delivered if the accepted packets determine it before it leaves the window.** It's only held back while an earlier packet in the window is undetermined.
-- **A gap has only packets that weren't determined in time,** and comes only once they've left the window or the stream is over. Its offset is exact, and so is its size if it has one.
-- **`end` comes at the stream's true end,** or else just after a gap with no size.
+- **Over any number of passes, every byte that's given is the recording's, none comes twice, and none is forgotten.** Each byte up to the list's length has been given once or is on the list, and that length is where the base marked an end. It assumes that the base pushes the same recording, and that each receiver starts from the list that the last one left. That's in proved.stet too.
+- **A packet's wanted bytes are delivered if the accepted packets determine it before it leaves the window.** It's only held back while an earlier packet in the window is undetermined.
+- **A gap names, or has bytes of, only packets that weren't determined in time,** and comes only once they've left the window or the stream is over. It reaches to the packet on each side of those that it names, or else to the edge of its range.
+- **`end` comes only with the recording's length known,** or else just after a gap with no size.
 
 The proofs stop at that condition. It's the 32-bit checksum that keeps damaged packets out, and about one in four billion gets past it, as does any that's forged.
 
 slr.h lists each `every method` claim under "not proved". That label is wrong: the toolchain puts it on any claim of that form. `stet prove --list-claims` shows them proved for each method, and `stet prove` fails if a method breaks one.
 
 ## What's checked at run time
-- Each packet's checksum, as it arrives.
+- Each packet's checksum, as it arrives, and each list's, wherever it's used.
 - Each data packet's checksum, stream id and number again before it's delivered, even if it was rebuilt.
 
 ## What's only tested
-- That the checksum catches damage, and what's delivered if two senders share an id or packets are forged.
+- That the checksum catches damage to a packet or a list, and what's delivered if two senders share an id or packets are forged.
 - Which of the span's older packets a repair selects, which is random. So nothing is proved about how much loss a rate will repair.
 - The suggested rate's allowance for bursts, that it isn't needlessly high, and that it carries a similar pass. [Limits](#limits) has some links on which it doesn't.
-- The `packet_count` of a gap with no size.
-- The C callers, and that memory doesn't grow with the length of a pass.
+- That a gap names the whole run of lost packets, and its `packet_count` if the pass's end never came.
+- The C callers, including when `pass` saves a list, and that memory grows only with the ranges, and not with the length of a pass.
 
-Whole passes are also compared with a plain model after each packet. They have flushes and extra repairs, and lost, late, repeated and damaged packets.
+Whole passes are also compared with a plain model after each packet. They have flushes and extra repairs, and lost, late, repeated and damaged packets. Series of refills, from full, shortened and older lists, are compared with a plain account of each byte.

@@ -93,7 +93,7 @@ cp copy first_copy
 ./pass shorten 20 < list > short
 [ "$(./pass show < short | grep -c '^wanted')" = 20 ]
 ./pass send 2 25 short < data | ./pass lose 10 | head -c 2000000 | exits 1 ./pass fill 2 list copy
-cp list short
+./pass shorten 20 < list > short
 ./pass send 3 25 short < data | ./pass lose 10 | exits 0 ./pass fill 3 list copy
 cmp data copy
 ./pass show < list | grep -v '^suggested repair rate: [0-9]*$' > shown
