@@ -232,9 +232,6 @@ pub fn Output.deliver(edit self, data: Data) {
           @next_packet == data.number + 1 and @has_ended == @has_all_of(sent)
         }
     }
-  } by {
-    includes_its_data(sent, data.number)
-    offsets_rise(sent, min(old @next_packet, data.number), data.number)
   }
 
   claim @next_packet <= max(old @next_packet, data.number + 1)
@@ -338,12 +335,6 @@ fn Output.read_gap(edit self, wanted: Stretch) -> Event {
       }
     }
   } by {
-    prove piece.is_true_of(sent) and piece.is_read_to(@position, sent, @ledger)
-    offsets_rise(sent, piece.first_lost, first_packet)
-    if piece.start < no_end { includes_its_data(sent, piece.number) }
-    prove missing.start == @position or not @ledger.wants(missing.start - 1)
-    prove tells_truth(:gap(gap), sent, @ledger, @last_read)
-    prove @ledger.asked.has_all_in(missing.start, missing.end)
     stream.is_in_order(sent)
   }
 

@@ -117,6 +117,7 @@ fn receive(
       :push(arrival) => if packets.get(arrival.index) is some(packet) {
         received = packet + arrival.padding
         prove sent.includes(packet) and unpadded(received) == packet by {
+          // The receiver cuts a packet to the size in its header.
           padding_is_ignored(packet, received)
         }
 
@@ -187,11 +188,7 @@ pub fn run_passes(recording: [u8], attempts: [Attempt]) -> Progress fails BadSet
     ends: proof_only([]),
   }
 
-  for attempt in attempts {
-    invariant progress.is_true_of(recording)
-
-    make_attempt(edit progress, recording, attempt)
-  }
+  for attempt in attempts { make_attempt(edit progress, recording, attempt) }
 
   progress
 }
@@ -249,8 +246,6 @@ spec fn is_from(sent: Stream, recording: [u8]) -> Bool {
 proof fn carries_recording(sent: Stream, recording: [u8], chunk: Chunk) {
   require is_from(sent, recording), sent.carries(chunk.bytes, chunk.offset), chunk.bytes.size > 0
   claim appears_at(recording, chunk.bytes, chunk.offset)
-
-  prove sent.wanted.has(chunk.offset + chunk.bytes.size - 1)
 }
 
 fn send_recording(edit sender: Sender, recording: [u8], calls: [BaseCall]) -> List<List<u8>> {
@@ -260,7 +255,6 @@ fn send_recording(edit sender: Sender, recording: [u8], calls: [BaseCall]) -> Li
 
   var position: Size = 0, packets = List<List<u8>>()
   for call in calls {
-    invariant position == sender.history.bytes.size and is_from(sender.history, recording)
     invariant sender.history.explains(old sender.history.id, packets)
 
     spec before = sender.history

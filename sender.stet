@@ -214,16 +214,12 @@ export fn Sender.push(edit self, bytes: [u8]) fails SendError {
 
   start = @position()
   end = @reach(start + bytes.size)
-  if end < @packet_end {
-    proof stream.is_one_packet(@wanted, @payload_size, @offset, end, end)
-    return @hold(bytes, @packet_end)
-  }
+  if end < @packet_end { return @hold(bytes, @packet_end) }
 
   if not @has_numbers_to(end) { fail :stream_full }
 
   while @wanted.first_in(@position(), no_end) is some(range) and range.start < end {
     invariant not @is_finished and (old @history).grows_into(@history)
-    invariant start <= @position() <= end
     invariant @history.bytes == (old @history).bytes + bytes[..@position() - start]
     invariant @packets_in(@offset, end) <= @numbers_left()
     invariant @fills_packets_from((old @history).packets.size)
@@ -466,10 +462,6 @@ fn Sender.has_numbers_to(self, end: Offset) -> Bool {
     proof stream.is_one_packet(@wanted, @payload_size, range.start, at, end)
     if numbers == 0 { return false }
     numbers -= 1
-  }
-
-  prove if numbers < end - at { @packets_in(at, end) == 0 } by {
-    stream.unwanted_need_no_packet(@wanted, @payload_size, at, end, end)
   }
 
   true

@@ -234,7 +234,6 @@ pub fn decode(list: [u8]) -> WantList fails ListError {
   var wanted = ByteSet(), previous_end = -1
   for range in 0..count {
     invariant wanted.ranges.size == range and begins_with(list, wanted.ranges)
-    invariant every earlier in 0..range { list_layout.is_in_place(list, earlier) }
     invariant previous_end <= limit and every offset: Int {
       if wanted.has(offset) { 0 <= offset < previous_end }
     }

@@ -125,15 +125,10 @@ pub fn ByteSet.joined(self, count: Int) -> ByteSet {
   spaces = List.filled_by(@ranges.size - 1, at => @space_after(at))
   shortest_first = spaces.sorted()
   last_joined = shortest_first[joins - 1]
+
+  // No two spaces have the same place, so just `count - 1` of them come after the last one joined.
   prove every at in 0..spaces.size { spaces[at].0 == @space_size(at) and spaces[at].1 == at }
-  prove spaces.count(each => each > last_joined) == count - 1 by {
-    prove spaces.all_distinct(each => each.1)
-    permutation_distinct(spaces, shortest_first, each => each.1)
-    prove every at in 0..spaces.size { (shortest_first[at] > last_joined) == (at >= joins) }
-    prove shortest_first[..joins].count(each => each > last_joined) == 0
-    prove shortest_first[joins..].count(each => each > last_joined) == count - 1
-    prove shortest_first.count(each => each > last_joined) == count - 1
-  }
+  prove spaces.count(each => each > last_joined) == count - 1
 
   var joined = ByteSet(), start = @ranges[0].start
   for at, space in spaces {

@@ -206,8 +206,5 @@ pub proof fn is_in_order(stream: Stream) {
           and stream.start(earlier) <= stream.start(later)
       }
     }
-  } by {
-    offsets_rise(stream, earlier + 1, later + 1)
-    offsets_rise(stream, min(earlier + 1, later), later)
   }
 }
