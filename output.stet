@@ -3,7 +3,7 @@
 
 import ./core/byte_set { Position, Stretch, no_end }
 import ./core/solver { Boundary }
-import ./core/stream { Stream, includes_its_data, offsets_rise }
+import ./core/stream { Stream }
 import ./core/wire { Data, Offset }
 import ./ledger { Ledger }
 

@@ -164,14 +164,6 @@ pub proof fn is_rebuilt(stream: Stream, number: Int, bytes: [u8]) {
   }
 }
 
-pub proof fn offsets_rise(stream: Stream, from: Int, to: Int) {
-  require stream.is_valid(), 0 <= from <= to <= stream.packets.size
-  decreases to
-  claim stream.offset(from) <= stream.offset(to)
-
-  if from < to { offsets_rise(stream, from, to - 1) }
-}
-
 pub proof fn unwanted_need_no_packet(wanted: ByteSet, size: Int, from: Int, start: Int, to: Int) {
   require from <= start, wanted.has_none_in(from, start)
   decreases start - from

@@ -6,8 +6,8 @@
 //   pass send ID RATE SHORT < data | pass lose PERCENT | pass fill ID LIST copy
 //
 // On the pipes, each packet follows its size in two bytes. `receive` writes zeros for a gap, so the
-// rest keeps its place, and `fill` writes just the bytes that the copy was missing. Both save what's
-// still wanted in LIST, and exit with 1 if there was a gap.
+// rest keeps its place, and `fill` writes just the bytes that the copy was missing. Both save
+// what's still wanted in LIST, and exit with 1 if there was a gap.
 #include <errno.h>
 #include <inttypes.h>
 #include <stdio.h>
@@ -146,8 +146,8 @@ static void check_sent(slr_NothingOrSendError result) {
   die(is_too_long ? "the input is longer than the list's recording" : "the stream is full");
 }
 
-// Seeks to the next wanted byte, and returns the new offset. The input has to be a file that reaches
-// that far, or the end could be marked after bytes that don't exist.
+// Seeks to the next wanted byte, and returns the new offset. The input has to be a file that
+// reaches that far, or the end could be marked after bytes that don't exist.
 static int64_t skip_unwanted(slr_Sender *sender, int64_t offset) {
   slr_IntOrNone wanted = slr_Sender_next_wanted(sender);
   if (!wanted.is_some || wanted.value == offset) return offset;
@@ -300,7 +300,8 @@ static uint32_t number(const char *text, uint32_t most) {
 int main(int argc, char **argv) {
   int status;
   if ((argc == 4 || argc == 5) && strcmp(argv[1], "send") == 0) {
-    status = send_stream(number(argv[2], UINT32_MAX), number(argv[3], slr_max_repair_rate), argv[4]);
+    status =
+        send_stream(number(argv[2], UINT32_MAX), number(argv[3], slr_max_repair_rate), argv[4]);
   } else if (argc == 3 && strcmp(argv[1], "lose") == 0) {
     status = lose_packets(number(argv[2], 100));
   } else if ((argc == 3 || argc == 4) && strcmp(argv[1], "receive") == 0) {
