@@ -138,6 +138,11 @@ export fn shorten_list(list: [u8], max_ranges: Int) -> List<u8> fails ListError 
       and rate_of(result) == rate_of(list)
   }
 
+  // `joined` says which ranges are left.
+  claim if succeeds {
+    begins_with(result, decode(list).wanted.joined(max_ranges).ranges)
+  }
+
   // No byte is dropped.
   claim every offset: Int {
     if succeeds and lists(list, offset) { lists(result, offset) }
