@@ -1,7 +1,7 @@
 # Notes
 
 ## Open questions
-- **Should the base be able to finish a pass without ending the recording?** Until a list has a length, an end that's marked inside its open range is taken as the length. So if the base finishes after 600 bytes of 800, the last 200 drop off the list, and the receiver can't tell. README.md says to stop transmitting, and not to finish, when a pass runs out of time.
+- **Is a new kind of packet acceptable for winding up?** The ticket has it close a pass "as finishing does". But if the sender isn't finished and has no list with a length, such an end would be taken as the recording's length, and the rest would drop off the list. Rule 8 outranks that, so that pass gets an *open end*, which has no offset. A far end with an older library refuses it as malformed, and waits for its timeout as it does today.
 
 ## Rules that must always hold
 1. Every byte that I'm given is the byte that was sent at that place in the stream.
@@ -13,6 +13,8 @@
 7. Every lost data packet is measured unless it was in an outage, which is more data packets lost in a row than both twice the span and 32. Any shorter run counts, wherever it falls in the pass.
 8. No byte of a recording is ever forgotten. Either I've been handed it or it's on my list, and shortening a list never drops one.
 9. Over all of a recording's passes, each started from my latest full list, every byte that I'm given is the recording's byte at that offset, and none comes twice.
+10. However much was queued, all that's left to transmit after I wind up is at most the repairs that were due, the end, and a span's worth of repairs.
+11. A pass that isn't wound up keeps its packets, events, suggestion and speed.
 
 ## Other rules
 What the link and the caller have to do, and what the suggestion aims for, are under Limits in [README.md](README.md).
@@ -20,11 +22,13 @@ What the link and the caller have to do, and what the suggestion aims for, are u
 - A packet that mentions one older than the window is refused as too late. A repeat within the window is accepted, and delivers nothing more.
 - A gap is reported once the packet after its run of lost packets is known, which gives its exact size in bytes, or else at `finish`.
 - If no packet was lost at a gap, its `first_packet` is the next packet's number. A gap that begins at or after the marked end has no lost packets.
-- A stream ends with an empty data packet. If that's never recovered and the list has no length, the last gap has no size, even if no bytes were lost.
+- A stream ends with an empty data packet. If that's never recovered, or is an open end, and the list has no length, the last gap has no size, even if no bytes were lost.
 - A repair selects the newest packet, every packet in the span since the last repair, and a random half of the rest of the span. So no rate guarantees recovery: now and then, every repair has both of two lost packets or neither.
 - A rebuilt packet that fails its checksum is part of a gap. That can happen if two senders use one stream id, and the receiver can't tell their intact packets apart.
 - A stream has at most 2^32 data packets, and fewer than 2^48 bytes. A push that would need more is refused whole.
 - A chunk is handed over when `next_event` returns it, so one that's still waiting is on the list. A pass shows the length once every packet before its end is delivered or given up on, even if the events haven't been read.
+- Winding up never declares a length of its own. The end is at the list's length, or else where I had already finished, and otherwise it's open. Finishing afterward changes nothing.
+- If a wound-up pass loses its last data packets, every later gap up to the end names that run, since the receiver can't tell where the dropped bytes begin.
 - A list's length never changes, wherever a later pass ends.
 - A refill sends the last packet of a range as soon as the range's last byte is pushed. A skip to where the sender already is does nothing, and a finished sender wants nothing.
 - A receiver can't tell a shortened or older list from the latest full one, and a sender can't tell that a stream id was used before. Neither is refused.
