@@ -4,7 +4,7 @@
 import ./core/byte_set { Position, Stretch, no_end }
 import ./core/solver { Boundary }
 import ./core/stream { Stream }
-import ./core/wire { Data, Offset }
+import ./core/wire { Data }
 import ./ledger { Ledger }
 
 // Some of the stream's bytes, and where in it they begin.
@@ -28,7 +28,7 @@ pub type Event = chunk(Chunk) | gap(Gap) | end
 
 // A data packet that's ready to be read, with the run of packets that was lost just before it. The
 // last piece of a pass has no bytes, and runs to `no_end`. It starts where the end was marked, or
-// at `no_end` if that never came.
+// at `no_end` if that was open or never came.
 type Piece {
   first_lost: Boundary,
   number: Boundary,
@@ -244,11 +244,12 @@ pub fn Output.deliver(edit self, data: Data) {
 
   // Only a second sender with the same stream id could go back or go on past the end, and only a
   // forger past the highest offset. Such a packet is left out, and so becomes part of a gap.
-  if data.number < @next_packet or data.offset < @offset { return }
-  end = Offset.of(data.offset + data.payload.size) else return
+  if @has_ended or data.number < @next_packet or data.offset < @offset { return }
+  end = data.offset + data.payload.size
+  if end >= no_end and not data.payload.is_empty() { return }
 
   @has_ended = data.payload.is_empty()
-  if @has_ended { @ledger.mark_end(end) }
+  if @has_ended and end < no_end { @ledger.mark_end(end) }
   @offset = if @has_ended { no_end } else { end }
   @pieces.push_back(Piece {
     first_lost: @next_packet,

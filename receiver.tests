@@ -15,6 +15,10 @@ fn end_at(number: PacketNumber) -> List<u8> {
   wire.encode_data(stream, Data { number, offset: 2 * number, payload: "" })
 }
 
+fn open_end(number: PacketNumber) -> List<u8> {
+  wire.encode_data(stream, Data { number, offset: 1 << 48, payload: "" })
+}
+
 fn repair(selected: [PacketNumber]) -> List<u8> {
   var sum = List<u8>()
   for number in selected { xor_into(edit sum, data(number)) }
@@ -174,4 +178,16 @@ test "a forged packet can't use up the open range" {
   forged = Data { number: 0, offset: (1 << 48) - each(1, 2), payload: "zz" }
   expect receiver.hear([wire.encode_data(stream, forged)]) == ""
   expect receiver.listed() == "from 0"
+}
+
+test "an open end ends the stream, and leaves the rest of the recording wanted" {
+  var receiver = new_receiver(4)
+  expect receiver.hear([open_end(2), data(0)]) == "aa"
+  expect receiver.hear([data(1)]) == "bb[?]."
+  expect receiver.listed() == "from 4"
+}
+
+test "a second sender's open end can't end the stream again" {
+  var receiver = new_receiver(4)
+  expect receiver.hear([open_end(2), end_at(1), data(0)]) == "aa."
 }

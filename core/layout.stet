@@ -37,9 +37,15 @@ pub spec fn hash(bytes: [u8]) -> u32 {
   u32.wrap(xxh.xxh64_spec(bytes, 0))
 }
 
-pub spec fn is_data(packet: [u8]) -> Bool { kind_of(packet) == 1 and packet.size >= 21 }
+pub spec fn is_data(packet: [u8]) -> Bool {
+  (kind_of(packet) == 1 and packet.size >= 21) or is_open_end(packet)
+}
 
-pub spec fn offset_of(packet: [u8]) -> Int { u48_at(packet, 15) }
+spec fn is_open_end(packet: [u8]) -> Bool { kind_of(packet) == 4 and packet.size == 15 }
+
+pub spec fn offset_of(packet: [u8]) -> Int {
+  if is_open_end(packet) { 1 << 48 } else { u48_at(packet, 15) }
+}
 
 pub spec fn payload_of(packet: [u8]) -> [u8] { packet[min(21, packet.size)..] }
 

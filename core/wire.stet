@@ -3,13 +3,16 @@
 //   Bytes  Every packet
 //   4      The low 32 bits of the XXH64 of the rest of the packet, with seed 0
 //   2      The size of the whole packet
-//   1      The kind: 1 for data, and 2 for repair
+//   1      The kind: 1 for data, 2 for repair, and 4 for an open end
 //   4      The stream's id
 //   4      A packet number: a data packet's own, or the first that a repair selects
 //
 //          Then a data packet
 //   6      The offset of its payload in the stream
 //   rest   The payload. An empty one marks the end of the stream
+//
+//          Or an open end, which has nothing more. It counts as an empty data packet, but has no
+//          offset, so it ends the stream without saying how long the recording is
 //
 //          Or a repair packet
 //   2      The size of the mask
@@ -21,6 +24,7 @@
 
 import masks { clear_first_set_bit, first_set_bit }
 import xxh
+import ./byte_set { Position, no_end }
 import ./layout { is_increasing, is_sealed, mask_has, unpadded }
 import ./packet_set { PacketNumber }
 import ./solver { WindowSize }
@@ -36,13 +40,16 @@ const repair_header_size = header_size + 2
 
 const data_kind: u8 = 1
 const repair_kind: u8 = 2
+const open_end_kind: u8 = 4
 
 pub const max_packet_size = 65_535
 pub const max_payload_size = max_packet_size - data_header_size
 
 pub type Offset = Int where 0 <= it < 1 << 48
 
-pub data Data { number: PacketNumber, offset: Offset, payload: [u8] }
+// An open end's offset is `no_end`.
+pub data Data { number: PacketNumber, offset: Position, payload: [u8] }
+  where offset < no_end or payload.size == 0
 
 pub data Repair { selected: List<PacketNumber>, sum: [u8] }
 
@@ -102,9 +109,16 @@ pub fn overhead(span: WindowSize) -> Size {
 
 pub fn encode_data(stream: u32, data: Data) -> List<u8> {
   require data.payload.size <= max_payload_size
-  claim result.size == data_header_size + data.payload.size
+  claim result.size
+    == if data.offset == no_end { header_size } else { data_header_size + data.payload.size }
   claim is_sealed(result) and layout.stream_of(result) == stream
   claim layout.is_data(result) and data.is_in(result)
+
+  if data.offset == no_end {
+    var open_end = begin(header_size, open_end_kind, stream, data.number)
+    seal(edit open_end)
+    return open_end
+  }
 
   var packet = begin(data_header_size + data.payload.size, data_kind, stream, data.number)
   put_be48(edit packet, data.offset)
@@ -182,6 +196,10 @@ pub fn decode(packet: [u8]) -> Decoded? {
   match packet[kind_at] {
     wire.data_kind => Decoded { stream, packet: :data(try decode_data(packet, number)) }
     wire.repair_kind => Decoded { stream, packet: :repair(try decode_repair(packet, number)) }
+    wire.open_end_kind if packet.size == header_size => Decoded {
+      stream,
+      packet: :data(Data { number, offset: no_end, payload: [] }),
+    }
     else => none
   }
 }

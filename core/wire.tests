@@ -9,12 +9,16 @@ fn mixture() -> List<u8> {
   encode_repair(0xa1b2c3d4, Repair { selected: [5, 6, 14], sum: "xyz" })
 }
 
+const open_end = Data { number: 5, offset: no_end, payload: [] }
+
 // Both ends may not be upgraded together, so the layout mustn't change by accident.
 test "packets are laid out as documented" {
   expect codec.hex(hello()[4..])
     == "0017" + "01" + "a1b2c3d4" + "00000005" + "010203040506" + "6869"
   expect codec.hex(mixture()[4..])
     == "0016" + "02" + "a1b2c3d4" + "00000005" + "00020302" + "78797a"
+  expect codec.hex(encode_data(0xa1b2c3d4, open_end)[4..])
+    == "000f" + "04" + "a1b2c3d4" + "00000005"
   expect hello().load_be32(0) == u32.wrap(xxh.xxh64(hello()[4..], 0))
 }
 
@@ -22,6 +26,11 @@ test "data reads back the same" (stream: u32, number: PacketNumber, offset: Offs
   data = Data { number, offset, payload }
   bytes = encode_data(stream, data)
   expect decode(try intact(bytes)) == Decoded { stream, packet: :data(data) }
+}
+
+test "an open end reads back the same" (stream: u32, padding: [u8]) {
+  bytes = encode_data(stream, open_end) + padding
+  expect decode(try intact(bytes)) == Decoded { stream, packet: :data(open_end) }
 }
 
 test "a repair reads back the same" (stream: u32, last: PacketNumber, ages: [u8], sum: [u8]) {
@@ -63,6 +72,7 @@ fn with_body(kind: u8, number: PacketNumber, body: [u8]) -> List<u8> {
 test "a packet that no sender would write isn't decoded" {
   expect decode(with_body(3, 0, [0, 0, 0, 0, 0, 0])) is none
   expect decode(with_body(data_kind, 0, [0, 0, 0, 0, 0])) is none
+  expect decode(with_body(open_end_kind, 0, [0])) is none
 
   // A mask has to be whole, select something, and stay within the stream's numbers.
   expect decode(with_body(repair_kind, 0, [0, 2, 1])) is none
