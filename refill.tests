@@ -9,13 +9,15 @@ import ./sender { Sender }
 import ./settings { ReceiverSettings, SenderSettings }
 import ./want_list { ListContents, WantedRange, read_list, shorten_list }
 
-fn recording(size: Size = 800) -> List<u8> { random.new(1).bytes(size) }
+pub fn recording(size: Size = 800) -> List<u8> { random.new(1).bytes(size) }
 
-fn sending(stream: u32, payload_size: Int = 8, repair_rate: Int = 0) -> SenderSettings {
+pub fn sending(stream: u32, payload_size: Int = 8, repair_rate: Int = 0) -> SenderSettings {
   SenderSettings { stream, packet_size: 46 + payload_size, span: 64, repair_rate }
 }
 
-fn receiving(stream: u32) -> ReceiverSettings { ReceiverSettings { stream, span: 64, window: 128 } }
+pub fn receiving(stream: u32) -> ReceiverSettings {
+  ReceiverSettings { stream, span: 64, window: 128 }
+}
 
 fn send(take sender: Sender, bytes: [u8]) -> List<List<u8>> {
   sender.push(bytes)
@@ -52,7 +54,7 @@ fn open_list() -> List<u8> {
   list_after_losing(List.filled_by(41, at => 60 + at) + [10, 11, 12])
 }
 
-fn ranges(list: [u8]) -> List<(Int, Int?)> {
+pub fn ranges(list: [u8]) -> List<(Int, Int?)> {
   read_list(list).ranges.map(range => (Int(range.offset), range.size.map(size => Int(size))))
 }
 
@@ -60,11 +62,11 @@ fn offsets(packets: [List<u8>]) -> List<Int> {
   packets.filter_map(packet => if parsed(packet) is :data(data) { Int(data.offset) } else { none })
 }
 
-fn chunk(offset: Size, size: Size = 8) -> Event {
+pub fn chunk(offset: Size, size: Size = 8) -> Event {
   :chunk(Chunk { offset, bytes: recording()[offset..offset + size] })
 }
 
-fn gap(offset: Size, size: Size?, first_packet: Int, packet_count: Int) -> Event {
+pub fn gap(offset: Size, size: Size?, first_packet: Int, packet_count: Int) -> Event {
   :gap(Gap { offset, size, first_packet, packet_count })
 }
 

@@ -295,7 +295,8 @@ export fn Sender.flush(edit self) {
 }
 
 // Ends the stream, at the list's length if there is one, and otherwise here. So only call this
-// after the recording's last wanted byte. Go on calling `next_packet` until it returns none.
+// after the recording's last wanted byte, and use `wind_up` to stop sooner. Go on calling
+// `next_packet` until it returns none.
 export fn Sender.finish(edit self) {
   claim terminates
   claim @history.is_packed_to(@history.bytes.size)
@@ -304,6 +305,24 @@ export fn Sender.finish(edit self) {
   if @is_finished { return }
   @flush()
   @cut_packet([])
+}
+
+// Ends the pass now, and drops the data that `next_packet` hasn't returned. Go on calling that for
+// the repairs that were due, the end and a span's worth of repairs. Unlike `finish`, this doesn't
+// say that the recording ends here, so the far end goes on wanting the rest.
+export fn Sender.wind_up(edit self) {
+  claim terminates
+
+  if @is_finished and @waiting.size <= 1 { return }
+
+  // If neither `finish` nor the list gave a length, this is `no_end`, which makes an open end.
+  length = if @is_finished and @limit == no_end { @offset } else { @limit }
+  end = wire.encode_data(@stream, Data { number: @sent, offset: length, payload: [] })
+  @waiting = Deque.of([end])
+  @is_finished = true
+  @offset += @partial.size
+  @partial.clear()
+  @packet_end = 0
 }
 
 // Returns the next packet to transmit, or none if there's nothing to send for now.

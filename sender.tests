@@ -163,3 +163,22 @@ test "a refill stops at the highest offset that a packet can hold" {
   sender.finish()
   expect sender.placed() == "{no_end - 2}:a {no_end - 1}:"
 }
+
+test "winding up drops the waiting packets and bytes, but not the repairs that are due" {
+  var sender = new_sender(2, span: 2, repair_rate: 250)
+  sender.push(each("abc", "abcd", "abcde"))
+  expect outline([try sender.next_packet()]) == "[ab]"
+  sender.wind_up()
+  expect outline(drain(edit sender)) == "++[]+++++"
+}
+
+test "a full stream can still be wound up, even after its end" {
+  var sender = new_sender(2, span: 4, repair_rate: 0)
+  sender.sent = (1 << 32) - 2
+  sender.push("ab")
+  expect outline(drain(edit sender)) == "[ab]"
+  for left in ["[]", ""] {
+    sender.wind_up()
+    expect outline(drain(edit sender)) == left
+  }
+}

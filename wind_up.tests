@@ -1,0 +1,163 @@
+// Passes that are wound up. Unless a test says otherwise, the recording has 800 bytes, a full data
+// packet has 8, there are no repairs, and both ends start from `closed_list`.
+
+import ./core/byte_set { no_end }
+import ./link { drain, events, list_of, parsed }
+import ./output { Event }
+import ./receiver { Receiver }
+import ./refill { chunk, gap, ranges, receiving, recording, sending }
+import ./sender { Sender }
+import ./want_list { read_list }
+
+fn closed_list() -> List<u8> { list_of([(80, 104), (400, 800)], limit: 800) }
+
+fn open_list() -> List<u8> { list_of([(80, 104), (400, no_end)], limit: no_end) }
+
+fn sender_given(size: Size = 800, repair_rate: Int = 0) -> Sender {
+  var sender = Sender.from_list(sending(2, repair_rate: repair_rate), closed_list())
+  sender.push(recording()[..size])
+  sender
+}
+
+fn take_packets(edit sender: Sender, count: Size) -> List<List<u8>> {
+  List.filled_by(count, _ => sender.next_packet() else panic("too few packets"))
+}
+
+// Returns the whole pass.
+fn wound_up_after(count: Size, take sender: Sender) -> List<List<u8>> {
+  taken = take_packets(edit sender, count)
+  sender.wind_up()
+  taken + drain(edit sender)
+}
+
+// Writes each data packet's number, with a dot after the end's, and a + for each repair.
+fn outline(packets: [List<u8>]) -> Text {
+  packets
+    .map(packet => match parsed(packet) {
+      :data(data) => if data.payload.is_empty() { "{data.number}." } else { "{data.number}" }
+      :repair(_) => "+"
+    })
+    .join("")
+}
+
+// This doesn't finish the receiver.
+fn hear(edit receiver: Receiver, packets: [List<u8>], lost: [Int] = []) -> List<Event> {
+  for at, packet in packets {
+    if not lost.has(at) {
+      receiver.push(packet) catch :ended {}
+    }
+  }
+
+  events(edit receiver)
+}
+
+fn new_receiver() -> Receiver { Receiver.from_list(receiving(2), closed_list()) }
+
+fn first_four() -> List<Event> { [chunk(80), chunk(88), chunk(96), chunk(400)] }
+
+test "the end follows the packets that were taken, and what's dropped isn't loss" {
+  packets = wound_up_after(5, sender_given())
+  var receiver = new_receiver()
+  expect outline(packets) == "012345."
+  expect hear(edit receiver, packets) == first_four() + [chunk(408), gap(416, 384, 5, 0), :end]
+  expect receiver.suggested_repair_rate() == 4
+}
+
+test "finishing first or winding up twice gives the same packets" {
+  var finished = sender_given(), twice = sender_given()
+  finished.finish()
+  expect wound_up_after(5, finished) == wound_up_after(5, sender_given())
+
+  taken = take_packets(edit twice, 5)
+  twice.wind_up()
+  expect taken + wound_up_after(each(0, 1), twice) == wound_up_after(5, sender_given())
+}
+
+test "a sender that's wound up is finished" {
+  var sender = sender_given(each(420, 800))
+  _ = take_packets(edit sender, 5)
+  sender.wind_up()
+  expect sender.next_wanted() is none
+  expect sender.push("a") fails :finished
+  expect sender.skip_to(800) fails :finished
+  sender.flush()
+  sender.finish()
+  expect outline(drain(edit sender)) == "5."
+}
+
+test "a receiver still waits for a packet that was lost before the end" {
+  var receiver = new_receiver()
+  expect hear(edit receiver, wound_up_after(5, sender_given()), lost: [4]) == first_four()
+  receiver.finish()
+  expect events(edit receiver) == [gap(408, 392, 4, 1), :end]
+}
+
+test "a repair that's due goes first, and the end is repaired like any other packet" {
+  packets = wound_up_after(4, sender_given(repair_rate: 25))
+  var receiver = new_receiver()
+  expect outline(packets) == "0123+4." + "+".repeat(16)
+  expect hear(edit receiver, packets, lost: [3, 5]) == first_four() + [gap(408, 392, 4, 0), :end]
+}
+
+test "bytes that are waiting to fill a packet are dropped" {
+  packets = wound_up_after(1, sender_given(90))
+  var receiver = new_receiver()
+  expect outline(packets) == "01."
+  expect hear(edit receiver, packets) == [chunk(80), gap(88, 16, 1, 0), gap(400, 400, 1, 0), :end]
+}
+
+test "a pass that's wound up at once is just its end and its repairs" {
+  packets = wound_up_after(0, sender_given(repair_rate: 25))
+  var receiver = new_receiver()
+  expect outline(packets) == "0." + "+".repeat(16)
+  expect hear(edit receiver, packets) == [gap(80, 24, 0, 0), gap(400, 400, 0, 0), :end]
+}
+
+test "winding up changes nothing if the end is next, or has been taken" {
+  var sender = Sender(sending(2, repair_rate: 25))
+  sender.push(recording())
+  sender.finish()
+  packets = wound_up_after(each(124, 125, 126, 130, 142), sender)
+  expect packets.size == 142 and packets == drain(edit sender)
+}
+
+// Whatever has been pushed so far, the recording may go on.
+test "an ordinary pass that wasn't finished gives no length, even if its end is rebuilt" {
+  var sender = Sender(sending(2, repair_rate: 25)), receiver = Receiver(receiving(2))
+  sender.push(recording()[..each(16, 20, 600)])
+  packets = wound_up_after(2, sender)
+  expect outline(packets) == "012." + "+".repeat(16)
+  expect hear(edit receiver, packets, lost: [2, 1][..each(0..3)])
+    == [chunk(0), chunk(8), gap(16, none, 2, 0), :end]
+  expect ranges(receiver.want_list()) == [(16, none)]
+}
+
+test "nor does a refill from an open list, even if it's finished or wound up again" {
+  var sender = Sender.from_list(sending(2), open_list())
+  sender.push(recording()[..600])
+  taken = take_packets(edit sender, 4)
+  sender.wind_up()
+  sender.finish()
+  sender.wind_up()
+
+  var receiver = Receiver.from_list(receiving(2), open_list())
+  expect hear(edit receiver, taken + drain(edit sender))
+    == first_four() + [gap(408, none, 4, 0), :end]
+  expect ranges(receiver.want_list()) == [(408, none)]
+}
+
+test "a pass that was finished first still gives the recording's length" {
+  var sender = Sender(sending(2)), receiver = Receiver(receiving(2))
+  sender.push(recording())
+  sender.finish()
+  expect hear(edit receiver, wound_up_after(1, sender)) == [chunk(0), gap(8, 792, 1, 0), :end]
+  expect ranges(receiver.want_list()) == [(8, 792)]
+    and read_list(receiver.want_list()).length == 800
+}
+
+test "a receiver keeps its length if the base didn't know it" {
+  var receiver = new_receiver()
+  expect hear(edit receiver, wound_up_after(0, Sender(sending(2))))
+    == [gap(80, 24, 0, 0), gap(400, 400, 0, 0), :end]
+  expect read_list(receiver.want_list()).length == 800
+}
