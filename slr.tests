@@ -2,6 +2,7 @@
 
 import random
 import xxh
+import ./core/byte_set { no_end }
 import ./core/model { Model }
 import ./link { drain, events, new_receiver, new_sender, packets_of, parsed }
 import ./want_list { read_list, shorten_list }
@@ -494,7 +495,9 @@ fn data_in(packets: [List<u8>]) -> List<Placed> {
 // Returns the events of a pass that got just these data packets through.
 fn Account.fill(edit self, recording: [u8], known: [Placed], heard: Int) -> List<Event> {
   last = known.first_where(packet => packet.start == packet.end)
-  if last is some(mark) and @is_wanted[mark.end..].all(is_wanted => is_wanted) {
+  if last is some(mark)
+      and mark.end < no_end
+      and @is_wanted[mark.end..].all(is_wanted => is_wanted) {
     @length = mark.end
     @is_wanted[mark.end..].fill(false)
   }
@@ -570,6 +573,21 @@ fn send_in_steps(
   packets
 }
 
+// Pushes some of the recording, or all of it and finishes, and winds up after some of the packets.
+fn send_and_wind_up(take sender: Sender, recording: [u8], edit rng: random.Rng) -> List<List<u8>> {
+  if rng.chance(0.3) {
+    sender.push(recording)
+    sender.finish()
+  } else {
+    sender.push(recording[..rng.between(0, recording.size)])
+  }
+
+  var packets = List<List<u8>>()
+  while rng.chance(0.9) and sender.next_packet() is some(packet) { packets.push(packet) }
+  sender.wind_up()
+  packets + drain(edit sender)
+}
+
 fn flags_of(list: [u8], count: Size) -> List<Bool> {
   ranges = read_list(list).ranges
   List.filled_by(
@@ -585,6 +603,7 @@ test "passes from full, shortened and older lists match a plain account of the c
   seed: Int,
 ) {
   var rng = random.new(seed)
+  may_wind_up = each(false, true)
   recording = rng.bytes(rng.below(120))
   var model = Account { is_wanted: List.filled(recording.size + 1, true) }
   var lists: List<List<u8>> = [new_receiver(span).want_list()]
@@ -604,13 +623,12 @@ test "passes from full, shortened and older lists match a plain account of the c
       recording.size
     }
 
-    packets = send_in_steps(
-      sender,
-      recording[..size],
-      flags_of(sent_list, model.is_wanted.size),
-      payload_size,
-      edit rng,
-    )
+    packets = if may_wind_up and rng.chance(0.7) {
+      send_and_wind_up(sender, recording[..size], edit rng)
+    } else {
+      is_listed = flags_of(sent_list, model.is_wanted.size)
+      send_in_steps(sender, recording[..size], is_listed, payload_size, edit rng)
+    }
 
     var receiver = Receiver.from_list(ReceiverSettings { stream, span, window: 2 * span }, latest)
     var listener = Listener { window: 2 * span }, seen = List<Event>()
@@ -629,5 +647,6 @@ test "passes from full, shortened and older lists match a plain account of the c
     lists.push(receiver.want_list())
     contents = read_list(receiver.want_list())
     expect contents.ranges == model.ranges() and contents.length == model.length
+    if contents.length is some(length) { expect length == recording.size }
   }
 }

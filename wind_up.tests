@@ -1,12 +1,14 @@
 // Passes that are wound up. Unless a test says otherwise, the recording has 800 bytes, a full data
 // packet has 8, there are no repairs, and both ends start from `closed_list`.
 
+import random
 import ./core/byte_set { no_end }
-import ./link { drain, events, list_of, parsed }
+import ./link { drain, events, list_of, new_receiver, new_sender, parsed }
 import ./output { Event }
 import ./receiver { Receiver }
 import ./refill { chunk, gap, ranges, receiving, recording, sending }
 import ./sender { Sender }
+import ./settings { RepairRate }
 import ./want_list { read_list }
 
 fn closed_list() -> List<u8> { list_of([(80, 104), (400, 800)], limit: 800) }
@@ -51,13 +53,13 @@ fn hear(edit receiver: Receiver, packets: [List<u8>], lost: [Int] = []) -> List<
   events(edit receiver)
 }
 
-fn new_receiver() -> Receiver { Receiver.from_list(receiving(2), closed_list()) }
+fn refill_receiver() -> Receiver { Receiver.from_list(receiving(2), closed_list()) }
 
 fn first_four() -> List<Event> { [chunk(80), chunk(88), chunk(96), chunk(400)] }
 
 test "the end follows the packets that were taken, and what's dropped isn't loss" {
   packets = wound_up_after(5, sender_given())
-  var receiver = new_receiver()
+  var receiver = refill_receiver()
   expect outline(packets) == "012345."
   expect hear(edit receiver, packets) == first_four() + [chunk(408), gap(416, 384, 5, 0), :end]
   expect receiver.suggested_repair_rate() == 4
@@ -86,7 +88,7 @@ test "a sender that's wound up is finished" {
 }
 
 test "a receiver still waits for a packet that was lost before the end" {
-  var receiver = new_receiver()
+  var receiver = refill_receiver()
   expect hear(edit receiver, wound_up_after(5, sender_given()), lost: [4]) == first_four()
   receiver.finish()
   expect events(edit receiver) == [gap(408, 392, 4, 1), :end]
@@ -94,21 +96,21 @@ test "a receiver still waits for a packet that was lost before the end" {
 
 test "a repair that's due goes first, and the end is repaired like any other packet" {
   packets = wound_up_after(4, sender_given(repair_rate: 25))
-  var receiver = new_receiver()
+  var receiver = refill_receiver()
   expect outline(packets) == "0123+4." + "+".repeat(16)
   expect hear(edit receiver, packets, lost: [3, 5]) == first_four() + [gap(408, 392, 4, 0), :end]
 }
 
 test "bytes that are waiting to fill a packet are dropped" {
   packets = wound_up_after(1, sender_given(90))
-  var receiver = new_receiver()
+  var receiver = refill_receiver()
   expect outline(packets) == "01."
   expect hear(edit receiver, packets) == [chunk(80), gap(88, 16, 1, 0), gap(400, 400, 1, 0), :end]
 }
 
 test "a pass that's wound up at once is just its end and its repairs" {
   packets = wound_up_after(0, sender_given(repair_rate: 25))
-  var receiver = new_receiver()
+  var receiver = refill_receiver()
   expect outline(packets) == "0." + "+".repeat(16)
   expect hear(edit receiver, packets) == [gap(80, 24, 0, 0), gap(400, 400, 0, 0), :end]
 }
@@ -156,8 +158,36 @@ test "a pass that was finished first still gives the recording's length" {
 }
 
 test "a receiver keeps its length if the base didn't know it" {
-  var receiver = new_receiver()
+  var receiver = refill_receiver()
   expect hear(edit receiver, wound_up_after(0, Sender(sending(2))))
     == [gap(80, 24, 0, 0), gap(400, 400, 0, 0), :end]
   expect read_list(receiver.want_list()).length == 800
+}
+
+type Span = Int where 1 <= it <= 12
+
+test "only the due repairs, the end and a span's worth are left, and they end a clean pass" (
+  span: Span,
+  rate: RepairRate,
+  seed: Int,
+) {
+  var rng = random.new(seed), sender = new_sender(5, span, rate), taken = List<List<u8>>()
+  for _ in 0..rng.below(10) {
+    sender.push(rng.bytes(rng.below(30)))
+    if rng.chance(0.3) { sender.flush() }
+    while rng.chance(0.8) and sender.next_packet() is some(packet) { taken.push(packet) }
+  }
+
+  if each(false, true) { sender.finish() }
+  left = wound_up_after(0, sender)
+  data_count = taken.count(packet => parsed(packet) is :data(_))
+  due = data_count * rate / 100 - (taken.size - data_count)
+  expect outline(left)
+    == "+".repeat(due) + "{data_count}." + "+".repeat((span * rate).ceil_div(100))
+
+  var receiver = new_receiver(span, span)
+  heard = hear(edit receiver, taken + left)
+  expect heard.count(event => event is :chunk(_)) == data_count and heard.last() == :end
+  expect not heard.any(event => event is :gap(missing) and missing.packet_count > 0)
+  expect receiver.suggested_repair_rate() == 200.ceil_div(span)
 }
