@@ -140,3 +140,45 @@ for command in "show" "shorten 1" "send 2 0 list" "fill 2 list copy"; do
   grep -qx "pass: the list is damaged or malformed" log
 done
 exits 2 ./pass shorten 0 < first_list
+
+echo "A refill that's wound up after 100 packets transmits 117, and the rest stays wanted."
+count_packets() {
+  od -An -v -tu1 | awk '
+    { for (i = 1; i <= NF; i++) bytes[size++] = $i }
+    END { for (at = 0; at < size; at += 2 + 256 * bytes[at] + bytes[at + 1]) count++; print count }'
+}
+head -c 1000000 data > million
+# Only the first pass's end gets through.
+./pass send 1 0 < million | tail -c 23 | exits 1 ./pass receive 1 list > copy
+./pass show < list | grep -qx 'wanted: 1000000 bytes at 0'
+cp list whole_list
+./pass send --wind-up-after 100 2 25 list < million > packets
+[ "$(count_packets < packets)" = 117 ]
+exits 1 ./pass fill 2 list copy < packets
+{ head -c 92320 million; head -c 907680 /dev/zero; } | cmp - copy
+./pass show < list | grep -qx 'wanted: 907680 bytes at 92320'
+
+echo "One that's over before then is the same as if it hadn't been told."
+./pass send 2 25 whole_list < million > packets
+./pass send --wind-up-after 5000 2 25 whole_list < million | cmp - packets
+
+echo "A first pass that's wound up doesn't end the recording, so a refill completes it."
+./pass send --wind-up-after 2000 1 25 < data | ./pass lose 10 | exits 1 ./pass receive 1 list > copy
+./pass show < list | grep -qx 'wanted: anything from byte 1846400 on'
+./pass send 2 25 list < data | ./pass lose 10 | exits 0 ./pass fill 2 list copy
+cmp data copy
+
+echo "A sender winds up without waiting for more input, even before its first packet."
+exits 0 ./pass send --wind-up-after 0 1 25 0> /dev/null > packets
+[ "$(count_packets < packets)" = 17 ]
+mkfifo paused
+exec 3<> paused
+head -c 1154 data >&3
+exits 0 timeout 30 ./pass send --wind-up-after 1 1 25 < paused > packets
+exec 3>&-
+[ "$(count_packets < packets)" = 18 ]
+
+echo "A wrong count of packets is refused."
+for count in -1 soon ""; do
+  exits 2 ./pass send --wind-up-after $count 1 25 < data
+done

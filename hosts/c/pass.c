@@ -4,6 +4,7 @@
 //   pass show < LIST
 //   pass shorten RANGES < LIST > SHORT
 //   pass send ID RATE SHORT < data | pass lose PERCENT | pass fill ID LIST copy
+//   pass send --wind-up-after PACKETS ID RATE [SHORT] < data | ...
 //
 // On the pipes, each packet follows its size in two bytes. `receive` writes zeros for a gap, so the
 // rest keeps its place, and `fill` writes just the bytes that the copy was missing. Both save
@@ -20,6 +21,7 @@
 
 enum { PACKET_SIZE = 1200, SPAN = 64, WINDOW = 2 * SPAN, TROUBLE = 2 };
 
+static const int64_t NO_LIMIT = INT64_MAX;
 static const char BAD_LIST[] = "the list is damaged or malformed";
 
 static _Noreturn void die(const char *why) {
@@ -132,12 +134,16 @@ static bool listen_for(slr_Bytes *packet) {
   return true;
 }
 
-static void transmit_waiting(slr_Sender *sender) {
+// Returns how many packets it transmitted.
+static int64_t transmit_waiting(slr_Sender *sender, int64_t most) {
+  int64_t count = 0;
   slr_U8ListOrNone packet;
-  while ((packet = slr_Sender_next_packet(sender)).is_some) {
+  while (count < most && (packet = slr_Sender_next_packet(sender)).is_some) {
     transmit(packet.value.data, packet.value.size);
     slr_drop_U8List(&packet.value);
+    count++;
   }
+  return count;
 }
 
 static void check_sent(slr_NothingOrSendError result) {
@@ -159,7 +165,9 @@ static int64_t skip_unwanted(slr_Sender *sender, int64_t offset) {
   return wanted.value;
 }
 
-static int send_stream(uint32_t stream, int64_t repair_rate, const char *list_path) {
+// Winds up once it has transmitted `packets_left` packets, and then reads no more of its input.
+static int send_stream(uint32_t stream, int64_t repair_rate, const char *list_path,
+                       int64_t packets_left) {
   slr_SenderSettings settings = {
       .stream = stream, .packet_size = PACKET_SIZE, .span = SPAN, .repair_rate = repair_rate};
   slr_Bytes list = list_path ? load_list(list_path) : (slr_Bytes){0};
@@ -171,18 +179,26 @@ static int send_stream(uint32_t stream, int64_t repair_rate, const char *list_pa
 
   // Unlike `fread`, `read` doesn't wait for a slow source to fill the buffer.
   uint8_t buffer[16384];
-  ssize_t size;
   int64_t offset = 0;
-  while ((size = read(STDIN_FILENO, buffer, sizeof buffer)) > 0) {
+  while (packets_left > 0) {
+    ssize_t size = read(STDIN_FILENO, buffer, sizeof buffer);
+
+    // Only a stream that was read in full is finished, so the far end sees if it was cut off.
+    if (size < 0) die("couldn't read the input");
+    if (size == 0) {
+      slr_Sender_finish(sender);
+      transmit_waiting(sender, packets_left);
+      break;
+    }
+
     check_sent(slr_Sender_push(sender, (slr_Bytes){buffer, (size_t)size}));
-    transmit_waiting(sender);
+    packets_left -= transmit_waiting(sender, packets_left);
     offset = skip_unwanted(sender, offset + size);
   }
 
-  // A stream that couldn't be read in full isn't finished, so the far end sees that it was cut off.
-  if (size < 0) die("couldn't read the input");
-  slr_Sender_finish(sender);
-  transmit_waiting(sender);
+  // This changes nothing if the end has gone out.
+  slr_Sender_wind_up(sender);
+  transmit_waiting(sender, NO_LIMIT);
   slr_drop_Sender(sender);
   return 0;
 }
@@ -290,18 +306,22 @@ static int fill_copy(uint32_t stream, const char *list_path, const char *copy_pa
   return hear_pass(&made.ok, list_path, true);
 }
 
-static uint32_t number(const char *text, uint32_t most) {
+static int64_t number(const char *text, int64_t most) {
   char *end;
   long long value = strtoll(text, &end, 10);
   if (end == text || *end || value < 0 || value > most) die("a number is out of range");
-  return (uint32_t)value;
+  return value;
 }
 
 int main(int argc, char **argv) {
   int status;
   if ((argc == 4 || argc == 5) && strcmp(argv[1], "send") == 0) {
-    status =
-        send_stream(number(argv[2], UINT32_MAX), number(argv[3], slr_max_repair_rate), argv[4]);
+    status = send_stream(number(argv[2], UINT32_MAX), number(argv[3], slr_max_repair_rate), argv[4],
+                         NO_LIMIT);
+  } else if ((argc == 6 || argc == 7) && strcmp(argv[1], "send") == 0 &&
+             strcmp(argv[2], "--wind-up-after") == 0) {
+    status = send_stream(number(argv[4], UINT32_MAX), number(argv[5], slr_max_repair_rate), argv[6],
+                         number(argv[3], NO_LIMIT));
   } else if (argc == 3 && strcmp(argv[1], "lose") == 0) {
     status = lose_packets(number(argv[2], 100));
   } else if ((argc == 3 || argc == 4) && strcmp(argv[1], "receive") == 0) {
@@ -313,8 +333,8 @@ int main(int argc, char **argv) {
   } else if (argc == 3 && strcmp(argv[1], "shorten") == 0) {
     status = shorten_list(number(argv[2], UINT32_MAX));
   } else {
-    die("usage: pass send ID RATE [LIST] | pass lose PERCENT | pass receive ID [LIST]\n"
-        "  | pass fill ID LIST COPY | pass show | pass shorten RANGES");
+    die("usage: pass send [--wind-up-after PACKETS] ID RATE [LIST] | pass lose PERCENT\n"
+        "  | pass receive ID [LIST] | pass fill ID LIST COPY | pass show | pass shorten RANGES");
   }
 
   if (ferror(stdin)) die("couldn't read the input");

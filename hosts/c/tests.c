@@ -213,6 +213,27 @@ static void test_a_list_of_many_ranges(void) {
   printf("%d ranges, %.2f s, %zu KB at most\n", RANGES, (double)(clock() - start) / CLOCKS_PER_SEC, peak / 1000);
 }
 
+static void test_winding_up_a_long_queue(void) {
+  enum { QUEUED = 50 * PERIOD };
+  slr_SenderOrBadSetting sender =
+      slr_Sender_new(&(slr_SenderSettings){.packet_size = 47, .span = 64, .repair_rate = 25});
+  EXPECT(sender.kind == slr_SenderOrBadSetting_ok);
+  for (int pushed = 0; pushed < QUEUED; pushed += PERIOD) {
+    EXPECT(slr_Sender_push(&sender.ok, (slr_Bytes){pattern, PERIOD}).kind == slr_NothingOrSendError_ok);
+  }
+
+  clock_t start = clock();
+  slr_Sender_wind_up(&sender.ok);
+  int left = 0;
+  for (slr_U8ListOrNone packet; (packet = slr_Sender_next_packet(&sender.ok)).is_some; left++) {
+    slr_drop_U8List(&packet.value);
+  }
+  EXPECT(left == 17 && used < 10000);
+  slr_drop_Sender(&sender.ok);
+  EXPECT(used == 0);
+  printf("%d packets dropped, %.2f s\n", QUEUED, (double)(clock() - start) / CLOCKS_PER_SEC);
+}
+
 int main(void) {
   static const slr_Allocator counting = {
       .allocate = allocate, .allocate_zeros = allocate_zeros, .resize = resize, .release = release};
@@ -221,6 +242,7 @@ int main(void) {
 
   test_mistakes_are_failures();
   test_a_list_of_many_ranges();
+  test_winding_up_a_long_queue();
 
   // Offsets go past 32 bits here. Memory depends on the window and the gaps, and not on the length.
   // Of its four million packets, two aren't determined: each repair that arrives has both or neither.
