@@ -35,6 +35,8 @@ type Piece {
   start: Position,
   end: Position,
   bytes: List<u8>,
+  // True if the end never came, so that any number of packets may have been lost after `number`.
+  is_cut_off: ProofOnly<Bool> = proof_only(false),
 }
   claim @first_lost <= @number and @start <= @end
   claim if @end == no_end { @bytes.size == 0 } else { 0 < @bytes.size == @end - @start }
@@ -83,7 +85,7 @@ internal spec fn Gap.covers(self, number: Int, sent: Stream) -> Bool {
     or max(@offset, sent.start(number)) < min(@end(), sent.offset(number + 1))
     or (@size is none
       and number >= @first_packet
-      and not (sent.has_ended() and sent.length() < @offset))
+      and (not sent.has_ended() or @offset <= sent.length() < 1 << 48))
 }
 
 // True if an event accounts for just the wanted bytes in `from..to`.
@@ -127,7 +129,7 @@ pub spec fn Output.is_true_of(self, sent: Stream) -> Bool {
 
 spec fn Piece.is_true_of(self, sent: Stream) -> Bool {
   @first_lost <= sent.packets.size
-    and (@start == no_end
+    and ((@is_cut_off and @start == no_end)
       or (@number < sent.packets.size
         and @start == sent.start(@number)
         and if @end == no_end {
@@ -155,7 +157,7 @@ pub spec fn Output.reports_lost(self, number: Int) -> Bool {
 }
 
 spec fn Piece.reports_lost(self, number: Int) -> Bool {
-  @first_lost <= number and (number < @number or @start == no_end)
+  @first_lost <= number and (number < @number or @is_cut_off)
 }
 
 spec fn Output.end_before(self, at: Int) -> Int {
@@ -281,6 +283,7 @@ pub fn Output.cut_off(edit self, packet_count: Boundary) {
     start: no_end,
     end: no_end,
     bytes: [],
+    is_cut_off: proof_only(true),
   })
 
   @offset = no_end

@@ -9,7 +9,7 @@ import ./sender { Sender }
 import ./settings { BadSetting, ReceiverSettings, SenderSettings }
 import ./want_list { WantList }
 
-pub type SenderCall = push(List<u8>) | flush | finish | next_packet | extra_repair
+pub type SenderCall = push(List<u8>) | flush | finish | wind_up | next_packet | extra_repair
 
 // The link may deliver any of the sender's packets at any time, or never, and with any padding.
 pub type ReceiverCall = push(Arrival) | finish | next_event
@@ -53,24 +53,33 @@ fn send(settings: SenderSettings, calls: [SenderCall]) -> Sent fails BadSetting 
 
   var sender = Sender(settings), pushed = List<u8>(), packets = List<List<u8>>()
   for call in calls {
-    invariant sender.history.bytes == pushed and sender.history.explains(settings.stream, packets)
+    invariant sender.history.bytes == pushed and sender.history.id == settings.stream
+    invariant every earlier in packets { sender.taken().includes(earlier) }
 
-    spec before = sender.history
+    spec before = sender.taken()
     packet = make_call(edit sender, edit pushed, call)
-    prove every earlier in packets { sender.history.includes(earlier) } by {
-      stays_included(before, sender.history, earlier)
+    prove every earlier in packets { sender.taken().includes(earlier) } by {
+      stays_included(before, sender.taken(), earlier)
     }
 
     if packet is some(bytes) { packets.push(bytes) }
   }
 
+  proof explains_what_was_taken(sender, packets)
   Sent { pushed, packets, stream: sender.history }
+}
+
+proof fn explains_what_was_taken(sender: Sender, packets: [List<u8>]) {
+  require every packet in packets { sender.taken().includes(packet) }
+  claim every packet in packets { sender.history.includes(packet) } by {
+    stays_included(sender.taken(), sender.history, packet)
+  }
 }
 
 fn make_call(edit sender: Sender, edit pushed: List<u8>, call: SenderCall) -> List<u8>? {
   proved require sender.history.bytes == pushed
-  claim sender.history.bytes == pushed and (old sender.history).grows_into(sender.history)
-  claim if result is some(packet) { sender.history.includes(packet) }
+  claim sender.history.bytes == pushed and (old sender).taken().grows_into(sender.taken())
+  claim if result is some(packet) { sender.taken().includes(packet) }
 
   match call {
     :push(bytes) => {
@@ -79,6 +88,7 @@ fn make_call(edit sender: Sender, edit pushed: List<u8>, call: SenderCall) -> Li
     }
     :flush => sender.flush()
     :finish => sender.finish()
+    :wind_up => sender.wind_up()
     :next_packet => return sender.next_packet()
     :extra_repair => return sender.extra_repair()
   }
@@ -160,9 +170,17 @@ pub data Attempt {
 }
 
 // A push is of that many of the recording's next bytes.
-pub type BaseCall = push(Size) | skip_to(Size) | flush | finish | next_packet | extra_repair
+pub type BaseCall =
+  | push(Size)
+  | skip_to(Size)
+  | flush
+  | finish
+  | wind_up
+  | next_packet
+  | extra_repair
 
-// All the chunks that the passes gave, the latest list, and the ends that the base marked.
+// All the chunks that the passes gave, the latest list, and the ends that the base marked by
+// finishing, or had from its list.
 pub data Progress { chunks: List<Chunk>, list: List<u8>, ends: ProofOnly<List<Int>> }
 
 pub spec fn Progress.is_true_of(self, recording: [u8]) -> Bool {
@@ -173,7 +191,7 @@ pub spec fn Progress.is_true_of(self, recording: [u8]) -> Bool {
       is_done = 0 <= offset < limit_of(@list) and not lists(@list, offset)
       times_given(@chunks, offset) == if is_done { 1 } else { 0 }
     }
-    // Any length is where the base marked an end.
+    // Any length is one of those ends, so winding up never cuts the recording short.
     and (limit_of(@list) == 1 << 48 or @ends.has(limit_of(@list)))
     and is_list(@list)
 }
@@ -231,7 +249,8 @@ fn make_attempt(edit progress: Progress, recording: [u8], attempt: Attempt) fail
 
   progress.chunks.append(chunks)
   progress.list = receiver.want_list()
-  progress.ends = proof_only(progress.ends + if sent.has_ended() { [sent.length()] } else { [] })
+  spec end = if attempt.base_calls.has(:finish) { sent.length() } else { sent.limit }
+  progress.ends = proof_only(progress.ends + if sent.has_ended() { [end] } else { [] })
 }
 
 // True if each wanted byte that the stream has reached is the recording's.
@@ -243,29 +262,36 @@ spec fn is_from(sent: Stream, recording: [u8]) -> Bool {
   }
 }
 
+// True if the end gives a length that didn't come from the base's list.
+spec fn declares_length(sent: Stream) -> Bool { sent.has_ended() and sent.length() != sent.limit }
+
 proof fn carries_recording(sent: Stream, recording: [u8], chunk: Chunk) {
   require is_from(sent, recording), sent.carries(chunk.bytes, chunk.offset), chunk.bytes.size > 0
   claim appears_at(recording, chunk.bytes, chunk.offset)
 }
 
 fn send_recording(edit sender: Sender, recording: [u8], calls: [BaseCall]) -> List<List<u8>> {
-  proved require sender.history.bytes.size == 0
+  proved require sender.history.bytes.size == 0, not sender.history.has_ended()
+  claim if declares_length(sender.history) { calls.has(:finish) }
   claim is_from(sender.history, recording)
     and sender.history.explains(old sender.history.id, result)
 
   var position: Size = 0, packets = List<List<u8>>()
   for call in calls {
-    invariant sender.history.explains(old sender.history.id, packets)
+    invariant sender.history.id == old sender.history.id
+    invariant every earlier in packets { sender.taken().includes(earlier) }
+    invariant if declares_length(sender.history) { calls.has(:finish) }
 
-    spec before = sender.history
+    spec before = sender.taken()
     packet = make_base_call(edit sender, edit position, recording, call)
-    prove every earlier in packets { sender.history.includes(earlier) } by {
-      stays_included(before, sender.history, earlier)
+    prove every earlier in packets { sender.taken().includes(earlier) } by {
+      stays_included(before, sender.taken(), earlier)
     }
 
     if packet is some(bytes) { packets.push(bytes) }
   }
 
+  proof explains_what_was_taken(sender, packets)
   packets
 }
 
@@ -277,8 +303,12 @@ fn make_base_call(
 ) -> List<u8>? {
   proved require position == sender.history.bytes.size, is_from(sender.history, recording)
   claim position == sender.history.bytes.size and is_from(sender.history, recording)
-  claim (old sender.history).grows_into(sender.history)
-  claim if result is some(packet) { sender.history.includes(packet) }
+  claim if declares_length(sender.history) {
+    declares_length(old sender.history) or call is :finish
+  }
+
+  claim (old sender).taken().grows_into(sender.taken())
+  claim if result is some(packet) { sender.taken().includes(packet) }
 
   match call {
     :push(size) => {
@@ -291,9 +321,28 @@ fn make_base_call(
     }
     :flush => sender.flush()
     :finish => sender.finish()
+    :wind_up => sender.wind_up()
     :next_packet => return sender.next_packet()
     :extra_repair => return sender.extra_repair()
   }
 
   none
+}
+
+// Returns all that's left to transmit after winding up.
+pub fn wind_up_and_drain(edit sender: Sender) -> List<List<u8>> {
+  claim terminates
+  claim result.size <= (old sender).repairs_due() + 1 + (old sender).repairs_for_span()
+
+  sender.wind_up()
+  spec left = sender.closing_packets()
+  var packets = List<List<u8>>()
+  while sender.next_packet() is some(packet) {
+    invariant sender.is_closing() and packets.size + sender.closing_packets() == left
+    decreases sender.closing_packets()
+
+    packets.push(packet)
+  }
+
+  packets
 }

@@ -38,3 +38,10 @@ test "a second pass gives what the first one missed" {
   expect run_passes([1, 2, 3, 4], [first, second]).chunks
     == [Chunk { offset: 0, bytes: [1, 2] }, Chunk { offset: 2, bytes: [3, 4] }]
 }
+
+test "winding up leaves the due repairs, the end and a span's worth of repairs" {
+  var sender = Sender(SenderSettings { stream: 1, packet_size: 41, span: 2, repair_rate: 250 })
+  sender.push([1; 100])
+  _ = sender.next_packet()
+  expect wind_up_and_drain(edit sender).size == 2 + 1 + 5
+}

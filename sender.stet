@@ -51,7 +51,7 @@ pub type Sender {
   repaired: Boundary = 0,
   // The repairs that are due, in hundredths.
   credit: Size = 0,
-  // All the bytes that have been pushed, and all the data packets.
+  // All the bytes that have been pushed, and all the data packets that weren't dropped.
   internal readonly history: ProofOnly<Stream>,
 }
   // The data packets carry the wanted bytes that were pushed, in order, and `partial` has the rest.
@@ -59,7 +59,12 @@ pub type Sender {
   claim @history.packets.size == @next_number() and @history.has_ended() == @is_finished
   claim identical(@history.wanted, @wanted) and @history.limit == @limit
   claim @position() == @history.bytes.size and @position() <= @limit and @position() < no_end
-  claim @history.is_packed_to(@offset) and (@is_finished or @history.packed() <= @offset)
+  claim if @history.is_wound_up {
+    @is_finished and @waiting.size <= 1
+  } else {
+    @history.is_packed_to(@offset) and not @history.is_unfinished
+  }
+  claim @is_finished or @history.packed() <= @offset
   claim @history.carries(@partial, @offset)
   claim if @partial.size == 0 {
     @packet_end == 0
@@ -70,7 +75,16 @@ pub type Sender {
   claim @recent.size == min(@span, @sent) and (@sent > 0 or @credit == 0)
   claim every at in 0..@waiting.size { @waiting[at] == @history.packets[@sent + at] }
   claim every at in 0..@recent.size { @recent[at] == @history.packets[@oldest() + at] }
-  claim every method { (old @history).grows_into(@history) }
+  // Only `wind_up` drops a packet, and never one that was taken. No call moves a marked end.
+  claim every method { (old self).taken().grows_into(@taken()) }
+  claim every method except [wind_up] {
+    (old @history).grows_into(@history) and @history.is_wound_up == (old @history).is_wound_up
+  }
+  claim every method {
+    if (old @history).has_ended() {
+      @history.has_ended() and @history.length() == (old @history).length()
+    }
+  }
   claim every method except [push, skip_to, pass_over, hold, cut_packet] {
     @history.bytes == (old @history).bytes
   }
@@ -84,6 +98,23 @@ pub type Sender {
   claim every packet in @recent { packet.size <= wire.data_header_size + @payload_size }
   claim @next_number() <= 1 << 32
   claim if @is_finished { @partial.size == 0 } else { min(@partial.size, 1) <= @numbers_left() }
+
+// The stream as far as `next_packet` has returned it.
+internal spec fn Sender.taken(self) -> Stream { @history.with_first(@sent) }
+
+internal spec fn Sender.repairs_due(self) -> Int { @credit / 100 }
+
+internal spec fn Sender.repairs_for_span(self) -> Int { (@repair_rate * @span + 99) / 100 }
+
+// True if the end has been taken, or is the only data packet left.
+internal spec fn Sender.is_closing(self) -> Bool {
+  @history.has_ended() and @history.packets.size <= @sent + 1
+}
+
+// How many packets such a sender has left.
+internal spec fn Sender.closing_packets(self) -> Int {
+  @repairs_due() + if @sent < @history.packets.size { 1 + @repairs_for_span() } else { 0 }
+}
 
 spec fn Sender.packet_size(self) -> Int { wire.overhead(@span) + @payload_size }
 
@@ -288,7 +319,7 @@ export fn Sender.skip_to(edit self, offset: Int) fails SendError {
 // Makes a short packet of any bytes that are waiting to fill one.
 export fn Sender.flush(edit self) {
   claim terminates
-  claim @history.is_packed_to(@history.bytes.size)
+  claim @history.is_wound_up or @history.is_packed_to(@history.bytes.size)
   claim @history.has_ended() == (old @history).has_ended()
 
   if not @partial.is_empty() { @cut_packet([]) }
@@ -299,7 +330,7 @@ export fn Sender.flush(edit self) {
 // `next_packet` until it returns none.
 export fn Sender.finish(edit self) {
   claim terminates
-  claim @history.is_packed_to(@history.bytes.size)
+  claim @history.is_wound_up or @history.is_packed_to(@history.bytes.size)
   claim @history.has_ended() and @history.packed() == @history.length()
 
   if @is_finished { return }
@@ -312,12 +343,24 @@ export fn Sender.finish(edit self) {
 // say that the recording ends here, so the far end goes on wanting the rest.
 export fn Sender.wind_up(edit self) {
   claim terminates
+  claim @is_closing()
+  claim if (old self).is_closing() {
+    identical(self, old self)
+  } else {
+    @history.packets.size == @sent + 1
+  }
+
+  // It never makes up a length, which would take the rest of the recording off the far end's list.
+  claim @history.packed() == @history.length()
+  claim @history.length()
+    == if (old @history).has_ended() { (old @history).length() } else { @limit }
 
   if @is_finished and @waiting.size <= 1 { return }
 
   // If neither `finish` nor the list gave a length, this is `no_end`, which makes an open end.
   length = if @is_finished and @limit == no_end { @offset } else { @limit }
   end = wire.encode_data(@stream, Data { number: @sent, offset: length, payload: [] })
+  @history = proof_only(@history.wound_up(@sent).with_packet(end))
   @waiting = Deque.of([end])
   @is_finished = true
   @offset += @partial.size
@@ -333,7 +376,7 @@ export fn Sender.next_packet(edit self) -> List<u8>? {
 
   // Every data packet goes out, once and in order, and anything else is a repair that was due.
   claim if result is some(packet) {
-    @history.includes(packet)
+    @taken().includes(packet)
       and if layout.is_data(packet) {
         layout.number_of(packet) == old @sent and @sent == old @sent + 1
       } else {
@@ -361,6 +404,12 @@ export fn Sender.next_packet(edit self) -> List<u8>? {
     @repaired == old @repaired
   }
 
+  claim if (old self).is_closing() {
+    @is_closing()
+      and (result is none) == ((old self).closing_packets() == 0)
+      and @closing_packets() == max((old self).closing_packets() - 1, 0)
+  }
+
   if @credit >= 100 {
     @credit -= 100
     return @extra_repair()
@@ -385,7 +434,7 @@ export fn Sender.extra_repair(edit self) -> List<u8>? {
   claim if result is some(packet) { packet.size <= @packet_size() }
   claim @history == old @history and @credit == old @credit
   claim (result is none) == (@sent == 0)
-  claim if result is some(packet) { @history.includes(packet) and not layout.is_data(packet) }
+  claim if result is some(packet) { @taken().includes(packet) and not layout.is_data(packet) }
   claim if result is some(packet) {
     @is_well_chosen(selection_of(packet), unrepaired: old @repaired) and @repaired == @sent
   } else {
@@ -406,12 +455,12 @@ fn Sender.oldest(self) -> Int { @sent - @recent.size }
 fn Sender.sum_of(self, selected: [PacketNumber]) -> List<u8> {
   proved require every number in selected { @oldest() <= number < @sent }
   claim result.size <= wire.data_header_size + @payload_size
-  claim @history.adds_up(selected, result)
+  claim @taken().adds_up(selected, result)
 
   var sum = List<u8>()
   for at, number in selected {
     invariant every sent: Column {
-      if @history.has_column(sent) { byte_at(sum, sent.at) == sent.sum(selected[..at]) }
+      if @taken().has_column(sent) { byte_at(sum, sent.at) == sent.sum(selected[..at]) }
     }
 
     xor_into(edit sum, @recent[number - @oldest()])

@@ -16,6 +16,10 @@ pub spec data Stream {
   limit: Int,
   bytes: List<u8> = [],
   packets: List<List<u8>> = [],
+  // True if `wind_up` wrote the end, in place of the packets that hadn't been taken.
+  is_wound_up: Bool = false,
+  // True if it did so before any `finish`, so that the recording may go on past `bytes`.
+  is_unfinished: Bool = false,
 }
 
 // Where the packets before this one end.
@@ -36,9 +40,9 @@ pub spec fn Stream.has_ended(self) -> Bool {
   @packets.size > 0 and payload_of(@packets[@packets.size - 1]).size == 0
 }
 
-// Where the end is marked.
+// Where the end is marked, which is 2^48 for an open end.
 pub spec fn Stream.length(self) -> Int {
-  if @limit < 1 << 48 { @limit } else { @bytes.size }
+  if @limit < 1 << 48 or @is_unfinished { @limit } else { @bytes.size }
 }
 
 // True if every wanted byte before `end` is in a packet.
@@ -50,7 +54,7 @@ pub spec fn Stream.carries(self, bytes: [u8], offset: Int) -> Bool {
 }
 
 // True if the packets carry the wanted bytes in order, with none left out. Only the last may be
-// empty, and then none are left over.
+// empty, and then none are left over, unless the stream was wound up.
 pub spec fn Stream.is_valid(self) -> Bool {
   opaque
   every number in 0..@packets.size {
@@ -67,9 +71,13 @@ pub spec fn Stream.fits(self, packet: [u8], number: Int) -> Bool {
     and stream_of(packet) == @id
     and number_of(packet) == number
     and @offset(number) <= start
-    and start + payload.size < 1 << 48
-    and @wanted.has_none_in(@offset(number), min(start, @bytes.size))
-    and if payload.size == 0 { start == @length() } else { @carries(payload, start) }
+    and (@wanted.has_none_in(@offset(number), min(start, @bytes.size))
+      or (@is_wound_up and payload.size == 0))
+    and if payload.size == 0 {
+      start == @length()
+    } else {
+      start + payload.size < 1 << 48 and @carries(payload, start)
+    }
 }
 
 // True of the stream's data packets, and of any repair that's the exclusive-or of some of them.
@@ -122,6 +130,19 @@ pub spec fn Stream.with_packet(self, packet: [u8]) -> Stream {
   claim if @is_valid() and not @has_ended() and @fits(packet, @packets.size) { result.is_valid() }
 
   Stream { ..self, packets: @packets + [packet] }
+}
+
+pub spec fn Stream.with_first(self, count: Size) -> Stream {
+  Stream { ..self, packets: @packets[..min(count, @packets.size)] }
+}
+
+// What's left if it's wound up after this many packets, before its new end is added.
+pub spec fn Stream.wound_up(self, count: Size) -> Stream {
+  claim if @is_valid() and (count < @packets.size or not @has_ended()) {
+    result.is_valid() and not result.has_ended()
+  }
+
+  Stream { ..@with_first(count), is_wound_up: true, is_unfinished: not @has_ended() }
 }
 
 // How many packets of at most `size` bytes the wanted bytes in `from..to` would begin, if the
