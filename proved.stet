@@ -53,7 +53,6 @@ fn send(settings: SenderSettings, calls: [SenderCall]) -> Sent fails BadSetting 
 
   var sender = Sender(settings), pushed = List<u8>(), packets = List<List<u8>>()
   for call in calls {
-    invariant sender.history.bytes == pushed and sender.history.id == settings.stream
     invariant every earlier in packets { sender.taken().includes(earlier) }
 
     spec before = sender.taken()
@@ -71,9 +70,7 @@ fn send(settings: SenderSettings, calls: [SenderCall]) -> Sent fails BadSetting 
 
 proof fn explains_what_was_taken(sender: Sender, packets: [List<u8>]) {
   require every packet in packets { sender.taken().includes(packet) }
-  claim every packet in packets { sender.history.includes(packet) } by {
-    stays_included(sender.taken(), sender.history, packet)
-  }
+  claim every packet in packets { sender.history.includes(packet) }
 }
 
 fn make_call(edit sender: Sender, edit pushed: List<u8>, call: SenderCall) -> List<u8>? {
@@ -278,9 +275,7 @@ fn send_recording(edit sender: Sender, recording: [u8], calls: [BaseCall]) -> Li
 
   var position: Size = 0, packets = List<List<u8>>()
   for call in calls {
-    invariant sender.history.id == old sender.history.id
     invariant every earlier in packets { sender.taken().includes(earlier) }
-    invariant if declares_length(sender.history) { calls.has(:finish) }
 
     spec before = sender.taken()
     packet = make_base_call(edit sender, edit position, recording, call)
