@@ -32,6 +32,19 @@ cmp dist/data dist/copy
 
 **Pushing the same recording again is your job.** The library keeps no copy of it, and can't tell if the base pushes different bytes.
 
+### Winding up a pass
+When the satellite is about to set, wind the pass up. The sender drops the data that you haven't taken. However much that was, all that's left is the repairs that were due, the end, and a span's worth of repairs. A receiver that gets or rebuilds every packet then gives its `end` without being finished.
+```sh
+# Pass 1 winds up after 2,000 packets, counting repairs, and transmits just 17 more.
+dist/pass send --wind-up-after 2000 1 25 < dist/data | dist/pass lose 10 | dist/pass receive 1 dist/list > dist/copy
+dist/pass show < dist/list
+
+# What was dropped is still wanted, so pass 2 sends it. A refill can be wound up too.
+dist/pass send 2 25 dist/list < dist/data | dist/pass lose 10 | dist/pass fill 2 dist/list dist/copy
+cmp dist/data dist/copy
+```
+The dropped bytes are a gap, but their packets count neither in its `packet_count` nor as loss. The far end only learns the recording's length if the base's list has it, or you had already finished the sender. Otherwise the pass has an *open end*, which says nothing of the length.
+
 ## Calling it
 [hosts/c/pass.c](hosts/c/pass.c) has both ends, and the build's dist/c/slr.h documents each call.
 
@@ -44,6 +57,7 @@ cmp dist/data dist/copy
 | `slr_Sender_next_packet` | Gives the next packet to transmit, if there is one. Free it with `slr_drop_U8List`. |
 | `slr_Sender_flush`, `slr_Sender_extra_repair` | For a pause in the data: send a short packet, and fill the idle link with repairs. |
 | `slr_Sender_finish` | Marks the end, at the list's length or else where you stopped. Transmit the packets that are left, and then call `slr_drop_Sender`. |
+| `slr_Sender_wind_up` | Ends the pass now, whether or not you've finished it, and drops the data that you haven't taken. Then go on as after `finish`. It changes nothing if you've taken the end, or already wound up. |
 
 | To receive | |
 |-|-|
@@ -82,7 +96,8 @@ At a span of 64, with 1,200-byte packets, a rate of 30 and 5% loss, both ends to
 - **The link has to keep packet boundaries.** Give the receiver one packet in each call.
 - **Nobody hostile may transmit on it.** The 32-bit checksum catches damage, but anyone can forge it, and one forged packet can end a stream or move it far ahead.
 - **A sender that restarts must take a new stream id,** and the far end needs a new receiver for it. If it reuses the id, the receiver takes the two streams for one. It drops the new packets whose numbers it has already passed, and joins the rest to the old stream's bytes, perhaps with no gap to show it. If the old stream has ended, it refuses them all.
-- **Only finish a stream after the recording's last wanted byte.** If a pass runs out of time, just stop transmitting. Until a list has a length, an end that's marked in its open range is taken as the length, and nothing after it is wanted again.
+- **Only finish a stream after the recording's last wanted byte.** If a pass runs out of time, wind it up without finishing it. Until a list has a length, an end that's marked in its open range is taken as the length, and nothing after it is wanted again.
+- **A far end whose library predates winding up doesn't know an open end.** It refuses that packet as malformed, and waits until you finish it. The dropped bytes stay on its list.
 - **Start each receiver from your latest full list,** and only save a list once the chunks before it are safely written. A shortened or older list is for the base. A receiver can't tell that it has one, and would hand you some bytes again.
 - **The suggested rate aims to lose one packet in 1,000** on a similar pass. On a link that loses 40% or more, it can be one in 100.
 - **A fade of nearly twice the span or more, counting repairs, can be measured and still not be carried,** since the allowance for a burst stops at one span. At a span of 64, a link that loses 128 of every 5,000 packets is suggested 106 on every pass, and loses about 0.5%. One that loses 150 of every 1,000 is suggested 122 and loses 2%, though 200 loses nothing. A wider span carries both.
@@ -96,8 +111,10 @@ These are claims on the calls that C makes, in [sender.stet](sender.stet), [rece
 Whatever the settings are, and whatever comes over the link:
 - **No call panics or loops forever.** Running out of memory still aborts the process, and no limit on time is proved.
 - **A setting, a list, a push, a skip or a packet is refused only for the documented reasons, and that changes nothing.**
-- **The sender's data packets carry exactly the wanted bytes that were pushed,** which in an ordinary pass is all of them. Each goes out once, in order, and no byte is held back after `flush` or `finish`. A push only makes a short packet at a range's end. Each repair is the exclusive-or of the packets that it names.
+- **The sender's data packets carry exactly the wanted bytes that were pushed,** which in an ordinary pass is all of them. Each goes out once, in order, and no byte is held back after `flush` or `finish`, unless `wind_up` drops it. A push only makes a short packet at a range's end. Each repair is the exclusive-or of the packets that it names.
 - **Repairs go out at the chosen rate,** with a span's worth after the end, and no data goes ahead of one that's due. Each stays within the latest span, and has the newest packet and all those in the span since the last repair.
+- **After `wind_up`, `next_packet` gives at most the repairs that were due, the end, and a span's worth of repairs.** The end is numbered next after the last data packet that was taken. If it had already been taken, or was next, nothing changes.
+- **Winding up never makes up a length.** Its end is where `finish` had already marked it, or else at the list's length, or else open. No later call moves it.
 - **No packet is larger than `packet_size`, and each reads back as it was written,** with or without padding.
 - **No byte position comes twice or out of order, and no wanted one is skipped without a gap.** Chunks and gaps have only wanted bytes. After `finish`, the events don't run out before an `end`, and nothing follows that.
 - **A want list has exactly the bytes that are still wanted, and reads back as it was written.** A byte only leaves it when a chunk hands it over, or a pass shows that it's past the length.
@@ -106,7 +123,7 @@ Whatever the settings are, and whatever comes over the link:
 
 If every packet that the receiver accepts is one that a single sender wrote, then however they're lost, repeated or reordered:
 - **Every byte that's delivered is the byte that was pushed at that place.** [proved.stet](proved.stet) proves that of a whole pass, through both ends' calls.
-- **Over any number of passes, every byte that's given is the recording's, none comes twice, and none is forgotten.** Each byte up to the list's length has been given once or is on the list, and that length is where the base marked an end. It assumes that the base pushes the same recording, and that each receiver starts from the list that the last one left. That's in proved.stet too.
+- **Over any number of passes, every byte that's given is the recording's, none comes twice, and none is forgotten.** Each byte up to the list's length has been given once or is on the list, and that length came from a `finish` or from the base's list. Any of the passes may be wound up. It assumes that the base pushes the same recording, and that each receiver starts from the list that the last one left. That's in proved.stet too.
 - **A packet's wanted bytes are delivered if the accepted packets determine it before it leaves the window.** It's only held back while an earlier packet in the window is undetermined.
 - **A gap names, or has bytes of, only packets that weren't determined in time,** and comes only once they've left the window or the stream is over. It reaches to the packet on each side of those that it names, or else to the edge of its range.
 - **`end` comes only with the recording's length known,** or else just after a gap with no size.
@@ -123,6 +140,7 @@ slr.h lists each `every method` claim under "not proved". That label is wrong: t
 - That the checksum catches damage to a packet or a list, and what's delivered if two senders share an id or packets are forged.
 - Which of the span's older packets a repair selects, which is random. So nothing is proved about how much loss a rate will repair.
 - The suggested rate's allowance for bursts, that it isn't needlessly high, and that it carries a similar pass. [Limits](#limits) has some links on which it doesn't.
+- That a pass that isn't wound up has the same packets, events and suggestion as before there was such a call. Its speed was only compared by hand.
 - That a gap names the whole run of lost packets, and its `packet_count` if the pass's end never came.
 - The C callers, including when `pass` saves a list, and that memory grows only with the ranges, and not with the length of a pass.
 
