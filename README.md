@@ -140,7 +140,7 @@ slr.h lists each `every method` claim under "not proved". That label is wrong: t
 - That the checksum catches damage to a packet or a list, and what's delivered if two senders share an id or packets are forged.
 - Which of the span's older packets a repair selects, which is random. So nothing is proved about how much loss a rate will repair.
 - The suggested rate's allowance for bursts, that it isn't needlessly high, and that it carries a similar pass. [Limits](#limits) has some links on which it doesn't.
-- That a pass that isn't wound up has the same packets, events and suggestion as before there was such a call. Its speed was only compared by hand.
+- That a pass that isn't wound up is unchanged by that call's addition. Its tests are the same, and it was compared with the older library by hand.
 - That a gap names the whole run of lost packets, and its `packet_count` if the pass's end never came.
 - The C callers, including when `pass` saves a list, and that memory grows only with the ranges, and not with the length of a pass.
 
