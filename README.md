@@ -112,23 +112,25 @@ Whatever the settings are, and whatever comes over the link:
 - **No call panics or loops forever.** Running out of memory still aborts the process, and no limit on time is proved.
 - **A setting, a list, a push, a skip or a packet is refused only for the documented reasons, and that changes nothing.**
 - **The sender's data packets carry exactly the wanted bytes that were pushed,** which in an ordinary pass is all of them. Each goes out once, in order, and no byte is held back after `flush` or `finish`, unless `wind_up` drops it. A push only makes a short packet at a range's end. Each repair is the exclusive-or of the packets that it names.
-- **Repairs go out at the chosen rate,** with a span's worth after the end, and no data goes ahead of one that's due. Each stays within the latest span, and has the newest packet and all those in the span since the last repair.
+- **Repairs go out at the chosen rate,** with a span's worth after the end, and no data goes ahead of one that's due. A repair draws only on the latest `span` data packets. Of those, it always has the newest, and all that went out since the last repair.
 - **After `wind_up`, `next_packet` gives at most the repairs that were due, the end, and a span's worth of repairs.** The end is numbered next after the last data packet that was taken. If it had already been taken, or was next, nothing changes.
 - **Winding up never makes up a length.** Its end is where `finish` had already marked it, or else at the list's length, or else open. No later call moves it.
 - **No packet is larger than `packet_size`, and each reads back as it was written,** with or without padding.
 - **No byte position comes twice or out of order, and no wanted one is skipped without a gap.** Chunks and gaps have only wanted bytes. After `finish`, the events don't run out before an `end`, and nothing follows that.
 - **A want list has exactly the bytes that are still wanted, and reads back as it was written.** A byte only leaves it when a chunk hands it over, or a pass shows that it's past the length.
 - **Shortening a list drops no byte.** It leaves N ranges if there were more, and joins across the shortest stretches, earliest first.
-- **At the suggested rate, more repairs would arrive than data packets were lost,** if repairs are lost as often as data packets were, and unless it's already the highest rate. Every data packet that left the window without arriving counts as lost, unless it was in a run longer than both twice the span and 32. When the stream is over, that includes the last window, up to the newest packet that the receiver heard of.
+- **The suggested rate makes up for the loss that was measured,** unless it's already the highest rate. That is, if repairs are lost as often as data packets were, more repairs arrive than data packets are lost. Every data packet that left the window without arriving is measured, unless it was in an outage: a run longer than both twice the span and 32. Once the stream is over, the last window is measured too, up to the newest packet that the receiver heard of.
 
 If every packet that the receiver accepts is one that a single sender wrote, then however they're lost, repeated or reordered:
 - **Every byte that's delivered is the byte that was pushed at that place.** [proved.stet](proved.stet) proves that of a whole pass, through both ends' calls.
-- **Over any number of passes, every byte that's given is the recording's, none comes twice, and none is forgotten.** Each byte up to the list's length has been given once or is on the list, and that length came from a `finish` or from the base's list. Any of the passes may be wound up. It assumes that the base pushes the same recording, and that each receiver starts from the list that the last one left. That's in proved.stet too.
-- **A packet's wanted bytes are delivered if the accepted packets determine it before it leaves the window.** It's only held back while an earlier packet in the window is undetermined.
-- **A gap names, or has bytes of, only packets that weren't determined in time,** and comes only once they've left the window or the stream is over. It reaches to the packet on each side of those that it names, or else to the edge of its range.
-- **`end` comes only with the recording's length known,** or else just after a gap with no size.
+- **Over any number of passes, every byte that's given is the recording's, none comes twice, and none before the list's length is forgotten.** Each has been given once or is still on the list. Any of the passes may be wound up. It assumes that the base pushes the same recording, and that each receiver starts from the list that the last one left. That's in proved.stet too.
+- **If the accepted packets are enough to rebuild a lost one before it leaves the window, its wanted bytes are delivered.** A packet, rebuilt or not, only waits while an earlier one in the window can't be rebuilt yet. A late repair isn't accepted if even one of its packets has left the window, so on a link that reorders, keep the window well above the span.
+- **A gap has only bytes that weren't sent, or whose packets couldn't be rebuilt in time.** It names only such packets, and comes only once they've left the window or the stream is over. It runs from the packet before them to the packet after, or else to the edge of its wanted range.
+- **`end` comes only once the list has a length,** or else just after a gap with no size.
 
 The proofs stop at that condition. It's the 32-bit checksum that keeps damaged packets out, and about one in four billion gets past it, as does any that's forged.
+
+**The list's length isn't proved to be the recording's,** only to have come from a `finish` or from the base's list. If the base finishes too soon, or starts from another recording's list, the far end can take a length that's too short, and never wants the rest again.
 
 slr.h lists each `every method` claim under "not proved". That label is wrong: the toolchain puts it on any claim of that form. `stet prove --list-claims` shows them proved for each method, and `stet prove` fails if a method breaks one.
 
