@@ -182,3 +182,36 @@ echo "A wrong count of packets is refused."
 for count in -1 soon ""; do
   exits 2 ./pass send --wind-up-after $count 1 25 < data
 done
+
+short_pass() {
+  ./pass send --wind-up-after 2000 1 25 < data | exits 1 ./pass receive 1 "$1" > copy
+}
+refill_completes() {
+  ./pass send 2 25 "$1" < data | exits 0 ./pass fill 2 "$1" copy
+  cmp data copy
+}
+shows() {
+  ./pass show < "$1" | grep -v '^suggested repair rate: ' > shown
+  shift
+  printf '%s\n' "$@" | diff - shown
+}
+
+echo "A list behind a symbolic link is updated, or else created, and the link stays."
+mkdir folder
+ln -s list link
+ln -s ../list folder/link
+for link in link folder/link; do
+  for at_first in present absent; do
+    for name in list $link; do
+      seq 9 | ./pass send 9 25 | exits 0 ./pass receive 9 list > copy
+      [ $at_first = present ] || rm list
+      short_pass $link
+      for each in list $link; do
+        shows $each 'recording: 1' 'wanted: anything from byte 1846400 on'
+      done
+      refill_completes $name
+      for each in list $link; do shows $each 'recording: 1' 'length: 3388895'; done
+      [ -L $link ]
+    done
+  done
+done
