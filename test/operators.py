@@ -1,0 +1,144 @@
+#!/usr/bin/env python3
+"""Draws the things that an operator might do with `pass`, and checks the files that are left.
+
+Each case has its own folder and a fixed seed. Give a built `pass` as an argument to skip the build.
+"""
+
+import contextlib
+import itertools
+import os
+import random
+import re
+import subprocess
+import sys
+import tempfile
+from pathlib import Path
+
+PAYLOAD = 1154
+PATIENCE = 30  # Seconds, for a command that takes milliseconds.
+serial = itertools.count(1)
+
+
+def build(folder):
+    lib, program = f"{folder}/lib", f"{folder}/pass"
+    subprocess.run(["stet", "build", "--lib", "c", "slr.stet", "-o", lib], check=True)
+    inputs = ["hosts/c/pass.c", f"{lib}/libslr.a"]
+    subprocess.run(["cc", "-O2", "-iquote", lib, *inputs, "-pthread", "-o", program], check=True)
+    return program
+
+
+def run(*args, stdout=subprocess.PIPE, **options):
+    command = [PROGRAM, *map(str, args)]
+    return subprocess.run(
+        command, stdout=stdout, stderr=subprocess.PIPE, timeout=PATIENCE, **options
+    )
+
+
+def packets_in(link):
+    packets = []
+    while link:
+        size = 2 + int.from_bytes(link[:2], "big")
+        packets.append(link[:size])
+        link = link[size:]
+    return packets
+
+
+def read_list(path):
+    """Returns a list's length and its (start, end) ranges, with None for what isn't known."""
+    shown = run("show", input=path.read_bytes())
+    assert shown.returncode == 0, shown
+    length = re.search(rb"length: (\d+)", shown.stdout)
+    sized = re.findall(rb"(\d+) bytes at (\d+)", shown.stdout)
+    ranges = [(int(at), int(at) + int(size)) for size, at in sized]
+    ranges += [(int(at), None) for at in re.findall(rb"from byte (\d+) on", shown.stdout)]
+    return length and int(length[1]), ranges
+
+
+def draw_name(path):
+    """Returns a name that leads to a path through up to three symbolic links, in any folders."""
+    for _ in range(random.randrange(4)):
+        folder = Path(random.choice([".", f"folder {next(serial)}"]))
+        folder.mkdir(exist_ok=True)
+        link = folder / f"link {next(serial)}"
+        target = random.choice([Path.cwd(), Path(os.path.relpath(".", folder))]) / path
+        if random.random() < 0.7:
+            link.symlink_to(target)
+            path = link
+        else:
+            link.symlink_to(target.parent)
+            path = link / target.name
+    return random.choice([path, path.absolute()])
+
+
+def entries():
+    return [Path(top, name) for top, folders, files in os.walk(".") for name in folders + files]
+
+
+def links():
+    return {path: path.readlink() for path in entries() if path.is_symlink()}
+
+
+class Recording:
+    def __init__(self):
+        # It has no zeros, so a gap in the copy can't pass for its bytes.
+        self.data = random.randbytes(random.randint(1, 30 * PAYLOAD)).replace(b"\0", b"\1")
+        self.list, self.copy = Path(f"list {next(serial)}"), Path(f"copy {next(serial)}")
+
+    def draw_link(self, stream, is_clean=False):
+        """Returns what gets through of a pass."""
+        packets = packets_in(run("send", stream, 0, input=self.data).stdout)
+        return b"".join(packet for packet in packets if is_clean or random.random() < 0.6)
+
+    def receive(self, link):
+        with self.copy.open("wb") as copy:
+            return run("receive", 1, draw_name(self.list), input=link, stdout=copy).returncode
+
+    def fill(self, link):
+        return run("fill", 2, draw_name(self.list), draw_name(self.copy), input=link).returncode
+
+    def check(self, status):
+        """The list wants every byte that the copy lacks, and 0 means that the copy is whole."""
+        copy = self.copy.read_bytes()
+        assert self.list.exists(), "no list was saved"
+        _, ranges = read_list(self.list)
+        mended = bytearray(copy.ljust(len(self.data), b"\0"))
+        for start, end in ranges:
+            mended[start:end] = self.data[start:end]
+        assert mended == self.data, "the list doesn't want a byte that the copy lacks"
+        assert status == (1 if ranges else 0), f"it exited with {status}, and wants {ranges}"
+        assert status != 0 or copy == self.data
+
+    def complete(self):
+        assert self.fill(self.draw_link(2, is_clean=True)) == 0
+        self.check(0)
+
+
+def any_name_leads_to_the_same_files():
+    recording = Recording()
+    if random.random() < 0.5:
+        earlier = Recording()
+        earlier.list = recording.list
+        earlier.check(earlier.receive(earlier.draw_link(1, is_clean=True)))
+    recording.check(recording.receive(recording.draw_link(1)))
+    for _ in range(random.randrange(3)):
+        recording.check(recording.fill(recording.draw_link(2)))
+    recording.complete()
+
+    assert set(links()) == {path for path in entries() if path.name.startswith("link")}
+    assert not any(path.suffix for path in entries()), "a draft of the list was left behind"
+
+
+TESTS = [
+    any_name_leads_to_the_same_files,
+]
+
+with tempfile.TemporaryDirectory() as work:
+    PROGRAM = os.path.abspath(sys.argv[1]) if sys.argv[1:] else build(work)
+    for test, seed in itertools.product(TESTS, range(100)):
+        with tempfile.TemporaryDirectory(dir=work) as case, contextlib.chdir(case):
+            random.seed(seed)
+            try:
+                test()
+            except Exception as error:
+                error.add_note(f"in {test.__name__}, with seed {seed}")
+                raise
