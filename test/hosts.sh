@@ -215,3 +215,14 @@ for link in link folder/link; do
     done
   done
 done
+
+echo "A link that can't lead to a list is refused, and stays."
+ln -s loop loop
+ln -s nowhere/list astray
+for link in loop astray; do
+  exits 2 ./pass receive 1 $link < packets > copy
+  [ -L $link ]
+done
+ln -s /dev/null device
+exits 2 ./pass fill 2 device copy < packets
+grep -qx "pass: the list is a device" log

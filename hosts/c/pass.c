@@ -11,6 +11,7 @@
 // what's still wanted in LIST, and exit with 1 if there was a gap.
 #include <errno.h>
 #include <inttypes.h>
+#include <limits.h>
 #include <stdio.h>
 #include <stdlib.h>
 #include <string.h>
@@ -19,7 +20,7 @@
 
 #include "slr.h"
 
-enum { PACKET_SIZE = 1200, SPAN = 64, WINDOW = 2 * SPAN, TROUBLE = 2 };
+enum { PACKET_SIZE = 1200, SPAN = 64, WINDOW = 2 * SPAN, MAX_LINKS = 40, TROUBLE = 2 };
 
 static const int64_t NO_LIMIT = INT64_MAX;
 static const char BAD_LIST[] = "the list is damaged or malformed";
@@ -68,6 +69,31 @@ static slr_ListContents contents_of(slr_Bytes list) {
   slr_ListContentsOrListError contents = slr_read_list(list);
   if (contents.kind != slr_ListContentsOrListError_ok) die(BAD_LIST);
   return contents.ok;
+}
+
+// Follows a list's symbolic links, even to a file that doesn't exist yet, and returns that file's
+// name. It moves into the file's folder, so the name stays good if a link is changed meanwhile.
+static const char *go_to_list(const char *given) {
+  static char path[PATH_MAX];
+  char target[PATH_MAX];
+  ssize_t size = snprintf(target, sizeof target, "%s", given);
+  for (int links = 0; links <= MAX_LINKS && size < PATH_MAX; links++) {
+    memcpy(path, target, (size_t)size);
+    path[size] = '\0';
+    char *slash = strrchr(path, '/'), *name = slash ? slash + 1 : path;
+    if (slash) {
+      *slash = '\0';
+      if (chdir(slash == path ? "/" : path) != 0) break;
+    }
+
+    struct stat file;
+    if (lstat(name, &file) != 0) return name;
+    // Saving the list would replace a device such as /dev/null.
+    if (S_ISCHR(file.st_mode) || S_ISBLK(file.st_mode)) die("the list is a device");
+    if (!S_ISLNK(file.st_mode)) return name;
+    if ((size = readlink(name, target, sizeof target)) < 0) break;
+  }
+  die("couldn't follow the list's path");
 }
 
 // A list mustn't omit a byte that the copy lacks, even after a power cut. So the copy goes to the
@@ -272,8 +298,11 @@ static int receive_stream(uint32_t stream, const char *list_path) {
   slr_ReceiverOrBadSetting made = slr_Receiver_new(&settings);
   if (made.kind != slr_ReceiverOrBadSetting_ok) refuse(made.failed);
 
-  // This is a new copy, so an earlier one's list mustn't be left if a write fails.
-  if (list_path) save_list(&made.ok, list_path);
+  if (list_path) {
+    list_path = go_to_list(list_path);
+    // This is a new copy, so an earlier one's list mustn't be left if a write fails.
+    save_list(&made.ok, list_path);
+  }
   return hear_pass(&made.ok, list_path, false);
 }
 
@@ -290,15 +319,16 @@ static int64_t received_size(slr_Bytes list) {
 }
 
 static int fill_copy(uint32_t stream, const char *list_path, const char *copy_path) {
+  if (!freopen(copy_path, "r+b", stdout)) die("couldn't open the copy");
+  list_path = go_to_list(list_path);
+
   slr_ReceiverSettings settings = receiver_settings(stream);
   slr_Bytes list = load_list(list_path);
   slr_ReceiverOrBadSetting made = slr_Receiver_from_list(&settings, list);
   if (made.kind != slr_ReceiverOrBadSetting_ok) refuse(made.failed);
 
   struct stat copy;
-  if (!freopen(copy_path, "r+b", stdout) || fstat(fileno(stdout), &copy) != 0) {
-    die("couldn't open the copy");
-  }
+  if (fstat(fileno(stdout), &copy) != 0) die("couldn't open the copy");
   if (S_ISREG(copy.st_mode) && copy.st_size < received_size(list)) {
     die("the copy is shorter than its list says");
   }
