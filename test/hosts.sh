@@ -226,3 +226,26 @@ done
 ln -s /dev/null device
 exits 2 ./pass fill 2 device copy < packets
 grep -qx "pass: the list is a device" log
+
+# Checks that a command exits with 2, gives this reason, and reads none of the link.
+is_refused() {
+  why=$1
+  shift
+  exits 2 ./pass "$@"
+  echo "pass: $why" | diff - log >&2
+  cmp - packets >&2
+} < packets
+./pass send 1 25 < data > packets
+
+echo "A list and a copy that are one file are refused."
+ln -s copy soft
+ln copy hard
+for name in copy soft hard; do
+  is_refused "the list and the copy are the same file" receive 1 $name > copy
+  [ ! -s copy ]
+  [ $name -ef copy ]
+done
+exits 1 ./pass receive 1 list < /dev/null > copy
+cp list saved_list
+is_refused "the list and the copy are the same file" fill 2 list list
+cmp saved_list list
