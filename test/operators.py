@@ -70,12 +70,38 @@ def draw_name(path):
     return random.choice([path, path.absolute()])
 
 
+def draw_alias(path):
+    """Like `draw_name`, but it may lead to another hard link of the file."""
+    if path.exists() and random.random() < 0.3:
+        other = Path(f"hard link {next(serial)}")
+        other.hardlink_to(path)
+        path = other
+    return draw_name(path)
+
+
 def entries():
     return [Path(top, name) for top, folders, files in os.walk(".") for name in folders + files]
 
 
 def links():
     return {path: path.readlink() for path in entries() if path.is_symlink()}
+
+
+def snapshot():
+    files = [path for path in entries() if path.is_file()]
+    return links(), {path: (path.stat().st_ino, path.read_bytes()) for path in files}
+
+
+def expect_refusal(why, link, *args, **options):
+    """The command exits with 2, says why, reads none of the link, and changes no file."""
+    before = snapshot()
+    with tempfile.TemporaryFile(buffering=0) as unread:
+        os.pwrite(unread.fileno(), link, 0)
+        result = run(*args, stdin=unread, **options)
+        assert result.returncode == 2, f"{args[0]} exited with {result.returncode}, and not 2"
+        assert why in result.stderr.decode(), result.stderr
+        assert unread.tell() == 0, "it read the link"
+    assert snapshot() == before, "a refusal changed a file"
 
 
 class Recording:
@@ -128,8 +154,21 @@ def any_name_leads_to_the_same_files():
     assert not any(path.suffix for path in entries()), "a draft of the list was left behind"
 
 
+def one_file_is_never_both_list_and_copy():
+    recording = Recording()
+    recording.check(recording.receive(random.choice([b"", recording.draw_link(1)])))
+    for file in recording.copy, recording.list:
+        as_list, as_copy = draw_alias(file), draw_alias(file)
+        link = recording.draw_link(2)
+        with as_copy.open(random.choice(["ab", "r+b"])) as output:
+            expect_refusal("same file", link, "receive", 2, as_list, stdout=output)
+        expect_refusal("same file", link, "fill", 2, as_list, as_copy)
+    recording.complete()
+
+
 TESTS = [
     any_name_leads_to_the_same_files,
+    one_file_is_never_both_list_and_copy,
 ]
 
 with tempfile.TemporaryDirectory() as work:
