@@ -71,6 +71,18 @@ static slr_ListContents contents_of(slr_Bytes list) {
   return contents.ok;
 }
 
+static struct stat stat_copy(void) {
+  struct stat copy;
+  if (fstat(fileno(stdout), &copy) != 0) die("couldn't write the output");
+  return copy;
+}
+
+static bool leads_to(const char *path, int file) {
+  struct stat named, opened;
+  return stat(path, &named) == 0 && fstat(file, &opened) == 0 && named.st_dev == opened.st_dev &&
+         named.st_ino == opened.st_ino;
+}
+
 // Follows a list's symbolic links, even to a file that doesn't exist yet, and returns that file's
 // name. It moves into the file's folder, so the name stays good if a link is changed meanwhile.
 static const char *go_to_list(const char *given) {
@@ -94,6 +106,12 @@ static const char *go_to_list(const char *given) {
     if ((size = readlink(name, target, sizeof target)) < 0) break;
   }
   die("couldn't follow the list's path");
+}
+
+// Returns the name to load and save a run's list by. The standard output must already be its copy.
+static const char *take_list(const char *path) {
+  if (leads_to(path, fileno(stdout))) die("the list and the copy are the same file");
+  return go_to_list(path);
 }
 
 // A list mustn't omit a byte that the copy lacks, even after a power cut. So the copy goes to the
@@ -299,7 +317,7 @@ static int receive_stream(uint32_t stream, const char *list_path) {
   if (made.kind != slr_ReceiverOrBadSetting_ok) refuse(made.failed);
 
   if (list_path) {
-    list_path = go_to_list(list_path);
+    list_path = take_list(list_path);
     // This is a new copy, so an earlier one's list mustn't be left if a write fails.
     save_list(&made.ok, list_path);
   }
@@ -320,15 +338,14 @@ static int64_t received_size(slr_Bytes list) {
 
 static int fill_copy(uint32_t stream, const char *list_path, const char *copy_path) {
   if (!freopen(copy_path, "r+b", stdout)) die("couldn't open the copy");
-  list_path = go_to_list(list_path);
+  list_path = take_list(list_path);
 
   slr_ReceiverSettings settings = receiver_settings(stream);
   slr_Bytes list = load_list(list_path);
   slr_ReceiverOrBadSetting made = slr_Receiver_from_list(&settings, list);
   if (made.kind != slr_ReceiverOrBadSetting_ok) refuse(made.failed);
 
-  struct stat copy;
-  if (fstat(fileno(stdout), &copy) != 0) die("couldn't open the copy");
+  struct stat copy = stat_copy();
   if (S_ISREG(copy.st_mode) && copy.st_size < received_size(list)) {
     die("the copy is shorter than its list says");
   }
