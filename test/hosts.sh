@@ -249,3 +249,41 @@ exits 1 ./pass receive 1 list < /dev/null > copy
 cp list saved_list
 is_refused "the list and the copy are the same file" fill 2 list list
 cmp saved_list list
+
+# Starts a command on a link that goes silent after a file's packets. The file has to be more than a
+# pipe holds, so that the command is surely listening when this returns.
+mkfifo radio
+start_listening() {
+  heard=$1
+  shift
+  ./pass "$@" < radio 2> /dev/null &
+  listener=$!
+  exec 3> radio
+  cat "$heard" >&3
+}
+stop_listening() {
+  exec 3>&-
+  exits "$1" wait $listener
+}
+./pass send 1 8 < data | ./pass lose 10 > lossy
+head -c 1500000 lossy > lossy_part
+
+echo "While a pass is being received, another run on its list or its copy is refused."
+start_listening lossy_part receive 1 list > copy
+cp list duplicate
+is_refused "another run is using the copy" fill 2 list copy
+is_refused "another run is using the copy" fill 2 link copy
+is_refused "another run is using the copy" fill 2 duplicate copy
+is_refused "another run is using the list" receive 3 list > elsewhere
+shows list 'recording: 1' 'wanted: anything from byte 0 on'
+exits 0 ./pass receive 1 other_list < packets > elsewhere
+stop_listening 1
+refill_completes list
+
+echo "So is a second fill, but not once the first is killed."
+exits 1 ./pass receive 1 list < lossy > copy
+start_listening packets fill 2 list copy
+is_refused "another run is using the copy" fill 2 list copy
+kill -9 $listener
+stop_listening 137
+refill_completes list
