@@ -5,6 +5,7 @@ Each case has its own folder and a fixed seed. Give a built `pass` as an argumen
 """
 
 import contextlib
+import fcntl
 import itertools
 import os
 import random
@@ -12,6 +13,8 @@ import re
 import subprocess
 import sys
 import tempfile
+import termios
+import time
 from pathlib import Path
 
 PAYLOAD = 1154
@@ -104,6 +107,32 @@ def expect_refusal(why, link, *args, **options):
     assert snapshot() == before, "a refusal changed a file"
 
 
+class Listener(subprocess.Popen):
+    """A `receive` or a `fill` whose link stays open."""
+
+    def __init__(self, *args, stdout):
+        command, pipe = [PROGRAM, *map(str, args)], subprocess.PIPE
+        super().__init__(command, bufsize=0, stdin=pipe, stdout=stdout, stderr=pipe)
+
+    def hears(self, link):
+        """Waits until it has dealt with these packets, or returns False if it has exited."""
+        deadline = time.monotonic() + PATIENCE
+        # It only reads the empty packet once it's done with the others.
+        for part in link, bytes(2):
+            try:
+                self.stdin.write(part)
+            except BrokenPipeError:
+                return False
+            while self.poll() is None and any(fcntl.ioctl(self.stdin, termios.FIONREAD, bytes(4))):
+                assert time.monotonic() < deadline, "it neither listened nor exited"
+                time.sleep(0.001)
+        return self.poll() is None
+
+    def finish(self):
+        self.communicate(timeout=PATIENCE)
+        return self.returncode
+
+
 class Recording:
     def __init__(self):
         # It has no zeros, so a gap in the copy can't pass for its bytes.
@@ -133,6 +162,7 @@ class Recording:
         assert mended == self.data, "the list doesn't want a byte that the copy lacks"
         assert status == (1 if ranges else 0), f"it exited with {status}, and wants {ranges}"
         assert status != 0 or copy == self.data
+        assert not any(path.suffix for path in entries()), "a draft of the list was left behind"
 
     def complete(self):
         assert self.fill(self.draw_link(2, is_clean=True)) == 0
@@ -151,7 +181,6 @@ def any_name_leads_to_the_same_files():
     recording.complete()
 
     assert set(links()) == {path for path in entries() if path.name.startswith("link")}
-    assert not any(path.suffix for path in entries()), "a draft of the list was left behind"
 
 
 def one_file_is_never_both_list_and_copy():
@@ -166,9 +195,75 @@ def one_file_is_never_both_list_and_copy():
     recording.complete()
 
 
+def a_run_has_its_files_to_itself():
+    first, second = Recording(), Recording()
+    second.check(second.receive(b""))
+    command = random.choice(["receive", "receive without a list", "fill"])
+    if command == "fill" or random.random() < 0.5:
+        first.check(first.receive(first.draw_link(1)))
+    files = [first.copy] if command == "receive without a list" else [first.list, first.copy]
+    busy = [draw_alias(file) for file in files if file.exists()]
+    names = [draw_name(file) for file in files]
+    args = ["fill", 2, *names] if command == "fill" else ["receive", 2, *names[:-1]]
+
+    # The output stays open here after the run is over, as it might in a shell.
+    with first.copy.open("ab" if command == "fill" else "wb") as output:
+        with Listener(*args, stdout=output) as listener, second.copy.open("ab") as elsewhere:
+            assert listener.hears(random.choice([b"", first.draw_link(2)]))
+            link = second.draw_link(2)
+            for name in busy + [draw_alias(file) for file in files]:
+                expect_refusal("using the list", link, "receive", 2, name, stdout=elsewhere)
+                expect_refusal("using the list", link, "fill", 2, name, second.copy)
+                expect_refusal("using the copy", link, "fill", 2, second.list, name)
+                its_list = random.choice([[], [second.list], ["new list"]])
+                with name.open("ab") as reopened:
+                    stdout = random.choice([reopened, output])
+                    expect_refusal("using the copy", link, "receive", 2, *its_list, stdout=stdout)
+            second.complete()
+
+            is_killed = random.random() < 0.5
+            if is_killed:
+                listener.kill()
+            status = listener.finish()
+
+        if first.list not in files:
+            first.check(first.receive(b""))
+        elif not is_killed:
+            first.check(status)
+        first.complete()
+
+
+def just_one_wins_if_runs_start_together():
+    recording = Recording()
+    if random.random() < 0.5:
+        recording.check(recording.receive(b""))
+    commands = ["receive", "fill"] if recording.list.exists() else ["receive"]
+    # Each has a copy of its own, so only the list is contested.
+    runs = {}
+    for copy in [Recording().copy for _ in range(5)]:
+        copy.touch()
+        command = random.choice(commands)
+        runs[copy] = [command, 2, draw_name(recording.list)] + ([copy] if command == "fill" else [])
+
+    with contextlib.ExitStack() as stack:
+        listeners = {}
+        for copy, args in runs.items():
+            with copy.open("ab") as output:
+                listeners[copy] = stack.enter_context(Listener(*args, stdout=output))
+        link = recording.draw_link(2)
+        winners = [copy for copy, listener in listeners.items() if listener.hears(link)]
+        assert len(winners) == 1, f"{len(winners)} runs are listening"
+        recording.copy = winners[0]
+        recording.check(listeners.pop(recording.copy).finish())
+        for copy, loser in listeners.items():
+            assert loser.finish() == 2 and copy.read_bytes() == b""
+
+
 TESTS = [
     any_name_leads_to_the_same_files,
     one_file_is_never_both_list_and_copy,
+    a_run_has_its_files_to_itself,
+    just_one_wins_if_runs_start_together,
 ]
 
 with tempfile.TemporaryDirectory() as work:
