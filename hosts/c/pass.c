@@ -8,13 +8,16 @@
 //
 // On the pipes, each packet follows its size in two bytes. `receive` writes zeros for a gap, so the
 // rest keeps its place, and `fill` writes just the bytes that the copy was missing. Both save
-// what's still wanted in LIST, and exit with 1 if there was a gap.
+// what's still wanted in LIST, and exit with 1 if there was a gap. Both lock the copy and then the
+// list, and exit with 2 if another run has either.
 #include <errno.h>
+#include <fcntl.h>
 #include <inttypes.h>
 #include <limits.h>
 #include <stdio.h>
 #include <stdlib.h>
 #include <string.h>
+#include <sys/file.h>
 #include <sys/stat.h>
 #include <unistd.h>
 
@@ -24,6 +27,13 @@ enum { PACKET_SIZE = 1200, SPAN = 64, WINDOW = 2 * SPAN, MAX_LINKS = 40, TROUBLE
 
 static const int64_t NO_LIMIT = INT64_MAX;
 static const char BAD_LIST[] = "the list is damaged or malformed";
+static const char LIST_IN_USE[] = "another run is using the list";
+
+// Where a `receive` or a `fill` keeps its list.
+typedef struct {
+  const char *name;
+  bool exists;
+} ListFile;
 
 static _Noreturn void die(const char *why) {
   fprintf(stderr, "pass: %s\n", why);
@@ -108,28 +118,76 @@ static const char *go_to_list(const char *given) {
   die("couldn't follow the list's path");
 }
 
-// Returns the name to load and save a run's list by. The standard output must already be its copy.
-static const char *take_list(const char *path) {
+// Keeps other runs off a file until this process ends, however it ends. Readers aren't hindered.
+// It closes `file`, and returns a descriptor that's never closed, and is never a standard stream's.
+static int lock(int file, const char *in_use) {
+  int kept = fcntl(file, F_DUPFD, STDERR_FILENO + 1);
+  close(file);
+  if (flock(kept, LOCK_EX | LOCK_NB) != 0) {
+    die(errno == EWOULDBLOCK ? in_use : "couldn't lock the list or the copy");
+  }
+  return kept;
+}
+
+static void lock_copy(void) {
+  mode_t mode = stat_copy().st_mode;
+  if (!S_ISREG(mode) && !S_ISBLK(mode)) return;
+
+  // It's opened afresh if possible, or the lock would be shared with the shell that opened it.
+  int file = open("/dev/fd/1", O_WRONLY);
+  lock(file < 0 ? dup(fileno(stdout)) : file, "another run is using the copy");
+}
+
+static void lock_list(const char *name, int flags) {
+  // NFS only locks a file that's open for writing, but a list may be read-only.
+  int file = open(name, O_RDWR | flags, 0600);
+  if (file < 0) file = open(name, O_RDONLY);
+
+  // Another run may have replaced it since it was opened.
+  if (!leads_to(name, lock(file, LIST_IN_USE))) die(LIST_IN_USE);
+}
+
+// Finds a run's list, and locks it if it exists. The standard output must already be the copy.
+static ListFile take_list(const char *path) {
   if (leads_to(path, fileno(stdout))) die("the list and the copy are the same file");
-  return go_to_list(path);
+  const char *name = go_to_list(path);
+  struct stat file;
+  bool exists = stat(name, &file) == 0;
+  if (exists && S_ISREG(file.st_mode)) lock_list(name, 0);
+  return (ListFile){name, exists};
+}
+
+// Gives a draft the list's name. It fails with EEXIST if another run has just created the list.
+static bool put_in_place(const char *draft, const ListFile *saved) {
+  if (!saved->exists) {
+    if (link(draft, saved->name) == 0) return remove(draft) == 0;
+    if (errno == EEXIST) return false;
+    // On a disk without hard links, an empty file keeps the name meanwhile.
+    lock_list(saved->name, O_CREAT);
+  }
+  return rename(draft, saved->name) == 0;
 }
 
 // A list mustn't omit a byte that the copy lacks, even after a power cut. So the copy goes to the
-// disk first, unless it's a pipe or the like, and the old list is replaced in one step.
-static void save_list(const slr_Receiver *receiver, const char *path) {
+// disk first, unless it's a pipe or the like, and the old list is replaced in one step, by a file
+// that's already locked.
+static void save_list(const slr_Receiver *receiver, ListFile *saved) {
   flush();
   if (fsync(fileno(stdout)) != 0 && errno != EINVAL) die("couldn't write the output");
 
-  char *draft = malloc(strlen(path) + sizeof ".XXXXXX");
+  char *draft = malloc(strlen(saved->name) + sizeof ".XXXXXX");
   if (!draft) die("out of memory");
-  int file = mkstemp(strcat(strcpy(draft, path), ".XXXXXX"));
+  int file = mkstemp(strcat(strcpy(draft, saved->name), ".XXXXXX"));
   if (file < 0) die("couldn't save the list");
+  lock(dup(file), LIST_IN_USE);
   slr_U8List list = slr_Receiver_want_list(receiver);
   bool is_written = write(file, list.data, list.size) == (ssize_t)list.size && fsync(file) == 0;
-  if (close(file) != 0 || !is_written || rename(draft, path) != 0) {
+  if (close(file) != 0 || !is_written || !put_in_place(draft, saved)) {
+    const char *why = errno == EEXIST ? LIST_IN_USE : "couldn't save the list";
     remove(draft);
-    die("couldn't save the list");
+    die(why);
   }
+  saved->exists = true;
   slr_drop_U8List(&list);
   free(draft);
 }
@@ -290,7 +348,7 @@ static slr_ReceiverSettings receiver_settings(uint32_t stream) {
   return (slr_ReceiverSettings){.stream = stream, .span = SPAN, .window = WINDOW};
 }
 
-static int hear_pass(slr_Receiver *receiver, const char *list_path, bool is_in_place) {
+static int hear_pass(slr_Receiver *receiver, ListFile *saved, bool is_in_place) {
   int64_t gaps = 0;
   slr_Bytes packet;
   while (listen_for(&packet)) {
@@ -304,7 +362,7 @@ static int hear_pass(slr_Receiver *receiver, const char *list_path, bool is_in_p
 
   slr_Receiver_finish(receiver);
   gaps += write_events(receiver, is_in_place);
-  if (list_path) save_list(receiver, list_path);
+  if (saved) save_list(receiver, saved);
   slr_IntOrNone rate = slr_Receiver_suggested_repair_rate(receiver);
   if (rate.is_some) fprintf(stderr, "suggested repair rate: %" PRId64 "\n", rate.value);
   slr_drop_Receiver(receiver);
@@ -316,12 +374,13 @@ static int receive_stream(uint32_t stream, const char *list_path) {
   slr_ReceiverOrBadSetting made = slr_Receiver_new(&settings);
   if (made.kind != slr_ReceiverOrBadSetting_ok) refuse(made.failed);
 
-  if (list_path) {
-    list_path = take_list(list_path);
-    // This is a new copy, so an earlier one's list mustn't be left if a write fails.
-    save_list(&made.ok, list_path);
-  }
-  return hear_pass(&made.ok, list_path, false);
+  lock_copy();
+  if (!list_path) return hear_pass(&made.ok, NULL, false);
+
+  // This is a new copy, so an earlier one's list mustn't be left if a write fails.
+  ListFile saved = take_list(list_path);
+  save_list(&made.ok, &saved);
+  return hear_pass(&made.ok, &saved, false);
 }
 
 // Returns where the last byte that a list doesn't want ends.
@@ -338,10 +397,12 @@ static int64_t received_size(slr_Bytes list) {
 
 static int fill_copy(uint32_t stream, const char *list_path, const char *copy_path) {
   if (!freopen(copy_path, "r+b", stdout)) die("couldn't open the copy");
-  list_path = take_list(list_path);
+  lock_copy();
+  ListFile saved = take_list(list_path);
+  if (!saved.exists) die("couldn't read the list");
 
   slr_ReceiverSettings settings = receiver_settings(stream);
-  slr_Bytes list = load_list(list_path);
+  slr_Bytes list = load_list(saved.name);
   slr_ReceiverOrBadSetting made = slr_Receiver_from_list(&settings, list);
   if (made.kind != slr_ReceiverOrBadSetting_ok) refuse(made.failed);
 
@@ -350,7 +411,7 @@ static int fill_copy(uint32_t stream, const char *list_path, const char *copy_pa
     die("the copy is shorter than its list says");
   }
   free((void *)list.data);
-  return hear_pass(&made.ok, list_path, true);
+  return hear_pass(&made.ok, &saved, true);
 }
 
 static int64_t number(const char *text, int64_t most) {
