@@ -287,3 +287,32 @@ is_refused "another run is using the copy" fill 2 list copy
 kill -9 $listener
 stop_listening 137
 refill_completes list
+
+echo "A file that's longer than the list's recording isn't filled."
+seq 1000000 1600000 > other
+exits 1 ./pass receive 1 list < lossy > copy
+{ cat copy; echo; } > longer
+cp list saved_list
+for wrong in other longer; do
+  cp $wrong saved_copy
+  is_refused "the copy is longer than the recording" fill 2 list $wrong
+  cmp saved_copy $wrong
+  cmp saved_list list
+done
+refill_completes list
+
+echo "If only the pass shows that it's longer, the list is left as it was."
+short_pass list
+cp list saved_list
+./pass send 2 25 list < data | exits 2 ./pass fill 2 list other
+grep -qx "pass: the copy is longer than the recording" log
+cmp saved_list list
+refill_completes list
+
+echo "A copy may be ahead of its list."
+start_listening lossy_part receive 1 list > copy
+kill -9 $listener
+stop_listening 137
+[ -s copy ]
+shows list 'recording: 1' 'wanted: anything from byte 0 on'
+refill_completes list
