@@ -259,11 +259,38 @@ def just_one_wins_if_runs_start_together():
             assert loser.finish() == 2 and copy.read_bytes() == b""
 
 
+def only_a_file_whose_size_fits_changes_the_list():
+    recording = Recording()
+    recording.check(recording.receive(recording.draw_link(1)))
+    length, ranges = read_list(recording.list)
+    most = len(recording.data)
+    least = ranges[-1][0] if ranges and ranges[-1][1] in (None, most) else most
+    saved, copy = recording.list.read_bytes(), recording.copy.read_bytes()
+    # It may lose anything but its end.
+    link = recording.draw_link(2) + packets_in(recording.draw_link(2, is_clean=True))[-1]
+
+    for size in max(least - 1, 0), least, most, most + 1, random.randrange(2 * most):
+        recording.list.write_bytes(saved)
+        recording.copy.write_bytes(copy[:size].ljust(size, b"\0"))
+        args = ["fill", 2, draw_name(recording.list), draw_name(recording.copy)]
+        if size < least:
+            expect_refusal("shorter", link, *args)
+        elif size <= most:
+            recording.check(recording.fill(link))
+        elif length is not None:
+            expect_refusal("longer", link, *args)
+        else:
+            result = run(*args, input=link)
+            assert result.returncode == 2, f"fill exited with {result.returncode}, and not 2"
+            assert b"longer" in result.stderr and recording.list.read_bytes() == saved
+
+
 TESTS = [
     any_name_leads_to_the_same_files,
     one_file_is_never_both_list_and_copy,
     a_run_has_its_files_to_itself,
     just_one_wins_if_runs_start_together,
+    only_a_file_whose_size_fits_changes_the_list,
 ]
 
 with tempfile.TemporaryDirectory() as work:
