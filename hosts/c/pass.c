@@ -348,6 +348,27 @@ static slr_ReceiverSettings receiver_settings(uint32_t stream) {
   return (slr_ReceiverSettings){.stream = stream, .span = SPAN, .window = WINDOW};
 }
 
+// Returns where the last byte that a list doesn't want ends.
+static int64_t received_size(const slr_ListContents *contents) {
+  int64_t size = contents->length.is_some ? contents->length.value : 0;
+  if (contents->ranges.size > 0) {
+    slr_WantedRange last = contents->ranges.data[contents->ranges.size - 1];
+    if (!last.size.is_some || last.offset + last.size.value == size) size = last.offset;
+  }
+  return size;
+}
+
+static void check_copy_fits(slr_Bytes list) {
+  struct stat copy = stat_copy();
+  if (!S_ISREG(copy.st_mode)) return;
+  slr_ListContents contents = contents_of(list);
+  if (copy.st_size < received_size(&contents)) die("the copy is shorter than its list says");
+  if (contents.length.is_some && copy.st_size > contents.length.value) {
+    die("the copy is longer than the recording");
+  }
+  slr_drop_ListContents(&contents);
+}
+
 static int hear_pass(slr_Receiver *receiver, ListFile *saved, bool is_in_place) {
   int64_t gaps = 0;
   slr_Bytes packet;
@@ -362,6 +383,12 @@ static int hear_pass(slr_Receiver *receiver, ListFile *saved, bool is_in_place) 
 
   slr_Receiver_finish(receiver);
   gaps += write_events(receiver, is_in_place);
+  if (is_in_place) {
+    // This pass may be the first to show the length.
+    slr_U8List list = slr_Receiver_want_list(receiver);
+    check_copy_fits((slr_Bytes){list.data, list.size});
+    slr_drop_U8List(&list);
+  }
   if (saved) save_list(receiver, saved);
   slr_IntOrNone rate = slr_Receiver_suggested_repair_rate(receiver);
   if (rate.is_some) fprintf(stderr, "suggested repair rate: %" PRId64 "\n", rate.value);
@@ -383,18 +410,6 @@ static int receive_stream(uint32_t stream, const char *list_path) {
   return hear_pass(&made.ok, &saved, false);
 }
 
-// Returns where the last byte that a list doesn't want ends.
-static int64_t received_size(slr_Bytes list) {
-  slr_ListContents contents = contents_of(list);
-  int64_t size = contents.length.is_some ? contents.length.value : 0;
-  if (contents.ranges.size > 0) {
-    slr_WantedRange last = contents.ranges.data[contents.ranges.size - 1];
-    if (!last.size.is_some || last.offset + last.size.value == size) size = last.offset;
-  }
-  slr_drop_ListContents(&contents);
-  return size;
-}
-
 static int fill_copy(uint32_t stream, const char *list_path, const char *copy_path) {
   if (!freopen(copy_path, "r+b", stdout)) die("couldn't open the copy");
   lock_copy();
@@ -405,11 +420,7 @@ static int fill_copy(uint32_t stream, const char *list_path, const char *copy_pa
   slr_Bytes list = load_list(saved.name);
   slr_ReceiverOrBadSetting made = slr_Receiver_from_list(&settings, list);
   if (made.kind != slr_ReceiverOrBadSetting_ok) refuse(made.failed);
-
-  struct stat copy = stat_copy();
-  if (S_ISREG(copy.st_mode) && copy.st_size < received_size(list)) {
-    die("the copy is shorter than its list says");
-  }
+  check_copy_fits(list);
   free((void *)list.data);
   return hear_pass(&made.ok, &saved, true);
 }
