@@ -316,3 +316,37 @@ stop_listening 137
 [ -s copy ]
 shows list 'recording: 1' 'wanted: anything from byte 0 on'
 refill_completes list
+
+# Prints the bytes that are given in hexadecimal.
+unhex() {
+  for byte in $(echo "$@" | sed 's/ //g; s/../& /g'); do printf "\\$(printf %o "0x$byte")"; done
+}
+
+echo "A refill from a file ends as soon as its last range has gone out."
+truncate -s 100G sparse
+unhex 35a5380e ffff 03 00000001 0000001900000000 000000000001 000000000000 000000000481 > list
+shows list 'recording: 1' 'length: 107374182400' 'wanted: 1154 bytes at 0'
+exits 0 timeout 1 ./pass send 2 25 list < sparse > packets
+[ "$(count_packets < packets)" = 18 ]
+unhex df0bcec2 ffff 03 00000001 0000001900000000 000000000000 > list
+shows list 'recording: 1' 'length: 107374182400'
+exits 0 timeout 1 ./pass send 2 25 list < sparse > packets
+[ "$(count_packets < packets)" = 17 ]
+
+echo "A file and a pipe give the same packets, and no end if they're too long."
+# Only the first packet is lost. It takes 1,177 bytes of the link.
+./pass send 1 0 < data | tail -c +1178 | exits 1 ./pass receive 1 list > copy
+shows list 'recording: 1' 'length: 3388895' 'wanted: 1154 bytes at 0'
+exits 0 ./pass send 2 25 list < data > refill
+[ "$(count_packets < refill) $(cksum < refill)" = "18 1364118843 12242" ]
+cat data | exits 0 ./pass send 2 25 list > packets
+cmp refill packets
+{ cat data; echo 1234; } > longer
+exits 2 ./pass send 2 25 list < longer > packets
+head -c 1177 refill | cmp - packets
+cat longer | exits 2 ./pass send 2 25 list > packets
+head -c 1177 refill | cmp - packets
+
+echo "A refill that's wound up doesn't look at the rest of its source."
+exits 0 ./pass send --wind-up-after 1 2 25 list < longer > packets
+cmp refill packets
