@@ -285,12 +285,47 @@ def only_a_file_whose_size_fits_changes_the_list():
             assert b"longer" in result.stderr and recording.list.read_bytes() == saved
 
 
+def unwanted_bytes_never_hold_a_refill_back():
+    # Both lists want the first 30 payloads of 1 TiB, which is too much to read in time.
+    length = 1 << 40
+    wants_start = "71514633 ffff 03 00000001 0000010000000000 000000000001 000000000000 00000000873b"
+    wants_last_byte_too = (
+        "75b0fa07 ffff 03 00000001 0000010000000000 000000000002"
+        "000000000000 00000000873b 00ffffffffff 00ffffffffff"
+    )
+    recording, wants_last = Recording(), random.random() < 0.5
+    recording.list.write_bytes(bytes.fromhex(wants_last_byte_too if wants_last else wants_start))
+    recording.copy.touch()
+    os.truncate(recording.copy, length)
+    assert recording.fill(recording.draw_link(2)) == 1
+    start = random.randbytes(30 * PAYLOAD)
+
+    def send_file(size, *args):
+        with tempfile.TemporaryFile(buffering=0) as source:
+            # The recording begins wherever the file's position is.
+            os.pwrite(source.fileno(), start, source.seek(random.choice([0, 7])))
+            source.truncate(source.tell() + size)
+            return run("send", *args, stdin=source)
+
+    args = [3, random.randrange(100), recording.list]
+    for size in random.randrange(len(start)), random.randrange(length), length - wants_last:
+        wind_up = random.choice([[], ["--wind-up-after", random.randrange(40)]])
+        from_file = send_file(size, *wind_up, *args)
+        piped = run("send", *wind_up, *args, input=start[:size])
+        assert from_file.returncode == 0 and from_file.stdout == piped.stdout
+
+    whole = packets_in(send_file(length, 3, 0, recording.list).stdout)
+    too_long = send_file(length + random.choice([1, length]), 3, 0, recording.list)
+    assert too_long.returncode == 2 and b"".join(whole[:-1]).startswith(too_long.stdout)
+
+
 TESTS = [
     any_name_leads_to_the_same_files,
     one_file_is_never_both_list_and_copy,
     a_run_has_its_files_to_itself,
     just_one_wins_if_runs_start_together,
     only_a_file_whose_size_fits_changes_the_list,
+    unwanted_bytes_never_hold_a_refill_back,
 ]
 
 with tempfile.TemporaryDirectory() as work:
