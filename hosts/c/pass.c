@@ -254,17 +254,19 @@ static void check_sent(slr_NothingOrSendError result) {
   die(is_too_long ? "the input is longer than the list's recording" : "the stream is full");
 }
 
-// Seeks to the next wanted byte, and returns the new offset. The input has to be a file that
-// reaches that far, or the end could be marked after bytes that don't exist.
+// Seeks to a file's next wanted byte, or else to its end, and returns the new offset.
+// It goes no further than the file does, or the end could be marked after bytes that don't exist.
 static int64_t skip_unwanted(slr_Sender *sender, int64_t offset) {
   slr_IntOrNone wanted = slr_Sender_next_wanted(sender);
-  if (!wanted.is_some || wanted.value == offset) return offset;
+  if (wanted.is_some && wanted.value == offset) return offset;
   struct stat input;
-  off_t here = lseek(STDIN_FILENO, 0, SEEK_CUR), count = wanted.value - offset;
-  if (here < 0 || fstat(STDIN_FILENO, &input) != 0 || count > input.st_size - here) return offset;
+  off_t here = lseek(STDIN_FILENO, 0, SEEK_CUR);
+  if (here < 0 || fstat(STDIN_FILENO, &input) != 0 || input.st_size <= here) return offset;
+  off_t count = input.st_size - here;
+  if (wanted.is_some && wanted.value - offset < count) count = wanted.value - offset;
   if (lseek(STDIN_FILENO, count, SEEK_CUR) < 0) die("couldn't read the input");
-  check_sent(slr_Sender_skip_to(sender, wanted.value));
-  return wanted.value;
+  check_sent(slr_Sender_skip_to(sender, offset + count));
+  return offset + count;
 }
 
 // Winds up once it has transmitted `packets_left` packets, and then reads no more of its input.
@@ -295,7 +297,7 @@ static int send_stream(uint32_t stream, int64_t repair_rate, const char *list_pa
 
     check_sent(slr_Sender_push(sender, (slr_Bytes){buffer, (size_t)size}));
     packets_left -= transmit_waiting(sender, packets_left);
-    offset = skip_unwanted(sender, offset + size);
+    if (packets_left > 0) offset = skip_unwanted(sender, offset + size);
   }
 
   // This changes nothing if the end has gone out.
