@@ -219,10 +219,12 @@ done
 echo "A link that can't lead to a list is refused, and stays."
 ln -s loop loop
 ln -s nowhere/list astray
-for link in loop astray; do
+ln -s folder/ nameless
+for link in loop astray nameless; do
   exits 2 ./pass receive 1 $link < packets > copy
   [ -L $link ]
 done
+[ "$(ls -A folder)" = link ]
 ln -s /dev/null device
 exits 2 ./pass fill 2 device copy < packets
 grep -qx "pass: the list is a device" log

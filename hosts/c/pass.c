@@ -103,6 +103,7 @@ static const char *go_to_list(const char *given) {
     memcpy(path, target, (size_t)size);
     path[size] = '\0';
     char *slash = strrchr(path, '/'), *name = slash ? slash + 1 : path;
+    if (*name == '\0') break;
     if (slash) {
       *slash = '\0';
       if (chdir(slash == path ? "/" : path) != 0) break;
