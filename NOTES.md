@@ -1,7 +1,7 @@
 # Notes
 
 ## Open questions
-- **Is a new kind of packet acceptable for winding up?** The ticket has it close a pass "as finishing does". But if the sender isn't finished and has no list with a length, such an end would be taken as the recording's length, and the rest would drop off the list. Rule 8 outranks that, so that pass gets an *open end*, which has no offset. A far end with an older library refuses it as malformed, and waits for its timeout as it does today.
+- **Should `pass` refuse an output that can't become an exact copy?** `receive` accepts a file that already has bytes (`>>`) or that also gets its messages (`2>&1`), and both commands accept a device such as /dev/null. Each can exit with 0. No ticket names these, so they're allowed, and are under Limits in README.md.
 
 ## Rules that must always hold
 1. Every byte that I'm given is the byte that was sent at that place in the stream.
@@ -15,6 +15,9 @@
 9. Over all of a recording's passes, each started from my latest full list, every byte that I'm given is the recording's byte at that offset, and none comes twice.
 10. However much was queued, all that's left to transmit after I wind up is at most the repairs that were due, the end, and a span's worth of repairs.
 11. A pass that isn't wound up keeps its packets, events, suggestion and speed.
+12. Within README.md's limits, a list that `pass` saves wants every byte that its copy lacks, and exit 0 from `receive` or `fill` means that the copy is whole, however runs overlap or their files are named.
+13. When `receive` or `fill` is refused, neither the list nor the copy changes.
+14. A change to `pass` leaves my own programs' calls with the same packets, events, lists and suggestions.
 
 ## Other rules
 What the link and the caller have to do, and what the suggestion aims for, are under Limits in [README.md](README.md).
@@ -35,3 +38,7 @@ What the link and the caller have to do, and what the suggestion aims for, are u
 - A pass is measured up to the newest data packet that any accepted packet has mentioned, since the receiver can't know that later ones were sent.
 - The suggested rate sizes a burst by the repairs that it took as well as the data, up to one span in all. So on a bursty link it errs high after a pass with far more repairs than it needed, and comes down after the next.
 - Rebuilt packets count as lost for the suggested rate, and ones that arrive late but within the window don't. Even a clean pass is suggested two repairs for each span, and there's no suggestion if no data packet arrived.
+- One run's list can't be another's copy meanwhile, nor the reverse. A `receive` with no list still has its copy to itself. Runs may share a pipe, a terminal or /dev/null as their output.
+- `receive` and `fill` refuse a list that's a device, or that they can't open to lock.
+- An end that comes before a list's open range doesn't show a length, so that `fill` exits with 1, whatever the copy's size.
+- `pass send` looks no further at its source once it has wound up, so it doesn't then notice one that's too long.

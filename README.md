@@ -30,6 +30,15 @@ cmp dist/data dist/copy
 ```
 `fill` writes into the copy in place, and exits with 0 once it's whole. It only replaces the list after the copy is on the disk, so if it fails or is killed, that pass's bytes are still wanted.
 
+`receive` and `fill` *refuse* these. They exit with 2 and say why, before they read the link, and change neither the list nor the copy.
+- A list or a copy that another `receive` or `fill` is using, under any name. The first run carries on, and anyone may read its list. One that was killed blocks nothing.
+- A list and a copy that are one file.
+- For `fill`, a copy that's shorter than its list says, or longer than the list's length. If it's only the pass that shows that length, `fill` exits with 2 afterward and leaves the list as it was, though the file may have changed.
+
+If the list is a symbolic link, both commands update the file that it leads to, which `receive` creates if need be.
+
+`send` seeks past a file's unwanted bytes, so a refill's end follows its last range at once. It has to read a pipe to its end. If either is longer than the list's length, it exits with 2 and transmits no end.
+
 **Pushing the same recording again is your job.** The library keeps no copy of it, and can't tell if the base pushes different bytes.
 
 ### Winding up a pass
@@ -90,7 +99,7 @@ Use each handle from one thread at a time.
 
 A wider span mends a long fade with far fewer repairs than a higher rate does. A link that loses 100 packets in a row of every 1,000, counting repairs, is carried by a rate of 115 at a span of 64, by 40 at 256, and by 20 at 512. Widen it too if gaps keep coming at a suggested rate of over 100: a fade of nearly twice the span or more, counting repairs, may be only partly mended even though it's measured.
 
-At a span of 64, with 1,200-byte packets, a rate of 30 and 5% loss, both ends together handle about 1 GB a second on one core, in 400 KB, plus up to 32 bytes for each gap and each range of a list. A repair's cost grows with the span: at 65,535, with a rate of 7 and 100-byte payloads, that's about 1 MB a second. If more is lost than can be repaired, it grows with the window too: at 65,535, with a span of 64, that's about 25 MB a second. The packet format is at the top of [core/wire.stet](core/wire.stet).
+At a span of 64, with 1,200-byte packets, a rate of 30 and 5% loss, both ends together handle about 1 GB a second on one core, in 400 KB, plus up to 32 bytes for each gap and each range of a list. A repair's cost grows with the span: at 65,535, with a rate of 7 and 100-byte payloads, that's about 1 MB a second. If more is lost than can be repaired, it grows with the window too: at 65,535, with a span of 64, that's about 25 MB a second at up to 25% loss, and about 3 at 50%. The packet format is at the top of [core/wire.stet](core/wire.stet).
 
 ## Limits
 - **The link has to keep packet boundaries.** Give the receiver one packet in each call.
@@ -104,6 +113,12 @@ At a span of 64, with 1,200-byte packets, a rate of 30 and 5% loss, both ends to
 - **Rare short fades can miss the aim a little.** At a span of 64, a link that loses 20 of every 5,000 packets is suggested about 26, and loses up to two in 1,000.
 - **The radio has to lose large and small packets equally often.** Repairs are larger than data packets, so if they were lost more often, the suggestion could be far too low.
 - **Even a short stream ends with a span's worth of repairs,** which is 16,384 at a span of 65,535 and a rate of 25. You may stop transmitting them early, which only protects the last packets less. If you `flush` and take every packet before `finish`, the next packet marks the end, and the rest are those repairs.
+
+Exit 0 from `pass receive` or `pass fill` means that the copy is whole, and a saved list wants every byte that its copy lacks, except after these slips:
+- **A wrong file whose size fits the list** is filled as if it were the copy, and the list forgets what the real copy lacks. A device has no size, so it always fits.
+- **Another program that changes or replaces the copy during a pass** isn't stopped, and may not be noticed. That includes the shell's `>`, which empties the copy before a second `receive` can be refused.
+- **A list's other hard links keep the old list,** since saving it makes a new file. Use a symbolic link.
+- **`receive` takes its output to be empty, and for the recording alone.** So don't use `>>` or `2>&1`. If the output is a pipe, it can't see or guard the file at the other end.
 
 ## What's proved
 These are claims on the calls that C makes, in [sender.stet](sender.stet), [receiver.stet](receiver.stet) and [want_list.stet](want_list.stet). They're proved of the Stet source, so they trust the compiler and its runtime.
@@ -144,6 +159,7 @@ slr.h lists each `every method` claim under "not proved". That label is wrong: t
 - The suggested rate's allowance for bursts, that it isn't needlessly high, and that it carries a similar pass. [Limits](#limits) has some links on which it doesn't.
 - That a pass that isn't wound up is unchanged by that call's addition. Its tests are the same, and it was compared with the older library by hand.
 - That a gap names the whole run of lost packets, and its `packet_count` if the pass's end never came.
-- The C callers, including when `pass` saves a list, and that memory grows only with the ranges, and not with the length of a pass.
+- That memory grows only with the ranges, and not with the length of a pass.
+- The C callers, including all that `pass` does with its files. [test/operators.py](test/operators.py) draws files' names and sizes, and runs that overlap, start together or are killed, and checks each list against its copy.
 
 Whole passes are also compared with a plain model after each packet. They have flushes and extra repairs, and lost, late, repeated and damaged packets. Series of refills, from full, shortened and older lists, are compared with a plain account of each byte.
