@@ -288,13 +288,13 @@ def only_a_file_whose_size_fits_changes_the_list():
 def unwanted_bytes_never_hold_a_refill_back():
     # Both lists want the first 30 payloads of 1 TiB, which is too much to read in time.
     length = 1 << 40
-    wants_start = "71514633 ffff 03 00000001 0000010000000000 000000000001 000000000000 00000000873b"
-    wants_last_byte_too = (
+    one_range = "71514633 ffff 03 00000001 0000010000000000 000000000001 000000000000 00000000873b"
+    with_last_byte = (
         "75b0fa07 ffff 03 00000001 0000010000000000 000000000002"
         "000000000000 00000000873b 00ffffffffff 00ffffffffff"
     )
     recording, wants_last = Recording(), random.random() < 0.5
-    recording.list.write_bytes(bytes.fromhex(wants_last_byte_too if wants_last else wants_start))
+    recording.list.write_bytes(bytes.fromhex(with_last_byte if wants_last else one_range))
     recording.copy.touch()
     os.truncate(recording.copy, length)
     assert recording.fill(recording.draw_link(2)) == 1
