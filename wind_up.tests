@@ -94,6 +94,14 @@ test "a receiver still waits for a packet that was lost before the end" {
   expect events(edit receiver) == [gap(408, 392, 4, 1), :end]
 }
 
+test "if the last data packet is lost, every later gap names it" {
+  var receiver = refill_receiver()
+  expect hear(edit receiver, wound_up_after(2, sender_given()), lost: [1]) == [chunk(80)]
+  receiver.finish()
+  expect events(edit receiver) == [gap(88, 16, 1, 1), gap(400, 400, 1, 1), :end]
+  expect ranges(receiver.want_list()) == [(88, 16), (400, 400)]
+}
+
 test "a repair that's due goes first, and the end is repaired like any other packet" {
   packets = wound_up_after(4, sender_given(repair_rate: 25))
   var receiver = refill_receiver()

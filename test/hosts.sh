@@ -352,3 +352,51 @@ head -c 1177 refill | cmp - packets
 echo "A refill that's wound up doesn't look at the rest of its source."
 exits 0 ./pass send --wind-up-after 1 2 25 list < longer > packets
 cmp refill packets
+
+echo "A pass that winds up as its source runs out only shows the length if its last packet is short."
+head -c 1153 data > source
+./pass send --wind-up-after 1 1 25 < source | exits 0 ./pass receive 1 list > copy
+cmp source copy
+shows list 'recording: 1' 'length: 1153'
+head -c 1154 data > source
+./pass send --wind-up-after 1 1 25 < source | exits 1 ./pass receive 1 list > copy
+cmp source copy
+shows list 'recording: 1' 'wanted: anything from byte 1154 on'
+./pass send 2 25 list < source | exits 0 ./pass fill 2 list copy
+shows list 'recording: 1' 'length: 1154'
+
+echo "A number that's out of range is refused, and a wrong command gives the usage."
+for command in "lose 101" "send 1 1001" "receive 4294967296"; do
+  exits 2 ./pass $command < data > output
+  [ ! -s output ]
+  grep -qx "pass: a number is out of range" log
+done
+for command in "" "send 1" "fill 2 list"; do
+  exits 2 ./pass $command < data
+  grep -q "^pass: usage: pass send " log
+done
+
+echo "The highest numbers are taken."
+seq 9 | ./pass send 4294967295 1000 | ./pass lose 0 | exits 0 ./pass receive 4294967295 > copy
+seq 9 | cmp - copy
+./pass send 1 25 < data | exits 0 ./pass lose 100 > output
+[ ! -s output ]
+
+echo "A gap is written as zeros to a pipe, to a new file, and over a file's other bytes."
+./pass send 1 0 < million | tail -c 23 > end
+head -c 1000000 /dev/zero > zeros
+{ exits 1 ./pass receive 1 < end; touch exited; } | cmp zeros -
+[ -e exited ]
+exits 1 ./pass receive 1 < end > copy
+cmp zeros copy
+cp million copy
+exits 1 ./pass receive 1 < end 1<> copy
+cmp zeros copy
+
+echo "A pass's packets, copy, gaps, suggestion and list are exactly these."
+[ "$(./pass send 1 25 < data | cksum)" = "1886039969 4357907" ]
+./pass send 1 8 < data | ./pass lose 10 | ./pass receive 1 list 2> log | cksum > sum
+[ "$(cat sum)" = "3969598999 3388895" ]
+[ "$(grep -c '^gap: ' log)" = 210 ]
+grep -qx 'suggested repair rate: 27' log
+[ "$(stat -c %a list) $(cksum < list)" = "600 3002640701 2545" ]
