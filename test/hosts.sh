@@ -5,12 +5,7 @@ set -eu
 work=$(mktemp -d)
 trap 'rm -rf "$work"' EXIT
 
-stet build --lib c slr.stet -o "$work/lib"
-compile() {
-  cc -O2 -Wall -Wextra -Werror -iquote "$work/lib" "hosts/c/$1.c" "$work/lib/libslr.a" -pthread -o "$work/$1"
-}
-compile pass
-compile tests
+test/support/build.sh "$work"
 cd "$work"
 
 ./tests
@@ -319,18 +314,13 @@ stop_listening 137
 shows list 'recording: 1' 'wanted: anything from byte 0 on'
 refill_completes list
 
-# Prints the bytes that are given in hexadecimal.
-unhex() {
-  for byte in $(echo "$@" | sed 's/ //g; s/../& /g'); do printf "\\$(printf %o "0x$byte")"; done
-}
-
 echo "A refill from a file ends as soon as its last range has gone out."
 truncate -s 100G sparse
-unhex 35a5380e ffff 03 00000001 0000001900000000 000000000001 000000000000 000000000481 > list
+./make_list $((100 << 30)) 0 1154 > list
 shows list 'recording: 1' 'length: 107374182400' 'wanted: 1154 bytes at 0'
 exits 0 timeout 1 ./pass send 2 25 list < sparse > packets
 [ "$(count_packets < packets)" = 18 ]
-unhex df0bcec2 ffff 03 00000001 0000001900000000 000000000000 > list
+./make_list $((100 << 30)) > list
 shows list 'recording: 1' 'length: 107374182400'
 exits 0 timeout 1 ./pass send 2 25 list < sparse > packets
 [ "$(count_packets < packets)" = 17 ]

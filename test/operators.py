@@ -1,7 +1,7 @@
 #!/usr/bin/env python3
 """Draws the things that an operator might do with `pass`, and checks the files that are left.
 
-Each case has its own folder and a fixed seed. Give a built `pass` as an argument to skip the build.
+Each case has its own folder and a fixed seed. To try another build of `pass`, give its path.
 """
 
 import contextlib
@@ -22,14 +22,6 @@ PATIENCE = 30  # Seconds, for a command that takes milliseconds.
 serial = itertools.count(1)
 
 
-def build(folder):
-    lib, program = f"{folder}/lib", f"{folder}/pass"
-    subprocess.run(["stet", "build", "--lib", "c", "slr.stet", "-o", lib], check=True)
-    inputs = ["hosts/c/pass.c", f"{lib}/libslr.a"]
-    subprocess.run(["cc", "-O2", "-iquote", lib, *inputs, "-pthread", "-o", program], check=True)
-    return program
-
-
 def run(*args, stdout=subprocess.PIPE, **options):
     command = [PROGRAM, *map(str, args)]
     return subprocess.run(
@@ -44,6 +36,12 @@ def packets_in(link):
         packets.append(link[:size])
         link = link[size:]
     return packets
+
+
+def make_list(length, ranges):
+    """Returns a list that has this length, and wants these (offset, size) ranges."""
+    numbers = [length, *itertools.chain(*ranges)]
+    return subprocess.check_output([MAKE_LIST, *map(str, numbers)], timeout=PATIENCE)
 
 
 def read_list(path):
@@ -286,15 +284,11 @@ def only_a_file_whose_size_fits_changes_the_list():
 
 
 def unwanted_bytes_never_hold_a_refill_back():
-    # Both lists want the first 30 payloads of 1 TiB, which is too much to read in time.
+    # The list wants the first 30 payloads of 1 TiB, which is too much to read in time.
     length = 1 << 40
-    one_range = "71514633 ffff 03 00000001 0000010000000000 000000000001 000000000000 00000000873b"
-    with_last_byte = (
-        "75b0fa07 ffff 03 00000001 0000010000000000 000000000002"
-        "000000000000 00000000873b 00ffffffffff 00ffffffffff"
-    )
     recording, wants_last = Recording(), random.random() < 0.5
-    recording.list.write_bytes(bytes.fromhex(with_last_byte if wants_last else one_range))
+    ranges = [(0, 30 * PAYLOAD)] + ([(length - 1, 1)] if wants_last else [])
+    recording.list.write_bytes(make_list(length, ranges))
     recording.copy.touch()
     os.truncate(recording.copy, length)
     assert recording.fill(recording.draw_link(2)) == 1
@@ -329,7 +323,9 @@ TESTS = [
 ]
 
 with tempfile.TemporaryDirectory() as work:
-    PROGRAM = os.path.abspath(sys.argv[1]) if sys.argv[1:] else build(work)
+    subprocess.run(["test/support/build.sh", work], check=True)
+    PROGRAM = os.path.abspath(sys.argv[1]) if sys.argv[1:] else f"{work}/pass"
+    MAKE_LIST = f"{work}/make_list"
     for test, seed in itertools.product(TESTS, range(100)):
         with tempfile.TemporaryDirectory(dir=work) as case, contextlib.chdir(case):
             random.seed(seed)
