@@ -323,7 +323,7 @@ TESTS = [
 ]
 
 with tempfile.TemporaryDirectory() as work:
-    subprocess.run(["test/support/build.sh", work], check=True)
+    subprocess.run(["hosts/support/build.sh", work], check=True)
     PROGRAM = os.path.abspath(sys.argv[1]) if sys.argv[1:] else f"{work}/pass"
     MAKE_LIST = f"{work}/make_list"
     for test, seed in itertools.product(TESTS, range(100)):

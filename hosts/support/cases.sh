@@ -4,7 +4,7 @@ set -eu
 
 work=$(mktemp -d)
 trap 'rm -rf "$work"' EXIT
-test/support/build.sh "$work"
+hosts/support/build.sh "$work"
 PATH="$work:$PATH"
 
 # Begins a case, in a new folder that has only `data`, a recording of 3,388,895 bytes.

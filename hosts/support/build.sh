@@ -1,7 +1,7 @@
 #!/bin/sh
 # Builds the programs that the scripts run. Run it from the project's top:
 #
-#   test/support/build.sh FOLDER
+#   hosts/support/build.sh FOLDER
 set -eu
 
 stet build --lib c slr.stet -o "$1/slr"
@@ -9,4 +9,4 @@ for program in pass tests; do
   cc -O2 -Wall -Wextra -Werror -iquote "$1/slr" "hosts/c/$program.c" "$1/slr/libslr.a" -pthread \
     -o "$1/$program"
 done
-stet build test/support/make_list.stet --dev -o "$1/make_list"
+stet build hosts/support/make_list.stet --dev -o "$1/make_list"
