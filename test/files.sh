@@ -75,6 +75,15 @@ kill_listener
 shows list 'recording: 1' 'wanted: anything from byte 0 on'
 refill_completes list copy
 
+begin "A fill that starts with a standard stream closed doesn't take the copy for that stream."
+cut_off_pass | exits 1 pass receive 1 list > copy
+cp copy saved_copy
+exits 2 pass fill 2 list copy <&-
+complained "couldn't read the input"
+exits 1 pass fill 2 list copy < /dev/null >&-
+exits 1 sh -c 'pass fill 2 list copy 2>&-' < /dev/null
+cmp saved_copy copy
+
 begin "A copy that's missing or cut short isn't filled."
 cut_off_pass | exits 1 pass receive 1 list > copy
 cp list saved_list

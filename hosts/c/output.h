@@ -12,10 +12,10 @@ static _Noreturn void die(const char *why) {
   exit(TROUBLE);
 }
 
-static void put(const uint8_t *bytes, size_t size) {
-  if (fwrite(bytes, 1, size, stdout) != size) die("couldn't write the output");
+static void put(FILE *file, const uint8_t *bytes, size_t size) {
+  if (fwrite(bytes, 1, size, file) != size) die("couldn't write the output");
 }
 
-static void flush(void) {
-  if (fflush(stdout) != 0 || ferror(stdout)) die("couldn't write the output");
+static void flush(FILE *file) {
+  if (fflush(file) != 0 || ferror(file)) die("couldn't write the output");
 }

@@ -16,9 +16,11 @@
 #include <stdio.h>
 #include <stdlib.h>
 #include <string.h>
+#include <sys/stat.h>
 #include <unistd.h>
 
-#include "files.h"
+#include "copy.h"
+#include "list_file.h"
 #include "output.h"
 #include "radio.h"
 #include "slr.h"
@@ -56,7 +58,7 @@ static int show_list(void) {
   for (size_t i = 0; i < contents.ranges.size; i++) {
     print_range(stdout, "wanted", contents.ranges.data[i].offset, contents.ranges.data[i].size);
   }
-  flush();
+  flush(stdout);
   slr_drop_ListContents(&contents);
   free((void *)list.data);
   return 0;
@@ -68,8 +70,8 @@ static int shorten_list(int64_t max_ranges) {
   if (shortened.kind != slr_U8ListOrListError_ok) {
     die(shortened.failed == slr_ListError_too_few_ranges ? "a number is out of range" : BAD_LIST);
   }
-  put(shortened.ok.data, shortened.ok.size);
-  flush();
+  put(stdout, shortened.ok.data, shortened.ok.size);
+  flush(stdout);
   slr_drop_U8List(&shortened.ok);
   free((void *)list.data);
   return 0;
@@ -146,37 +148,77 @@ static int send_stream(uint32_t stream, int64_t repair_rate, const char *list_pa
   return 0;
 }
 
-static void write_chunk(const slr_Chunk *chunk, bool is_in_place) {
-  if (is_in_place && fseeko(stdout, chunk->offset, SEEK_SET) != 0) die("couldn't write the output");
-  put(chunk->bytes.data, chunk->bytes.size);
-}
-
-static void write_gap(const slr_Gap *gap, bool is_in_place) {
-  print_range(stderr, "gap", gap->offset, gap->size);
-  if (is_in_place || !gap->size.is_some) return;
-  for (int64_t i = 0; i < gap->size.value; i++) put((uint8_t[]){0}, 1);
-}
-
 // Writes out the events that are ready, and returns how many were gaps.
-static int64_t write_events(slr_Receiver *receiver, bool is_in_place) {
+static int64_t write_events(slr_Receiver *receiver, Copy copy) {
   int64_t gaps = 0;
   slr_EventOrNone next;
   while ((next = slr_Receiver_next_event(receiver)).is_some) {
     slr_Event *event = &next.value;
     if (event->kind == slr_Event_chunk) {
-      write_chunk(&event->chunk, is_in_place);
+      write_chunk(copy, event->chunk.offset, event->chunk.bytes.data, event->chunk.bytes.size);
     } else if (event->kind == slr_Event_gap) {
-      write_gap(&event->gap, is_in_place);
+      print_range(stderr, "gap", event->gap.offset, event->gap.size);
+      if (event->gap.size.is_some) write_gap(copy, event->gap.size.value);
       gaps++;
     }
     slr_drop_Event(event);
   }
-  flush();
+  flush(copy.file);
   return gaps;
 }
 
-static slr_ReceiverSettings receiver_settings(uint32_t stream) {
-  return (slr_ReceiverSettings){.stream = stream, .span = SPAN, .window = WINDOW};
+// Listens until the link closes, and returns how many gaps there were.
+static int64_t hear_pass(slr_Receiver *receiver, Copy copy) {
+  int64_t gaps = 0;
+  slr_Bytes packet;
+  while (listen_for(&packet)) {
+    // Any other refusal is just one more lost packet.
+    slr_NothingOrRefusal pushed = slr_Receiver_push(receiver, packet);
+    if (pushed.kind == slr_NothingOrRefusal_failed && pushed.failed == slr_Refusal_too_wide) {
+      fputs("a repair was wasted, since the sender's span is wider than the window\n", stderr);
+    }
+    gaps += write_events(receiver, copy);
+  }
+
+  slr_Receiver_finish(receiver);
+  return gaps + write_events(receiver, copy);
+}
+
+static void save_progress(const slr_Receiver *receiver, ListFile *saved, Copy copy) {
+  slr_U8List list = slr_Receiver_want_list(receiver);
+  save_list(saved, (slr_Bytes){list.data, list.size}, copy);
+  slr_drop_U8List(&list);
+}
+
+static void print_suggestion(const slr_Receiver *receiver) {
+  slr_IntOrNone rate = slr_Receiver_suggested_repair_rate(receiver);
+  if (rate.is_some) fprintf(stderr, "suggested repair rate: %" PRId64 "\n", rate.value);
+}
+
+// With no list, it wants the whole recording.
+static slr_Receiver start_receiver(uint32_t stream, const slr_Bytes *list) {
+  slr_ReceiverSettings settings = {.stream = stream, .span = SPAN, .window = WINDOW};
+  slr_ReceiverOrBadSetting made =
+      list ? slr_Receiver_from_list(&settings, *list) : slr_Receiver_new(&settings);
+  if (made.kind != slr_ReceiverOrBadSetting_ok) refuse(made.failed);
+  return made.ok;
+}
+
+static int receive_stream(uint32_t stream, const char *list_path) {
+  slr_Receiver receiver = start_receiver(stream, NULL);
+  Copy copy = take_new_copy(stdout);
+  ListFile saved = {0};
+  if (list_path) {
+    // This is a new copy, so an earlier one's list mustn't be left if a write fails.
+    saved = take_list(list_path, copy);
+    save_progress(&receiver, &saved, copy);
+  }
+
+  int64_t gaps = hear_pass(&receiver, copy);
+  if (list_path) save_progress(&receiver, &saved, copy);
+  print_suggestion(&receiver);
+  slr_drop_Receiver(&receiver);
+  return gaps > 0;
 }
 
 // Returns where the last byte that a list doesn't want ends.
@@ -189,71 +231,33 @@ static int64_t received_size(const slr_ListContents *contents) {
   return size;
 }
 
-static void check_copy_fits(slr_Bytes list) {
-  struct stat copy = stat_copy();
-  if (!S_ISREG(copy.st_mode)) return;
+static void check_copy_fits(Copy copy, slr_Bytes list) {
   slr_ListContents contents = contents_of(list);
-  if (copy.st_size < received_size(&contents)) die("the copy is shorter than its list says");
-  if (contents.length.is_some && copy.st_size > contents.length.value) {
-    die("the copy is longer than the recording");
-  }
+  int64_t most = contents.length.is_some ? contents.length.value : NO_LIMIT;
+  check_copy_size(copy, received_size(&contents), most);
   slr_drop_ListContents(&contents);
 }
 
-static int hear_pass(slr_Receiver *receiver, ListFile *saved, bool is_in_place) {
-  int64_t gaps = 0;
-  slr_Bytes packet;
-  while (listen_for(&packet)) {
-    // Any other refusal is just one more lost packet.
-    slr_NothingOrRefusal pushed = slr_Receiver_push(receiver, packet);
-    if (pushed.kind == slr_NothingOrRefusal_failed && pushed.failed == slr_Refusal_too_wide) {
-      fputs("a repair was wasted, since the sender's span is wider than the window\n", stderr);
-    }
-    gaps += write_events(receiver, is_in_place);
-  }
-
-  slr_Receiver_finish(receiver);
-  gaps += write_events(receiver, is_in_place);
-  if (is_in_place) {
-    // This pass may be the first to show the length.
-    slr_U8List list = slr_Receiver_want_list(receiver);
-    check_copy_fits((slr_Bytes){list.data, list.size});
-    slr_drop_U8List(&list);
-  }
-  if (saved) save_list(receiver, saved);
-  slr_IntOrNone rate = slr_Receiver_suggested_repair_rate(receiver);
-  if (rate.is_some) fprintf(stderr, "suggested repair rate: %" PRId64 "\n", rate.value);
-  slr_drop_Receiver(receiver);
-  return gaps > 0;
-}
-
-static int receive_stream(uint32_t stream, const char *list_path) {
-  slr_ReceiverSettings settings = receiver_settings(stream);
-  slr_ReceiverOrBadSetting made = slr_Receiver_new(&settings);
-  if (made.kind != slr_ReceiverOrBadSetting_ok) refuse(made.failed);
-
-  lock_copy();
-  if (!list_path) return hear_pass(&made.ok, NULL, false);
-
-  // This is a new copy, so an earlier one's list mustn't be left if a write fails.
-  ListFile saved = take_list(list_path);
-  save_list(&made.ok, &saved);
-  return hear_pass(&made.ok, &saved, false);
-}
-
 static int fill_copy(uint32_t stream, const char *list_path, const char *copy_path) {
-  if (!freopen(copy_path, "r+b", stdout)) die("couldn't open the copy");
-  lock_copy();
-  ListFile saved = take_list(list_path);
+  Copy copy = take_existing_copy(copy_path);
+  ListFile saved = take_list(list_path, copy);
   if (!saved.exists) die("couldn't read the list");
+  slr_Bytes old_list = load_list(saved.name);
+  slr_Receiver receiver = start_receiver(stream, &old_list);
+  check_copy_fits(copy, old_list);
+  free((void *)old_list.data);
 
-  slr_ReceiverSettings settings = receiver_settings(stream);
-  slr_Bytes list = load_list(saved.name);
-  slr_ReceiverOrBadSetting made = slr_Receiver_from_list(&settings, list);
-  if (made.kind != slr_ReceiverOrBadSetting_ok) refuse(made.failed);
-  check_copy_fits(list);
-  free((void *)list.data);
-  return hear_pass(&made.ok, &saved, true);
+  int64_t gaps = hear_pass(&receiver, copy);
+
+  // This pass may be the first to show the length.
+  slr_U8List new_list = slr_Receiver_want_list(&receiver);
+  check_copy_fits(copy, (slr_Bytes){new_list.data, new_list.size});
+  slr_drop_U8List(&new_list);
+
+  save_progress(&receiver, &saved, copy);
+  print_suggestion(&receiver);
+  slr_drop_Receiver(&receiver);
+  return gaps > 0;
 }
 
 static int64_t number(const char *text, int64_t most) {

@@ -5,9 +5,9 @@
 #include "slr.h"
 
 static void transmit(const uint8_t *packet, size_t size) {
-  put((uint8_t[]){(uint8_t)(size >> 8), (uint8_t)size}, 2);
-  put(packet, size);
-  flush();
+  put(stdout, (uint8_t[]){(uint8_t)(size >> 8), (uint8_t)size}, 2);
+  put(stdout, packet, size);
+  flush(stdout);
 }
 
 // Returns false when the link has closed. The packet is only good until the next call.

@@ -1,15 +1,15 @@
-// The files that pass.c keeps. A run locks its copy and then its list, and stops if another run has
-// either.
+// Reads, locks and saves the file that holds a want list, for pass.c.
 #pragma once
 
 #include <errno.h>
 #include <fcntl.h>
 #include <limits.h>
 #include <string.h>
-#include <sys/file.h>
 #include <sys/stat.h>
 #include <unistd.h>
 
+#include "copy.h"
+#include "locks.h"
 #include "output.h"
 #include "slr.h"
 
@@ -36,12 +36,6 @@ static slr_Bytes load_list(const char *path) {
   }
   if (path) fclose(file);
   return (slr_Bytes){bytes, size};
-}
-
-static struct stat stat_copy(void) {
-  struct stat copy;
-  if (fstat(fileno(stdout), &copy) != 0) die("couldn't write the output");
-  return copy;
 }
 
 static bool leads_to(const char *path, int file) {
@@ -76,26 +70,6 @@ static const char *go_to_list(const char *given) {
   die("couldn't follow the list's path");
 }
 
-// Keeps other runs off a file until this process ends, however it ends. Readers aren't hindered.
-// It closes `file`, and returns a descriptor that's never closed, and is never a standard stream's.
-static int lock(int file, const char *in_use) {
-  int kept = fcntl(file, F_DUPFD, STDERR_FILENO + 1);
-  close(file);
-  if (flock(kept, LOCK_EX | LOCK_NB) != 0) {
-    die(errno == EWOULDBLOCK ? in_use : "couldn't lock the list or the copy");
-  }
-  return kept;
-}
-
-static void lock_copy(void) {
-  mode_t mode = stat_copy().st_mode;
-  if (!S_ISREG(mode) && !S_ISBLK(mode)) return;
-
-  // It's opened afresh if possible, or the lock would be shared with the shell that opened it.
-  int file = open("/dev/fd/1", O_WRONLY);
-  lock(file < 0 ? dup(fileno(stdout)) : file, "another run is using the copy");
-}
-
 static void lock_list(const char *name, int flags) {
   // NFS only locks a file that's open for writing, but a list may be read-only.
   int file = open(name, O_RDWR | flags, 0600);
@@ -105,9 +79,9 @@ static void lock_list(const char *name, int flags) {
   if (!leads_to(name, lock(file, LIST_IN_USE))) die(LIST_IN_USE);
 }
 
-// Finds a run's list, and locks it if it exists. The standard output must already be the copy.
-static ListFile take_list(const char *path) {
-  if (leads_to(path, fileno(stdout))) die("the list and the copy are the same file");
+// Finds a run's list, and locks it if it exists.
+static ListFile take_list(const char *path, Copy copy) {
+  if (leads_to(path, fileno(copy.file))) die("the list and the copy are the same file");
   const char *name = go_to_list(path);
   struct stat file;
   bool exists = stat(name, &file) == 0;
@@ -127,18 +101,15 @@ static bool put_in_place(const char *draft, const ListFile *saved) {
 }
 
 // A list mustn't omit a byte that the copy lacks, even after a power cut. So the copy goes to the
-// disk first, unless it's a pipe or the like, and the old list is replaced in one step, by a file
-// that's already locked.
-static void save_list(const slr_Receiver *receiver, ListFile *saved) {
-  flush();
-  if (fsync(fileno(stdout)) != 0 && errno != EINVAL) die("couldn't write the output");
+// disk first, and the old list is replaced in one step, by a file that's already locked.
+static void save_list(ListFile *saved, slr_Bytes list, Copy copy) {
+  sync_copy(copy);
 
   char *draft = malloc(strlen(saved->name) + sizeof ".XXXXXX");
   if (!draft) die("out of memory");
   int file = mkstemp(strcat(strcpy(draft, saved->name), ".XXXXXX"));
   if (file < 0) die("couldn't save the list");
   lock(dup(file), LIST_IN_USE);
-  slr_U8List list = slr_Receiver_want_list(receiver);
   bool is_written = write(file, list.data, list.size) == (ssize_t)list.size && fsync(file) == 0;
   if (close(file) != 0 || !is_written || !put_in_place(draft, saved)) {
     const char *why = errno == EEXIST ? LIST_IN_USE : "couldn't save the list";
@@ -146,6 +117,5 @@ static void save_list(const slr_Receiver *receiver, ListFile *saved) {
     die(why);
   }
   saved->exists = true;
-  slr_drop_U8List(&list);
   free(draft);
 }
