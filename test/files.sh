@@ -136,6 +136,17 @@ for link in link folder/link; do
 done
 [ "$(ls -A folder)" = link ]
 
+begin "A list is saved in the folder where it was found, even if that's renamed during the pass."
+mkdir folder
+cut_off_pass > packets
+start_listening packets receive 1 folder/list > copy
+mv folder renamed
+mkdir folder
+stop_listening 1
+[ -z "$(ls -A folder)" ]
+exits 1 pass receive 1 expected < packets > other_copy
+cmp expected renamed/list
+
 begin "A link that can't lead to a list is refused, and stays."
 pass send 1 25 < data > packets
 mkdir folder

@@ -13,20 +13,31 @@
 #include "output.h"
 #include "slr.h"
 
-enum { MAX_LINKS = 40 };
+// Opens a folder without needing the right to list it. Linux lacks POSIX's name for that.
+#ifndef O_SEARCH
+#define O_SEARCH O_PATH
+#endif
+
+enum { MAX_LINKS = 40, LIST_MODE = 0600 };
 
 static const char LIST_IN_USE[] = "another run is using the list";
 
-// Where a `receive` or a `fill` keeps its list.
+// Where a `receive` or a `fill` keeps its list. The folder stays open, so the list is saved in the
+// same place even if the way to it is changed during the pass.
 typedef struct {
-  const char *name;
+  int folder;
+  char name[PATH_MAX];
   bool exists;
 } ListFile;
 
-// Free the bytes with `free`. With no path, this reads the standard input.
-static slr_Bytes load_list(const char *path) {
-  FILE *file = path ? fopen(path, "rb") : stdin;
-  if (!file) die("couldn't read the list");
+// A new file beside the list, which is to take its place.
+typedef struct {
+  int file;
+  char name[PATH_MAX + sizeof ".123456"];
+} Draft;
+
+// Reads all of a stream. Free the bytes with `free`.
+static slr_Bytes load_list_from(FILE *file) {
   uint8_t *bytes = NULL;
   size_t size = 0;
   for (size_t room = 4096; !feof(file); room *= 2) {
@@ -34,88 +45,119 @@ static slr_Bytes load_list(const char *path) {
     size += fread(bytes + size, 1, room - size, file);
     if (ferror(file)) die("couldn't read the list");
   }
-  if (path) fclose(file);
   return (slr_Bytes){bytes, size};
 }
 
-static bool leads_to(const char *path, int file) {
-  struct stat named, opened;
-  return stat(path, &named) == 0 && fstat(file, &opened) == 0 && named.st_dev == opened.st_dev &&
-         named.st_ino == opened.st_ino;
+// The same for a file, whose path starts from `folder`. That's AT_FDCWD for the working folder.
+static slr_Bytes load_list(int folder, const char *path) {
+  FILE *file = fdopen(openat(folder, path, O_RDONLY), "rb");
+  if (!file) die("couldn't read the list");
+  slr_Bytes list = load_list_from(file);
+  fclose(file);
+  return list;
 }
 
-// Follows a list's symbolic links, even to a file that doesn't exist yet, and returns that file's
-// name. It moves into the file's folder, so the name stays good if a link is changed meanwhile.
-static const char *go_to_list(const char *given) {
-  static char path[PATH_MAX];
-  char target[PATH_MAX];
-  ssize_t size = snprintf(target, sizeof target, "%s", given);
-  for (int links = 0; links <= MAX_LINKS && size < PATH_MAX; links++) {
-    memcpy(path, target, (size_t)size);
-    path[size] = '\0';
-    char *slash = strrchr(path, '/'), *name = slash ? slash + 1 : path;
-    if (*name == '\0') break;
-    if (slash) {
-      *slash = '\0';
-      if (chdir(slash == path ? "/" : path) != 0) break;
-    }
+static bool leads_to(int folder, const char *path, int file) {
+  struct stat named, opened;
+  return fstatat(folder, path, &named, 0) == 0 && fstat(file, &opened) == 0 &&
+         named.st_dev == opened.st_dev && named.st_ino == opened.st_ino;
+}
 
+// Points `list` at a path that starts from its folder. Returns false if that can't name a file.
+static bool follow_path(ListFile *list, const char *path) {
+  const char *slash = strrchr(path, '/'), *name = slash ? slash + 1 : path;
+  if (*name == '\0' || strlen(path) >= PATH_MAX) return false;
+  strcpy(list->name, name);
+  if (!slash) return true;
+
+  // With the dot, this fails for a folder that may not be entered.
+  char folder_path[PATH_MAX];
+  snprintf(folder_path, sizeof folder_path, "%.*s.", (int)(name - path), path);
+  int folder = set_aside(openat(list->folder, folder_path, O_SEARCH));
+  if (list->folder != AT_FDCWD) close(list->folder);
+  list->folder = folder;
+  return folder >= 0;
+}
+
+// Follows a list's symbolic links, even to a file that doesn't exist yet.
+static ListFile find_list(const char *path) {
+  ListFile list = {.folder = AT_FDCWD};
+  char target[PATH_MAX + 1];
+  for (int links = 0; links <= MAX_LINKS && follow_path(&list, path); links++) {
     struct stat file;
-    if (lstat(name, &file) != 0) return name;
+    if (fstatat(list.folder, list.name, &file, AT_SYMLINK_NOFOLLOW) != 0) return list;
     // Saving the list would replace a device such as /dev/null.
     if (S_ISCHR(file.st_mode) || S_ISBLK(file.st_mode)) die("the list is a device");
-    if (!S_ISLNK(file.st_mode)) return name;
-    if ((size = readlink(name, target, sizeof target)) < 0) break;
+    if (!S_ISLNK(file.st_mode)) return list;
+
+    ssize_t size = readlinkat(list.folder, list.name, target, PATH_MAX);
+    if (size < 0) break;
+    target[size] = '\0';
+    path = target;
   }
   die("couldn't follow the list's path");
 }
 
-static void lock_list(const char *name, int flags) {
+static void lock_list(const ListFile *list, int flags) {
   // NFS only locks a file that's open for writing, but a list may be read-only.
-  int file = open(name, O_RDWR | flags, 0600);
-  if (file < 0) file = open(name, O_RDONLY);
+  int file = openat(list->folder, list->name, O_RDWR | flags, LIST_MODE);
+  if (file < 0) file = openat(list->folder, list->name, O_RDONLY);
 
   // Another run may have replaced it since it was opened.
-  if (!leads_to(name, lock(file, LIST_IN_USE))) die(LIST_IN_USE);
+  if (!leads_to(list->folder, list->name, lock(file, LIST_IN_USE))) die(LIST_IN_USE);
 }
 
-// Finds a run's list, and locks it if it exists.
+// Finds a copy's list, and locks it if it exists.
 static ListFile take_list(const char *path, Copy copy) {
-  if (leads_to(path, fileno(copy.file))) die("the list and the copy are the same file");
-  const char *name = go_to_list(path);
+  if (leads_to(AT_FDCWD, path, fileno(copy.file))) die("the list and the copy are the same file");
+  ListFile list = find_list(path);
   struct stat file;
-  bool exists = stat(name, &file) == 0;
-  if (exists && S_ISREG(file.st_mode)) lock_list(name, 0);
-  return (ListFile){name, exists};
+  list.exists = fstatat(list.folder, list.name, &file, 0) == 0;
+  if (list.exists && S_ISREG(file.st_mode)) lock_list(&list, 0);
+  return list;
+}
+
+// This does the job of `mkstemp`, which can't be given an open folder.
+static Draft create_draft(const ListFile *list) {
+  Draft draft;
+  for (unsigned serial = (unsigned)getpid();; serial++) {
+    snprintf(draft.name, sizeof draft.name, "%s.%06x", list->name, serial & 0xffffff);
+    draft.file = openat(list->folder, draft.name, O_RDWR | O_CREAT | O_EXCL, LIST_MODE);
+    if (draft.file >= 0) return draft;
+    if (errno != EEXIST) die("couldn't save the list");
+  }
 }
 
 // Gives a draft the list's name. It fails with EEXIST if another run has just created the list.
-static bool put_in_place(const char *draft, const ListFile *saved) {
-  if (!saved->exists) {
-    if (link(draft, saved->name) == 0) return remove(draft) == 0;
+static bool put_in_place(const Draft *draft, const ListFile *list) {
+  if (!list->exists) {
+    if (linkat(list->folder, draft->name, list->folder, list->name, 0) == 0) {
+      return unlinkat(list->folder, draft->name, 0) == 0;
+    }
     if (errno == EEXIST) return false;
     // On a disk without hard links, an empty file keeps the name meanwhile.
-    lock_list(saved->name, O_CREAT);
+    lock_list(list, O_CREAT);
   }
-  return rename(draft, saved->name) == 0;
+  return renameat(list->folder, draft->name, list->folder, list->name) == 0;
+}
+
+static _Noreturn void abandon(const Draft *draft, const ListFile *list, const char *why) {
+  unlinkat(list->folder, draft->name, 0);
+  die(why);
 }
 
 // A list mustn't omit a byte that the copy lacks, even after a power cut. So the copy goes to the
 // disk first, and the old list is replaced in one step, by a file that's already locked.
-static void save_list(ListFile *saved, slr_Bytes list, Copy copy) {
+static void save_list(ListFile *list, slr_Bytes bytes, Copy copy) {
   sync_copy(copy);
 
-  char *draft = malloc(strlen(saved->name) + sizeof ".XXXXXX");
-  if (!draft) die("out of memory");
-  int file = mkstemp(strcat(strcpy(draft, saved->name), ".XXXXXX"));
-  if (file < 0) die("couldn't save the list");
-  lock(dup(file), LIST_IN_USE);
-  bool is_written = write(file, list.data, list.size) == (ssize_t)list.size && fsync(file) == 0;
-  if (close(file) != 0 || !is_written || !put_in_place(draft, saved)) {
-    const char *why = errno == EEXIST ? LIST_IN_USE : "couldn't save the list";
-    remove(draft);
-    die(why);
+  Draft draft = create_draft(list);
+  lock(dup(draft.file), LIST_IN_USE);
+  bool is_written =
+      write(draft.file, bytes.data, bytes.size) == (ssize_t)bytes.size && fsync(draft.file) == 0;
+  if (close(draft.file) != 0 || !is_written) abandon(&draft, list, "couldn't save the list");
+  if (!put_in_place(&draft, list)) {
+    abandon(&draft, list, errno == EEXIST ? LIST_IN_USE : "couldn't save the list");
   }
-  saved->exists = true;
-  free(draft);
+  list->exists = true;
 }

@@ -12,6 +12,8 @@
 //
 // This file shows the library's calls. The radio and the files are in the headers beside it, which
 // define their own functions, so this is the only file to compile.
+#define _GNU_SOURCE  // For O_PATH, in list_file.h
+
 #include <inttypes.h>
 #include <stdio.h>
 #include <stdlib.h>
@@ -49,7 +51,7 @@ static slr_ListContents contents_of(slr_Bytes list) {
 }
 
 static int show_list(void) {
-  slr_Bytes list = load_list(NULL);
+  slr_Bytes list = load_list_from(stdin);
   slr_ListContents contents = contents_of(list);
   printf("recording: %" PRIu32 "\n", contents.recording);
   if (contents.length.is_some) printf("length: %" PRId64 "\n", contents.length.value);
@@ -65,7 +67,7 @@ static int show_list(void) {
 }
 
 static int shorten_list(int64_t max_ranges) {
-  slr_Bytes list = load_list(NULL);
+  slr_Bytes list = load_list_from(stdin);
   slr_U8ListOrListError shortened = slr_shorten_list(list, max_ranges);
   if (shortened.kind != slr_U8ListOrListError_ok) {
     die(shortened.failed == slr_ListError_too_few_ranges ? "a number is out of range" : BAD_LIST);
@@ -115,7 +117,7 @@ static int send_stream(uint32_t stream, int64_t repair_rate, const char *list_pa
                        int64_t packets_left) {
   slr_SenderSettings settings = {
       .stream = stream, .packet_size = PACKET_SIZE, .span = SPAN, .repair_rate = repair_rate};
-  slr_Bytes list = list_path ? load_list(list_path) : (slr_Bytes){0};
+  slr_Bytes list = list_path ? load_list(AT_FDCWD, list_path) : (slr_Bytes){0};
   slr_SenderOrBadSetting made =
       list_path ? slr_Sender_from_list(&settings, list) : slr_Sender_new(&settings);
   if (made.kind != slr_SenderOrBadSetting_ok) refuse(made.failed);
@@ -242,7 +244,7 @@ static int fill_copy(uint32_t stream, const char *list_path, const char *copy_pa
   Copy copy = take_existing_copy(copy_path);
   ListFile saved = take_list(list_path, copy);
   if (!saved.exists) die("couldn't read the list");
-  slr_Bytes old_list = load_list(saved.name);
+  slr_Bytes old_list = load_list(saved.folder, saved.name);
   slr_Receiver receiver = start_receiver(stream, &old_list);
   check_copy_fits(copy, old_list);
   free((void *)old_list.data);
