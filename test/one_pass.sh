@@ -104,12 +104,12 @@ for count in -1 soon ""; do
 done
 
 begin "A number that's out of range is refused, and a wrong command gives the usage."
-for command in "lose 101" "send 1 1001" "receive 4294967296"; do
+for command in "lose 101" "send 1 1001" "receive 4294967296" "send --wind-up-after 1 1"; do
   exits 2 pass $command < data > output
   [ ! -s output ]
   complained "a number is out of range"
 done
-for command in "" "send 1" "fill 2 list"; do
+for command in "" "send 1" "fill 2 list" "send --wind-up-after soon 1 25 list more"; do
   exits 2 pass $command < data
   grep -q "^pass: usage: pass send " log
 done

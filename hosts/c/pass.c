@@ -269,30 +269,43 @@ static int64_t number(const char *text, int64_t most) {
   return value;
 }
 
-int main(int argc, char **argv) {
-  int status;
-  if ((argc == 4 || argc == 5) && strcmp(argv[1], "send") == 0) {
-    status = send_stream(number(argv[2], UINT32_MAX), number(argv[3], slr_max_repair_rate), argv[4],
-                         NO_LIMIT);
-  } else if ((argc == 6 || argc == 7) && strcmp(argv[1], "send") == 0 &&
-             strcmp(argv[2], "--wind-up-after") == 0) {
-    status = send_stream(number(argv[4], UINT32_MAX), number(argv[5], slr_max_repair_rate), argv[6],
-                         number(argv[3], NO_LIMIT));
-  } else if (argc == 3 && strcmp(argv[1], "lose") == 0) {
-    status = lose_packets(number(argv[2], 100));
-  } else if ((argc == 3 || argc == 4) && strcmp(argv[1], "receive") == 0) {
-    status = receive_stream(number(argv[2], UINT32_MAX), argv[3]);
-  } else if (argc == 5 && strcmp(argv[1], "fill") == 0) {
-    status = fill_copy(number(argv[2], UINT32_MAX), argv[3], argv[4]);
-  } else if (argc == 2 && strcmp(argv[1], "show") == 0) {
-    status = show_list();
-  } else if (argc == 3 && strcmp(argv[1], "shorten") == 0) {
-    status = shorten_list(number(argv[2], UINT32_MAX));
-  } else {
-    die("usage: pass send [--wind-up-after PACKETS] ID RATE [LIST] | pass lose PERCENT\n"
-        "  | pass receive ID [LIST] | pass fill ID LIST COPY | pass show | pass shorten RANGES");
-  }
+static _Noreturn void usage(void) {
+  die("usage: pass send [--wind-up-after PACKETS] ID RATE [LIST] | pass lose PERCENT\n"
+      "  | pass receive ID [LIST] | pass fill ID LIST COPY | pass show | pass shorten RANGES");
+}
 
+static int run_send(int count, char **args) {
+  const char *wind_up_after = NULL;
+  if (count >= 4 && strcmp(args[0], "--wind-up-after") == 0) {
+    wind_up_after = args[1];
+    args += 2;
+    count -= 2;
+  }
+  if (count != 2 && count != 3) usage();
+  return send_stream(number(args[0], UINT32_MAX), number(args[1], slr_max_repair_rate), args[2],
+                     wind_up_after ? number(wind_up_after, NO_LIMIT) : NO_LIMIT);
+}
+
+// `args` ends with NULL, which stands for a LIST that's left out.
+static int run(const char *command, int count, char **args) {
+  if (strcmp(command, "send") == 0) return run_send(count, args);
+  if (strcmp(command, "lose") == 0 && count == 1) return lose_packets(number(args[0], 100));
+  if (strcmp(command, "receive") == 0 && (count == 1 || count == 2)) {
+    return receive_stream(number(args[0], UINT32_MAX), args[1]);
+  }
+  if (strcmp(command, "fill") == 0 && count == 3) {
+    return fill_copy(number(args[0], UINT32_MAX), args[1], args[2]);
+  }
+  if (strcmp(command, "show") == 0 && count == 0) return show_list();
+  if (strcmp(command, "shorten") == 0 && count == 1) {
+    return shorten_list(number(args[0], UINT32_MAX));
+  }
+  usage();
+}
+
+int main(int argc, char **argv) {
+  if (argc < 2) usage();
+  int status = run(argv[1], argc - 2, argv + 2);
   if (ferror(stdin)) die("couldn't read the input");
   return status;
 }
