@@ -36,47 +36,18 @@ static _Noreturn void refuse(slr_BadSetting setting) {
   die(setting == slr_BadSetting_list ? BAD_LIST : "a setting is out of range");
 }
 
-static void print_range(FILE *file, const char *label, int64_t offset, slr_IntOrNone size) {
-  if (size.is_some) {
-    fprintf(file, "%s: %" PRId64 " bytes at %" PRId64 "\n", label, size.value, offset);
-  } else {
-    fprintf(file, "%s: anything from byte %" PRId64 " on\n", label, offset);
-  }
-}
+// ---- Sending ----
 
-static slr_ListContents contents_of(slr_Bytes list) {
-  slr_ListContentsOrListError contents = slr_read_list(list);
-  if (contents.kind != slr_ListContentsOrListError_ok) die(BAD_LIST);
-  return contents.ok;
-}
-
-static int show_list(void) {
-  slr_Bytes list = load_list_from(stdin);
-  slr_ListContents contents = contents_of(list);
-  printf("recording: %" PRIu32 "\n", contents.recording);
-  if (contents.length.is_some) printf("length: %" PRId64 "\n", contents.length.value);
-  slr_IntOrNone rate = contents.suggested_repair_rate;
-  if (rate.is_some) printf("suggested repair rate: %" PRId64 "\n", rate.value);
-  for (size_t i = 0; i < contents.ranges.size; i++) {
-    print_range(stdout, "wanted", contents.ranges.data[i].offset, contents.ranges.data[i].size);
-  }
-  flush(stdout);
-  slr_drop_ListContents(&contents);
+// With no list, it sends the whole recording.
+static slr_Sender start_sender(uint32_t stream, int64_t repair_rate, const char *list_path) {
+  slr_SenderSettings settings = {
+      .stream = stream, .packet_size = PACKET_SIZE, .span = SPAN, .repair_rate = repair_rate};
+  slr_Bytes list = list_path ? load_list(AT_FDCWD, list_path) : (slr_Bytes){0};
+  slr_SenderOrBadSetting made =
+      list_path ? slr_Sender_from_list(&settings, list) : slr_Sender_new(&settings);
+  if (made.kind != slr_SenderOrBadSetting_ok) refuse(made.failed);
   free((void *)list.data);
-  return 0;
-}
-
-static int shorten_list(int64_t max_ranges) {
-  slr_Bytes list = load_list_from(stdin);
-  slr_U8ListOrListError shortened = slr_shorten_list(list, max_ranges);
-  if (shortened.kind != slr_U8ListOrListError_ok) {
-    die(shortened.failed == slr_ListError_too_few_ranges ? "a number is out of range" : BAD_LIST);
-  }
-  put(stdout, shortened.ok.data, shortened.ok.size);
-  flush(stdout);
-  slr_drop_U8List(&shortened.ok);
-  free((void *)list.data);
-  return 0;
+  return made.ok;
 }
 
 // Returns how many packets it transmitted.
@@ -115,14 +86,7 @@ static int64_t skip_unwanted(slr_Sender *sender, int64_t offset) {
 // Winds up once it has transmitted `packets_left` packets, and then reads no more of its input.
 static int send_stream(uint32_t stream, int64_t repair_rate, const char *list_path,
                        int64_t packets_left) {
-  slr_SenderSettings settings = {
-      .stream = stream, .packet_size = PACKET_SIZE, .span = SPAN, .repair_rate = repair_rate};
-  slr_Bytes list = list_path ? load_list(AT_FDCWD, list_path) : (slr_Bytes){0};
-  slr_SenderOrBadSetting made =
-      list_path ? slr_Sender_from_list(&settings, list) : slr_Sender_new(&settings);
-  if (made.kind != slr_SenderOrBadSetting_ok) refuse(made.failed);
-  slr_Sender *sender = &made.ok;
-  free((void *)list.data);
+  slr_Sender sender = start_sender(stream, repair_rate, list_path);
 
   // Unlike `fread`, `read` doesn't wait for a slow source to fill the buffer.
   uint8_t buffer[16384];
@@ -133,21 +97,40 @@ static int send_stream(uint32_t stream, int64_t repair_rate, const char *list_pa
     // Only a stream that was read in full is finished, so the far end sees if it was cut off.
     if (size < 0) die("couldn't read the input");
     if (size == 0) {
-      slr_Sender_finish(sender);
-      transmit_waiting(sender, packets_left);
+      slr_Sender_finish(&sender);
+      transmit_waiting(&sender, packets_left);
       break;
     }
 
-    check_sent(slr_Sender_push(sender, (slr_Bytes){buffer, (size_t)size}));
-    packets_left -= transmit_waiting(sender, packets_left);
-    if (packets_left > 0) offset = skip_unwanted(sender, offset + size);
+    check_sent(slr_Sender_push(&sender, (slr_Bytes){buffer, (size_t)size}));
+    packets_left -= transmit_waiting(&sender, packets_left);
+    if (packets_left > 0) offset = skip_unwanted(&sender, offset + size);
   }
 
   // This changes nothing if the end has gone out.
-  slr_Sender_wind_up(sender);
-  transmit_waiting(sender, NO_LIMIT);
-  slr_drop_Sender(sender);
+  slr_Sender_wind_up(&sender);
+  transmit_waiting(&sender, NO_LIMIT);
+  slr_drop_Sender(&sender);
   return 0;
+}
+
+// ---- Receiving ----
+
+// With no list, it wants the whole recording.
+static slr_Receiver start_receiver(uint32_t stream, const slr_Bytes *list) {
+  slr_ReceiverSettings settings = {.stream = stream, .span = SPAN, .window = WINDOW};
+  slr_ReceiverOrBadSetting made =
+      list ? slr_Receiver_from_list(&settings, *list) : slr_Receiver_new(&settings);
+  if (made.kind != slr_ReceiverOrBadSetting_ok) refuse(made.failed);
+  return made.ok;
+}
+
+static void print_range(FILE *file, const char *label, int64_t offset, slr_IntOrNone size) {
+  if (size.is_some) {
+    fprintf(file, "%s: %" PRId64 " bytes at %" PRId64 "\n", label, size.value, offset);
+  } else {
+    fprintf(file, "%s: anything from byte %" PRId64 " on\n", label, offset);
+  }
 }
 
 // Writes out the events that are ready, and returns how many were gaps.
@@ -197,15 +180,6 @@ static void print_suggestion(const slr_Receiver *receiver) {
   if (rate.is_some) fprintf(stderr, "suggested repair rate: %" PRId64 "\n", rate.value);
 }
 
-// With no list, it wants the whole recording.
-static slr_Receiver start_receiver(uint32_t stream, const slr_Bytes *list) {
-  slr_ReceiverSettings settings = {.stream = stream, .span = SPAN, .window = WINDOW};
-  slr_ReceiverOrBadSetting made =
-      list ? slr_Receiver_from_list(&settings, *list) : slr_Receiver_new(&settings);
-  if (made.kind != slr_ReceiverOrBadSetting_ok) refuse(made.failed);
-  return made.ok;
-}
-
 static int receive_stream(uint32_t stream, const char *list_path) {
   slr_Receiver receiver = start_receiver(stream, NULL);
   Copy copy = take_new_copy(stdout);
@@ -221,6 +195,14 @@ static int receive_stream(uint32_t stream, const char *list_path) {
   print_suggestion(&receiver);
   slr_drop_Receiver(&receiver);
   return gaps > 0;
+}
+
+// ---- Filling in an earlier pass's copy ----
+
+static slr_ListContents contents_of(slr_Bytes list) {
+  slr_ListContentsOrListError contents = slr_read_list(list);
+  if (contents.kind != slr_ListContentsOrListError_ok) die(BAD_LIST);
+  return contents.ok;
 }
 
 // Returns where the last byte that a list doesn't want ends.
@@ -261,6 +243,39 @@ static int fill_copy(uint32_t stream, const char *list_path, const char *copy_pa
   slr_drop_Receiver(&receiver);
   return gaps > 0;
 }
+
+// ---- Showing and shortening a list ----
+
+static int show_list(void) {
+  slr_Bytes list = load_list_from(stdin);
+  slr_ListContents contents = contents_of(list);
+  printf("recording: %" PRIu32 "\n", contents.recording);
+  if (contents.length.is_some) printf("length: %" PRId64 "\n", contents.length.value);
+  slr_IntOrNone rate = contents.suggested_repair_rate;
+  if (rate.is_some) printf("suggested repair rate: %" PRId64 "\n", rate.value);
+  for (size_t i = 0; i < contents.ranges.size; i++) {
+    print_range(stdout, "wanted", contents.ranges.data[i].offset, contents.ranges.data[i].size);
+  }
+  flush(stdout);
+  slr_drop_ListContents(&contents);
+  free((void *)list.data);
+  return 0;
+}
+
+static int shorten_list(int64_t max_ranges) {
+  slr_Bytes list = load_list_from(stdin);
+  slr_U8ListOrListError shortened = slr_shorten_list(list, max_ranges);
+  if (shortened.kind != slr_U8ListOrListError_ok) {
+    die(shortened.failed == slr_ListError_too_few_ranges ? "a number is out of range" : BAD_LIST);
+  }
+  put(stdout, shortened.ok.data, shortened.ok.size);
+  flush(stdout);
+  slr_drop_U8List(&shortened.ok);
+  free((void *)list.data);
+  return 0;
+}
+
+// ---- The command line ----
 
 static int64_t number(const char *text, int64_t most) {
   char *end;
