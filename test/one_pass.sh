@@ -63,6 +63,13 @@ cp source copy
 exits 1 pass receive 1 < end 1<> copy
 cmp zeros copy
 
+begin "A large gap doesn't hold the receiver up."
+truncate -s 1G source
+make_list $((1 << 30)) > list
+pass send 1 0 list < source > end
+exits 1 timeout 5 pass receive 1 < end > /dev/null
+grep -qx 'gap: 1073741824 bytes at 0' log
+
 begin "Another pass's packets deliver nothing."
 pass send 1 0 < data > packets
 exits 1 pass receive 2 < packets > copy

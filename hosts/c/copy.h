@@ -52,9 +52,13 @@ static void write_chunk(Copy copy, int64_t offset, const uint8_t *bytes, size_t 
   put(copy.file, bytes, size);
 }
 
+// A new copy gets zeros, so that what follows keeps its place. Seeking wouldn't do, since the
+// output may be a pipe, or a file with other bytes in it.
 static void write_gap(Copy copy, int64_t size) {
+  enum { BLOCK = 1024 };
+  static const uint8_t zeros[BLOCK];
   if (copy.is_in_place) return;
-  for (int64_t i = 0; i < size; i++) put(copy.file, (uint8_t[]){0}, 1);
+  for (; size > 0; size -= BLOCK) put(copy.file, zeros, size < BLOCK ? (size_t)size : BLOCK);
 }
 
 // Waits until the copy is on the disk, unless it's a pipe or the like.
