@@ -27,6 +27,9 @@ pub type SendError =
 
 type PayloadSize = Int where 1 <= it <= wire.max_payload_size
 
+// The call that ends a stream.
+type Ending = finish | wind_up
+
 // The C header lists any `every method` claim as not proved, but a release does prove these.
 pub type Sender {
   stream: u32,
@@ -77,7 +80,7 @@ pub type Sender {
   claim every at in 0..@recent.size { @recent[at] == @history.packets[@oldest() + at] }
   // Only `wind_up` drops a packet, and never one that was taken. No call moves a marked end.
   claim every method { (old self).taken().grows_into(@taken()) }
-  claim every method except [wind_up] {
+  claim every method except [wind_up, end_stream] {
     (old @history).grows_into(@history) and @history.is_wound_up == (old @history).is_wound_up
   }
   claim every method {
@@ -333,9 +336,7 @@ export fn Sender.finish(edit self) {
   claim @history.is_wound_up or @history.is_packed_to(@history.bytes.size)
   claim @history.has_ended() and @history.packed() == @history.length()
 
-  if @is_finished { return }
-  @flush()
-  @cut_packet([])
+  if not @is_finished { @end_stream(:finish) }
 }
 
 // Ends the pass now, and drops the data that `next_packet` hasn't returned. Go on calling that for
@@ -356,16 +357,7 @@ export fn Sender.wind_up(edit self) {
     == if (old @history).has_ended() { (old @history).length() } else { @limit }
 
   if @is_finished and @waiting.size <= 1 { return }
-
-  // If neither `finish` nor the list gave a length, this is `no_end`, which makes an open end.
-  length = if @is_finished and @limit == no_end { @offset } else { @limit }
-  end = wire.encode_data(@stream, Data { number: @sent, offset: length, payload: [] })
-  @history = proof_only(@history.wound_up(@sent).with_packet(end))
-  @waiting = Deque.of([end])
-  @is_finished = true
-  @offset += @partial.size
-  @partial.clear()
-  @packet_end = 0
+  @end_stream(:wind_up)
 }
 
 // Returns the next packet to transmit, or none if there's nothing to send for now.
@@ -564,23 +556,42 @@ fn Sender.hold(edit self, bytes: [u8], packet_end: Position) {
   @history = proof_only(@history.with_bytes(bytes))
 }
 
-// Makes a packet of the bytes that are held, and then these. An empty packet marks the end of the
-// stream, and is repaired like any other.
+// Makes a packet of the bytes that are held, and then these.
 fn Sender.cut_packet(edit self, bytes: [u8]) {
-  proved require @can_add(bytes.size)
-  claim @is_finished == (old @partial.size + bytes.size == 0) and @partial.size == 0
+  proved require @can_add(bytes.size), @partial.size + bytes.size > 0
+  claim not @is_finished and @partial.size == 0
   claim @next_number() == (old self).next_number() + 1
   claim @history.bytes == (old @history).bytes + bytes
-  claim @is_finished or @history.start((old self).next_number()) == old @offset
+  claim @history.start((old self).next_number()) == old @offset
 
   number = @next_number()
   @partial.extend(bytes)
-  @is_finished = @partial.is_empty()
-  offset = if @is_finished and @limit < no_end { @limit } else { @offset }
-  packet = wire.encode_data(@stream, Data { number, offset, payload: @partial })
+  packet = wire.encode_data(@stream, Data { number, offset: @offset, payload: @partial })
   @history = proof_only(@history.with_bytes(bytes).with_packet(packet))
   @waiting.push_back(packet)
   @offset += @partial.size
   @partial.clear()
   @packet_end = 0
+}
+
+// Adds the end, which is an empty data packet, and is repaired like any other. It goes behind the
+// data that's left, or in its place if the pass is being wound up.
+fn Sender.end_stream(edit self, ending: Ending) {
+  proved require not @is_finished or (ending is :wind_up and not @is_closing())
+
+  @flush()
+
+  // If neither the list nor a `finish` gives a length, this is `no_end`, which makes an open end.
+  is_complete = @is_finished or ending is :finish
+  offset = if @limit == no_end and is_complete { @offset } else { @limit }
+
+  if ending is :wind_up {
+    @history = proof_only(@history.wound_up(@sent))
+    @waiting = Deque()  // Unlike `clear`, this gives a long queue's memory back.
+  }
+
+  end = wire.encode_data(@stream, Data { number: @sent + @waiting.size, offset, payload: [] })
+  @history = proof_only(@history.with_packet(end))
+  @waiting.push_back(end)
+  @is_finished = true
 }
