@@ -4,7 +4,7 @@
 import ./core/byte_set { Position, Stretch, no_end }
 import ./core/solver { Boundary }
 import ./core/stream { Stream }
-import ./core/wire { Data }
+import ./core/wire { Data, Offset }
 import ./ledger { Ledger }
 
 // Some of the stream's bytes, and where in it they begin.
@@ -26,20 +26,42 @@ pub data Gap {
 // Chunks and gaps come in order, and cover just the wanted bytes. `end` comes once, and last.
 pub type Event = chunk(Chunk) | gap(Gap) | end
 
-// A data packet that's ready to be read, with the run of packets that was lost just before it. The
-// last piece of a pass has no bytes, and runs to `no_end`. It starts where the end was marked, or
-// at `no_end` if that was open or never came.
-type Piece {
-  first_lost: Boundary,
-  number: Boundary,
-  start: Position,
-  end: Position,
-  bytes: List<u8>,
-  // True if the end never came, so that any number of packets may have been lost after `number`.
-  is_cut_off: ProofOnly<Bool> = proof_only(false),
+// A part of the stream that's ready to be read. The packets in `first_lost..number` were lost just
+// before it.
+type Piece { first_lost: Boundary, number: Boundary, content: Content }
+  claim @first_lost <= @number
+
+// Any content but data is the last of its pass.
+type Content =
+  | data(Payload)
+  | marked_end(Offset)
+  | open_end
+  // The end never came, so any number of packets may have been lost from the piece's `number` on.
+  | cut_off
+
+type Payload { stretch: Stretch, bytes: List<u8> }
+  claim @bytes.size == @stretch.end - @stretch.start and @stretch.end < no_end
+
+fn Piece.is_last(self) -> Bool { @content is not :data(_) }
+
+// Where the bytes of the packets that were lost before it stop.
+fn Piece.start(self) -> Position {
+  match @content {
+    :data(payload) => payload.stretch.start
+    :marked_end(offset) => offset
+    :open_end | :cut_off => no_end
+  }
 }
-  claim @first_lost <= @number and @start <= @end
-  claim if @end == no_end { @bytes.size == 0 } else { 0 < @bytes.size == @end - @start }
+
+// How far it accounts for the stream. The last piece accounts for all that's left.
+fn Piece.end(self) -> Position {
+  if @content is :data(payload) { payload.stretch.end } else { no_end }
+}
+
+// Returns true if it has the byte at this offset.
+fn Piece.has(self, offset: Position) -> Bool {
+  @content is :data(payload) and payload.stretch.start <= offset < payload.stretch.end
+}
 
 pub type Output {
   pub readonly ledger: Ledger,
@@ -56,16 +78,15 @@ pub type Output {
   claim @has_ended == (@offset == no_end) and @offset == @end_before(@pieces.size)
   claim (@last_read is some(:end)) == (@has_ended and @pieces.size == 0)
   claim @ledger.handed_to <= @position <= @offset
-  claim every at in 0..@pieces.size { @end_before(at) <= @pieces[at].end <= @offset }
-  claim every at in 0..@pieces.size - 1 { @pieces[at].end < no_end }
+  claim every at in 0..@pieces.size { @end_before(at) <= @pieces[at].end() <= @offset }
+  claim every at in 0..@pieces.size - 1 { not @pieces[at].is_last() }
   // The pass shows the length just if its end is marked in the open range.
   claim if @ledger.has_new_length() { @has_ended }
   claim every at in 0..@pieces.size {
-    (start, end) = (@pieces[at].start, @pieces[at].end)
     if @ledger.has_new_length() {
-      start <= @ledger.limit
-    } else if start < end == no_end {
-      not @ledger.asked.has_all_in(start, no_end)
+      @pieces[at].start() <= @ledger.limit
+    } else if @pieces[at].content is :marked_end(offset) {
+      not @ledger.asked.has_all_in(offset, no_end)
     }
   }
   claim if @position == no_end and @ledger.limit == no_end and @pieces.size > 0 {
@@ -128,22 +149,22 @@ pub spec fn Output.is_true_of(self, sent: Stream) -> Bool {
 }
 
 spec fn Piece.is_true_of(self, sent: Stream) -> Bool {
-  @first_lost <= sent.packets.size
-    and ((@is_cut_off and @start == no_end)
-      or (@number < sent.packets.size
-        and @start == sent.start(@number)
-        and if @end == no_end {
-          sent.has_ended() and @number == sent.packets.size - 1
-        } else {
-          sent.carries(@bytes, @start)
-        }))
+  @first_lost <= sent.packets.size and match @content {
+    :data(payload) => @number < sent.packets.size
+      and @start() == sent.start(@number)
+      and sent.carries(payload.bytes, @start())
+    :marked_end(_) | :open_end =>
+      sent.has_ended() and @number == sent.packets.size - 1 and @start() == sent.start(@number)
+    :cut_off => true
+  }
 }
 
 // True if reading may have stopped here, which is never partway through a gap.
 spec fn Piece.is_read_to(self, position: Int, sent: Stream, ledger: Ledger) -> Bool {
   from = sent.offset(@first_lost)
   position == from
-    or (position > from and (not ledger.wants(position) or (@end < no_end and position >= @start)))
+    or (position > from
+      and (not ledger.wants(position) or (not @is_last() and position >= @start())))
 }
 
 // True if the pieces account for all of a stream's packets, up to its own end.
@@ -157,11 +178,11 @@ pub spec fn Output.reports_lost(self, number: Int) -> Bool {
 }
 
 spec fn Piece.reports_lost(self, number: Int) -> Bool {
-  @first_lost <= number and (number < @number or @is_cut_off)
+  @first_lost <= number and (number < @number or @content is :cut_off)
 }
 
 spec fn Output.end_before(self, at: Int) -> Int {
-  if 0 < at <= @pieces.size { @pieces[at - 1].end } else { @position }
+  if 0 < at <= @pieces.size { @pieces[at - 1].end() } else { @position }
 }
 
 pub fn Output.new(take ledger: Ledger) -> Output {
@@ -210,13 +231,8 @@ pub fn Output.next(edit self) -> Event? {
     invariant @has_read(none, old self) and identical(@ledger, old @ledger)
     invariant every sent: Stream { @has_read_truly(none, old self, sent) }
 
-    (start, end) = (@pieces[0].start, @pieces[0].end)
-    if @ledger.first_in(@position, end) is some(wanted) {
-      return if end == no_end or wanted.start < start {
-        @read_gap(wanted)
-      } else {
-        @read_chunk(wanted)
-      }
+    if @ledger.first_in(@position, @pieces[0].end()) is some(wanted) {
+      return if @pieces[0].has(wanted.start) { @read_chunk(wanted) } else { @read_gap(wanted) }
     }
 
     if @drop_piece() is some(event) { return event }
@@ -247,21 +263,24 @@ pub fn Output.deliver(edit self, data: Data) {
   // Only a second sender with the same stream id could go back or go on past the end, and only a
   // forger past the highest offset. Such a packet is left out, and so becomes part of a gap.
   if @has_ended or data.number < @next_packet or data.offset < @offset { return }
-  end = data.offset + data.payload.size
-  if end >= no_end and not data.payload.is_empty() { return }
+  content = content_of(data) else return
 
-  @has_ended = data.payload.is_empty()
-  if @has_ended and end < no_end { @ledger.mark_end(end) }
-  @offset = if @has_ended { no_end } else { end }
-  @pieces.push_back(Piece {
-    first_lost: @next_packet,
-    number: data.number,
-    start: data.offset,
-    end: @offset,
-    bytes: data.payload,
-  })
-
+  if content is :marked_end(offset) { @ledger.mark_end(offset) }
+  piece = Piece { first_lost: @next_packet, number: data.number, content }
+  @has_ended = piece.is_last()
+  @offset = piece.end()
+  @pieces.push_back(piece)
   @next_packet = data.number + 1
+}
+
+// Returns none if the payload goes past the highest offset.
+fn content_of(data: Data) -> Content? {
+  if data.payload.is_empty() {
+    return if Offset.of(data.offset) is some(offset) { :marked_end(offset) } else { :open_end }
+  }
+
+  end = try Offset.of(data.offset + data.payload.size)
+  :data(Payload { stretch: Stretch { start: data.offset, end }, bytes: data.payload })
 }
 
 // Ends a stream whose own end never came. It had at least `packet_count` packets.
@@ -277,28 +296,21 @@ pub fn Output.cut_off(edit self, packet_count: Boundary) {
   }
 
   if @has_ended { return }
-  @pieces.push_back(Piece {
-    first_lost: @next_packet,
-    number: packet_count,
-    start: no_end,
-    end: no_end,
-    bytes: [],
-    is_cut_off: proof_only(true),
-  })
-
+  @pieces.push_back(Piece { first_lost: @next_packet, number: packet_count, content: :cut_off })
   @offset = no_end
   @has_ended = true
 }
 
 // Moves on from a piece that has nothing more to give. Returns `end` if it was the last.
 fn Output.drop_piece(edit self) -> Event? {
-  proved require @pieces.size > 0, @ledger.wants_none_in(@position, @pieces[0].end)
+  proved require @pieces.size > 0, @ledger.wants_none_in(@position, @pieces[0].end())
   claim @has_read(result, old self) and @pieces.size < old @pieces.size
   claim every sent: Stream { @has_read_truly(result, old self, sent) }
 
-  @position = @pieces[0].end
+  is_last = @pieces[0].is_last()
+  @position = @pieces[0].end()
   @pieces.pop_front()
-  if @position < no_end { return none }
+  if not is_last { return none }
   @last_read = proof_only(Event.end)
   :end
 }
@@ -307,12 +319,12 @@ fn Output.drop_piece(edit self) -> Event? {
 spec fn Output.wants_next(self, wanted: Stretch) -> Bool {
   @pieces.size > 0
     and @ledger.wants_from(@position, wanted.start, wanted.end)
-    and wanted.end <= min(@pieces[0].end, @ledger.limit)
-    and (wanted.end == @pieces[0].end or not @ledger.wants(wanted.end))
+    and wanted.end <= min(@pieces[0].end(), @ledger.limit)
+    and (wanted.end == @pieces[0].end() or not @ledger.wants(wanted.end))
 }
 
 fn Output.read_gap(edit self, wanted: Stretch) -> Event {
-  proved require @wants_next(wanted), @pieces[0].end == no_end or wanted.start < @pieces[0].start
+  proved require @wants_next(wanted), not @pieces[0].has(wanted.start)
   claim @has_read(result, old self)
   claim every sent: Stream { @has_read_truly(result, old self, sent) }
 
@@ -321,10 +333,10 @@ fn Output.read_gap(edit self, wanted: Stretch) -> Event {
   // An end that's marked early doesn't break a gap in two, but no packet was lost after it.
   missing = Stretch {
     start: wanted.start,
-    end: if piece.end == no_end { wanted.end } else { min(wanted.end, piece.start) },
+    end: if piece.is_last() { wanted.end } else { min(wanted.end, piece.start()) },
   }
 
-  first_packet = if missing.start < piece.start { piece.first_lost } else { piece.number }
+  first_packet = if missing.start < piece.start() { piece.first_lost } else { piece.number }
   gap = Gap {
     offset: missing.start,
     size: missing.size(),
@@ -348,17 +360,18 @@ fn Output.read_gap(edit self, wanted: Stretch) -> Event {
 }
 
 fn Output.read_chunk(edit self, wanted: Stretch) -> Event {
-  proved require @wants_next(wanted), @pieces[0].end < no_end, wanted.start >= @pieces[0].start
+  proved require @wants_next(wanted), @pieces[0].has(wanted.start)
   claim @has_read(result, old self)
   claim every sent: Stream { @has_read_truly(result, old self, sent) }
 
-  (start, end) = (@pieces[0].start, @pieces[0].end)
-
-  // A whole packet's bytes are handed on without a copy.
-  bytes = if wanted == Stretch { start, end } and @pieces.pop_front() is some(whole) {
-    whole.bytes
+  :data(payload) = @pieces[0].content else panic("only data has bytes")
+  whole = payload.stretch
+  bytes = if wanted == whole {
+    // A whole packet's bytes are handed on without a copy.
+    :data(taken) = @pieces.pop_front()?.content else panic("it was just read")
+    taken.bytes
   } else {
-    copy @pieces[0].bytes[wanted.start - start..wanted.end - start]
+    copy payload.bytes[wanted.start - whole.start..wanted.end - whole.start]
   }
 
   chunk = Chunk { offset: wanted.start, bytes }
