@@ -9,7 +9,14 @@ import ./sender { Sender }
 import ./settings { BadSetting, ReceiverSettings, SenderSettings }
 import ./want_list { WantList }
 
-pub type SenderCall = push(List<u8>) | flush | finish | wind_up | next_packet | extra_repair
+pub type SenderCall =
+  | push(List<u8>)
+  | skip_to(Size)
+  | flush
+  | finish
+  | wind_up
+  | next_packet
+  | extra_repair
 
 // The link may deliver any of the sender's packets at any time, or never, and with any padding.
 pub type ReceiverCall = push(Arrival) | finish | next_event
@@ -29,11 +36,12 @@ pub fn run_pass(
   // Delivered bytes are exactly those sent, in order and without duplicates.
   claim if succeeds { are_parts_of(result.chunks, result.pushed) }
 
-  sent = send(sender_settings, sender_calls)
+  var sender = Sender(sender_settings)
+  sent = send(edit sender, sender_calls, recording: none)
   var receiver = Receiver(receiver_settings)
   Pass {
     pushed: sent.pushed,
-    chunks: receive(edit receiver, receiver_calls, sent.packets, sent.stream),
+    chunks: receive(edit receiver, receiver_calls, sent.packets, sender.history),
   }
 }
 
@@ -45,18 +53,36 @@ pub spec fn are_parts_of(chunks: [Chunk], bytes: [u8]) -> Bool {
   }
 }
 
-type Sent { pushed: List<u8>, packets: List<List<u8>>, stream: ProofOnly<Stream> }
-  claim @stream.bytes == @pushed and @stream.explains(@stream.id, @packets)
+// True if each wanted byte that the stream has reached is the recording's.
+spec fn is_from(sent: Stream, recording: [u8]) -> Bool {
+  every offset in 0..sent.bytes.size {
+    if sent.wanted.has(offset) {
+      offset < recording.size and sent.bytes[offset] == recording[offset]
+    }
+  }
+}
 
-fn send(settings: SenderSettings, calls: [SenderCall]) -> Sent fails BadSetting {
-  claim if succeeds { result.stream.id == settings.stream }
+// True if the end gives a length that didn't come from the base's list.
+spec fn declares_length(sent: Stream) -> Bool { sent.has_ended() and sent.length() != sent.limit }
 
-  var sender = Sender(settings), pushed = List<u8>(), packets = List<List<u8>>()
+// The bytes that a sender took, with zeros for any that it skipped, and the packets that it gave.
+data Sent { pushed: List<u8>, packets: List<List<u8>> }
+
+// Makes calls on a new sender. If there's a recording, it leaves out any push that isn't of the
+// recording's next bytes.
+fn send(edit sender: Sender, calls: [SenderCall], recording: [u8]?) -> Sent {
+  proved require sender.history.bytes.size == 0, not sender.history.has_ended()
+  claim sender.history.bytes == result.pushed
+  claim sender.history.explains(old sender.history.id, result.packets)
+  claim if recording is some(source) { is_from(sender.history, source) }
+  claim if declares_length(sender.history) { calls.has(:finish) }
+
+  var pushed = List<u8>(), packets = List<List<u8>>()
   for call in calls {
     invariant every earlier in packets { sender.taken().includes(earlier) }
 
     spec before = sender.taken()
-    packet = make_call(edit sender, edit pushed, call)
+    packet = make_call(edit sender, edit pushed, call, recording)
     prove every earlier in packets { sender.taken().includes(earlier) } by {
       stays_included(before, sender.taken(), earlier)
     }
@@ -65,7 +91,7 @@ fn send(settings: SenderSettings, calls: [SenderCall]) -> Sent fails BadSetting 
   }
 
   proof explains_what_was_taken(sender, packets)
-  Sent { pushed, packets, stream: sender.history }
+  Sent { pushed, packets }
 }
 
 proof fn explains_what_was_taken(sender: Sender, packets: [List<u8>]) {
@@ -73,15 +99,31 @@ proof fn explains_what_was_taken(sender: Sender, packets: [List<u8>]) {
   claim every packet in packets { sender.history.includes(packet) }
 }
 
-fn make_call(edit sender: Sender, edit pushed: List<u8>, call: SenderCall) -> List<u8>? {
+fn make_call(
+  edit sender: Sender,
+  edit pushed: List<u8>,
+  call: SenderCall,
+  recording: [u8]?,
+) -> List<u8>? {
   proved require sender.history.bytes == pushed
+  proved require if recording is some(source) { is_from(sender.history, source) }
   claim sender.history.bytes == pushed and (old sender).taken().grows_into(sender.taken())
   claim if result is some(packet) { sender.taken().includes(packet) }
+  claim if recording is some(source) { is_from(sender.history, source) }
+  claim if declares_length(sender.history) {
+    declares_length(old sender.history) or call is :finish
+  }
 
   match call {
     :push(bytes) => {
+      end = pushed.size + bytes.size
+      if recording is some(source) and (try source.slice(pushed.size, end)) != bytes { return none }
       sender.push(bytes) catch _ { return none }
       pushed.extend(bytes)
+    }
+    :skip_to(offset) => {
+      sender.skip_to(offset) catch _ { return none }
+      pushed.grow_to(offset, 0)
     }
     :flush => sender.flush()
     :finish => sender.finish()
@@ -160,21 +202,11 @@ spec fn has_given(before: Receiver, after: Receiver, chunks: [Chunk]) -> Bool {
 pub data Attempt {
   sender_settings: SenderSettings,
   base_list: List<u8>?,
-  base_calls: List<BaseCall>,
+  sender_calls: List<SenderCall>,
   span: Int,
   window: Int,
   receiver_calls: List<ReceiverCall>,
 }
-
-// A push is of that many of the recording's next bytes.
-pub type BaseCall =
-  | push(Size)
-  | skip_to(Size)
-  | flush
-  | finish
-  | wind_up
-  | next_packet
-  | extra_repair
 
 // All the chunks that the passes gave, the latest list, and the ends that the base marked by
 // finishing, or had from its list.
@@ -219,7 +251,7 @@ fn make_attempt(edit progress: Progress, recording: [u8], attempt: Attempt) fail
     Sender(settings)
   }
 
-  packets = send_recording(edit sender, recording, attempt.base_calls)
+  packets = send(edit sender, attempt.sender_calls, recording).packets
 
   receiving = ReceiverSettings {
     stream: settings.stream,
@@ -246,82 +278,13 @@ fn make_attempt(edit progress: Progress, recording: [u8], attempt: Attempt) fail
 
   progress.chunks.append(chunks)
   progress.list = receiver.want_list()
-  spec end = if attempt.base_calls.has(:finish) { sent.length() } else { sent.limit }
+  spec end = if attempt.sender_calls.has(:finish) { sent.length() } else { sent.limit }
   progress.ends = proof_only(progress.ends + if sent.has_ended() { [end] } else { [] })
 }
-
-// True if each wanted byte that the stream has reached is the recording's.
-spec fn is_from(sent: Stream, recording: [u8]) -> Bool {
-  every offset in 0..sent.bytes.size {
-    if sent.wanted.has(offset) {
-      offset < recording.size and sent.bytes[offset] == recording[offset]
-    }
-  }
-}
-
-// True if the end gives a length that didn't come from the base's list.
-spec fn declares_length(sent: Stream) -> Bool { sent.has_ended() and sent.length() != sent.limit }
 
 proof fn carries_recording(sent: Stream, recording: [u8], chunk: Chunk) {
   require is_from(sent, recording), sent.carries(chunk.bytes, chunk.offset), chunk.bytes.size > 0
   claim appears_at(recording, chunk.bytes, chunk.offset)
-}
-
-fn send_recording(edit sender: Sender, recording: [u8], calls: [BaseCall]) -> List<List<u8>> {
-  proved require sender.history.bytes.size == 0, not sender.history.has_ended()
-  claim if declares_length(sender.history) { calls.has(:finish) }
-  claim is_from(sender.history, recording)
-    and sender.history.explains(old sender.history.id, result)
-
-  var position: Size = 0, packets = List<List<u8>>()
-  for call in calls {
-    invariant every earlier in packets { sender.taken().includes(earlier) }
-
-    spec before = sender.taken()
-    packet = make_base_call(edit sender, edit position, recording, call)
-    prove every earlier in packets { sender.taken().includes(earlier) } by {
-      stays_included(before, sender.taken(), earlier)
-    }
-
-    if packet is some(bytes) { packets.push(bytes) }
-  }
-
-  proof explains_what_was_taken(sender, packets)
-  packets
-}
-
-fn make_base_call(
-  edit sender: Sender,
-  edit position: Size,
-  recording: [u8],
-  call: BaseCall,
-) -> List<u8>? {
-  proved require position == sender.history.bytes.size, is_from(sender.history, recording)
-  claim position == sender.history.bytes.size and is_from(sender.history, recording)
-  claim if declares_length(sender.history) {
-    declares_length(old sender.history) or call is :finish
-  }
-
-  claim (old sender).taken().grows_into(sender.taken())
-  claim if result is some(packet) { sender.taken().includes(packet) }
-
-  match call {
-    :push(size) => {
-      sender.push(try recording.slice(position, position + size)) catch _ { return none }
-      position += size
-    }
-    :skip_to(offset) => {
-      sender.skip_to(offset) catch _ { return none }
-      position = offset
-    }
-    :flush => sender.flush()
-    :finish => sender.finish()
-    :wind_up => sender.wind_up()
-    :next_packet => return sender.next_packet()
-    :extra_repair => return sender.extra_repair()
-  }
-
-  none
 }
 
 // Returns all that's left to transmit after winding up.

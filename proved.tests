@@ -19,11 +19,11 @@ test "a pass gives its chunks, including one that had to be rebuilt" {
   expect pass.chunks == [Chunk { offset: 0, bytes: [1, 2] }, Chunk { offset: 2, bytes: [3] }]
 }
 
-fn attempt(base_list: List<u8>?, base_calls: List<BaseCall>) -> Attempt {
+fn attempt(base_list: List<u8>?, sender_calls: List<SenderCall>) -> Attempt {
   Attempt {
     sender_settings: SenderSettings { stream: 1, packet_size: 41, span: 2, repair_rate: 0 },
     base_list,
-    base_calls,
+    sender_calls,
     span: 2,
     window: 2,
     receiver_calls: [:push(Arrival { index: 0, padding: [] }), :finish, :next_event],
@@ -32,9 +32,9 @@ fn attempt(base_list: List<u8>?, base_calls: List<BaseCall>) -> Attempt {
 
 // The same goes for the claim on `run_passes`.
 test "a second pass gives what the first one missed" {
-  first = attempt(none, [:push(4), :next_packet, :next_packet])
+  first = attempt(none, [:push([1, 2, 3, 4]), :next_packet, :next_packet])
   list = run_passes([1, 2, 3, 4], [first]).list
-  second = attempt(list, [:skip_to(2), :push(2), :next_packet])
+  second = attempt(list, [:skip_to(2), :push([3, 4]), :next_packet])
   expect run_passes([1, 2, 3, 4], [first, second]).chunks
     == [Chunk { offset: 0, bytes: [1, 2] }, Chunk { offset: 2, bytes: [3, 4] }]
 }
