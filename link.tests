@@ -1,25 +1,26 @@
 // Helpers for the tests that send or receive a stream.
 
+import random
 import ./core/byte_set { ByteSet, Position, Stretch }
 import ./core/wire { Packet }
-import ./output { Event }
+import ./output { Chunk, Event, Gap }
 import ./receiver { Receiver }
 import ./sender { Sender }
 import ./settings { ReceiverSettings, SenderSettings }
-import ./want_list { WantList }
+import ./want_list { WantList, read_list }
 
-pub const stream: u32 = 7
+pub const usual_stream: u32 = 7
 
-pub fn new_sender(payload_size: Int, span: Int, repair_rate: Int) -> Sender {
+pub fn new_sender(
+  payload_size: Int = 8,
+  span: Int = 64,
+  repair_rate: Int = 0,
+  stream: u32 = usual_stream,
+  list: [u8]? = none,
+) -> Sender {
   packet_size = 38 + span.ceil_div(8) + payload_size
-  Sender(SenderSettings { stream, packet_size, span, repair_rate }) catch _ { panic("bad setting") }
-}
-
-// Returns a want list. Each range is its start and its end.
-pub fn list_of(ranges: [(Int, Int)], limit: Position) -> List<u8> {
-  var wanted = ByteSet()
-  for (start, end) in ranges { wanted.push(Stretch { start, end }) }
-  WantList { recording: 1, limit, rate: none, wanted }.encode()
+  settings = SenderSettings { stream, packet_size, span, repair_rate }
+  if list is some(wanted) { Sender.from_list(settings, wanted) } else { Sender(settings) }
 }
 
 pub fn drain(edit sender: Sender) -> List<List<u8>> {
@@ -29,9 +30,8 @@ pub fn drain(edit sender: Sender) -> List<List<u8>> {
 }
 
 // Returns all the packets of a stream that holds `bytes`.
-pub fn packets_of(bytes: [u8], payload_size: Int, span: Int, repair_rate: Int) -> List<List<u8>> {
-  var sender = new_sender(payload_size, span, repair_rate)
-  sender.push(bytes) catch _ { panic("the stream is open") }
+pub fn packets_of(bytes: [u8], take sender: Sender) -> List<List<u8>> {
+  sender.push(bytes)
   sender.finish()
   drain(edit sender)
 }
@@ -41,12 +41,41 @@ pub fn parsed(packet: [u8]) -> Packet {
   decoded.packet
 }
 
-pub fn new_receiver(window: Int, span: Int = 1) -> Receiver {
-  Receiver(ReceiverSettings { stream, span, window }) catch _ { panic("bad setting") }
+pub fn new_receiver(
+  window: Int = 128,
+  span: Int = 64,
+  stream: u32 = usual_stream,
+  list: [u8]? = none,
+) -> Receiver {
+  settings = ReceiverSettings { stream, span, window }
+  if list is some(wanted) { Receiver.from_list(settings, wanted) } else { Receiver(settings) }
 }
 
 pub fn events(edit receiver: Receiver) -> List<Event> {
   var all = List<Event>()
   while receiver.next_event() is some(event) { all.push(event) }
   all
+}
+
+pub fn recording(size: Size = 800) -> List<u8> { random.new(1).bytes(size) }
+
+// Returns the event that hands over this part of `recording()`.
+pub fn chunk(offset: Size, size: Size = 8) -> Event {
+  :chunk(Chunk { offset, bytes: recording()[offset..offset + size] })
+}
+
+pub fn gap(offset: Size, size: Size?, first_packet: Int, packet_count: Int) -> Event {
+  :gap(Gap { offset, size, first_packet, packet_count })
+}
+
+// Returns a want list. Each range is its start and its end.
+pub fn list_of(ranges: [(Int, Int)], limit: Position) -> List<u8> {
+  var wanted = ByteSet()
+  for (start, end) in ranges { wanted.push(Stretch { start, end }) }
+  WantList { recording: 1, limit, rate: none, wanted }.encode()
+}
+
+// Returns the offset and the size of each of a list's ranges.
+pub fn ranges_of(list: [u8]) -> List<(Int, Int?)> {
+  read_list(list).ranges.map(range => (Int(range.offset), range.size.map(size => Int(size))))
 }

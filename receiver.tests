@@ -1,28 +1,28 @@
 import ./core/packet_set { PacketNumber }
 import ./core/wire { Data, Repair }
 import ./core/xor { xor_into }
-import ./link { events, new_receiver, stream }
+import ./link { events, new_receiver, ranges_of, usual_stream }
 import ./output { Chunk, Gap }
 import ./want_list { ListContents, WantedRange, read_list }
 
 // The stream is "aabbccdd" and so on, two bytes to a packet.
 fn data(number: PacketNumber) -> List<u8> {
   letter = u8(97 + number % 26)
-  wire.encode_data(stream, Data { number, offset: 2 * number, payload: [letter, letter] })
+  wire.encode_data(usual_stream, Data { number, offset: 2 * number, payload: [letter, letter] })
 }
 
 fn end_at(number: PacketNumber) -> List<u8> {
-  wire.encode_data(stream, Data { number, offset: 2 * number, payload: "" })
+  wire.encode_data(usual_stream, Data { number, offset: 2 * number, payload: "" })
 }
 
 fn open_end(number: PacketNumber) -> List<u8> {
-  wire.encode_data(stream, Data { number, offset: 1 << 48, payload: "" })
+  wire.encode_data(usual_stream, Data { number, offset: 1 << 48, payload: "" })
 }
 
 fn repair(selected: [PacketNumber]) -> List<u8> {
   var sum = List<u8>()
   for number in selected { xor_into(edit sum, data(number)) }
-  wire.encode_repair(stream, Repair { selected, sum })
+  wire.encode_repair(usual_stream, Repair { selected, sum })
 }
 
 // Writes the events that are ready, with each gap's size in brackets.
@@ -45,7 +45,7 @@ fn Receiver.hear(edit self, packets: [List<u8>]) -> Text {
 }
 
 test "packets come out once and in order, however they came in" {
-  var receiver = new_receiver(4)
+  var receiver = new_receiver(4, span: 1)
   expect receiver.hear([data(1), data(1), end_at(3)]) == ""
   expect receiver.hear([data(0), data(0)]) == "aabb"
   expect receiver.hear([data(1), data(2) + [1, 2, 3]]) == "cc."
@@ -54,14 +54,14 @@ test "packets come out once and in order, however they came in" {
 }
 
 test "lost packets come out as soon as they're determined" {
-  var receiver = new_receiver(4)
+  var receiver = new_receiver(4, span: 1)
   expect receiver.hear([data(0), data(3), repair([0, 1, 2])]) == "aa"
   expect receiver.hear([repair([2, 3])]) == "bbccdd"
   expect receiver.hear([data(1)]) == ""
 }
 
 test "a packet is waited for until it leaves the window, and is then a gap" {
-  var receiver = new_receiver(3)
+  var receiver = new_receiver(3, span: 1)
   expect receiver.hear([data(0), data(2), data(3)]) == "aa"
   receiver.push(data(4))
   expect receiver.next_event() == :gap(Gap { offset: 2, size: 2, first_packet: 1, packet_count: 1 })
@@ -71,13 +71,15 @@ test "a packet is waited for until it leaves the window, and is then a gap" {
 
 test "an outage of any length is one gap" {
   last = (1 << 32) - 1
-  var receiver = new_receiver(2)
+  var receiver = new_receiver(2, span: 1)
   expect receiver.hear([data(1), data(last - 1)]) == "[2]bb"
   expect receiver.hear([end_at(last)]) == "[{2 * (last - 3)}]uu."
 }
 
 test "finishing gives up on missing packets, and says if the end never came" {
-  var whole = new_receiver(8), cut = new_receiver(8), silent = new_receiver(8)
+  var whole = new_receiver(8, span: 1)
+  var cut = new_receiver(8, span: 1)
+  var silent = new_receiver(8, span: 1)
   expect whole.hear([data(1), end_at(3)]) == ""
   whole.finish()
   expect whole.outline() == "[2]bb[2]."
@@ -94,7 +96,7 @@ test "finishing gives up on missing packets, and says if the end never came" {
 }
 
 test "a packet that can't be used is refused with the reason" {
-  var receiver = new_receiver(3)
+  var receiver = new_receiver(3, span: 1)
   expect receiver.hear([data(0), data(1), data(3)]) == "aabb"
   expect receiver.push([]) fails :damaged
   expect receiver.push(data(2)[..22]) fails :damaged
@@ -111,14 +113,14 @@ test "a packet that can't be used is refused with the reason" {
 }
 
 test "a packet that's rebuilt from two senders' packets is a gap" {
-  var receiver = new_receiver(4)
-  stray = wire.encode_data(stream, Data { number: 1, offset: 2, payload: "zz" })
+  var receiver = new_receiver(4, span: 1)
+  stray = wire.encode_data(usual_stream, Data { number: 1, offset: 2, payload: "zz" })
   expect receiver.hear([stray, repair([0, 1])]) == "[2]zz"
 }
 
 test "a second sender can't take the stream back, or on past its end" {
-  var receiver = new_receiver(8)
-  stray = wire.encode_data(stream, Data { number: 1, offset: 1, payload: "zz" })
+  var receiver = new_receiver(8, span: 1)
+  stray = wire.encode_data(usual_stream, Data { number: 1, offset: 1, payload: "zz" })
   expect receiver.hear([data(4), end_at(3), data(2), stray, data(0)]) == "aa[2]cc."
 }
 
@@ -138,26 +140,23 @@ test "the suggestion counts the losses at the end of a pass" {
 }
 
 test "settings are checked" {
-  expect Receiver(ReceiverSettings { stream, span: 8, window: each(0, 7, 65_536) }) fails :window
-  expect Receiver(ReceiverSettings { stream, span: each(0, 65_536), window: 8 }) fails :span
-}
-
-// Writes the want list's ranges.
-fn Receiver.listed(self) -> Text {
-  read_list(@want_list()).ranges
-    .map(range => if range.size is some(size) {
-      "{size} at {range.offset}"
-    } else {
-      "from {range.offset}"
-    })
-    .join(", ")
+  expect new_receiver(window: each(0, 7, 65_536), span: 8) fails :window
+  expect new_receiver(window: 8, span: each(0, 65_536)) fails :span
 }
 
 test "a byte is on the list until its chunk is read" {
-  var receiver = new_receiver(1)
+  var receiver = new_receiver(1, span: 1)
   for packet in [data(0), data(2), data(3)] { receiver.push(packet) }
-  for listed in ["from 0", "from 2", "from 2", "2 at 2, from 6", "2 at 2, from 8"] {
-    expect receiver.listed() == listed
+  before_each_event: List<List<(Int, Int?)>> = [
+    [(0, none)],
+    [(2, none)],
+    [(2, none)],
+    [(2, 2), (6, none)],
+    [(2, 2), (8, none)],
+  ]
+
+  for ranges in before_each_event {
+    expect ranges_of(receiver.want_list()) == ranges
     _ = receiver.next_event()
   }
 }
@@ -166,7 +165,7 @@ test "the list has the stream's id, its length and the suggested rate" {
   var receiver = new_receiver(8, span: 8)
   for packet in [data(0), end_at(1)] { receiver.push(packet) }
   expect read_list(receiver.want_list()) == ListContents {
-    recording: stream,
+    recording: usual_stream,
     length: 2,
     suggested_repair_rate: 25,
     ranges: [WantedRange { offset: 0, size: 2 }],
@@ -174,20 +173,20 @@ test "the list has the stream's id, its length and the suggested rate" {
 }
 
 test "a forged packet can't use up the open range" {
-  var receiver = new_receiver(1)
+  var receiver = new_receiver(1, span: 1)
   forged = Data { number: 0, offset: (1 << 48) - each(1, 2), payload: "zz" }
-  expect receiver.hear([wire.encode_data(stream, forged)]) == ""
-  expect receiver.listed() == "from 0"
+  expect receiver.hear([wire.encode_data(usual_stream, forged)]) == ""
+  expect ranges_of(receiver.want_list()) == [(0, none)]
 }
 
 test "an open end ends the stream, and leaves the rest of the recording wanted" {
-  var receiver = new_receiver(4)
+  var receiver = new_receiver(4, span: 1)
   expect receiver.hear([open_end(2), data(0)]) == "aa"
   expect receiver.hear([data(1)]) == "bb[?]."
-  expect receiver.listed() == "from 4"
+  expect ranges_of(receiver.want_list()) == [(4, none)]
 }
 
 test "a second sender's open end can't end the stream again" {
-  var receiver = new_receiver(4)
+  var receiver = new_receiver(4, span: 1)
   expect receiver.hear([open_end(2), end_at(1), data(0)]) == "aa."
 }

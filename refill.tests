@@ -2,30 +2,18 @@
 // a full data packet has 8, and there are no repairs.
 
 import random
-import ./link { drain, events, parsed }
+import ./link {
+  chunk, drain, events, gap, new_receiver, new_sender, packets_of, parsed, ranges_of, recording,
+}
 import ./output { Chunk, Event, Gap }
 import ./receiver { Receiver }
 import ./sender { Sender }
 import ./settings { ReceiverSettings, SenderSettings }
 import ./want_list { ListContents, WantedRange, read_list, shorten_list }
 
-pub fn recording(size: Size = 800) -> List<u8> { random.new(1).bytes(size) }
-
-pub fn sending(stream: u32, payload_size: Int = 8, repair_rate: Int = 0) -> SenderSettings {
-  SenderSettings { stream, packet_size: 46 + payload_size, span: 64, repair_rate }
+fn refill(list: [u8]) -> List<List<u8>> {
+  packets_of(recording(), new_sender(stream: 2, list: list))
 }
-
-pub fn receiving(stream: u32) -> ReceiverSettings {
-  ReceiverSettings { stream, span: 64, window: 128 }
-}
-
-fn send(take sender: Sender, bytes: [u8]) -> List<List<u8>> {
-  sender.push(bytes)
-  sender.finish()
-  drain(edit sender)
-}
-
-fn refill(list: [u8]) -> List<List<u8>> { send(Sender.from_list(sending(2), list), recording()) }
 
 data Outcome { events: List<Event>, list: List<u8> }
 
@@ -39,11 +27,11 @@ fn hear(take receiver: Receiver, packets: [List<u8>], lost: [Int] = []) -> Outco
 }
 
 fn hear_refill(list: [u8], packets: [List<u8>], lost: [Int] = []) -> Outcome {
-  hear(Receiver.from_list(receiving(2), list), packets, lost)
+  hear(new_receiver(stream: 2, list: list), packets, lost)
 }
 
 fn list_after_losing(lost: [Int]) -> List<u8> {
-  hear(Receiver(receiving(1)), send(Sender(sending(1)), recording()), lost).list
+  hear(new_receiver(stream: 1), packets_of(recording(), new_sender(stream: 1)), lost).list
 }
 
 // It has 24 bytes at 80, and 8 at 400.
@@ -54,26 +42,14 @@ fn open_list() -> List<u8> {
   list_after_losing(List.filled_by(41, at => 60 + at) + [10, 11, 12])
 }
 
-pub fn ranges(list: [u8]) -> List<(Int, Int?)> {
-  read_list(list).ranges.map(range => (Int(range.offset), range.size.map(size => Int(size))))
-}
-
 fn offsets(packets: [List<u8>]) -> List<Int> {
   packets.filter_map(packet => if parsed(packet) is :data(data) { Int(data.offset) } else { none })
-}
-
-pub fn chunk(offset: Size, size: Size = 8) -> Event {
-  :chunk(Chunk { offset, bytes: recording()[offset..offset + size] })
-}
-
-pub fn gap(offset: Size, size: Size?, first_packet: Int, packet_count: Int) -> Event {
-  :gap(Gap { offset, size, first_packet, packet_count })
 }
 
 test "a refill sends what the first pass lost, and then nothing is wanted" {
   list = closed_list()
   expect read_list(list).recording == 1 and read_list(list).length == 800
-  expect ranges(list) == [(80, 24), (400, 8)] and list.size <= 56
+  expect ranges_of(list) == [(80, 24), (400, 8)] and list.size <= 56
   expect refill(list).size == 5 and offsets(refill(list)) == [80, 88, 96, 400, 800]
 
   second = hear_refill(list, refill(list))
@@ -89,7 +65,7 @@ test "what a refill loses is a gap in each range, and stays wanted" {
   list = closed_list()
   second = hear_refill(list, refill(list), lost: [2, 3])
   expect second.events == [chunk(80), chunk(88), gap(96, 8, 2, 2), gap(400, 8, 2, 2), :end]
-  expect ranges(second.list) == [(96, 8), (400, 8)]
+  expect ranges_of(second.list) == [(96, 8), (400, 8)]
 }
 
 test "a list with a length doesn't need the refill's end" {
@@ -99,26 +75,26 @@ test "a list with a length doesn't need the refill's end" {
 
   second = hear_refill(list, refill(list), lost: [4])
   expect second.events == [chunk(80), chunk(88), chunk(96), chunk(400), :end]
-  expect ranges(second.list) == []
+  expect ranges_of(second.list) == []
 }
 
 test "a refill reaches the tail, and shows the length" {
   list = open_list()
-  expect ranges(list) == [(80, 24), (480, none)] and read_list(list).length is none
-  expect ranges(shorten_list(list, 1)) == [(80, none)]
+  expect ranges_of(list) == [(80, 24), (480, none)] and read_list(list).length is none
+  expect ranges_of(shorten_list(list, 1)) == [(80, none)]
 
   second = hear_refill(list, refill(each(list, shorten_list(list, 1))))
   tail = List.filled_by(40, at => chunk(480 + 8 * at))
   expect second.events == [chunk(80), chunk(88), chunk(96)] + tail + [:end]
-  expect read_list(second.list).length == 800 and ranges(second.list) == []
+  expect read_list(second.list).length == 800 and ranges_of(second.list) == []
 }
 
 test "an end before the open range says nothing of the length" {
   list = open_list()
-  packets = send(Sender.from_list(sending(2), list), recording()[..90])
+  packets = packets_of(recording()[..90], new_sender(stream: 2, list: list))
   second = hear_refill(list, packets)
   expect second.events == [chunk(80), chunk(88, 2), gap(90, 14, 2, 0), gap(480, none, 2, 0), :end]
-  expect ranges(second.list) == [(90, 14), (480, none)] and read_list(second.list).length is none
+  expect ranges_of(second.list) == [(90, 14), (480, none)] and read_list(second.list).length is none
 
   // The bytes that were lost and those that were never sent are one stretch.
   expect hear_refill(list, packets, lost: [1]).events
@@ -127,13 +103,13 @@ test "an end before the open range says nothing of the length" {
 
 test "a refill from a shortened list gives just the missing bytes" {
   list = list_after_losing([10, 12, 20, 22, 50])
-  expect ranges(list) == [(80, 8), (96, 8), (160, 8), (176, 8), (400, 8)]
-  expect ranges(shorten_list(list, 4)) == [(80, 24), (160, 8), (176, 8), (400, 8)]
-  expect ranges(shorten_list(list, 2)) == [(80, 104), (400, 8)]
-  expect ranges(shorten_list(list, 1)) == [(80, 328)]
+  expect ranges_of(list) == [(80, 8), (96, 8), (160, 8), (176, 8), (400, 8)]
+  expect ranges_of(shorten_list(list, 4)) == [(80, 24), (160, 8), (176, 8), (400, 8)]
+  expect ranges_of(shorten_list(list, 2)) == [(80, 104), (400, 8)]
+  expect ranges_of(shorten_list(list, 1)) == [(80, 328)]
 
   packets =
-    send(Sender.from_list(sending(2, payload_size: 100), shorten_list(list, 1)), recording())
+    packets_of(recording(), new_sender(payload_size: 100, stream: 2, list: shorten_list(list, 1)))
   expect offsets(packets) == [80, 180, 280, 380, 800]
   whole: List<Event> = [
     chunk(80),
@@ -151,7 +127,7 @@ test "a refill from a shortened list gives just the missing bytes" {
 }
 
 test "what a refill skips is a gap to an ordinary receiver, but isn't loss" {
-  heard = hear(Receiver(receiving(2)), refill(closed_list()))
+  heard = hear(new_receiver(stream: 2), refill(closed_list()))
   expect read_list(heard.list).suggested_repair_rate == 4
   expect heard.events == [
     gap(0, 80, 0, 0),
@@ -166,12 +142,12 @@ test "what a refill skips is a gap to an ordinary receiver, but isn't loss" {
 }
 
 test "a receiver from a list takes just its bytes from an ordinary pass" {
-  expect hear_refill(closed_list(), send(Sender(sending(2)), recording())).events
+  expect hear_refill(closed_list(), packets_of(recording(), new_sender(stream: 2))).events
     == [chunk(80), chunk(88), chunk(96), chunk(400), :end]
 }
 
 test "skipping gives the same packets as pushing" {
-  var sender = Sender.from_list(sending(2), closed_list())
+  var sender = new_sender(stream: 2, list: closed_list())
   expect sender.next_wanted() == 80
   expect sender.skip_to(81) fails :skips_wanted
   sender.skip_to(80)
@@ -188,8 +164,8 @@ test "skipping gives the same packets as pushing" {
 
 fn expect_refused(list: [u8]) {
   expect read_list(list) fails :damaged
-  expect Sender.from_list(sending(2), list) fails :list
-  expect Receiver.from_list(receiving(2), list) fails :list
+  expect new_sender(stream: 2, list: list) fails :list
+  expect new_receiver(stream: 2, list: list) fails :list
 }
 
 test "a list with any byte changed, or cut short, is refused wherever it's used" {
@@ -215,9 +191,9 @@ test "refills complete a recording that no one pass can carry" {
   set_time_limit(120s)
   original = recording(240_000)
   var filled = List.filled(original.size, u8(0)), transmitted = 0
-  var sender = Sender(sending(1, repair_rate: 25)), receiver = Receiver(receiving(1))
+  var sender = new_sender(repair_rate: 25, stream: 1), receiver = new_receiver(stream: 1)
   for pass in 1..=6 {
-    for time, packet in send(sender, original).first_items(20_000) {
+    for time, packet in packets_of(original, sender).first_items(20_000) {
       transmitted += 1
       if time % 1000 < 700 {
         receiver.push(packet) catch :ended {}
@@ -230,9 +206,9 @@ test "refills complete a recording that no one pass can carry" {
       for at, byte in part.bytes { filled[part.offset + at] = byte }
     }
 
-    if ranges(outcome.list) == [] { break }
-    sender = Sender.from_list(sending(u32(pass + 1), repair_rate: 25), outcome.list)
-    receiver = Receiver.from_list(receiving(u32(pass + 1)), outcome.list)
+    if ranges_of(outcome.list) == [] { break }
+    sender = new_sender(repair_rate: 25, stream: u32(pass + 1), list: outcome.list)
+    receiver = new_receiver(stream: u32(pass + 1), list: outcome.list)
   }
 
   expect filled == original and transmitted <= 54_000

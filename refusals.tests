@@ -1,24 +1,18 @@
 // Which reason a call gives when it's handed the wrong kind of thing, or several things are wrong.
 
-import ./link { events, new_receiver, drain }
+import ./link { chunk, events, new_receiver, new_sender, packets_of, recording }
 import ./output { Event }
 import ./receiver { Receiver }
-import ./refill { chunk, recording }
 import ./sender { Sender }
 import ./settings { ReceiverSettings, SenderSettings }
 import ./want_list { read_list, shorten_list }
 
 // A pass of 800 bytes, with 8 in each packet and no repairs.
 fn clean_pass(stream: u32) -> List<List<u8>> {
-  var sender = Sender(SenderSettings { stream, packet_size: 47, span: 8, repair_rate: 0 })
-  sender.push(recording())
-  sender.finish()
-  drain(edit sender)
+  packets_of(recording(), new_sender(span: 8, stream: stream))
 }
 
-fn fresh_receiver() -> Receiver {
-  Receiver(ReceiverSettings { stream: 1, span: 8, window: 16 })
-}
+fn fresh_receiver() -> Receiver { new_receiver(window: 16, span: 8, stream: 1) }
 
 fn ended_receiver() -> Receiver {
   var receiver = fresh_receiver()

@@ -11,11 +11,12 @@ fn outline(packets: [List<u8>]) -> Text {
 }
 
 test "repairs are spread among the data, and follow the end" {
-  expect outline(packets_of("abcdefghi", 2, span: 4, repair_rate: 0)) == "[ab][cd][ef][gh][i][]"
-  expect outline(packets_of("abcdefghi", 2, span: 4, repair_rate: 50))
+  expect outline(packets_of("abcdefghi", new_sender(2, span: 4, repair_rate: 0)))
+    == "[ab][cd][ef][gh][i][]"
+  expect outline(packets_of("abcdefghi", new_sender(2, span: 4, repair_rate: 50)))
     == "[ab][cd]+[ef][gh]+[i][]++"
-  expect outline(packets_of("ab", 1, span: 2, repair_rate: 150)) == "[a]+[b]++[]+++"
-  expect outline(packets_of("", 1, span: 8, repair_rate: 1)) == "[]+"
+  expect outline(packets_of("ab", new_sender(1, span: 2, repair_rate: 150))) == "[a]+[b]++[]+++"
+  expect outline(packets_of("", new_sender(1, span: 8, repair_rate: 1))) == "[]+"
 }
 
 test "bytes wait to fill a packet until they're flushed" {
@@ -62,7 +63,7 @@ test "settings are checked" {
 test "each repair is the exclusive-or of recent packets, and fits the link" (bytes: [u8]) {
   span = each(1, 3, 8, 70)
   var data = List<List<u8>>(), covered = 0
-  for packet in packets_of(bytes + List.filled(200, u8(9)), 2, span, each(20, 130)) {
+  for packet in packets_of(bytes + List.filled(200, u8(9)), new_sender(2, span, each(20, 130))) {
     expect packet.size <= 38 + span.ceil_div(8) + 2
     :repair(repair) = parsed(packet) else {
       data.push(packet)
@@ -87,8 +88,7 @@ test "each repair is the exclusive-or of recent packets, and fits the link" (byt
 
 // It has three bytes to a packet, and no repairs.
 fn refill_of(ranges: [(Int, Int)], limit: Position) -> Sender {
-  settings = SenderSettings { stream: 2, packet_size: 42, span: 4, repair_rate: 0 }
-  Sender.from_list(settings, list_of(ranges, limit))
+  new_sender(3, span: 4, stream: 2, list: list_of(ranges, limit))
 }
 
 // Writes the offset and the payload of each data packet that's ready.

@@ -112,7 +112,7 @@ fn check_pass(packets: [List<u8>], arrivals: [List<u8>], window: Int) {
     if parsed(packet) is :data(data) { payloads.push(data.payload) }
   }
 
-  var receiver = new_receiver(window), listener = Listener { window }, seen = List<Event>()
+  var receiver = new_receiver(window, span: 1), listener = Listener { window }, seen = List<Event>()
   for arrival in arrivals {
     receiver.push(arrival) catch _ {}
     if packets.first_where(packet => arrival.starts_with(packet)) is some(packet) {
@@ -157,12 +157,12 @@ test "after each packet, the receiver has given just what's determined" (
   fates: [Fate],
   seed: Int,
 ) {
-  packets = packets_of(random.new(seed).bytes(100), 3, span, rate)
+  packets = packets_of(random.new(seed).bytes(100), new_sender(3, span, rate))
   check_pass(packets, transmit(packets, fates + [:arrives], seed), window: span * each(1, 2))
 }
 
 test "the same holds for a long pass that loses about as much as it can repair" {
-  packets = packets_of(random.new(1).bytes(300), 1, span: 70, repair_rate: 35)
+  packets = packets_of(random.new(1).bytes(300), new_sender(1, span: 70, repair_rate: 35))
   check_pass(
     packets,
     transmit(packets, [:arrives, :arrives, :late, :lost], each(1, 2)),
@@ -171,7 +171,7 @@ test "the same holds for a long pass that loses about as much as it can repair" 
 }
 
 test "the same holds for every way to lose packets from a short pass" {
-  check_every_loss(packets_of("abcd", 1, span: 3, repair_rate: 60), window: 3)
+  check_every_loss(packets_of("abcd", new_sender(1, span: 3, repair_rate: 60)), window: 3)
 }
 
 test "the same holds with short packets and extra repairs anywhere in the stream" (
@@ -208,7 +208,7 @@ test "the same holds for every way to lose packets of mixed sizes" {
 
 test "a gap over short packets has their exact size" {
   writes: List<Write> = [:push([1; 7]), :flush, :push([2]), :flush, :push([3; 5])]
-  var receiver = new_receiver(1)
+  var receiver = new_receiver(1, span: 1)
   for number, packet in packets_for(writes, span: 1, repair_rate: 0) {
     if number is not 1..=2 { receiver.push(packet) }
   }
@@ -223,7 +223,7 @@ test "a gap over short packets has their exact size" {
 
 test "what's pushed comes out, even if every fifth packet is lost" (writes: [Write]) {
   packets = packets_for(writes, span: 8, repair_rate: 100)
-  var receiver = new_receiver(8), received = List<u8>()
+  var receiver = new_receiver(8, span: 1), received = List<u8>()
   for at, packet in packets {
     if at % 5 != 0 {
       receiver.push(packet) catch :ended {}
@@ -240,9 +240,12 @@ test "what's pushed comes out, even if every fifth packet is lost" (writes: [Wri
 }
 
 test "a sender that restarts with the same stream id is joined to the old stream, with no gap" {
-  var receiver = new_receiver(2), received = List<u8>()
-  for packet in packets_of("abcd", 1, span: 1, repair_rate: 0)[..3] { receiver.push(packet) }
-  restarted = packets_of("UVWXYZ", 1, span: 1, repair_rate: 0)
+  var receiver = new_receiver(2, span: 1), received = List<u8>()
+  for packet in packets_of("abcd", new_sender(1, span: 1, repair_rate: 0))[..3] {
+    receiver.push(packet)
+  }
+
+  restarted = packets_of("UVWXYZ", new_sender(1, span: 1, repair_rate: 0))
   expect receiver.push(restarted[0]) fails :too_late
   for packet in restarted[1..] { receiver.push(packet) }
 
@@ -275,7 +278,10 @@ fn receiver_after(
   is_lost: fn(Int) -> Bool,
 ) -> Receiver {
   var receiver = new_receiver(2 * span, span)
-  for time, packet in packets_of(List.filled(8 * packet_count, u8(1)), 8, span, repair_rate) {
+  for time, packet in packets_of(
+    List.filled(8 * packet_count, u8(1)),
+    new_sender(8, span, repair_rate),
+  ) {
     if not is_lost(time) {
       receiver.push(packet) catch :ended {}
     }
@@ -361,7 +367,7 @@ test "a run passes for a clean link only if it's an outage, wherever it falls" (
   sender.push(List.filled(run + 20, u8(1)))
 
   first_lost = each(0, 10, 20)
-  var receiver = new_receiver(span * each(1, 4), span), clean = new_receiver(span, span)
+  var receiver = new_receiver(span * each(1, 4), span), clean = new_receiver(window: span, span)
   for number, packet in drain(edit sender) {
     clean.push(packet)
     if not first_lost <= number < first_lost + run { receiver.push(packet) }
@@ -425,7 +431,7 @@ test "the suggestion doesn't depend on the window, or on the order within it" (
   var jumbled = copy arrivals
   rng.shuffle(edit jumbled)
 
-  var narrow = new_receiver(span, span), wide = new_receiver(200, span)
+  var narrow = new_receiver(window: span, span), wide = new_receiver(200, span)
   for packet in arrivals { narrow.push(packet) }
   for packet in jumbled { wide.push(packet) }
   narrow.finish()
@@ -435,8 +441,8 @@ test "the suggestion doesn't depend on the window, or on the order within it" (
 
 // Damage seldom gets past the checksum, so these packets are given a right one afterward.
 test "forged packets can't crash the receiver or disorder its events" (seed: Int) {
-  var rng = random.new(seed), receiver = new_receiver(8)
-  var packets = packets_of(rng.bytes(60), 2, span: 8, repair_rate: 100)
+  var rng = random.new(seed), receiver = new_receiver(8, span: 1)
+  var packets = packets_of(rng.bytes(60), new_sender(2, span: 8, repair_rate: 100))
   for edit packet in packets {
     if rng.below(4) == 0 { continue }
     if rng.below(4) == 0 {
@@ -606,14 +612,12 @@ test "passes from full, shortened and older lists match a plain account of the c
   may_wind_up = each(false, true)
   recording = rng.bytes(rng.below(120))
   var model = Account { is_wanted: List.filled(recording.size + 1, true) }
-  var lists: List<List<u8>> = [new_receiver(span).want_list()]
+  var lists: List<List<u8>> = [new_receiver(window: span, span: 1).want_list()]
   for stream in u32(1)..=5 {
     (latest, payload_size) = (try lists.last(), rng.between(1, 9))
     sent_list =
       shorten_list(if rng.chance(0.7) { latest } else { try rng.choice(lists) }, rng.between(1, 12))
-    packet_size = 38 + span.ceil_div(8) + payload_size
-    sender =
-      Sender.from_list(SenderSettings { stream, packet_size, span, repair_rate: rate }, sent_list)
+    sender = new_sender(payload_size, span, rate, stream, sent_list)
 
     // The base may finish early, except where that would declare a shorter recording.
     early = rng.between(0, recording.size)
@@ -630,7 +634,7 @@ test "passes from full, shortened and older lists match a plain account of the c
       send_in_steps(sender, recording[..size], is_listed, payload_size, edit rng)
     }
 
-    var receiver = Receiver.from_list(ReceiverSettings { stream, span, window: 2 * span }, latest)
+    var receiver = new_receiver(2 * span, span, stream, latest)
     var listener = Listener { window: 2 * span }, seen = List<Event>()
     for arrival in transmit(packets, fates + [:arrives, :lost], rng.below(1 << 30)) {
       receiver.push(arrival) catch _ {}

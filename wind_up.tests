@@ -3,10 +3,11 @@
 
 import random
 import ./core/byte_set { no_end }
-import ./link { drain, events, list_of, new_receiver, new_sender, parsed }
+import ./link {
+  chunk, drain, events, gap, list_of, new_receiver, new_sender, parsed, ranges_of, recording,
+}
 import ./output { Event }
 import ./receiver { Receiver }
-import ./refill { chunk, gap, ranges, receiving, recording, sending }
 import ./sender { Sender }
 import ./settings { RepairRate }
 import ./want_list { read_list }
@@ -16,7 +17,7 @@ fn closed_list() -> List<u8> { list_of([(80, 104), (400, 800)], limit: 800) }
 fn open_list() -> List<u8> { list_of([(80, 104), (400, no_end)], limit: no_end) }
 
 fn sender_given(size: Size = 800, repair_rate: Int = 0) -> Sender {
-  var sender = Sender.from_list(sending(2, repair_rate: repair_rate), closed_list())
+  var sender = new_sender(repair_rate: repair_rate, stream: 2, list: closed_list())
   sender.push(recording()[..size])
   sender
 }
@@ -53,7 +54,7 @@ fn hear(edit receiver: Receiver, packets: [List<u8>], lost: [Int] = []) -> List<
   events(edit receiver)
 }
 
-fn refill_receiver() -> Receiver { Receiver.from_list(receiving(2), closed_list()) }
+fn refill_receiver() -> Receiver { new_receiver(stream: 2, list: closed_list()) }
 
 fn first_four() -> List<Event> { [chunk(80), chunk(88), chunk(96), chunk(400)] }
 
@@ -99,7 +100,7 @@ test "if the last data packet is lost, every later gap names it" {
   expect hear(edit receiver, wound_up_after(2, sender_given()), lost: [1]) == [chunk(80)]
   receiver.finish()
   expect events(edit receiver) == [gap(88, 16, 1, 1), gap(400, 400, 1, 1), :end]
-  expect ranges(receiver.want_list()) == [(88, 16), (400, 400)]
+  expect ranges_of(receiver.want_list()) == [(88, 16), (400, 400)]
 }
 
 test "a repair that's due goes first, and the end is repaired like any other packet" {
@@ -124,7 +125,7 @@ test "a pass that's wound up at once is just its end and its repairs" {
 }
 
 test "winding up changes nothing if the end is next, or has been taken" {
-  var sender = Sender(sending(2, repair_rate: 25))
+  var sender = new_sender(repair_rate: 25, stream: 2)
   sender.push(recording())
   sender.finish()
   packets = wound_up_after(each(124, 125, 126, 130, 142), sender)
@@ -133,41 +134,41 @@ test "winding up changes nothing if the end is next, or has been taken" {
 
 // Whatever has been pushed so far, the recording may go on.
 test "an ordinary pass that wasn't finished gives no length, even if its end is rebuilt" {
-  var sender = Sender(sending(2, repair_rate: 25)), receiver = Receiver(receiving(2))
+  var sender = new_sender(repair_rate: 25, stream: 2), receiver = new_receiver(stream: 2)
   sender.push(recording()[..each(16, 20, 600)])
   packets = wound_up_after(2, sender)
   expect outline(packets) == "012." + "+".repeat(16)
   expect hear(edit receiver, packets, lost: [2, 1][..each(0..3)])
     == [chunk(0), chunk(8), gap(16, none, 2, 0), :end]
-  expect ranges(receiver.want_list()) == [(16, none)]
+  expect ranges_of(receiver.want_list()) == [(16, none)]
 }
 
 test "nor does a refill from an open list, even if it's finished or wound up again" {
-  var sender = Sender.from_list(sending(2), open_list())
+  var sender = new_sender(stream: 2, list: open_list())
   sender.push(recording()[..600])
   taken = take_packets(edit sender, 4)
   sender.wind_up()
   sender.finish()
   sender.wind_up()
 
-  var receiver = Receiver.from_list(receiving(2), open_list())
+  var receiver = new_receiver(stream: 2, list: open_list())
   expect hear(edit receiver, taken + drain(edit sender))
     == first_four() + [gap(408, none, 4, 0), :end]
-  expect ranges(receiver.want_list()) == [(408, none)]
+  expect ranges_of(receiver.want_list()) == [(408, none)]
 }
 
 test "a pass that was finished first still gives the recording's length" {
-  var sender = Sender(sending(2)), receiver = Receiver(receiving(2))
+  var sender = new_sender(stream: 2), receiver = new_receiver(stream: 2)
   sender.push(recording())
   sender.finish()
   expect hear(edit receiver, wound_up_after(1, sender)) == [chunk(0), gap(8, 792, 1, 0), :end]
-  expect ranges(receiver.want_list()) == [(8, 792)]
+  expect ranges_of(receiver.want_list()) == [(8, 792)]
     and read_list(receiver.want_list()).length == 800
 }
 
 test "a receiver keeps its length if the base didn't know it" {
   var receiver = refill_receiver()
-  expect hear(edit receiver, wound_up_after(0, Sender(sending(2))))
+  expect hear(edit receiver, wound_up_after(0, new_sender(stream: 2)))
     == [gap(80, 24, 0, 0), gap(400, 400, 0, 0), :end]
   expect read_list(receiver.want_list()).length == 800
 }
@@ -193,7 +194,7 @@ test "only the due repairs, the end and a span's worth are left, and they end a 
   expect outline(left)
     == "+".repeat(due) + "{data_count}." + "+".repeat((span * rate).ceil_div(100))
 
-  var receiver = new_receiver(span, span)
+  var receiver = new_receiver(window: span, span)
   heard = hear(edit receiver, taken + left)
   expect heard.count(event => event is :chunk(_)) == data_count and heard.last() == :end
   expect not heard.any(event => event is :gap(missing) and missing.packet_count > 0)
