@@ -2,7 +2,7 @@
 
 import random
 import ./core/byte_set { ByteSet, Position, Stretch }
-import ./core/wire { Packet }
+import ./core/wire { Data, Packet }
 import ./output { Chunk, Event, Gap }
 import ./receiver { Receiver }
 import ./sender { Sender }
@@ -41,6 +41,16 @@ pub fn parsed(packet: [u8]) -> Packet {
   decoded.packet
 }
 
+// Writes a label for each data packet, and a + for each repair.
+pub fn outline(packets: [List<u8>], label: fn(Data) -> Text) -> Text {
+  packets
+    .map(packet => match parsed(packet) {
+      :data(data) => label(data)
+      :repair(_) => "+"
+    })
+    .join("")
+}
+
 pub fn new_receiver(
   window: Int = 128,
   span: Int = 64,
@@ -49,6 +59,14 @@ pub fn new_receiver(
 ) -> Receiver {
   settings = ReceiverSettings { stream, span, window }
   if list is some(wanted) { Receiver.from_list(settings, wanted) } else { Receiver(settings) }
+}
+
+// Pushes the packets whose places aren't in `lost`. Only a repair after the end may be refused.
+pub fn push_all(edit receiver: Receiver, packets: [List<u8>], lost: [Int] = []) {
+  for at, packet in packets {
+    if lost.has(at) { continue }
+    receiver.push(packet) catch :ended { expect parsed(packet) is :repair(_) }
+  }
 }
 
 pub fn events(edit receiver: Receiver) -> List<Event> {

@@ -3,7 +3,8 @@
 
 import random
 import ./link {
-  chunk, drain, events, gap, new_receiver, new_sender, packets_of, parsed, ranges_of, recording,
+  chunk, drain, events, gap, new_receiver, new_sender, packets_of, parsed, push_all, ranges_of,
+  recording,
 }
 import ./output { Chunk, Event, Gap }
 import ./receiver { Receiver }
@@ -15,30 +16,28 @@ fn refill(list: [u8]) -> List<List<u8>> {
   packets_of(recording(), new_sender(stream: 2, list: list))
 }
 
+// What a receiver gives once it has been finished.
 data Outcome { events: List<Event>, list: List<u8> }
 
-fn hear(take receiver: Receiver, packets: [List<u8>], lost: [Int] = []) -> Outcome {
-  for at, packet in packets {
-    if not lost.has(at) { receiver.push(packet) }
-  }
-
+fn outcome_of(take receiver: Receiver, packets: [List<u8>], lost: [Int] = []) -> Outcome {
+  push_all(edit receiver, packets, lost)
   receiver.finish()
   Outcome { events: events(edit receiver), list: receiver.want_list() }
 }
 
-fn hear_refill(list: [u8], packets: [List<u8>], lost: [Int] = []) -> Outcome {
-  hear(new_receiver(stream: 2, list: list), packets, lost)
+fn refill_outcome(list: [u8], packets: [List<u8>], lost: [Int] = []) -> Outcome {
+  outcome_of(new_receiver(stream: 2, list: list), packets, lost)
 }
 
 fn list_after_losing(lost: [Int]) -> List<u8> {
-  hear(new_receiver(stream: 1), packets_of(recording(), new_sender(stream: 1)), lost).list
+  outcome_of(new_receiver(stream: 1), packets_of(recording(), new_sender(stream: 1)), lost).list
 }
 
 // It has 24 bytes at 80, and 8 at 400.
-fn closed_list() -> List<u8> { list_after_losing([10, 11, 12, 50]) }
+fn list_of_two_gaps() -> List<u8> { list_after_losing([10, 11, 12, 50]) }
 
 // It has 24 bytes at 80, and everything from 480.
-fn open_list() -> List<u8> {
+fn list_of_gap_and_tail() -> List<u8> {
   list_after_losing(List.filled_by(41, at => 60 + at) + [10, 11, 12])
 }
 
@@ -47,57 +46,57 @@ fn offsets(packets: [List<u8>]) -> List<Int> {
 }
 
 test "a refill sends what the first pass lost, and then nothing is wanted" {
-  list = closed_list()
+  list = list_of_two_gaps()
   expect read_list(list).recording == 1 and read_list(list).length == 800
   expect ranges_of(list) == [(80, 24), (400, 8)] and list.size <= 56
   expect refill(list).size == 5 and offsets(refill(list)) == [80, 88, 96, 400, 800]
 
-  second = hear_refill(list, refill(list))
+  second = refill_outcome(list, refill(list))
   expect second.events == [chunk(80), chunk(88), chunk(96), chunk(400), :end]
   expect read_list(second.list)
     == ListContents { recording: 1, length: 800, suggested_repair_rate: 4, ranges: [] }
 
   expect offsets(refill(second.list)) == [800]
-  expect hear_refill(second.list, refill(second.list)).events == [:end]
+  expect refill_outcome(second.list, refill(second.list)).events == [:end]
 }
 
 test "what a refill loses is a gap in each range, and stays wanted" {
-  list = closed_list()
-  second = hear_refill(list, refill(list), lost: [2, 3])
+  list = list_of_two_gaps()
+  second = refill_outcome(list, refill(list), lost: [2, 3])
   expect second.events == [chunk(80), chunk(88), gap(96, 8, 2, 2), gap(400, 8, 2, 2), :end]
   expect ranges_of(second.list) == [(96, 8), (400, 8)]
 }
 
 test "a list with a length doesn't need the refill's end" {
-  list = closed_list()
-  expect hear_refill(list, refill(list), lost: [2, 3, 4]).events
+  list = list_of_two_gaps()
+  expect refill_outcome(list, refill(list), lost: [2, 3, 4]).events
     == [chunk(80), chunk(88), gap(96, 8, 2, 0), gap(400, 8, 2, 0), :end]
 
-  second = hear_refill(list, refill(list), lost: [4])
+  second = refill_outcome(list, refill(list), lost: [4])
   expect second.events == [chunk(80), chunk(88), chunk(96), chunk(400), :end]
   expect ranges_of(second.list) == []
 }
 
 test "a refill reaches the tail, and shows the length" {
-  list = open_list()
+  list = list_of_gap_and_tail()
   expect ranges_of(list) == [(80, 24), (480, none)] and read_list(list).length is none
   expect ranges_of(shorten_list(list, 1)) == [(80, none)]
 
-  second = hear_refill(list, refill(each(list, shorten_list(list, 1))))
+  second = refill_outcome(list, refill(each(list, shorten_list(list, 1))))
   tail = List.filled_by(40, at => chunk(480 + 8 * at))
   expect second.events == [chunk(80), chunk(88), chunk(96)] + tail + [:end]
   expect read_list(second.list).length == 800 and ranges_of(second.list) == []
 }
 
 test "an end before the open range says nothing of the length" {
-  list = open_list()
+  list = list_of_gap_and_tail()
   packets = packets_of(recording()[..90], new_sender(stream: 2, list: list))
-  second = hear_refill(list, packets)
+  second = refill_outcome(list, packets)
   expect second.events == [chunk(80), chunk(88, 2), gap(90, 14, 2, 0), gap(480, none, 2, 0), :end]
   expect ranges_of(second.list) == [(90, 14), (480, none)] and read_list(second.list).length is none
 
   // The bytes that were lost and those that were never sent are one stretch.
-  expect hear_refill(list, packets, lost: [1]).events
+  expect refill_outcome(list, packets, lost: [1]).events
     == [chunk(80), gap(88, 16, 1, 1), gap(480, none, 2, 0), :end]
 }
 
@@ -120,14 +119,14 @@ test "a refill from a shortened list gives just the missing bytes" {
     chunk(400),
     :end,
   ]
-  expect hear_refill(list, packets).events == whole
-  expect hear_refill(list, packets, lost: [2]).events == whole
-  expect hear_refill(list, packets, lost: [1]).events
+  expect refill_outcome(list, packets).events == whole
+  expect refill_outcome(list, packets, lost: [2]).events == whole
+  expect refill_outcome(list, packets, lost: [1]).events
     == whole[..4] + [gap(180, 4, 1, 1)] + whole[5..]
 }
 
 test "what a refill skips is a gap to an ordinary receiver, but isn't loss" {
-  heard = hear(new_receiver(stream: 2), refill(closed_list()))
+  heard = outcome_of(new_receiver(stream: 2), refill(list_of_two_gaps()))
   expect read_list(heard.list).suggested_repair_rate == 4
   expect heard.events == [
     gap(0, 80, 0, 0),
@@ -142,12 +141,12 @@ test "what a refill skips is a gap to an ordinary receiver, but isn't loss" {
 }
 
 test "a receiver from a list takes just its bytes from an ordinary pass" {
-  expect hear_refill(closed_list(), packets_of(recording(), new_sender(stream: 2))).events
+  expect refill_outcome(list_of_two_gaps(), packets_of(recording(), new_sender(stream: 2))).events
     == [chunk(80), chunk(88), chunk(96), chunk(400), :end]
 }
 
 test "skipping gives the same packets as pushing" {
-  var sender = new_sender(stream: 2, list: closed_list())
+  var sender = new_sender(stream: 2, list: list_of_two_gaps())
   expect sender.next_wanted() == 80
   expect sender.skip_to(81) fails :skips_wanted
   sender.skip_to(80)
@@ -159,7 +158,7 @@ test "skipping gives the same packets as pushing" {
   sender.push(recording()[400..408])
   expect sender.next_wanted() is none
   sender.finish()
-  expect drain(edit sender) == refill(closed_list())
+  expect drain(edit sender) == refill(list_of_two_gaps())
 }
 
 fn expect_refused(list: [u8]) {
@@ -169,7 +168,7 @@ fn expect_refused(list: [u8]) {
 }
 
 test "a list with any byte changed, or cut short, is refused wherever it's used" {
-  list = closed_list()
+  list = list_of_two_gaps()
   for at in 0..list.size {
     expect_refused(list[..at])
     for change in 1..256 {
@@ -181,10 +180,10 @@ test "a list with any byte changed, or cut short, is refused wherever it's used"
 }
 
 test "a receiver that hears nothing keeps its list, and has no rate" {
-  second = hear_refill(closed_list(), packets: [])
+  second = refill_outcome(list_of_two_gaps(), packets: [])
   expect second.events == [gap(80, 24, 0, 0), gap(400, 8, 0, 0), :end]
   expect read_list(second.list)
-    == ListContents { ..read_list(closed_list()), suggested_repair_rate: none }
+    == ListContents { ..read_list(list_of_two_gaps()), suggested_repair_rate: none }
 }
 
 test "refills complete a recording that no one pass can carry" {
@@ -200,7 +199,7 @@ test "refills complete a recording that no one pass can carry" {
       }
     }
 
-    outcome = hear(receiver, packets: [])
+    outcome = outcome_of(receiver, packets: [])
     for event in outcome.events {
       :chunk(part) = event else continue
       for at, byte in part.bytes { filled[part.offset + at] = byte }

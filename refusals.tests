@@ -1,6 +1,6 @@
 // Which reason a call gives when it's handed the wrong kind of thing, or several things are wrong.
 
-import ./link { chunk, events, new_receiver, new_sender, packets_of, recording }
+import ./link { chunk, events, new_receiver, new_sender, packets_of, push_all, recording }
 import ./output { Event }
 import ./receiver { Receiver }
 import ./sender { Sender }
@@ -16,7 +16,7 @@ fn fresh_receiver() -> Receiver { new_receiver(window: 16, span: 8, stream: 1) }
 
 fn ended_receiver() -> Receiver {
   var receiver = fresh_receiver()
-  for packet in clean_pass(1) { receiver.push(packet) }
+  push_all(edit receiver, clean_pass(1))
   _ = events(edit receiver)
   receiver
 }
@@ -27,7 +27,7 @@ test "a list and a packet can't pass for each other" {
 
   var receiver = fresh_receiver()
   expect receiver.push(list) fails :malformed
-  for packet in clean_pass(1) { receiver.push(packet) }
+  push_all(edit receiver, clean_pass(1))
   expect events(edit receiver) == List.filled_by(100, at => chunk(8 * at)) + [:end]
 
   expect clean_pass(1).size == 101

@@ -1,22 +1,17 @@
-import ./link { drain, list_of, new_sender, packets_of, parsed }
+import ./link { drain, list_of, new_sender, outline, packets_of, parsed }
 
 // Writes each data packet's payload, and a + for each repair.
-fn outline(packets: [List<u8>]) -> Text {
-  packets
-    .map(packet => match parsed(packet) {
-      :data(data) => "[{data.payload.utf8_lossy()}]"
-      :repair(_) => "+"
-    })
-    .join("")
+fn payloads(packets: [List<u8>]) -> Text {
+  outline(packets, data => "[{data.payload.utf8_lossy()}]")
 }
 
 test "repairs are spread among the data, and follow the end" {
-  expect outline(packets_of("abcdefghi", new_sender(2, span: 4, repair_rate: 0)))
+  expect payloads(packets_of("abcdefghi", new_sender(2, span: 4, repair_rate: 0)))
     == "[ab][cd][ef][gh][i][]"
-  expect outline(packets_of("abcdefghi", new_sender(2, span: 4, repair_rate: 50)))
+  expect payloads(packets_of("abcdefghi", new_sender(2, span: 4, repair_rate: 50)))
     == "[ab][cd]+[ef][gh]+[i][]++"
-  expect outline(packets_of("ab", new_sender(1, span: 2, repair_rate: 150))) == "[a]+[b]++[]+++"
-  expect outline(packets_of("", new_sender(1, span: 8, repair_rate: 1))) == "[]+"
+  expect payloads(packets_of("ab", new_sender(1, span: 2, repair_rate: 150))) == "[a]+[b]++[]+++"
+  expect payloads(packets_of("", new_sender(1, span: 8, repair_rate: 1))) == "[]+"
 }
 
 test "bytes wait to fill a packet until they're flushed" {
@@ -24,11 +19,11 @@ test "bytes wait to fill a packet until they're flushed" {
   sender.push("ab")
   expect sender.next_packet() is none and sender.extra_repair() is none
   sender.push("cde")
-  expect outline(drain(edit sender)) == "[abcd]"
+  expect payloads(drain(edit sender)) == "[abcd]"
   sender.flush()
   sender.flush()
-  expect outline(drain(edit sender)) == "[e]"
-  expect outline([try sender.extra_repair()]) == "+"
+  expect payloads(drain(edit sender)) == "[e]"
+  expect payloads([try sender.extra_repair()]) == "+"
 }
 
 test "a stream ends once, and then takes no more bytes" {
@@ -37,7 +32,7 @@ test "a stream ends once, and then takes no more bytes" {
   expect sender.push("a") fails :finished
   sender.finish()
   sender.flush()
-  expect outline(drain(edit sender)) == "[]"
+  expect payloads(drain(edit sender)) == "[]"
 }
 
 test "a full stream refuses a whole push, and can still be finished" {
@@ -48,7 +43,7 @@ test "a full stream refuses a whole push, and can still be finished" {
   sender.flush()
   expect sender.push("d") fails :stream_full
   sender.finish()
-  expect outline(drain(edit sender)) == "[ab]+[c]+[]++++"
+  expect payloads(drain(edit sender)) == "[ab]+[c]+[]++++"
 }
 
 test "settings are checked" {
@@ -167,18 +162,18 @@ test "a refill stops at the highest offset that a packet can hold" {
 test "winding up drops the waiting packets and bytes, but not the repairs that are due" {
   var sender = new_sender(2, span: 2, repair_rate: 250)
   sender.push(each("abc", "abcd", "abcde"))
-  expect outline([try sender.next_packet()]) == "[ab]"
+  expect payloads([try sender.next_packet()]) == "[ab]"
   sender.wind_up()
-  expect outline(drain(edit sender)) == "++[]+++++"
+  expect payloads(drain(edit sender)) == "++[]+++++"
 }
 
 test "a full stream can still be wound up, even after its end" {
   var sender = new_sender(2, span: 4, repair_rate: 0)
   sender.sent = (1 << 32) - 2
   sender.push("ab")
-  expect outline(drain(edit sender)) == "[ab]"
+  expect payloads(drain(edit sender)) == "[ab]"
   for left in ["[]", ""] {
     sender.wind_up()
-    expect outline(drain(edit sender)) == left
+    expect payloads(drain(edit sender)) == left
   }
 }

@@ -10,7 +10,7 @@ fn sample() -> List<u8> {
   WantList { recording: 0xa1b2c3d4, limit: no_end, rate: 25, wanted }.encode()
 }
 
-fn list_of(flags: [Bool]) -> WantList {
+fn list_wanting(flags: [Bool]) -> WantList {
   WantList { recording: 1, limit: flags.size, rate: none, wanted: set_of(flags) }
 }
 
@@ -24,7 +24,7 @@ test "a list is laid out as documented" {
 }
 
 test "a list reads back the same" (flags: [Bool], recording: u32, rate: RepairRate?) {
-  list = WantList { ..list_of(flags), recording, rate }
+  list = WantList { ..list_wanting(flags), recording, rate }
   expect decode(list.encode()) == list
   expect list.encode().size <= 32 + 12 * list.wanted.ranges.size
 }
@@ -74,5 +74,5 @@ test "shortening changes only the ranges, and leaves at least one" {
   expect read_list(shorten_list(sample(), 1)) == ListContents { ..read_list(sample()), ranges }
   expect shorten_list(sample(), each(2, Int.max_value())) == sample()
   expect shorten_list(sample(), each(0, Int.min_value())) fails :too_few_ranges
-  expect shorten_list(list_of([]).encode(), 0) fails :too_few_ranges
+  expect shorten_list(list_wanting([]).encode(), 0) fails :too_few_ranges
 }

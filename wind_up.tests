@@ -4,7 +4,8 @@
 import random
 import ./core/byte_set { no_end }
 import ./link {
-  chunk, drain, events, gap, list_of, new_receiver, new_sender, parsed, ranges_of, recording,
+  chunk, drain, events, gap, list_of, new_receiver, new_sender, outline, parsed, push_all,
+  ranges_of, recording,
 }
 import ./output { Event }
 import ./receiver { Receiver }
@@ -34,23 +35,13 @@ fn wound_up_after(count: Size, take sender: Sender) -> List<List<u8>> {
 }
 
 // Writes each data packet's number, with a dot after the end's, and a + for each repair.
-fn outline(packets: [List<u8>]) -> Text {
-  packets
-    .map(packet => match parsed(packet) {
-      :data(data) => if data.payload.is_empty() { "{data.number}." } else { "{data.number}" }
-      :repair(_) => "+"
-    })
-    .join("")
+fn numbers(packets: [List<u8>]) -> Text {
+  outline(packets, data => if data.payload.is_empty() { "{data.number}." } else { "{data.number}" })
 }
 
 // This doesn't finish the receiver.
-fn hear(edit receiver: Receiver, packets: [List<u8>], lost: [Int] = []) -> List<Event> {
-  for at, packet in packets {
-    if not lost.has(at) {
-      receiver.push(packet) catch :ended {}
-    }
-  }
-
+fn events_after(edit receiver: Receiver, packets: [List<u8>], lost: [Int] = []) -> List<Event> {
+  push_all(edit receiver, packets, lost)
   events(edit receiver)
 }
 
@@ -61,8 +52,9 @@ fn first_four() -> List<Event> { [chunk(80), chunk(88), chunk(96), chunk(400)] }
 test "the end follows the packets that were taken, and what's dropped isn't loss" {
   packets = wound_up_after(5, sender_given())
   var receiver = refill_receiver()
-  expect outline(packets) == "012345."
-  expect hear(edit receiver, packets) == first_four() + [chunk(408), gap(416, 384, 5, 0), :end]
+  expect numbers(packets) == "012345."
+  expect events_after(edit receiver, packets)
+    == first_four() + [chunk(408), gap(416, 384, 5, 0), :end]
   expect receiver.suggested_repair_rate() == 4
 }
 
@@ -85,19 +77,19 @@ test "a sender that's wound up is finished" {
   expect sender.skip_to(800) fails :finished
   sender.flush()
   sender.finish()
-  expect outline(drain(edit sender)) == "5."
+  expect numbers(drain(edit sender)) == "5."
 }
 
 test "a receiver still waits for a packet that was lost before the end" {
   var receiver = refill_receiver()
-  expect hear(edit receiver, wound_up_after(5, sender_given()), lost: [4]) == first_four()
+  expect events_after(edit receiver, wound_up_after(5, sender_given()), lost: [4]) == first_four()
   receiver.finish()
   expect events(edit receiver) == [gap(408, 392, 4, 1), :end]
 }
 
 test "if the last data packet is lost, every later gap names it" {
   var receiver = refill_receiver()
-  expect hear(edit receiver, wound_up_after(2, sender_given()), lost: [1]) == [chunk(80)]
+  expect events_after(edit receiver, wound_up_after(2, sender_given()), lost: [1]) == [chunk(80)]
   receiver.finish()
   expect events(edit receiver) == [gap(88, 16, 1, 1), gap(400, 400, 1, 1), :end]
   expect ranges_of(receiver.want_list()) == [(88, 16), (400, 400)]
@@ -106,22 +98,24 @@ test "if the last data packet is lost, every later gap names it" {
 test "a repair that's due goes first, and the end is repaired like any other packet" {
   packets = wound_up_after(4, sender_given(repair_rate: 25))
   var receiver = refill_receiver()
-  expect outline(packets) == "0123+4." + "+".repeat(16)
-  expect hear(edit receiver, packets, lost: [3, 5]) == first_four() + [gap(408, 392, 4, 0), :end]
+  expect numbers(packets) == "0123+4." + "+".repeat(16)
+  expect events_after(edit receiver, packets, lost: [3, 5])
+    == first_four() + [gap(408, 392, 4, 0), :end]
 }
 
 test "bytes that are waiting to fill a packet are dropped" {
   packets = wound_up_after(1, sender_given(90))
   var receiver = refill_receiver()
-  expect outline(packets) == "01."
-  expect hear(edit receiver, packets) == [chunk(80), gap(88, 16, 1, 0), gap(400, 400, 1, 0), :end]
+  expect numbers(packets) == "01."
+  expect events_after(edit receiver, packets)
+    == [chunk(80), gap(88, 16, 1, 0), gap(400, 400, 1, 0), :end]
 }
 
 test "a pass that's wound up at once is just its end and its repairs" {
   packets = wound_up_after(0, sender_given(repair_rate: 25))
   var receiver = refill_receiver()
-  expect outline(packets) == "0." + "+".repeat(16)
-  expect hear(edit receiver, packets) == [gap(80, 24, 0, 0), gap(400, 400, 0, 0), :end]
+  expect numbers(packets) == "0." + "+".repeat(16)
+  expect events_after(edit receiver, packets) == [gap(80, 24, 0, 0), gap(400, 400, 0, 0), :end]
 }
 
 test "winding up changes nothing if the end is next, or has been taken" {
@@ -137,8 +131,8 @@ test "an ordinary pass that wasn't finished gives no length, even if its end is 
   var sender = new_sender(repair_rate: 25, stream: 2), receiver = new_receiver(stream: 2)
   sender.push(recording()[..each(16, 20, 600)])
   packets = wound_up_after(2, sender)
-  expect outline(packets) == "012." + "+".repeat(16)
-  expect hear(edit receiver, packets, lost: [2, 1][..each(0..3)])
+  expect numbers(packets) == "012." + "+".repeat(16)
+  expect events_after(edit receiver, packets, lost: [2, 1][..each(0..3)])
     == [chunk(0), chunk(8), gap(16, none, 2, 0), :end]
   expect ranges_of(receiver.want_list()) == [(16, none)]
 }
@@ -152,7 +146,7 @@ test "nor does a refill from an open list, even if it's finished or wound up aga
   sender.wind_up()
 
   var receiver = new_receiver(stream: 2, list: open_list())
-  expect hear(edit receiver, taken + drain(edit sender))
+  expect events_after(edit receiver, taken + drain(edit sender))
     == first_four() + [gap(408, none, 4, 0), :end]
   expect ranges_of(receiver.want_list()) == [(408, none)]
 }
@@ -161,14 +155,15 @@ test "a pass that was finished first still gives the recording's length" {
   var sender = new_sender(stream: 2), receiver = new_receiver(stream: 2)
   sender.push(recording())
   sender.finish()
-  expect hear(edit receiver, wound_up_after(1, sender)) == [chunk(0), gap(8, 792, 1, 0), :end]
+  expect events_after(edit receiver, wound_up_after(1, sender))
+    == [chunk(0), gap(8, 792, 1, 0), :end]
   expect ranges_of(receiver.want_list()) == [(8, 792)]
     and read_list(receiver.want_list()).length == 800
 }
 
 test "a receiver keeps its length if the base didn't know it" {
   var receiver = refill_receiver()
-  expect hear(edit receiver, wound_up_after(0, new_sender(stream: 2)))
+  expect events_after(edit receiver, wound_up_after(0, new_sender(stream: 2)))
     == [gap(80, 24, 0, 0), gap(400, 400, 0, 0), :end]
   expect read_list(receiver.want_list()).length == 800
 }
@@ -191,11 +186,11 @@ test "only the due repairs, the end and a span's worth are left, and they end a 
   left = wound_up_after(0, sender)
   data_count = taken.count(packet => parsed(packet) is :data(_))
   due = data_count * rate / 100 - (taken.size - data_count)
-  expect outline(left)
+  expect numbers(left)
     == "+".repeat(due) + "{data_count}." + "+".repeat((span * rate).ceil_div(100))
 
   var receiver = new_receiver(window: span, span)
-  heard = hear(edit receiver, taken + left)
+  heard = events_after(edit receiver, taken + left)
   expect heard.count(event => event is :chunk(_)) == data_count and heard.last() == :end
   expect not heard.any(event => event is :gap(missing) and missing.packet_count > 0)
   expect receiver.suggested_repair_rate() == 200.ceil_div(span)
