@@ -1,7 +1,7 @@
 import ./core/packet_set { PacketNumber }
 import ./core/wire { Data, Repair }
 import ./core/xor { xor_into }
-import ./link { events, new_receiver, ranges_of, usual_stream }
+import ./tests/support/link { events, new_receiver, ranges_of, usual_stream }
 import ./output { Chunk, Gap }
 import ./want_list { ListContents, WantedRange, read_list }
 

@@ -1,4 +1,4 @@
-import ./link { drain, list_of, new_sender, outline, packets_of, parsed }
+import ./tests/support/link { drain, list_of, new_sender, outline, packets_of, parsed }
 
 // Writes each data packet's payload, and a + for each repair.
 fn payloads(packets: [List<u8>]) -> Text {

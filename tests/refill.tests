@@ -1,16 +1,12 @@
 // A recording that's completed over several passes. Unless a test says otherwise, it has 800 bytes,
 // a full data packet has 8, and there are no repairs.
 
-import random
-import ./link {
+import /slr { Event, ListContents, Receiver }
+import /want_list { read_list, shorten_list }
+import ./support/link {
   chunk, drain, events, gap, new_receiver, new_sender, packets_of, parsed, push_all, ranges_of,
   recording,
 }
-import ./output { Chunk, Event, Gap }
-import ./receiver { Receiver }
-import ./sender { Sender }
-import ./settings { ReceiverSettings, SenderSettings }
-import ./want_list { ListContents, WantedRange, read_list, shorten_list }
 
 fn refill(list: [u8]) -> List<List<u8>> {
   packets_of(recording(), new_sender(stream: 2, list: list))

@@ -1,11 +1,8 @@
 // Which reason a call gives when it's handed the wrong kind of thing, or several things are wrong.
 
-import ./link { chunk, events, new_receiver, new_sender, packets_of, push_all, recording }
-import ./output { Event }
-import ./receiver { Receiver }
-import ./sender { Sender }
-import ./settings { ReceiverSettings, SenderSettings }
-import ./want_list { read_list, shorten_list }
+import /slr { Receiver, ReceiverSettings, Sender, SenderSettings }
+import /want_list { read_list, shorten_list }
+import ./support/link { chunk, events, new_receiver, new_sender, packets_of, push_all, recording }
 
 // A pass of 800 bytes, with 8 in each packet and no repairs.
 fn clean_pass(stream: u32) -> List<List<u8>> {

@@ -1,13 +1,10 @@
 // Helpers for the tests that send or receive a stream.
 
 import random
-import ./core/byte_set { ByteSet, Position, Stretch }
-import ./core/wire { Data, Packet }
-import ./output { Chunk, Event, Gap }
-import ./receiver { Receiver }
-import ./sender { Sender }
-import ./settings { ReceiverSettings, SenderSettings }
-import ./want_list { WantList, read_list }
+import /core/byte_set { ByteSet, Position, Stretch }
+import /core/wire { Data, Packet }
+import /slr { Chunk, Event, Gap, Receiver, ReceiverSettings, Sender, SenderSettings }
+import /want_list { WantList, read_list }
 
 pub const usual_stream: u32 = 7
 

@@ -2,10 +2,11 @@
 
 import random
 import xxh
-import ./core/byte_set { no_end }
-import ./core/model { Model }
-import ./link { drain, events, new_receiver, new_sender, packets_of, parsed }
-import ./want_list { read_list, shorten_list }
+import /core/byte_set { no_end }
+import /core/model { Model }
+import /slr { Chunk, Event, Gap, Receiver, RepairRate, Sender, WantedRange }
+import /want_list { read_list, shorten_list }
+import ./support/link { drain, events, new_receiver, new_sender, packets_of, parsed }
 
 type Fate = arrives | lost | doubled | late | damaged | padded | outage
 type Write = push(List<u8>) | flush | extra_repair

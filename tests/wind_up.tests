@@ -2,16 +2,13 @@
 // packet has 8, there are no repairs, and both ends start from `closed_list`.
 
 import random
-import ./core/byte_set { no_end }
-import ./link {
+import /core/byte_set { no_end }
+import /slr { Event, Receiver, RepairRate, Sender }
+import /want_list { read_list }
+import ./support/link {
   chunk, drain, events, gap, list_of, new_receiver, new_sender, outline, parsed, push_all,
   ranges_of, recording,
 }
-import ./output { Event }
-import ./receiver { Receiver }
-import ./sender { Sender }
-import ./settings { RepairRate }
-import ./want_list { read_list }
 
 fn closed_list() -> List<u8> { list_of([(80, 104), (400, 800)], limit: 800) }
 
