@@ -4,11 +4,12 @@ import random
 import xxh
 import /core/byte_set { no_end }
 import /core/model { Model }
-import /slr { Chunk, Event, Gap, Receiver, RepairRate, Sender, WantedRange }
+import /slr { Chunk, Event, Gap, Sender, WantedRange }
 import /want_list { read_list, shorten_list }
-import ./support/link { drain, events, new_receiver, new_sender, packets_of, parsed }
+import ./support/link {
+  Fate, Rate, Span, drain, events, new_receiver, new_sender, packets_of, parsed, transmit,
+}
 
-type Fate = arrives | lost | doubled | late | damaged | padded | outage
 type Write = push(List<u8>) | flush | extra_repair
 
 fn bytes_of(writes: [Write]) -> List<u8> {
@@ -35,29 +36,6 @@ fn packets_for(writes: [Write], span: Int, repair_rate: Int) -> List<List<u8>> {
 
   sender.finish()
   packets + drain(edit sender)
-}
-
-fn transmit(packets: [List<u8>], fates: [Fate], seed: Int) -> List<List<u8>> {
-  var rng = random.new(seed), arrivals = List<(Int, List<u8>)>(), silent_until = 0
-  for time, packet in packets {
-    if time < silent_until { continue }
-    match rng.choice(fates) else :arrives {
-      :arrives => arrivals.push((time, packet))
-      :lost => {}
-      :doubled => arrivals.extend([(time, packet), (time + rng.below(20), packet)])
-      :late => arrivals.push((time + rng.below(20), packet))
-      :padded => arrivals.push((time, packet + rng.bytes(3)))
-      :outage => silent_until = time + rng.below(20)
-      :damaged => {
-        var damaged = copy packet
-        damaged[rng.below(packet.size)] ^= u8(rng.between(1, 255))
-        arrivals.push((time, damaged))
-      }
-    }
-  }
-
-  arrivals.sort_by(arrival => arrival.0)
-  arrivals.map(arrival => arrival.1)
 }
 
 // What the spec says that a receiver knows.
@@ -148,9 +126,6 @@ fn check_every_loss(packets: [List<u8>], window: Int) {
     check_pass(packets, arrivals, window)
   }
 }
-
-type Span = Int where 1 <= it <= 12
-type Rate = Int where 0 <= it <= 150
 
 test "after each packet, the receiver has given just what's determined" (
   span: Span,
@@ -268,176 +243,6 @@ test "a caller may stop transmitting the repairs that follow the end" {
 
   expect events(edit receiver) == [:chunk(Chunk { offset: 0, bytes: ['a', 'b', 'c'] }), :end]
   expect drain(edit sender).size == 16
-}
-
-// Sends data packets of 8 bytes over a link that asks `is_lost` about each packet's place in the
-// pass. Returns the receiver, with all of its events still to be read.
-fn receiver_after(
-  span: Int,
-  repair_rate: Int,
-  packet_count: Size,
-  is_lost: fn(Int) -> Bool,
-) -> Receiver {
-  var receiver = new_receiver(2 * span, span)
-  for time, packet in packets_of(
-    List.filled(8 * packet_count, u8(1)),
-    new_sender(8, span, repair_rate),
-  ) {
-    if not is_lost(time) {
-      receiver.push(packet) catch :ended {}
-    }
-  }
-
-  receiver.finish()
-  receiver
-}
-
-// The same at a span of 64. Returns how many data packets were gaps, and the suggested rate.
-fn pass_over(repair_rate: Int, is_lost: fn(Int) -> Bool, packet_count: Size = 5000) -> (Int, Int?) {
-  var receiver = receiver_after(span: 64, repair_rate, packet_count, is_lost)
-  lost = events(edit receiver).sum(event => if event is :gap(gap) { gap.packet_count } else { 0 })
-  (lost, receiver.suggested_repair_rate())
-}
-
-// The same, over a link that loses `burst` packets at a time, and `percent` of them in all.
-fn lossy_pass(repair_rate: Int, percent: Int, burst: Int, seed: Int) -> (Int, Int?) {
-  var rng = random.new(seed), silent_until = 0
-  pass_over(repair_rate, time => {
-    if rng.below(100 * burst) < percent { silent_until = time + burst }
-    time < silent_until
-  })
-}
-
-test "the suggested rate carries the next pass, without drowning it in repairs" {
-  (percent, burst, highest_rate) = each((1, 1, 12), (10, 1, 30), (30, 1, 80), (5, 10, 60))
-  (lost_before, suggestion) = lossy_pass(0, percent, burst, seed: 1)
-  rate = try suggestion
-  expect lost_before > 25 and rate <= highest_rate
-  expect lossy_pass(rate, percent, burst, seed: 2).0 <= 5
-}
-
-test "a pass that had repairs to spare suggests enough for the next" {
-  (lost_before, suggestion) = pass_over(100, time => time % 500 >= 480)
-  expect lost_before == 0
-  expect pass_over(try suggestion, time => time % 500 >= 480).0 <= 5
-}
-
-test "a link that fades for longer than the span is carried, pass after pass" {
-  set_time_limit(120s)
-  (fade, period, first_rate) = each((100, 1000, 25), (70, 1400, 4))
-  var rate = first_rate
-  for pass in 0..5 {
-    (lost, suggestion) =
-      pass_over(rate, time => time % period >= period - fade, packet_count: 30_000)
-    if pass > 0 { expect lost <= 30 }
-    rate = try suggestion
-    expect rate <= 150
-  }
-}
-
-// A pass with no repairs, which loses just one run of its data packets.
-fn receiver_after_run(span: Int, run: Int) -> Receiver {
-  receiver_after(span, repair_rate: 0, packet_count: 5000, time => 1000 <= time < 1000 + run)
-}
-
-test "a run of up to the span or 32 raises the suggestion" {
-  (span, run, rate) = each((64, 64, 97), (8, 32, 126))
-  expect receiver_after_run(span, run).suggested_repair_rate() == rate
-}
-
-test "a run of up to twice the span raises the suggestion" {
-  (span, run, lowest_rate) = each((64, 65, 97), (64, 128, 97), (20, 40, 111))
-  expect (try receiver_after_run(span, run).suggested_repair_rate()) >= lowest_rate
-}
-
-test "a longer run is an outage, and gets the suggestion of a clean pass" {
-  (span, run, rate) = each((64, 129, 4), (64, 2000, 4), (20, 41, 10), (8, 33, 25))
-  expect receiver_after_run(span, run).suggested_repair_rate() == rate
-}
-
-type RunSpan = Int where 1 <= it <= 100
-type Run = Int where 1 <= it <= 300
-
-test "a run passes for a clean link only if it's an outage, wherever it falls" (
-  span: RunSpan,
-  drawn: Run,
-) {
-  longest = max(2 * span, 32)
-  run = each(drawn, longest, longest + 1)
-  var sender = new_sender(1, span, repair_rate: 0)
-  sender.push(List.filled(run + 20, u8(1)))
-
-  first_lost = each(0, 10, 20)
-  var receiver = new_receiver(span * each(1, 4), span), clean = new_receiver(window: span, span)
-  for number, packet in drain(edit sender) {
-    clean.push(packet)
-    if not first_lost <= number < first_lost + run { receiver.push(packet) }
-  }
-
-  // Only a repair can tell the receiver of a run that ends the pass.
-  receiver.push(try sender.extra_repair())
-  receiver.finish()
-  clean.finish()
-  rise = (try receiver.suggested_repair_rate()) - (try clean.suggested_repair_rate())
-  expect rise.sign() == if run <= longest { 1 } else { 0 }
-}
-
-test "a run is one gap, whether or not it's an outage" {
-  (run, size) = each((128, 1024), (129, 1032))
-  var receiver = receiver_after_run(span: 64, run)
-  expect events(edit receiver).filter(event => event is :gap(_))
-    == [:gap(Gap { offset: 8000, size, first_packet: 1000, packet_count: run })]
-}
-
-// README.md asks for a span that's several times the longest burst.
-type Burst = Int where 1 <= it <= 20
-
-// If a span has fewer repairs than a burst takes packets, fewer packets arrive than it has data.
-test "whatever a pass's rate, it suggests a repair in each span for each packet of a burst" (
-  rate: RepairRate,
-  burst: Burst,
-  seed: Int,
-) {
-  set_time_limit(120s)
-  var rng = random.new(seed), burst_start = 100
-  (_, suggestion) = pass_over(rate, time => {
-    if time == burst_start + burst { burst_start += rng.between(100, 500) }
-    time >= burst_start
-  })
-
-  expect (try suggestion) * 64 >= 100 * burst
-}
-
-// Nearer to twice the span, too few repairs reach back to a fade's start. README.md has figures.
-test "whatever a pass's rate, its suggestion carries fades of up to one and a half spans" {
-  set_time_limit(120s)
-  fade = each(65, 72, 80, 88, 96)
-  (_, suggestion) = pass_over(each(0, 4, 25, 100, 1000), time => time % 1100 < fade)
-  expect pass_over(try suggestion, time => time % 1100 < fade).0 <= 5
-}
-
-test "repairs don't raise the suggestion if packets are lost independently" {
-  (percent, highest_rate) = each((1, 12), (10, 30), (30, 80))
-  expect (try lossy_pass(each(25, 100, 1000), percent, burst: 1, seed: 1).1) <= highest_rate
-}
-
-test "the suggestion doesn't depend on the window, or on the order within it" (
-  span: Span,
-  rate: RepairRate,
-  seed: Int,
-) {
-  var sender = new_sender(1, span, rate), rng = random.new(seed)
-  sender.push(rng.bytes(200))
-  arrivals = transmit(drain(edit sender), List.filled(50, Fate.arrives) + [:outage], seed)
-  var jumbled = copy arrivals
-  rng.shuffle(edit jumbled)
-
-  var narrow = new_receiver(window: span, span), wide = new_receiver(200, span)
-  for packet in arrivals { narrow.push(packet) }
-  for packet in jumbled { wide.push(packet) }
-  narrow.finish()
-  wide.finish()
-  expect narrow.suggested_repair_rate() == wide.suggested_repair_rate()
 }
 
 // Damage seldom gets past the checksum, so these packets are given a right one afterward.

@@ -6,7 +6,7 @@ import /core/byte_set { no_end }
 import /slr { Event, Receiver, RepairRate, Sender }
 import /want_list { read_list }
 import ./support/link {
-  chunk, drain, events, gap, list_of, new_receiver, new_sender, outline, parsed, push_all,
+  Span, chunk, drain, events, gap, list_of, new_receiver, new_sender, outline, parsed, push_all,
   ranges_of, recording,
 }
 
@@ -164,8 +164,6 @@ test "a receiver keeps its length if the base didn't know it" {
     == [gap(80, 24, 0, 0), gap(400, 400, 0, 0), :end]
   expect read_list(receiver.want_list()).length == 800
 }
-
-type Span = Int where 1 <= it <= 12
 
 test "only the due repairs, the end and a span's worth are left, and they end a clean pass" (
   span: Span,

@@ -8,6 +8,10 @@ import /want_list { WantList, read_list }
 
 pub const usual_stream: u32 = 7
 
+// Settings to draw, which keep a pass small enough for the models.
+pub type Span = Int where 1 <= it <= 12
+pub type Rate = Int where 0 <= it <= 150
+
 pub fn new_sender(
   payload_size: Int = 8,
   span: Int = 64,
@@ -46,6 +50,32 @@ pub fn outline(packets: [List<u8>], label: fn(Data) -> Text) -> Text {
       :repair(_) => "+"
     })
     .join("")
+}
+
+pub type Fate = arrives | lost | doubled | late | damaged | padded | outage
+
+// Returns what arrives, if each packet meets one of these fates at random.
+pub fn transmit(packets: [List<u8>], fates: [Fate], seed: Int) -> List<List<u8>> {
+  var rng = random.new(seed), arrivals = List<(Int, List<u8>)>(), silent_until = 0
+  for time, packet in packets {
+    if time < silent_until { continue }
+    match rng.choice(fates) else :arrives {
+      :arrives => arrivals.push((time, packet))
+      :lost => {}
+      :doubled => arrivals.extend([(time, packet), (time + rng.below(20), packet)])
+      :late => arrivals.push((time + rng.below(20), packet))
+      :padded => arrivals.push((time, packet + rng.bytes(3)))
+      :outage => silent_until = time + rng.below(20)
+      :damaged => {
+        var damaged = copy packet
+        damaged[rng.below(packet.size)] ^= u8(rng.between(1, 255))
+        arrivals.push((time, damaged))
+      }
+    }
+  }
+
+  arrivals.sort_by(arrival => arrival.0)
+  arrivals.map(arrival => arrival.1)
 }
 
 pub fn new_receiver(
