@@ -3,12 +3,12 @@
 import random
 import xxh
 import /core/byte_set { no_end }
-import /core/model { Model }
 import /slr { Chunk, Event, Gap, Sender, WantedRange }
 import /want_list { read_list, shorten_list }
 import ./support/link {
   Fate, Rate, Span, drain, events, new_receiver, new_sender, packets_of, parsed, transmit,
 }
+import ./support/listener { Listener, push_to_both }
 
 type Write = push(List<u8>) | flush | extra_repair
 
@@ -38,31 +38,6 @@ fn packets_for(writes: [Write], span: Int, repair_rate: Int) -> List<List<u8>> {
   packets + drain(edit sender)
 }
 
-// What the spec says that a receiver knows.
-type Listener { window: Int, equations: Model = Model(), known: Set<Int> = Set(), heard: Int = 0 }
-
-fn Listener.hear(edit self, numbers: [Int]) {
-  @heard = max(@heard, (numbers.max() else 0) + 1)
-  if numbers.all(number => number >= @heard - @window) { @equations.add(numbers) }
-  for number in @heard - @window..@heard {
-    if not @known.has(number) and @equations.determines(number) { @known.add(number) }
-  }
-}
-
-// The known packets that no longer have to wait for an earlier one.
-fn Listener.deliverable(self) -> List<Int> {
-  var until = max(@heard - @window, 0)
-  while @known.has(until) { until += 1 }
-  @known.keys().filter(number => number < until).sorted()
-}
-
-fn mentioned(packet: [u8]) -> List<Int> {
-  match parsed(packet) {
-    :data(data) => [data.number]
-    :repair(repair) => repair.selected.map(number => Int(number))
-  }
-}
-
 // The events for a stream with these payloads, if just the packets in `numbers` got through.
 fn events_for(payloads: [List<u8>], numbers: [Int]) -> List<Event> {
   var expected = List<Event>(), next = 0
@@ -85,19 +60,16 @@ fn events_for(payloads: [List<u8>], numbers: [Int]) -> List<Event> {
   expected
 }
 
+// Checks that after each arrival, and after `finish`, a receiver has given just what's determined.
 fn check_pass(packets: [List<u8>], arrivals: [List<u8>], window: Int) {
   var payloads = List<List<u8>>()
   for packet in packets {
     if parsed(packet) is :data(data) { payloads.push(data.payload) }
   }
 
-  var receiver = new_receiver(window, span: 1), listener = Listener { window }, seen = List<Event>()
+  var receiver = new_receiver(window, span: 1), listener = Listener(window), seen = List<Event>()
   for arrival in arrivals {
-    receiver.push(arrival) catch _ {}
-    if packets.first_where(packet => arrival.starts_with(packet)) is some(packet) {
-      listener.hear(mentioned(packet))
-    }
-
+    push_to_both(edit receiver, edit listener, arrival, sent: packets)
     seen.append(events(edit receiver))
     expect seen == events_for(payloads, listener.deliverable())
   }
@@ -137,7 +109,7 @@ test "after each packet, the receiver has given just what's determined" (
   check_pass(packets, transmit(packets, fates + [:arrives], seed), window: span * each(1, 2))
 }
 
-test "the same holds for a long pass that loses about as much as it can repair" {
+test "a long pass that loses about as much as it can repair gives just what's determined" {
   packets = packets_of(random.new(1).bytes(300), new_sender(1, span: 70, repair_rate: 35))
   check_pass(
     packets,
@@ -146,11 +118,11 @@ test "the same holds for a long pass that loses about as much as it can repair" 
   )
 }
 
-test "the same holds for every way to lose packets from a short pass" {
+test "a short pass gives just what's determined, whichever packets it loses" {
   check_every_loss(packets_of("abcd", new_sender(1, span: 3, repair_rate: 60)), window: 3)
 }
 
-test "the same holds with short packets and extra repairs anywhere in the stream" (
+test "a pass with short packets and extra repairs anywhere gives just what's determined" (
   span: Span,
   rate: Rate,
   fates: [Fate],
@@ -168,7 +140,7 @@ test "the same holds with short packets and extra repairs anywhere in the stream
 }
 
 // The zeros look just like the padding that a short packet gets in a repair.
-test "the same holds for every way to lose packets of mixed sizes" {
+test "a pass of mixed packet sizes gives just what's determined, whichever packets it loses" {
   writes: List<Write> = [
     :push([1, 2, 3, 4, 5, 0]),
     :flush,
@@ -441,13 +413,9 @@ test "passes from full, shortened and older lists match a plain account of the c
     }
 
     var receiver = new_receiver(2 * span, span, stream, latest)
-    var listener = Listener { window: 2 * span }, seen = List<Event>()
+    var listener = Listener(window: 2 * span), seen = List<Event>()
     for arrival in transmit(packets, fates + [:arrives, :lost], rng.below(1 << 30)) {
-      receiver.push(arrival) catch _ {}
-      if packets.first_where(packet => arrival.starts_with(packet)) is some(packet) {
-        listener.hear(mentioned(packet))
-      }
-
+      push_to_both(edit receiver, edit listener, arrival, sent: packets)
       if rng.chance(0.5) and receiver.next_event() is some(event) { seen.push(event) }
     }
 
