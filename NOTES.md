@@ -11,7 +11,7 @@
 8. When `receive` or `fill` is refused, neither the list nor the copy changes.
 
 ## Other rules
-What the link and the caller have to do, and what the suggestion aims for, are under Limits in [README.md](README.md).
+What the link and the caller have to do, and what the suggestion aims for, are under Limits in [README.md](README.md), which also has all of the sample's rules.
 - The window is the latest `window` data packets, up to the newest that any accepted packet has mentioned. A packet moves the window before it's used for solving.
 - A packet that mentions one older than the window is refused as too late. A repeat within the window is accepted, and delivers nothing more.
 - A gap is reported once the packet after its run of lost packets is known, which gives its exact size in bytes, or else at `finish`.
@@ -26,7 +26,4 @@ What the link and the caller have to do, and what the suggestion aims for, are u
 - A refill sends the last packet of a range as soon as the range's last byte is pushed. A skip to where the sender already is does nothing, and a finished sender wants nothing.
 - The suggested rate sizes a burst by the repairs that it took as well as the data, up to one span in all. So on a bursty link it errs high after a pass with far more repairs than it needed, and comes down after the next.
 - Rebuilt packets count as lost for the suggested rate, and ones that arrive late but within the window don't. Even a clean pass is suggested two repairs for each span, and there's no suggestion if no data packet arrived.
-- One run's list can't be another's copy meanwhile, nor the reverse. A `receive` with no list still has its copy to itself. Runs may share a pipe, a terminal or /dev/null as their output.
-- `receive` and `fill` refuse a list that's a device, or that they can't open to lock.
-- An end that comes before a list's open range doesn't show a length, so that `fill` exits with 1, whatever the copy's size.
-- `pass send` looks no further at its source once it has wound up, so it doesn't then notice one that's too long.
+- If several things are wrong, a call gives the first reason in this order: `list`, `span`, `repair_rate`, and then `packet_size` or `window`. For a packet, the order is `damaged`, `malformed`, `other_stream`, `ended`, `too_wide` and `too_late`. Shortening reports a bad list before a bad number of ranges.

@@ -328,9 +328,9 @@ export fn Sender.flush(edit self) {
   if not @partial.is_empty() { @cut_packet([]) }
 }
 
-// Ends the stream, at the list's length if there is one, and otherwise here. So only call this
-// after the recording's last wanted byte, and use `wind_up` to stop sooner. Go on calling
-// `next_packet` until it returns none.
+// Ends the stream, at the list's length if there is one, and otherwise here. So while there's no
+// length, only call this at the recording's real end, and use `wind_up` to stop sooner. Go on
+// calling `next_packet` until it returns none.
 export fn Sender.finish(edit self) {
   claim terminates
   claim @history.is_wound_up or @history.is_packed_to(@history.bytes.size)
