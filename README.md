@@ -105,7 +105,7 @@ At a span of 64, with 1,200-byte packets, a rate of 30 and 5% loss, both ends to
 | `pass show` | Prints a list in words. |
 | `pass shorten RANGES` | Shortens a list to at most that many ranges. |
 
-`receive` and `fill` exit with 0 if the copy is whole, and with 1 if there was a gap. Any command that can't do its job says why, and exits with 2.
+`receive` and `fill` exit with 0 once the copy is known to be whole. They exit with 1 if there was a gap, as there always is until a pass has shown the length. Any command that can't do its job says why, and exits with 2.
 
 ### Completing a recording over several passes
 This goes on from the example above. Here `head` is the satellite setting.
@@ -146,7 +146,7 @@ They refuse the following files before they read the link, and change neither th
 - They refuse a list that's a device, or that they can't open to lock.
 - `fill` refuses a copy that's shorter than its list says, or longer than the list's length. If it's only the pass that shows that length, `fill` exits with 2 afterward and leaves the list as it was, though the file may have changed.
 
-Exit 0 means that the copy is whole, and a saved list wants every byte that its copy lacks, except after these slips:
+Exit 0 from `receive` or `fill` means that the copy is whole, and a saved list wants every byte that its copy lacks, except after these slips:
 - **A source that's cut short can fix a short length for good,** if the list has none yet, and `fill` then exits with 0. If the source stops before the list's open range, it shows no length, and `fill` exits with 1.
 - **A wrong file whose size fits the list** is filled as if it were the copy, and the list forgets what the real copy lacks.
 - **A device is allowed as the copy,** and always fits, since it has no size. With /dev/null, either command can exit with 0 though nothing was kept.
@@ -197,4 +197,4 @@ Each packet's checksum is checked as it arrives, and each list's wherever it's u
 Whole passes are also compared with a plain model after each packet. They have flushes and extra repairs, and lost, late, repeated and damaged packets. Series of refills, from full, shortened and older lists, are compared with a plain account of each byte.
 
 ## Working on it
-Run `stet prove --thorough`, and then `stet test --thorough --scripts`. [NOTES.md](NOTES.md) has the rules that must always hold, and [AGENTS.md](AGENTS.md) says where the code and the tests are.
+Run `stet prove --thorough`, and then `stet test --thorough --scripts`, which needs Python 3.11 or later. [NOTES.md](NOTES.md) has the rules that must always hold, and [AGENTS.md](AGENTS.md) says where the code and the tests are.
